@@ -1,0 +1,78 @@
+import math
+
+type Coordinate = Int where -extent <= it <= extent
+
+fn tiles_near(x: Int, y: Int, margin: Int) -> List<Tile> {
+  tiles_in(Area.around(Point { x, y }, margin))
+}
+
+fn Tile.surrounds(self, x: Int, y: Int) -> Bool {
+  corners = @corners()
+  [0, 1, 2, 3].all(i => {
+    (from, to) = (corners[i], corners[(i + 1) % 4])
+
+    // The point is nudged off the grid, so that it's never right on a side.
+    (
+      F64(to.x - from.x) * (F64(y - from.y) + 0.25)
+        - F64(to.y - from.y) * (F64(x - from.x) + 0.1234)
+    ) > 0.0
+  })
+}
+
+test "every point is on exactly one tile" (x: Coordinate, y: Coordinate) {
+  tiles = tiles_near(x, y, 4000)
+  for i in 0..40 {
+    expect tiles.count(tile => tile.surrounds(x - 2000 + i * 97, y + 2000 - i * 89)) == 1
+  }
+}
+
+test "the floor reaches its four far corners" {
+  (x, y) = (each(-extent, extent), each(-extent, extent))
+  expect tiles_near(x, y, 2000).count(tile => tile.surrounds(x, y)) == 1
+}
+
+test "there are five thick tiles round the middle" {
+  middle = tiles_in(Area.around(Point {}, 2000)).filter(tile => tile.corners().has(Point {}))
+  expect middle.map(tile => tile.kind) == [:thick, :thick, :thick, :thick, :thick]
+}
+
+test "thick tiles outnumber thin ones by the golden ratio, which no repeating floor could do" {
+  tiles = tiles_near(123_456_789, -98_765_432, 400_000)
+  ratio =
+    F64(tiles.count(tile => tile.kind == :thick)) / F64(tiles.count(tile => tile.kind == :thin))
+  expect ratio.is_near((1.0 + 5.0.sqrt()) / 2.0, 0.002)
+}
+
+test "no slide of up to 20 tiles takes the floor onto itself" {
+  patch = tiles_near(0, 0, 40_000)
+  first = patch[patch.size / 2]
+  everywhere = Set.of(tiles_near(0, 0, 61_000))
+  for twin in tiles_in(Area.around(first.anchor, 20_000)) {
+    if twin == first or twin.kind != first.kind or twin.turn != first.turn { continue }
+    (dx, dy) = (twin.anchor.x - first.anchor.x, twin.anchor.y - first.anchor.y)
+    expect patch.any(tile => not everywhere.has(Tile {
+      ..tile,
+      anchor: Point { x: tile.anchor.x + dx, y: tile.anchor.y + dy },
+    }))
+  }
+}
+
+test "a small area has the tiles that a large one has there" (x: Coordinate, y: Coordinate) {
+  small = Area.around(Point { x, y }, 1500)
+  expect tiles_in(small)
+    == tiles_near(x + 700, y - 900, 5000).filter(tile => small.has(tile.anchor))
+}
+
+test "a tile is on the floor, and the same tile turned about its middle isn't" {
+  for tile in tiles_near(5000, 7000, 3000) {
+    expect has(tile)
+    expect not has(Tile { ..tile, anchor: tile.corners()[2], turn: turned(tile.turn, 5) })
+  }
+}
+
+test "each side points the way that its turn says" (turn: Turn) {
+  end = Point {}.step(turn)
+  angle = F64(turn) * math.tau / 10.0
+  expect F64(end.x).is_near(1000.0 * angle.cos(), 0.5)
+    and F64(end.y).is_near(1000.0 * angle.sin(), 0.5)
+}

@@ -1,0 +1,20 @@
+// The two diamonds, and where one lies on the floor.
+import ./grid { Level, Point, Turn, turned }
+
+// `spread` is the angle at a diamond's anchor, in turns of 36 degrees.
+pub table Kind | spread: Turn {
+  thick        | 2
+  thin         | 4
+}
+
+// A tile's first side leaves its anchor in the direction of `turn`. Tiles are only ever moved and
+// turned, and never flipped over.
+pub data Tile { kind: Kind, anchor: Point = Point {}, turn: Turn = 0 }
+
+// The corners, clockwise from the anchor. The larger diamonds that tiles are cut from have higher
+// levels.
+pub fn Tile.corners(self, level: Level = 0) -> [Point; 4] {
+  across = turned(@turn, @kind.spread)
+  second = @anchor.step(@turn, level: level)
+  [@anchor, second, second.step(across, level: level), @anchor.step(across, level: level)]
+}
