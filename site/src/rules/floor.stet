@@ -73,20 +73,68 @@ fn Half.parts(self, level: Level) -> List<Half> {
 
 fn Half.diamond(self) -> Tile { Tile { kind: @kind, anchor: @anchor, turn: @turn } }
 
+// Every diamond of the `wanted` level that comes from cutting up a half, and lies within its
+// bounds. A test shows that those bounds leave nothing out.
+spec fn all_within(half: Half, level: Level, wanted: Level) -> [Tile] {
+  if level <= wanted {
+    return if half.hand == :right { [half.diamond()] } else { [] }
+  }
+
+  half.parts(level)
+    .flat_map(part => all_within(part, level - 1, wanted))
+    .filter(tile => half.bounds(level).has(tile.anchor))
+}
+
+// The whole floor, which is far too large to work out, and knows nothing of any view.
+pub spec fn whole_floor(level: Level) -> [Tile] {
+  star.flat_map(half => all_within(half, top_level, level))
+}
+
+proof fn clipping_twice(tiles: [Tile], first: Area, second: Area) {
+  spec clipped =
+    tiles.filter(tile => first.has(tile.anchor)).filter(tile => second.has(tile.anchor))
+  claim clipped == tiles.filter(tile => first.shared_with(second).has(tile.anchor))
+  claim if first.shared_with(second).is_empty() { clipped.size == 0 }
+
+  if tiles.size > 0 { clipping_twice(tiles[1..], first, second) }
+}
+
 fn Half.collect(self, level: Level, wanted: Level, area: Area, edit found: List<Tile>) {
+  claim found == old found + all_within(self, level, wanted).filter(tile => area.has(tile.anchor))
+
   if level <= wanted {
     if @hand == :right and area.has(@anchor) { found.push(@diamond()) }
-  } else if @bounds(level).overlaps(area) {
-    for part in @parts(level) { part.collect(level - 1, wanted, area, edit found) }
+    return
+  }
+
+  shared = @bounds(level).shared_with(area)
+  spec inside = @parts(level).flat_map(part => all_within(part, level - 1, wanted))
+  proof clipping_twice(inside, @bounds(level), area)
+  if shared.is_empty() { return }
+
+  parts = @parts(level)
+  for i, part in parts {
+    invariant found
+      == old found + parts[..i]
+        .flat_map(done => all_within(done, level - 1, wanted))
+        .filter(tile => shared.has(tile.anchor))
+
+    part.collect(level - 1, wanted, shared, edit found)
   }
 }
 
 // The diamonds of one level that have their anchors in an area.
 pub fn tiles_in(area: Area, level: Level = 0) -> List<Tile> {
+  claim result == whole_floor(level).filter(tile => area.has(tile.anchor))
+
   var found = List<Tile>()
   for half in star { half.collect(top_level, level, area, edit found) }
 
   found
 }
 
-pub fn has(tile: Tile) -> Bool { tiles_in(Area.around(tile.anchor, 0)).has(tile) }
+pub fn has(tile: Tile) -> Bool {
+  claim result == whole_floor(0).has(tile)
+
+  tiles_in(Area.around(tile.anchor, 0)).has(tile)
+}

@@ -76,3 +76,13 @@ test "each side points the way that its turn says" (turn: Turn) {
   expect F64(end.x).is_near(1000.0 * angle.cos(), 0.5)
     and F64(end.y).is_near(1000.0 * angle.sin(), 0.5)
 }
+
+test "a half of any shape has all of its parts within its bounds" {
+  (kind, hand) = (each(Kind.thick, Kind.thin), each(Hand.right, Hand.left))
+  for level in 1..=top_level {
+    for turn in 0..10 {
+      half = Half { kind, anchor: Point {}, turn, hand }
+      expect half.parts(level).all(part => half.bounds(level).covers(part.bounds(level - 1)))
+    }
+  }
+}

@@ -80,6 +80,17 @@ pub fn Area.has(self, point: Point) -> Bool {
   @left <= point.x <= @right and @top <= point.y <= @bottom
 }
 
-pub fn Area.overlaps(self, other: Area) -> Bool {
-  @left <= other.right and other.left <= @right and @top <= other.bottom and other.top <= @bottom
+pub fn Area.is_empty(self) -> Bool { @left > @right or @top > @bottom }
+
+pub fn Area.covers(self, other: Area) -> Bool {
+  @left <= other.left and other.right <= @right and @top <= other.top and other.bottom <= @bottom
+}
+
+pub fn Area.shared_with(self, other: Area) -> Area {
+  Area {
+    left: max(@left, other.left),
+    top: max(@top, other.top),
+    right: min(@right, other.right),
+    bottom: min(@bottom, other.bottom),
+  }
 }
