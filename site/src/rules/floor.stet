@@ -138,3 +138,8 @@ pub fn has(tile: Tile) -> Bool {
 
   tiles_in(Area.around(tile.anchor, 0)).has(tile)
 }
+
+// Every diamond that shows in an area, or that has a mark which may hang over into it.
+pub fn tiles_over(area: Area, level: Level = 0) -> List<Tile> {
+  tiles_in(area.grown(2 * Point {}.step(0, level: level).x), level: level)
+}

@@ -1,0 +1,32 @@
+// Positions that needn't be whole, such as the pointer's, and how they look from a tile.
+import math
+import vectors { Vec2 }
+import ./grid { Point }
+import ./tile { Tile }
+
+pub type Vec = Vec2<F64>
+
+pub fn vec(x: F64, y: F64) -> Vec { vectors.vec2(x, y) }
+
+pub fn of(point: Point) -> Vec { vec(F64(point.x), F64(point.y)) }
+
+pub fn rounded(spot: Vec) -> Point {
+  Point { x: spot.x.round().to_int_clamped(), y: spot.y.round().to_int_clamped() }
+}
+
+// Turns clockwise about the origin.
+pub fn rotated(spot: Vec, degrees: F64) -> Vec {
+  angle = degrees * math.tau / 360.0
+  spot.rotate(vec(angle.cos(), angle.sin()))
+}
+
+pub fn degrees(tile: Tile) -> Int { tile.turn * 36 }
+
+// In a tile's own coordinates, its anchor is the origin and its first side is the x axis.
+pub fn to_tile(tile: Tile, spot: Vec) -> Vec {
+  rotated(spot - of(tile.anchor), -F64(degrees(tile)))
+}
+
+pub fn to_floor(tile: Tile, spot: Vec) -> Vec {
+  of(tile.anchor) + rotated(spot, F64(degrees(tile)))
+}

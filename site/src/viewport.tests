@@ -1,0 +1,13 @@
+import test_tabs { open_tab }
+import ./helpers { drag, ground_drawn }
+
+with test_tabs
+
+test "panning away and back shows the same floor" {
+  tab = open_tab("/")
+  before = ground_drawn(tab)
+  for _ in 0..4 { drag(tab, (800.0, 600.0), (100.0, 200.0)) }
+  expect ground_drawn(tab) != before
+  for _ in 0..4 { drag(tab, (100.0, 200.0), (800.0, 600.0)) }
+  expect ground_drawn(tab) == before
+}
