@@ -1,5 +1,10 @@
+import ./artwork { Artwork }
+import ./rules/patterns
 import ./stage { Stage }
 
 view Page() {
-  <main class="app dark"><Stage/></main>
+  <main class="app dark">
+    <Artwork name="marks" drawn={patterns.lizards()}/>
+    <Stage/>
+  </main>
 }

@@ -1,6 +1,7 @@
 // The floor on the screen.
 import browser
 import extra/gestures
+import ./artwork { Stamps }
 import ./picture/ground
 import ./picture/paths
 import ./rules/plane { vec }
@@ -31,7 +32,7 @@ pub view Stage() {
       viewport.follow(motion)
     }
   >
-    <Sheet><Ground/></Sheet>
+    <Sheet><Ground/><Stamps name="marks" tiles={viewport.tiles} origin={viewport.origin}/></Sheet>
   </div>
 }
 

@@ -24,3 +24,8 @@ pub fn placement(tile: Tile, origin: Point) -> Text {
 pub fn view_box(area: Area, origin: Point) -> Text {
   "{area.left - origin.x} {area.top - origin.y} {area.right - area.left} {area.bottom - area.top}"
 }
+
+pub fn dot(center: Vec, radius: F64) -> Text {
+  r = radius.round().to_int_clamped()
+  "M{pair(center)}m{-r} 0a{r} {r} 0 1 0 {2 * r} 0a{r} {r} 0 1 0 {-2 * r} 0"
+}

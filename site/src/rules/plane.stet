@@ -30,3 +30,9 @@ pub fn to_tile(tile: Tile, spot: Vec) -> Vec {
 pub fn to_floor(tile: Tile, spot: Vec) -> Vec {
   of(tile.anchor) + rotated(spot, F64(degrees(tile)))
 }
+
+pub fn distance_to_segment(spot: Vec, from: Vec, to: Vec) -> F64 {
+  span = to - from
+  share = (spot - from).dot(span) / max(span.length_squared(), 1e-9)
+  (spot - from.mix(to, share.clamp(0.0, 1.0))).length()
+}
