@@ -1,0 +1,68 @@
+// Pulling a loose end to a point where it will meet another mark.
+import ./edges { Edge, can_meet }
+import ./marks { Gate, Mark }
+
+// The ends of marks that can come up against this edge from its other side.
+pub fn matches(drawn: [Mark], edge: Edge) -> List<Gate> {
+  claim every gate: Gate { result.has(gate) == is_match(drawn, edge, gate) }
+
+  var found = List<Gate>()
+  for mark in drawn {
+    if mark.start is :at_gate(gate) and can_meet(edge, gate.edge) { found.push(gate) }
+    if mark.finish is :at_gate(gate) and can_meet(edge, gate.edge) { found.push(gate) }
+  }
+
+  found
+}
+
+spec fn is_match(drawn: [Mark], edge: Edge, gate: Gate) -> Bool {
+  can_meet(edge, gate.edge) and any mark in drawn { mark.ends_at(gate) }
+}
+
+fn gap(one: Gate, other: Gate) -> Int { (one.along - other.along).abs() }
+
+// The end that a loose one is pulled to meet, if there's one within reach.
+pub fn pull(drawn: [Mark], loose: Gate, reach: Int) -> Gate? {
+  claim if result is some(found) {
+    is_match(drawn, loose.edge, found) and gap(found, loose) <= reach
+  }
+
+  claim every gate: Gate {
+    if is_match(drawn, loose.edge, gate) and gap(gate, loose) <= reach {
+      result is some(found) and gap(found, loose) <= gap(gate, loose)
+    }
+  }
+
+  // The arrows alone would allow these two, and a mark that counted on them would never be joined.
+  claim if result is some(found) {
+    (loose.edge, found.edge) != (:e, :h) and (loose.edge, found.edge) != (:h, :e)
+  }
+
+  nearest = try matches(drawn, loose.edge).min_by(gate => gap(gate, loose))
+  if gap(nearest, loose) <= reach { nearest } else { none }
+}
+
+// A line that crosses from one tile to the next makes an end on each, and they move together.
+pub fn pull_crossing(drawn: [Mark], exit: Gate, entry: Edge, reach: Int) -> Gate? {
+  claim if result is some(found) {
+    is_match(drawn, exit.edge, found) or is_match(drawn, entry, found)
+  }
+
+  ahead = pull(drawn, exit, reach)
+  closer = if ahead is some(found) { gap(found, exit) - 1 } else { reach }
+  behind = pull(drawn, Gate { edge: entry, along: exit.along }, closer)
+  if behind is none { ahead } else { behind }
+}
+
+// The points where a mark on a neighboring tile ends, and nothing carries it on.
+pub fn open_gates(drawn: [Mark]) -> List<Gate> {
+  var open = List<Gate>()
+  for edge in Edge.all {
+    for other in matches(drawn, edge) {
+      gate = Gate { edge, along: other.along }
+      if not drawn.any(mark => mark.ends_at(gate)) { open.push_unique(gate) }
+    }
+  }
+
+  open
+}
