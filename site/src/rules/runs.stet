@@ -21,11 +21,34 @@ pub data Run { kind: Kind, entry: Gate? = none, spots: List<Vec> = [], exit: Gat
 pub fn nearest_border(kind: Kind, spot: Vec) -> (Gate, F64) {
   edge = edges.edges_of(kind).min_by(edge => depth(edge, spot).ordered_bits())
     else panic("a tile has edges")
-  along = (spot - Gate { edge, along: 0 }.spot()).dot(marks.heading(edge))
-  (Gate { edge, along: along.round().to_int_clamped(low: 0, high: grid.side) }, depth(edge, spot))
+  (gate_nearest(edge, spot), depth(edge, spot))
 }
 
-pub fn depth(edge: Edge, spot: Vec) -> F64 {
+fn gate_nearest(edge: Edge, spot: Vec) -> Gate {
+  along = (spot - Gate { edge, along: 0 }.spot()).dot(marks.heading(edge))
+  Gate { edge, along: along.round().to_int_clamped(low: 0, high: grid.side) }
+}
+
+// Where a step between the inside of a tile and the outside passes over an edge.
+fn crossing(edge: Edge, inside: Vec, outside: Vec) -> Gate {
+  share = depth(edge, inside) / max(depth(edge, inside) - depth(edge, outside), 1e-9)
+  gate_nearest(edge, inside.mix(outside, share.clamp(0.0, 1.0)))
+}
+
+// Ends a run at the point where the pen went over an edge, which may be a few spots back.
+fn Run.leave(edit self, edge: Edge, spot: Vec) -> Gate {
+  var outside = spot
+  while @spots.last() is some(last) and depth(edge, last) < 0.0 {
+    outside = last
+    @spots.pop()
+  }
+
+  exit = crossing(edge, @spots.last() else @entry?.spot() else outside, outside)
+  @exit = exit
+  exit
+}
+
+fn depth(edge: Edge, spot: Vec) -> F64 {
   (spot - Gate { edge, along: 0 }.spot()).dot(marks.inward(edge))
 }
 
@@ -40,10 +63,11 @@ pub fn over_floor(path: [Vec]) -> List<Run> {
   for spot in in_small_steps(path) {
     // One step past a corner can cross several of the seven tiles that may meet there.
     for _ in 0..7 {
-      (exit, inside) = nearest_border(tile.kind, plane.to_tile(tile, spot))
+      (nearest, inside) = nearest_border(tile.kind, plane.to_tile(tile, spot))
       if inside > -slack { break }
-      (beside, edge) = edges.neighbor(tile, exit.edge) else break
-      done.push(Run { ..run, exit })
+      (beside, edge) = edges.neighbor(tile, nearest.edge) else break
+      exit = run.leave(nearest.edge, plane.to_tile(tile, spot))
+      done.push(run)
       run = Run { kind: beside.kind, entry: Gate { edge, along: exit.along } }
       tile = beside
     }
@@ -57,17 +81,23 @@ pub fn over_floor(path: [Vec]) -> List<Run> {
 // For a tile with nothing round it, and a path in its own coordinates. What's outside is left out.
 pub fn over_lone_tile(kind: Kind, path: [Vec]) -> List<Run> {
   var done = List<Run>(), current: Run? = none
-  for i, spot in in_small_steps(path) {
+  steps = in_small_steps(path)
+  for i, spot in steps {
     (gate, inside) = nearest_border(kind, spot)
     if edit current is some(run) {
       if inside > -slack {
         run.spots.push(spot)
       } else {
-        done.push(Run { ..run, exit: gate })
+        _ = run.leave(gate.edge, spot)
+        done.push(run)
         current = none
       }
     } else if inside >= 0.0 {
-      current = Run { kind, entry: if i > 0 { gate } else { none }, spots: [spot] }
+      current = Run {
+        kind,
+        entry: if i > 0 { crossing(gate.edge, spot, steps[i - 1]) } else { none },
+        spots: [spot],
+      }
     }
   }
 

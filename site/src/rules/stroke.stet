@@ -1,0 +1,96 @@
+// Turns the runs of one stroke into marks, whose ends are pulled to meet the marks already there.
+import ./grid
+import ./marks { Brush, Gate, Ink, Mark }
+import ./plane { Vec }
+import ./runs { Run }
+import ./shaping
+import ./snap
+import ./spine
+import ./tile { Kind }
+
+// `reach` is how far an end may be pulled, in the floor's units.
+pub data Pen { brush: Brush = :lizard, ink: Ink = :jade, reach: Int = 150 }
+
+// A stroke that's shorter than this was a slip of the hand.
+const shortest_stroke = 40.0
+
+// The marks for a path across the floor.
+pub fn on_floor(path: [Vec], pen: Pen, drawn: [Mark]) -> List<Mark> {
+  crossed = runs.over_floor(path)
+  var all: List<Mark> = copy drawn, arrival: Gate? = none
+  for i, run in crossed {
+    entry = if i == 0 { pen.land(run.kind, run.spots.first(), all) } else { arrival }
+    var exit: Gate? = none
+    if run.exit is some(leaving) and crossed[i + 1].entry is some(entering) {
+      along = snap.pull_crossing(all, leaving, entering.edge, pen.reach)?.along
+        else pen.clear_of_corners(leaving)
+      exit = Gate { ..leaving, along }
+      arrival = Gate { ..entering, along }
+    } else {
+      exit = pen.land(run.kind, run.spots.last(), all)
+    }
+
+    if pen.mark(run, entry, exit) is some(mark) { all.push(mark) }
+  }
+
+  all[drawn.size..]
+}
+
+// The marks for a path over one tile by itself, in its own coordinates.
+pub fn on_lone_tile(kind: Kind, path: [Vec], pen: Pen, drawn: [Mark]) -> List<Mark> {
+  var all: List<Mark> = copy drawn
+  for run in runs.over_lone_tile(kind, path) {
+    entry = if run.entry is some(gate) {
+      pen.settle(gate, all)
+    } else {
+      pen.land(kind, run.spots.first(), all)
+    }
+
+    exit = if run.exit is some(gate) {
+      pen.settle(gate, all)
+    } else {
+      pen.land(kind, run.spots.last(), all)
+    }
+
+    if pen.mark(run, entry, exit) is some(mark) { all.push(mark) }
+  }
+
+  all[drawn.size..]
+}
+
+// Where a pen that's put down or lifted at a spot is pulled to. That's a matching point within
+// reach, or else an edge that the mark would all but touch.
+pub fn Pen.land(self, kind: Kind, spot: Vec?, drawn: [Mark]) -> Gate? {
+  (nearest, depth) = runs.nearest_border(kind, try spot)
+  if snap.pull(drawn, nearest, @reach) is some(found) {
+    gate = Gate { ..nearest, along: found.along }
+    if (gate.spot() - try spot).length() <= F64(@reach) { return gate }
+  }
+
+  if depth <= F64(@reach) / 4.0 { @settle(nearest, drawn) } else { none }
+}
+
+fn Pen.settle(self, gate: Gate, drawn: [Mark]) -> Gate? {
+  Gate { ..gate, along: snap.pull(drawn, gate, @reach)?.along else @clear_of_corners(gate) }
+}
+
+// A mark that crossed any nearer to a corner would spill onto a third tile.
+fn Pen.clear_of_corners(self, gate: Gate) -> marks.Along {
+  margin = (1.5 * @brush.half_width).to_int_clamped(low: 0, high: grid.side / 2)
+  gate.along.clamp(margin, grid.side - margin)
+}
+
+fn Pen.mark(self, run: Run, entry: Gate?, exit: Gate?) -> Mark? {
+  if @is_stub(run, entry, exit) { return none }
+  shaping.mark(run, entry, exit, @brush, @ink, F64(@reach) / 16.0)
+}
+
+// A stub is the bit of a stroke that only just overshoots an edge, or the whole of a tiny one.
+fn Pen.is_stub(self, run: Run, entry: Gate?, exit: Gate?) -> Bool {
+  if run.entry is not none and run.exit is not none { return false }
+  if entry is some(first) and exit is some(last) and first.edge == last.edge {
+    return spine.length(run.spots) <= 1.5 * F64(@reach)
+  }
+
+  run.entry is none and run.exit is none and spine.length(run.spots) < shortest_stroke
+}

@@ -1,0 +1,84 @@
+import ./edges { Edge }
+import ./grid { Point }
+import ./marks { End }
+import ./patterns
+import ./plane { vec }
+
+// These strokes are on the middle star, where edge A of the tile below the x axis meets edge D of
+// the tile above it.
+const line_pen = Pen { brush: :line }
+
+fn gate(edge: Edge, along: marks.Along) -> End { :at_gate(Gate { edge, along }) }
+
+fn inside(x: Int, y: Int) -> End { :inside(Point { x, y }) }
+
+fn ends(made: [Mark]) -> List<(End, End)> { made.map(mark => (mark.start, mark.finish)) }
+
+fn ending_at(edge: Edge, along: marks.Along) -> Mark {
+  Mark { kind: edge.kind, start: inside(200, 300), finish: gate(edge, along) }
+}
+
+test "a stroke over an edge makes two marks that join" {
+  made = on_floor([vec(600.0, 400.0), vec(600.0, -400.0)], line_pen, [])
+  expect ends(made) == [(inside(600, 400), gate(:a, 600)), (gate(:d, 600), inside(566, 447))]
+}
+
+test "a crossing is pulled to a matching point, on both of its tiles" {
+  made = on_floor([vec(600.0, 400.0), vec(600.0, -400.0)], line_pen, [ending_at(:e, 700)])
+  expect ends(made) == [(inside(600, 400), gate(:a, 700)), (gate(:d, 700), inside(566, 447))]
+}
+
+test "a pen that's lifted near a matching point is pulled to it, from either side of the edge" {
+  made =
+    on_floor([vec(600.0, 500.0), vec(600.0, each(90.0, -60.0))], line_pen, [ending_at(:d, 650)])
+  expect ends(made) == [(inside(600, 500), gate(:a, 650))]
+}
+
+test "with no matching point, the same pen stays where it's lifted" {
+  made = on_floor([vec(600.0, 500.0), vec(600.0, 90.0)], line_pen, [ending_at(:b, 650)])
+  expect ends(made) == [(inside(600, 500), inside(600, 90))]
+}
+
+test "on the thin tile, an end on E is pulled to a mark on A and not to one on H" {
+  path = [vec(200.0, 300.0), vec(400.0, -100.0)]
+  expect on_lone_tile(:thin, path, line_pen, [ending_at(:a, 700)])[0].finish == gate(:e, 700)
+  expect on_lone_tile(:thin, path, line_pen, [ending_at(:h, 700)])[0].finish == gate(:e, 650)
+}
+
+test "a slip of the hand makes no mark" {
+  expect on_floor([], line_pen, []).is_empty()
+  expect on_floor([vec(600.0, 400.0), vec(610.0, 410.0)], line_pen, []).is_empty()
+  expect on_floor([vec(600.0, 20.0), vec(600.0, -20.0)], line_pen, []).is_empty()
+}
+
+test "a short head is stretched until it can be drawn" {
+  made = on_floor([vec(600.0, -500.0), vec(600.0, 200.0)], Pen {}, [])
+  expect made[1].finish == inside(600, 290)
+}
+
+test "a long scribble on one tile still makes one mark" {
+  path = List.filled_by(900, i => vec(450.0 + F64(i % 2) * 400.0, 200.0 + F64(i) / 2.0))
+  expect on_floor(path, line_pen, []).size == 1
+}
+
+test "any stroke makes a chain of marks, each of which meets the next" (
+  stops: List<(i16, i16)>,
+  brush: Brush,
+) {
+  made =
+    on_floor(stops.map(((x, y)) => vec(F64(x), F64(y)) / 16.0), Pen { brush }, patterns.lizards())
+  for i in 1..made.size {
+    (:at_gate(exit), :at_gate(entry)) =
+      (made[i - 1].finish, made[i].start) else panic("the chain is broken")
+    expect edges.can_meet(exit.edge, entry.edge) and exit.along == entry.along
+  }
+}
+
+test "any stroke over a lone tile marks only that tile" (
+  stops: List<(i16, i16)>,
+  kind: Kind,
+  brush: Brush,
+) {
+  made = on_lone_tile(kind, stops.map(((x, y)) => vec(F64(x), F64(y)) / 24.0), Pen { brush }, [])
+  expect made.all(mark => mark.kind == kind)
+}
