@@ -2,12 +2,40 @@
 
 @palette { color: #2fb596 }
 
-body { margin: 0; background: #07151a }
+:root {
+  --deep: #07151a;
+  --panel: #0b1c22;
+  --edge: #21414a;
+  --gold: #ffc94d;
+  --font-heading: "Iowan Old Style", "Palatino Linotype", Palatino, Georgia, serif;
+}
+
+body { margin: 0; background: var(--deep) }
 
 .app { position: fixed; inset: 0; display: grid }
+.workspace { position: relative; display: grid; min-width: 0 }
 
-.stage { position: relative; overflow: hidden; touch-action: none; user-select: none }
+/* The floor */
+
+.stage { position: relative; overflow: hidden; touch-action: none; user-select: none; cursor: crosshair; outline-offset: -3px }
+.stage.tool-move { cursor: grab }
+.stage.tool-move:active { cursor: grabbing }
 .sheet { position: absolute; top: 0; left: 0; max-width: none; pointer-events: none; will-change: transform }
 
-.artwork { position: absolute; width: 0; height: 0 }
-.stamps { stroke-linecap: round; stroke-linejoin: round }
+.artwork { position: absolute; width: 0; height: 0; stroke-linecap: round; stroke-linejoin: round }
+.fading { opacity: 0.25 }
+
+/* The tools, which float over the floor */
+
+.dock { position: absolute; inset: auto 12px 16px; display: grid; justify-items: center; gap: 8px; pointer-events: none }
+.tray, .hint { background: #0b1c22f2; border: 1px solid var(--edge); box-shadow: 0 6px 24px #0008 }
+.tray { display: flex; align-items: center; gap: 4px 14px; padding: 6px; border-radius: 16px; pointer-events: auto }
+.hint { margin: 0; padding: 4px 14px; border-radius: 14px; font-size: 0.875rem; text-align: center }
+
+.tools, .steps, .swatches { display: flex; align-items: center; gap: 2px }
+.tools button { flex-direction: column; gap: 2px; width: 58px; height: auto; padding: 7px 0 5px; border-radius: 11px; font-size: 0.75rem }
+.tools svg { width: 20px; height: 20px }
+.tools button[aria-pressed="true"] { background: var(--gold); color: var(--deep) }
+
+.swatch { width: 30px; height: 30px; padding: 3px; border: 2px solid transparent; border-radius: 50%; background: currentColor content-box }
+.swatch[aria-pressed="true"] { border-color: currentColor }

@@ -1,10 +1,20 @@
+import widgets/toasts
+import widgets/tooltips
 import ./artwork { Artwork }
-import ./rules/patterns
+import ./drawing
+import ./hand
 import ./stage { Stage }
+import ./toolbar { Toolbar }
 
 view Page() {
   <main class="app dark">
-    <Artwork name="marks" drawn={patterns.lizards()}/>
-    <Stage/>
+    <Artwork name="marks" drawn={drawing.drawn} fading={hand.rubbed}/>
+    <Artwork name="draft" drawn={hand.draft_shown}/>
+    <section class="workspace" aria-label="Floor and tools">
+      <Stage/>
+      <Toolbar/>
+    </section>
+    <toasts.ToastList/>
+    <tooltips.Tooltips/>
   </main>
 }

@@ -1,4 +1,6 @@
-// The marks, drawn once for each kind of tile. Every tile on the page refers to these.
+// The marks, drawn once for each kind of tile. Every tile on the page refers to these. They're
+// markers because a browser copies all of a <use>'s elements for each tile, which is many times
+// slower.
 import ./picture/figure
 import ./picture/paths
 import ./rules/grid { Point }
@@ -6,19 +8,26 @@ import ./rules/marks { Mark }
 import ./rules/tile { Kind, Tile }
 
 // Defines "NAME-thick" and "NAME-thin", and "NAME-0" and so on for the marks by themselves.
-pub view Artwork(name: Literal, drawn: [Mark]) {
+pub view Artwork(name: Literal, drawn: [Mark], fading: [Mark] = []) {
   <svg class="artwork" aria-hidden="true">
     <defs>
       for kind in Kind.all {
-        <g id="{name}-{kind.name}">
+        <marker id="{name}-{kind.name}" markerUnits="userSpaceOnUse" overflow="visible">
           for i, mark in drawn key i {
             if mark.kind != kind { continue }
-            <g color={mark.ink.color}><g id="{name}-{i}"><Figure mark={mark}/></g></g>
+            <g color={mark.ink.color} class.fading={fading.has(mark)}>
+              <g id="{name}-{i}"><Figure mark={mark}/></g>
+            </g>
           }
-        </g>
+        </marker>
       }
     </defs>
   </svg>
+}
+
+table word_for(kind: Kind) -> Literal {
+  :thick => "thick"
+  :thin  => "thin"
 }
 
 view Figure(mark: Mark) {
@@ -31,7 +40,11 @@ view Figure(mark: Mark) {
 pub view Stamps(name: Literal, tiles: [Tile], origin: Point = Point {}) {
   <g class="stamps {name}">
     for tile in tiles key tile {
-      <use href="#{name}-{tile.kind.name}" transform={paths.placement(tile, origin)}/>
+      <path
+        d="M0 0h1"
+        marker-start="url(#{name}-{word_for(tile.kind)})"
+        transform={paths.placement(tile, origin)}
+      />
     }
   </g>
 }

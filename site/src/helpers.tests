@@ -13,3 +13,45 @@ pub fn drag(tab: BrowserTab, from: (F64, F64), to: (F64, F64)) {
 pub fn ground_drawn(tab: BrowserTab) -> Text? {
   tab.attribute(css(".ground path:first-child"), "d")
 }
+
+// The pixel of the stage that shows a point of the floor, until the view is moved.
+pub fn pixel(tab: BrowserTab, x: F64, y: F64) -> (F64, F64) {
+  box = tab.bounding_box(the_floor)
+  (box.width / 2.0 + x * 0.084, box.height / 2.0 + y * 0.084)
+}
+
+pub fn point_at_floor(tab: BrowserTab, x: F64, y: F64) {
+  (across, down) = pixel(tab, x, y)
+  tab.point_at(the_floor, across, down)
+}
+
+pub fn touch_floor(tab: BrowserTab, x: F64, y: F64) {
+  point_at_floor(tab, x, y)
+  tab.pointer_down()
+  tab.pointer_up()
+}
+
+// Draws down over the edge between two thick tiles of the middle star, and keeps the button held.
+pub fn begin_stroke(tab: BrowserTab, x: F64 = 750.0) {
+  point_at_floor(tab, x, -500.0)
+  tab.pointer_down()
+  point_at_floor(tab, x, 500.0)
+}
+
+pub fn draw_stroke(tab: BrowserTab, x: F64 = 750.0) {
+  begin_stroke(tab, x: x)
+  tab.pointer_up()
+}
+
+// How many marks the thick tile and the thin one have.
+pub fn mark_counts(tab: BrowserTab, artwork: Str = "marks") -> (Int, Int) {
+  (tab.count(css("#{artwork}-thick > g")), tab.count(css("#{artwork}-thin > g")))
+}
+
+// The first and last points of a mark that's a plain line, in its tile's own coordinates.
+pub fn line_ends(tab: BrowserTab, index: Int) -> (Text, Text) {
+  path =
+    tab.attribute(css("#marks-{index} path:last-child"), "d") else panic("there's no such mark")
+  points = path[1..].split('L').list()
+  (points[0], points[points.size - 1])
+}

@@ -2,9 +2,11 @@
 import browser
 import extra/gestures
 import ./artwork { Stamps }
+import ./hand
 import ./picture/ground
 import ./picture/paths
-import ./rules/plane { vec }
+import ./rules/plane { Vec, vec }
+import ./rules/runs
 import ./viewport
 
 fn measure(element: HTMLElement) {
@@ -12,19 +14,57 @@ fn measure(element: HTMLElement) {
     .observe(element)
 }
 
-pub view Stage() {
-  var pointers = gestures.Pointers.new()
+var pointers = gestures.Pointers.new()
 
+// One pointer uses the tool. A second finger or another button always moves the floor.
+fn press(event: PointerEvent) {
+  @pointers.press(event)
+  hand.abandon()
+  if @pointers.count() == 1 and event.button == 0 and hand.tool != :move {
+    hand.begin(:floor, viewport.spot_under(event), viewport.eye.scale())
+  }
+}
+
+fn move(event: PointerEvent) {
+  motion = @pointers.move(event) else return
+  if hand.is_sketching_on(:floor) {
+    hand.extend(viewport.spot_under(event))
+  } else {
+    viewport.follow(motion)
+  }
+}
+
+fn lift(event: PointerEvent) {
+  if @pointers.lift(event) and event.button == 0 {
+    hand.abandon()
+    touch(viewport.spot_under(event))
+  } else if hand.is_sketching_on(:floor) {
+    hand.finish()
+  }
+}
+
+fn touch(spot: Vec) {
+  tile = runs.tile_under(spot) else return
+  if hand.tool == :erase {
+    hand.erase_at(tile.kind, plane.to_tile(tile, spot), viewport.eye.scale())
+  }
+}
+
+pub view Stage() {
   <div
-    class="stage"
+    class="stage tool-{hand.tool.name}"
     role="application"
     aria-label="The floor"
     tabindex="0"
     on.mount={measure(element)}
-    on.pointerdown={@pointers.press(event)}
-    on.pointermove={if @pointers.move(event) is some(motion) { viewport.follow(motion) }}
-    on.pointerup={@pointers.lift(event)}
-    on.pointercancel={@pointers.cancel(event)}
+    on.pointerdown={press(event)}
+    on.pointermove={move(event)}
+    on.pointerup={lift(event)}
+    on.pointercancel={
+      @pointers.cancel(event)
+      hand.abandon()
+    }
+    on.contextmenu.prevent={}
     on.wheel.prevent={viewport.follow(gestures.wheel(event, always_zooms: true))}
     on.keydown={
       motion = gestures.key(event, viewport.frame.width, viewport.frame.height) else return
@@ -32,7 +72,14 @@ pub view Stage() {
       viewport.follow(motion)
     }
   >
-    <Sheet><Ground/><Stamps name="marks" tiles={viewport.tiles} origin={viewport.origin}/></Sheet>
+    <Sheet>
+      <Ground/>
+      <Stamps name="marks" tiles={viewport.tiles} origin={viewport.origin}/>
+    </Sheet>
+
+    // The stroke has a sheet of its own, so that the floor under it isn't painted again at each
+    // move.
+    <Sheet><Stamps name="draft" tiles={viewport.tiles} origin={viewport.origin}/></Sheet>
   </div>
 }
 

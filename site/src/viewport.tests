@@ -5,6 +5,7 @@ with test_tabs
 
 test "panning away and back shows the same floor" {
   tab = open_tab("/")
+  tab.click("Move")
   before = ground_drawn(tab)
   for _ in 0..4 { drag(tab, (800.0, 600.0), (100.0, 200.0)) }
   expect ground_drawn(tab) != before

@@ -1,0 +1,97 @@
+// The tool that's in the person's hand, and the stroke that they're making with it.
+import ./drawing
+import ./rules/design
+import ./rules/marks { Brush, Ink, Mark }
+import ./rules/picking
+import ./rules/plane { Vec }
+import ./rules/runs { Run }
+import ./rules/stroke { Pen }
+import ./rules/tile { Kind }
+
+pub table Tool | label: Str | key: Str | brush: Brush? | hint: Str {
+  lizard       | "Lizard"   | "z"      | :lizard       | "Drag from tail to head to draw a lizard. Touch one to color it."
+  line         | "Line"     | "l"      | :line         | "Drag anywhere to draw a line. Touch one to color it."
+  erase        | "Erase"    | "e"      | none          | "Touch a mark or rub over it, and it leaves every tile."
+  move         | "Move"     | "m"      | none          | "Drag to cross the floor. Scroll or pinch to zoom."
+}
+
+// On the floor, spots are in its coordinates. On one of the two large tiles, they're in the tile's.
+pub type Surface = floor | lone_tile(Kind)
+
+type Stroke = drawing(Pen) | rubbing(List<Mark>)
+
+data Sketch { surface: Surface, path: List<Vec>, stroke: Stroke }
+
+pub var tool = Tool.lizard
+pub var ink = Ink.moss
+
+var sketch: Sketch? = none
+
+// The marks that the stroke would make if it ended now.
+live draft = if @sketch is some(sketch) and sketch.stroke is :drawing(pen) {
+  match sketch.surface {
+    :floor => stroke.on_floor(sketch.path, pen, drawing.drawn)
+    :lone_tile(kind) => stroke.on_lone_tile(kind, sketch.path, pen, drawing.drawn)
+  }
+} else {
+  List<Mark>()
+}
+
+// Those of them that there's room for.
+pub live draft_shown = @draft[..min(@draft.size, design.most_marks - drawing.drawn.size)].list()
+
+// The marks that it would erase.
+pub live rubbed = if @sketch?.stroke is some(:rubbing(found)) { found } else { List<Mark>() }
+
+pub fn pick(chosen: Tool) { @tool = chosen }
+
+pub fn dip(chosen: Ink) { @ink = chosen }
+
+// How far the pen is pulled, which is about a fingertip at this many pixels for each unit.
+fn reach_at(scale: F64) -> Int { (18.0 / scale).to_int_clamped(low: 50, high: 160) }
+
+// Ends that were left any closer than a mark is wide would look joined when they aren't.
+fn pen_at(scale: F64) -> Pen {
+  brush = @tool.brush else :lizard
+  Pen { brush, ink: @ink, reach: max(reach_at(scale), (2.2 * brush.half_width).to_int_clamped()) }
+}
+
+pub fn begin(surface: Surface, spot: Vec, scale: F64) {
+  made: Stroke = if @tool == :erase { :rubbing([]) } else { :drawing(pen_at(scale)) }
+  @sketch = Sketch { surface, path: [spot], stroke: made }
+}
+
+pub fn is_sketching_on(surface: Surface) -> Bool { @sketch?.surface == surface }
+
+pub fn extend(spot: Vec) {
+  if edit @sketch is some(sketch) {
+    step = [sketch.path[sketch.path.size - 1], spot]
+    sketch.path.push(spot)
+    if edit sketch.stroke is :rubbing(found) {
+      for i in picking.marks_under(drawing.drawn, runs_over(sketch.surface, step)) {
+        found.push_unique(drawing.drawn[i])
+      }
+    }
+  }
+}
+
+fn runs_over(surface: Surface, path: [Vec]) -> List<Run> {
+  match surface {
+    :floor => runs.over_floor(path)
+    :lone_tile(kind) => runs.over_lone_tile(kind, path)
+  }
+}
+
+pub fn finish() {
+  (made, unwanted) = (copy @draft, copy @rubbed)
+  abandon()
+  drawing.add(made)
+  drawing.erase(unwanted)
+}
+
+pub fn abandon() { @sketch = none }
+
+pub fn erase_at(kind: Kind, spot: Vec, scale: F64) {
+  index = picking.mark_near(drawing.drawn, kind, spot, F64(reach_at(scale))) else return
+  drawing.erase([drawing.drawn[index]])
+}
