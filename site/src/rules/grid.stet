@@ -94,3 +94,8 @@ pub fn Area.shared_with(self, other: Area) -> Area {
     bottom: min(@bottom, other.bottom),
   }
 }
+
+// How far a point is outside, counting across and down as a taxi would. It's 0 for one inside.
+pub fn Area.distance_to(self, point: Point) -> Int {
+  max(0, max(@left - point.x, point.x - @right)) + max(0, max(@top - point.y, point.y - @bottom))
+}

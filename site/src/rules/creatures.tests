@@ -1,0 +1,106 @@
+import ./edges { Edge }
+import ./floor
+import ./grid { Point }
+import ./marks { Brush, End }
+import ./plane
+
+const middle = Area.around(Point {}, 3000)
+const first_tile = Tile { kind: :thick }
+
+fn gate(edge: Edge, along: marks.Along = 500) -> End { :at_gate(Gate { edge, along }) }
+
+fn inside(x: Int, y: Int) -> End { :inside(Point { x, y }) }
+
+fn thick(start: End, finish: End, brush: Brush = :line) -> Mark {
+  Mark { kind: :thick, brush, start, finish }
+}
+
+fn thin(start: End, finish: End) -> Mark { Mark { kind: :thin, brush: :line, start, finish } }
+
+fn size_from_first(drawn: [Mark]) -> Int {
+  Joints.of(drawn).trace(Piece { tile: first_tile, mark: 0 }, middle).pieces.size
+}
+
+test "an arc round the anchor makes a ring of five on the middle star" {
+  expect size_from_first([thick(gate(:a), gate(:d))]) == 5
+}
+
+test "ends that miss each other aren't joined" {
+  expect size_from_first([thick(gate(:a), gate(:d, along: 501))]) == 1
+}
+
+test "a line joins one that it stops on, but not one that it crosses, and a head joins nothing" {
+  bar = thick(inside(300, 400), inside(900, 400))
+  expect size_from_first([bar, thick(inside(600, 100), inside(600, 390))]) == 2
+  expect size_from_first([bar, thick(inside(600, 100), inside(600, 700))]) == 1
+  expect size_from_first([bar, thick(inside(600, 100), inside(600, 390), brush: :lizard)]) == 1
+}
+
+test "marks that share a gate are joined, even with nothing beyond it" {
+  expect size_from_first([thick(gate(:b), inside(600, 300)), thick(gate(:b), inside(700, 700))])
+    == 2
+}
+
+test "a net that never ends is followed all over a view that's far from where it was touched" {
+  net = [
+    thick(gate(:a), gate(:b)), thick(gate(:b), gate(:c)), thick(gate(:c), gate(:d)),
+    thin(gate(:e), gate(:f)), thin(gate(:f), gate(:g)), thin(gate(:g), gate(:h)),
+  ]
+  far = Area.around(Point { x: 300_000, y: -200_000 }, 30_000)
+  found = Joints.of(net).trace(Piece { tile: first_tile, mark: 0 }, far)
+  expect not found.is_whole
+  expect found.pieces.keys().count(piece => far.has(piece.tile.anchor))
+    == 3 * floor.tiles_in(far).size
+}
+
+// This knows nothing of edges or neighbors. Pieces are joined if they end at one point of the
+// floor.
+fn by_touching_ends(drawn: [Mark], start: Piece, tiles: [Tile]) -> Set<Piece> {
+  var ends = List<(Piece, plane.Vec)>()
+  for tile in tiles {
+    for i, mark in drawn {
+      if mark.kind != tile.kind { continue }
+      for end in mark.gates() {
+        ends.push((Piece { tile, mark: i }, plane.to_floor(tile, end.spot())))
+      }
+    }
+  }
+
+  var found: List<Piece> = [start], done = 0
+  while done < found.size {
+    for (_, spot) in ends.filter(((piece, _)) => piece == found[done]) {
+      for (other, there) in ends {
+        if (there - spot).length() < 3.0 { found.push_unique(other) }
+      }
+    }
+
+    done += 1
+  }
+
+  Set.of(found)
+}
+
+test "a creature is just the pieces whose ends touch" (
+  links: [(Edge, Bool, Edge, Bool); 6],
+  pick: u8,
+) {
+  drawn = links
+    .filter(((from, _, to, _)) => from.kind == to.kind)
+    .map(((from, is_low, to, is_also_low)) => Mark {
+      kind: from.kind,
+      start: gate(from, along: if is_low { 300 } else { 700 }),
+      finish: gate(to, along: if is_also_low { 300 } else { 700 }),
+    })
+
+  kind = (drawn.first() else return).kind
+  choices = floor.tiles_in(middle).filter(tile => tile.kind == kind)
+  start = Piece { tile: choices[Int(pick) % choices.size], mark: 0 }
+  found = Joints.of(drawn).trace(start, middle, most_outside: 60)
+  if not found.pieces.keys().all(piece => middle.grown(4000).has(piece.tile.anchor)) { return }
+  expected = by_touching_ends(drawn, start, floor.tiles_in(middle.grown(8000)))
+  expect if found.is_whole {
+    found.pieces == expected
+  } else {
+    found.pieces.keys().all(piece => expected.has(piece))
+  }
+}
