@@ -22,7 +22,8 @@ body { margin: 0; background: var(--deep) }
 .stage.tool-move:active { cursor: grabbing }
 .sheet { position: absolute; top: 0; left: 0; max-width: none; pointer-events: none; will-change: transform }
 
-.artwork { position: absolute; width: 0; height: 0; stroke-linecap: round; stroke-linejoin: round }
+.artwork { position: absolute; width: 0; height: 0 }
+marker { stroke-linecap: round; stroke-linejoin: round }
 .fading { opacity: 0.25 }
 
 /* The tools, which float over the floor */
@@ -31,6 +32,7 @@ body { margin: 0; background: var(--deep) }
 .tray, .hint { background: #0b1c22f2; border: 1px solid var(--edge); box-shadow: 0 6px 24px #0008 }
 .tray { display: flex; align-items: center; gap: 4px 14px; padding: 6px; border-radius: 16px; pointer-events: auto }
 .hint { margin: 0; padding: 4px 14px; border-radius: 14px; font-size: 0.875rem; text-align: center }
+.hint.remark { color: var(--gold) }
 
 .tools, .steps, .swatches { display: flex; align-items: center; gap: 2px }
 .tools button { flex-direction: column; gap: 2px; width: 58px; height: auto; padding: 7px 0 5px; border-radius: 11px; font-size: 0.75rem }

@@ -15,8 +15,8 @@ pub view Artwork(name: Literal, drawn: [Mark], fading: [Mark] = []) {
         <marker id="{name}-{kind.name}" markerUnits="userSpaceOnUse" overflow="visible">
           for i, mark in drawn key i {
             if mark.kind != kind { continue }
-            <g color={mark.ink.color} class.fading={fading.has(mark)}>
-              <g id="{name}-{i}"><Figure mark={mark}/></g>
+            <g color={mark.ink.color}>
+              <g id="{name}-{i}" class.fading={fading.has(mark)}><Figure mark={mark}/></g>
             </g>
           }
         </marker>

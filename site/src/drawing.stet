@@ -1,15 +1,22 @@
 // The person's design, and the steps that led to it.
 import extra/undo { History }
 import widgets/toasts
+import ./rules/creatures { Joints, Piece }
+import ./rules/describe
 import ./rules/design { Design }
 import ./rules/marks { Mark }
+import ./rules/paint { Paint, Touch }
 import ./rules/patterns
 import ./rules/snap
 
 pub var current = Design.of(patterns.lizards())
 pub var history = History<Design>.new(max_steps: 200)
 
+// What the creature that was just touched turned out to be.
+pub var remark: Text? = none
+
 pub live drawn = @current.marks
+pub live joints = Joints.of(@drawn)
 pub live open_gates = snap.open_gates(@drawn)
 
 // Every change goes through here, as one step that can be undone.
@@ -17,6 +24,7 @@ pub fn change_to(next: Design) {
   if next == @current { return }
   @history.record(@current)
   @current = next
+  dismiss_remark()
 }
 
 pub fn add(more: [Mark]) {
@@ -38,6 +46,27 @@ pub fn erase(unwanted: [Mark]) {
   change_to(next)
 }
 
-pub fn step_back() { @history.undo(edit @current) }
+// Colors a piece's creature, or washes it if that's its color already.
+pub fn color(piece: Piece, chosen: Paint) {
+  creature = paint.around(@joints, piece)
+  var next = copy @current
+  next.wash(creature)
+  if @current.paint_on(creature) != chosen and not next.color(Touch { piece, paint: chosen }) {
+    toasts.show("The floor can't hold more colors. Wash a creature first.", kind: :warning)
+  }
 
-pub fn step_forward() { @history.redo(edit @current) }
+  change_to(next)
+  @remark = describe.creature(creature, @drawn, @joints)
+}
+
+pub fn dismiss_remark() { @remark = none }
+
+pub fn step_back() {
+  @history.undo(edit @current)
+  dismiss_remark()
+}
+
+pub fn step_forward() {
+  @history.redo(edit @current)
+  dismiss_remark()
+}

@@ -2,6 +2,7 @@
 import ./drawing
 import ./rules/design
 import ./rules/marks { Brush, Ink, Mark }
+import ./rules/paint { Paint }
 import ./rules/picking
 import ./rules/plane { Vec }
 import ./rules/runs { Run }
@@ -11,6 +12,7 @@ import ./rules/tile { Kind }
 pub table Tool | label: Str | key: Str | brush: Brush? | hint: Str {
   lizard       | "Lizard"   | "z"      | :lizard       | "Drag from tail to head to draw a lizard. Touch one to color it."
   line         | "Line"     | "l"      | :line         | "Drag anywhere to draw a line. Touch one to color it."
+  color        | "Color"    | "c"      | none          | "Touch a line to color its whole shape. Touch it again to wash it."
   erase        | "Erase"    | "e"      | none          | "Touch a mark or rub over it, and it leaves every tile."
   move         | "Move"     | "m"      | none          | "Drag to cross the floor. Scroll or pinch to zoom."
 }
@@ -23,7 +25,8 @@ type Stroke = drawing(Pen) | rubbing(List<Mark>)
 data Sketch { surface: Surface, path: List<Vec>, stroke: Stroke }
 
 pub var tool = Tool.lizard
-pub var ink = Ink.moss
+pub var ink = Ink.bone
+pub var pot = Paint.coral
 
 var sketch: Sketch? = none
 
@@ -43,9 +46,19 @@ pub live draft_shown = @draft[..min(@draft.size, design.most_marks - drawing.dra
 // The marks that it would erase.
 pub live rubbed = if @sketch?.stroke is some(:rubbing(found)) { found } else { List<Mark>() }
 
-pub fn pick(chosen: Tool) { @tool = chosen }
+pub fn pick(chosen: Tool) {
+  @tool = chosen
+  drawing.dismiss_remark()
+}
+
+pub live makes_strokes = @tool.brush is not none or @tool == :erase
 
 pub fn dip(chosen: Ink) { @ink = chosen }
+
+pub fn load(chosen: Paint) {
+  @pot = chosen
+  if @tool == :erase { pick(:color) }
+}
 
 // How far the pen is pulled, which is about a fingertip at this many pixels for each unit.
 fn reach_at(scale: F64) -> Int { (18.0 / scale).to_int_clamped(low: 50, high: 160) }
@@ -91,7 +104,12 @@ pub fn finish() {
 
 pub fn abandon() { @sketch = none }
 
-pub fn erase_at(kind: Kind, spot: Vec, scale: F64) {
-  index = picking.mark_near(drawing.drawn, kind, spot, F64(reach_at(scale))) else return
-  drawing.erase([drawing.drawn[index]])
+// A touch erases a mark with the eraser, and colors its creature with any other tool.
+pub fn touch_floor(spot: Vec, scale: F64) {
+  piece = picking.piece_on_floor(drawing.drawn, spot, F64(reach_at(scale))) else return
+  if @tool == :erase {
+    drawing.erase([drawing.drawn[piece.mark]])
+  } else {
+    drawing.color(piece, @pot)
+  }
 }

@@ -1,6 +1,6 @@
 import test_tabs { css, open_tab }
 import ./helpers {
-  begin_stroke, draw_stroke, line_ends, mark_counts, pixel, point_at_floor, the_floor, touch_floor,
+  begin_stroke, draw_stroke, line_ends, mark_counts, pixel, point_at_floor, the_floor, tap_floor,
 }
 
 with test_tabs
@@ -36,7 +36,7 @@ test "the eraser takes a mark off every tile, by a touch or a rub" {
   tab = open_tab("/")
   draw_stroke(tab)
   tab.click("Erase")
-  touch_floor(tab, 750.0, 400.0)
+  tap_floor(tab, 750.0, 400.0)
   expect mark_counts(tab) == (4, 2)
 
   point_at_floor(tab, 900.0, -40.0)

@@ -25,7 +25,7 @@ pub fn point_at_floor(tab: BrowserTab, x: F64, y: F64) {
   tab.point_at(the_floor, across, down)
 }
 
-pub fn touch_floor(tab: BrowserTab, x: F64, y: F64) {
+pub fn tap_floor(tab: BrowserTab, x: F64, y: F64) {
   point_at_floor(tab, x, y)
   tab.pointer_down()
   tab.pointer_up()

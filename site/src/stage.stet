@@ -2,11 +2,11 @@
 import browser
 import extra/gestures
 import ./artwork { Stamps }
+import ./coats { Coats }
 import ./hand
 import ./picture/ground
 import ./picture/paths
-import ./rules/plane { Vec, vec }
-import ./rules/runs
+import ./rules/plane { vec }
 import ./viewport
 
 fn measure(element: HTMLElement) {
@@ -20,7 +20,7 @@ var pointers = gestures.Pointers.new()
 fn press(event: PointerEvent) {
   @pointers.press(event)
   hand.abandon()
-  if @pointers.count() == 1 and event.button == 0 and hand.tool != :move {
+  if @pointers.count() == 1 and event.button == 0 and hand.makes_strokes {
     hand.begin(:floor, viewport.spot_under(event), viewport.eye.scale())
   }
 }
@@ -37,16 +37,9 @@ fn move(event: PointerEvent) {
 fn lift(event: PointerEvent) {
   if @pointers.lift(event) and event.button == 0 {
     hand.abandon()
-    touch(viewport.spot_under(event))
+    hand.touch_floor(viewport.spot_under(event), viewport.eye.scale())
   } else if hand.is_sketching_on(:floor) {
     hand.finish()
-  }
-}
-
-fn touch(spot: Vec) {
-  tile = runs.tile_under(spot) else return
-  if hand.tool == :erase {
-    hand.erase_at(tile.kind, plane.to_tile(tile, spot), viewport.eye.scale())
   }
 }
 
@@ -75,6 +68,7 @@ pub view Stage() {
     <Sheet>
       <Ground/>
       <Stamps name="marks" tiles={viewport.tiles} origin={viewport.origin}/>
+      <Coats/>
     </Sheet>
 
     // The stroke has a sheet of its own, so that the floor under it isn't painted again at each

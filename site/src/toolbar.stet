@@ -3,10 +3,13 @@ import icons { Icon }
 import ./drawing
 import ./hand { Tool }
 import ./rules/marks { Ink }
+import ./rules/paint { Paint }
 
 pub view Toolbar() {
   <div class="dock">
-    <p class="hint" role="status">{hand.tool.hint}</p>
+    <p class="hint" class.remark={drawing.remark is not none} role="status">
+      {drawing.remark else hand.tool.hint}
+    </p>
     <div class="tray">
       <div class="tools" role="group" aria-label="Tools">
         for tool in Tool.all {
@@ -16,16 +19,7 @@ pub view Toolbar() {
           </button>
         }
       </div>
-      <div class="swatches" role="group" aria-label="Inks">
-        for ink in Ink.all {
-          <Swatch
-            label={ink.label}
-            color={ink.color}
-            is_chosen={hand.ink == ink}
-            on.click={hand.dip(ink)}
-          />
-        }
-      </div>
+      if hand.tool.brush is not none { <Inks/> } else { <Paints/> }
       <div class="steps">
         <button
           class="ghost icon"
@@ -50,10 +44,37 @@ pub view Toolbar() {
   </div>
 }
 
+view Inks() {
+  <div class="swatches" role="group" aria-label="Inks">
+    for ink in Ink.all {
+      <Swatch
+        label={ink.label}
+        color={ink.color}
+        is_chosen={hand.ink == ink}
+        on.click={hand.dip(ink)}
+      />
+    }
+  </div>
+}
+
+view Paints() {
+  <div class="swatches" role="group" aria-label="Paints">
+    for pot in Paint.all {
+      <Swatch
+        label={pot.label}
+        color={pot.color}
+        is_chosen={hand.pot == pot}
+        on.click={hand.load(pot)}
+      />
+    }
+  </div>
+}
+
 view ToolIcon(tool: Tool) {
   match tool {
     :lizard => <Icon name={icons.worm}/>
     :line => <Icon name={icons.pen_line}/>
+    :color => <Icon name={icons.paint_bucket}/>
     :erase => <Icon name={icons.eraser}/>
     :move => <Icon name={icons.hand}/>
   }

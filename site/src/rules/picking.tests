@@ -1,5 +1,6 @@
 import ./grid { Point }
 import ./plane { vec }
+import ./tile { Kind }
 
 fn across(kind: Kind, y: Int) -> Mark {
   Mark {
@@ -13,9 +14,9 @@ fn across(kind: Kind, y: Int) -> Mark {
 const drawn = [across(:thick, 200), across(:thick, 400), across(:thin, 300), across(:thick, 410)]
 
 test "the nearest mark of the tile's own kind is picked, or the top one of two" {
-  expect mark_near(drawn, :thick, vec(600.0, 290.0), 100.0) == 0
-  expect mark_near(drawn, :thick, vec(600.0, 290.0), 50.0) is none
-  expect mark_near(drawn, :thick, vec(600.0, 400.0), 50.0) == 3
+  expect piece_near(drawn, [Tile { kind: :thick }], vec(600.0, 290.0), 100.0)?.mark == 0
+  expect piece_near(drawn, [Tile { kind: :thick }], vec(600.0, 290.0), 50.0)?.mark is none
+  expect piece_near(drawn, [Tile { kind: :thick }], vec(600.0, 400.0), 50.0)?.mark == 3
 }
 
 test "a stroke passes over the marks that it crosses" {

@@ -1,0 +1,46 @@
+// The paint on the floor's creatures.
+import ./drawing
+import ./picture/paths
+import ./rules/creatures { Piece }
+import ./rules/paint { Paint }
+import ./viewport
+
+pub view Coats() {
+  live paints_in_use =
+    Paint.all.filter(pot => drawing.current.touches.any(touch => touch.paint == pot))
+
+  <defs>
+    for pot in @paints_in_use { <PaintedMarks pot={pot}/> }
+  </defs>
+  for i, touch in drawing.current.touches key i {
+    <TouchedCreature start={touch.piece} pot={touch.paint}/>
+  }
+}
+
+// Each mark once more, in one color of paint.
+view PaintedMarks(pot: Paint) {
+  for i in 0..drawing.drawn.size {
+    <marker id="paint-{Int(pot)}-{i}" markerUnits="userSpaceOnUse" overflow="visible">
+      <use href="#marks-{i}" color={pot.color}/>
+    </marker>
+  }
+}
+
+// This is a view of its own so that a creature is traced again only when the marks change.
+view TouchedCreature(start: Piece, pot: Paint) {
+  live known = paint.around(drawing.joints, start)
+
+  <PaintedPieces pot={pot} pieces={paint.showing(drawing.joints, start, @known, viewport.sheet)}/>
+}
+
+view PaintedPieces(pot: Paint, pieces: [Piece]) {
+  <g class="coat {pot.name}">
+    for piece in pieces key piece {
+      <path
+        d="M0 0h1"
+        marker-start="url(#paint-{Int(pot)}-{piece.mark})"
+        transform={paths.placement(piece.tile, viewport.origin)}
+      />
+    }
+  </g>
+}

@@ -1,0 +1,61 @@
+import test_tabs { BrowserTab, css, open_tab }
+import ./helpers { drag, point_at_floor, tap_floor }
+
+with test_tabs
+
+fn painted(tab: BrowserTab, color: Str) -> Int { tab.count(css(".coat.{color} > path")) }
+
+fn remark(tab: BrowserTab) -> Text { tab.texts(css(".hint"))[0] }
+
+// Draws an arc round the middle, from edge to edge of one tile, which makes a ring of five.
+fn draw_ring(tab: BrowserTab) {
+  tab.click("Line")
+  point_at_floor(tab, 250.0, 0.0)
+  tab.pointer_down()
+  point_at_floor(tab, 202.0, 147.0)
+  point_at_floor(tab, 77.0, 238.0)
+  tab.pointer_up()
+}
+
+test "touching a line colors its whole ring, and touching it again washes it" {
+  tab = open_tab("/")
+  draw_ring(tab)
+  tab.click("Color")
+  tab.click("Lime")
+  tap_floor(tab, -250.0, 0.0)
+  expect painted(tab, "lime") == 5 and remark(tab) == "A ring of 5 pieces."
+  tap_floor(tab, 0.0, 250.0)
+  expect painted(tab, "lime") == 0
+}
+
+test "another color replaces the first, and Undo brings that back" {
+  tab = open_tab("/")
+  draw_ring(tab)
+  tab.click("Color")
+  tab.click("Lime")
+  tap_floor(tab, -250.0, 0.0)
+  before = painted(tab, "violet")
+  tab.click("Violet")
+  tap_floor(tab, 0.0, 250.0)
+  expect (painted(tab, "lime"), painted(tab, "violet")) == (0, before + 5)
+  tab.click("Undo")
+  expect (painted(tab, "lime"), painted(tab, "violet")) == (5, before)
+}
+
+test "a touch on bare floor changes nothing" {
+  tab = open_tab("/")
+  tap_floor(tab, 0.0, 0.0)
+  expect tab.is_disabled("Undo")
+}
+
+test "a color is still there after panning away and back" {
+  tab = open_tab("/")
+  draw_ring(tab)
+  tab.click("Color")
+  tab.click("Lime")
+  tap_floor(tab, -250.0, 0.0)
+  for _ in 0..3 { drag(tab, (800.0, 600.0), (100.0, 200.0)) }
+  expect painted(tab, "lime") == 0
+  for _ in 0..3 { drag(tab, (100.0, 200.0), (800.0, 600.0)) }
+  expect painted(tab, "lime") == 5
+}
