@@ -7,12 +7,14 @@
   --panel: #0b1c22;
   --edge: #21414a;
   --gold: #ffc94d;
+  --single: #ffa463;
+  --double: #6fc7ff;
   --font-heading: "Iowan Old Style", "Palatino Linotype", Palatino, Georgia, serif;
 }
 
 body { margin: 0; background: var(--deep) }
 
-.app { position: fixed; inset: 0; display: grid }
+.app { position: fixed; inset: 0; display: grid; grid-template: 100% / 372px 1fr }
 .workspace { position: relative; display: grid; min-width: 0 }
 
 /* The floor */
@@ -41,3 +43,30 @@ marker { stroke-linecap: round; stroke-linejoin: round }
 
 .swatch { width: 30px; height: 30px; padding: 3px; border: 2px solid transparent; border-radius: 50%; background: currentColor content-box }
 .swatch[aria-pressed="true"] { border-color: currentColor }
+
+/* The column with the two tiles */
+
+.panel { display: flex; flex-direction: column; gap: 18px; padding: 20px; overflow-y: auto; background: var(--panel); border-right: 1px solid var(--edge) }
+.panel h1 { margin: 0 0 6px; font-size: 1.55rem; line-height: 1.15; color: #fff6dc }
+.panel h2 { margin: 0 0 8px; font-size: 1.05rem; color: #fff6dc }
+.panel p { margin: 0; font-size: 0.875rem; color: var(--muted-foreground) }
+
+.large-tile { display: block; width: 100%; touch-action: none; user-select: none; cursor: crosshair }
+.edge-label { font-size: 74px; fill: var(--muted-foreground) }
+.edge-label .letter { font-size: 104px; font-weight: 700; fill: currentColor }
+
+.single { color: var(--single) }
+.double { color: var(--double) }
+.edge { fill: none; stroke: currentColor; stroke-width: 12; stroke-linecap: round; stroke-linejoin: round }
+.edge.picked { stroke-width: 28 }
+.meeting .edge { stroke-width: 44 }
+.open-gate { fill: var(--deep); stroke: #fff6dc; stroke-width: 16 }
+.pulled { fill: var(--gold); stroke: var(--deep); stroke-width: 16 }
+
+.meetings { display: grid; grid-template-columns: repeat(4, 1fr); gap: 6px }
+.meeting { display: grid; justify-items: center; gap: 0; padding: 2px 2px 4px; border: 1px solid var(--edge); border-radius: 10px; font-size: 0.75rem }
+.meeting svg { width: 100%; height: auto }
+.meeting:hover { background: #ffffff0d }
+.meeting[aria-pressed="true"] { border-color: var(--gold); color: var(--gold) }
+.outlined { stroke: #3b6570; stroke-width: 24; stroke-linejoin: round }
+.panel .never { align-self: center; padding: 2px; font-size: 0.75rem; line-height: 1.3; text-align: center }

@@ -3,6 +3,7 @@ import widgets/tooltips
 import ./artwork { Artwork }
 import ./drawing
 import ./hand
+import ./panel { Panel }
 import ./stage { Stage }
 import ./toolbar { Toolbar }
 
@@ -10,6 +11,7 @@ view Page() {
   <main class="app dark">
     <Artwork name="marks" drawn={drawing.drawn} fading={hand.rubbed}/>
     <Artwork name="draft" drawn={hand.draft_shown}/>
+    <Panel/>
     <section class="workspace" aria-label="Floor and tools">
       <Stage/>
       <Toolbar/>

@@ -54,8 +54,8 @@ test "a color is still there after panning away and back" {
   tab.click("Color")
   tab.click("Lime")
   tap_floor(tab, -250.0, 0.0)
-  for _ in 0..3 { drag(tab, (800.0, 600.0), (100.0, 200.0)) }
+  for _ in 0..3 { drag(tab, (700.0, 600.0), (100.0, 200.0)) }
   expect painted(tab, "lime") == 0
-  for _ in 0..3 { drag(tab, (100.0, 200.0), (800.0, 600.0)) }
+  for _ in 0..3 { drag(tab, (100.0, 200.0), (700.0, 600.0)) }
   expect painted(tab, "lime") == 5
 }

@@ -7,7 +7,7 @@ import ./rules/picking
 import ./rules/plane { Vec }
 import ./rules/runs { Run }
 import ./rules/stroke { Pen }
-import ./rules/tile { Kind }
+import ./rules/tile { Kind, Tile }
 
 pub table Tool | label: Str | key: Str | brush: Brush? | hint: Str {
   lizard       | "Lizard"   | "z"      | :lizard       | "Drag from tail to head to draw a lizard. Touch one to color it."
@@ -112,4 +112,11 @@ pub fn touch_floor(spot: Vec, scale: F64) {
   } else {
     drawing.color(piece, @pot)
   }
+}
+
+// A tile by itself has no creatures to color, so only the eraser does anything.
+pub fn touch_lone_tile(kind: Kind, spot: Vec, scale: F64) {
+  abandon()
+  piece = picking.piece_near(drawing.drawn, [Tile { kind }], spot, F64(reach_at(scale))) else return
+  if @tool == :erase { drawing.erase([drawing.drawn[piece.mark]]) }
 }

@@ -3,6 +3,7 @@ import browser
 import extra/gestures
 import ./artwork { Stamps }
 import ./coats { Coats }
+import ./guides { GuideMarkers, MeetingsOnFloor }
 import ./hand
 import ./picture/ground
 import ./picture/paths
@@ -73,7 +74,12 @@ pub view Stage() {
 
     // The stroke has a sheet of its own, so that the floor under it isn't painted again at each
     // move.
-    <Sheet><Stamps name="draft" tiles={viewport.tiles} origin={viewport.origin}/></Sheet>
+    <Sheet>
+      <GuideMarkers/>
+      <Stamps name="draft" tiles={viewport.tiles} origin={viewport.origin}/>
+      <Stamps name="guides" tiles={viewport.tiles} origin={viewport.origin}/>
+      <g class="meetings-on-floor"><MeetingsOnFloor/></g>
+    </Sheet>
   </div>
 }
 

@@ -7,8 +7,8 @@ test "panning away and back shows the same floor" {
   tab = open_tab("/")
   tab.click("Move")
   before = ground_drawn(tab)
-  for _ in 0..4 { drag(tab, (800.0, 600.0), (100.0, 200.0)) }
+  for _ in 0..4 { drag(tab, (700.0, 600.0), (100.0, 200.0)) }
   expect ground_drawn(tab) != before
-  for _ in 0..4 { drag(tab, (100.0, 200.0), (800.0, 600.0)) }
+  for _ in 0..4 { drag(tab, (100.0, 200.0), (700.0, 600.0)) }
   expect ground_drawn(tab) == before
 }

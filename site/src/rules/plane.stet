@@ -36,3 +36,5 @@ pub fn distance_to_segment(spot: Vec, from: Vec, to: Vec) -> F64 {
   share = (spot - from).dot(span) / max(span.length_squared(), 1e-9)
   (spot - from.mix(to, share.clamp(0.0, 1.0))).length()
 }
+
+pub fn middle_of(tile: Tile) -> Vec { of(tile.anchor).mix(of(tile.corners()[2]), 0.5) }

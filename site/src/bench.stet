@@ -1,0 +1,100 @@
+// The two tiles by themselves, large enough to draw on with care.
+import extra/gestures
+import ./artwork { Stamps }
+import ./guides { Arrows, MatchingPoints }
+import ./hand { Surface }
+import ./picture/ground
+import ./picture/paths
+import ./rules/edges { Edge }
+import ./rules/marks { Gate }
+import ./rules/plane { Vec, vec }
+import ./rules/tile { Kind, Tile }
+
+const width = 2100.0
+
+// Each tile is turned by `degrees` to lie along its long diagonal.
+data Pose { degrees: F64, height: F64 }
+
+table pose_of(kind: Kind) -> Pose {
+  :thick => Pose { degrees: -36.0, height: 1290.0 }
+  :thin  => Pose { degrees: 18.0, height: 900.0 }
+}
+
+fn middle_of(kind: Kind) -> Vec { plane.middle_of(Tile { kind }) }
+
+fn spot_under(event: PointerEvent, kind: Kind) -> Vec {
+  from_middle =
+    vec(event.x - event.width / 2.0, event.y - event.height / 2.0) * (width / event.width)
+  middle_of(kind) + plane.rotated(from_middle, -pose_of(kind).degrees)
+}
+
+pub view LargeTile(kind: Kind) {
+  var pointers = gestures.Pointers.new()
+  live surface = Surface.lone_tile(kind)
+
+  fn press(event: PointerEvent) {
+    @pointers.press(event)
+    hand.abandon()
+    if @pointers.count() > 1 or event.button != 0 { return }
+    if not hand.makes_strokes { hand.pick(:lizard) }
+    hand.begin(@surface, spot_under(event, kind), event.width / width)
+  }
+
+  fn lift(event: PointerEvent) {
+    is_tap = @pointers.lift(event)
+    if not hand.is_sketching_on(@surface) { return }
+    if is_tap {
+      hand.touch_lone_tile(kind, spot_under(event, kind), event.width / width)
+    } else {
+      hand.finish()
+    }
+  }
+
+  (pose, middle) = (pose_of(kind), middle_of(kind))
+
+  <svg
+    class="large-tile"
+    role="img"
+    aria-label="The {kind.name} tile"
+    viewBox="{-width / 2.0} {-pose.height / 2.0} {width} {pose.height}"
+    on.pointerdown={press(event)}
+    on.pointermove={
+      if @pointers.move(event) is not none and hand.is_sketching_on(@surface) {
+        hand.extend(spot_under(event, kind))
+      }
+    }
+    on.pointerup={lift(event)}
+    on.pointercancel={
+      @pointers.cancel(event)
+      hand.abandon()
+    }
+  >
+    <g transform="rotate({pose.degrees}) translate({-middle.x} {-middle.y})">
+      <path d={paths.outline(Tile { kind })} fill={ground.shades(kind)[0]}/>
+      <Arrows kind={kind}/>
+      <Stamps name="marks" tiles={[Tile { kind }]}/>
+      <Stamps name="draft" tiles={[Tile { kind }]}/>
+      <MatchingPoints kind={kind}/>
+    </g>
+    for edge in edges.edges_of(kind) { <EdgeLabel edge={edge}/> }
+  </svg>
+}
+
+view EdgeLabel(edge: Edge) {
+  middle = plane.rotated(
+    Gate { edge, along: 500 }.spot() - middle_of(edge.kind),
+    pose_of(edge.kind).degrees,
+  )
+  (x, y) = (middle.x.sign() * 1010.0, middle.y.sign() * (pose_of(edge.kind).height / 2.0 - 130.0))
+  partners = edges.partners(edge).map(other => other.letter).join(" or ")
+
+  <text
+    class="edge-label {edge.arrow.name}"
+    x={x}
+    y={y + 30.0}
+    text-anchor={if x < 0.0 { "start" } else { "end" }}
+  >
+    <tspan class="letter">{edge.letter}</tspan>
+    " meets {partners}"
+  </text>
+}

@@ -1,0 +1,68 @@
+import test_tabs { BrowserTab, css, open_tab, role }
+import ./helpers { line_ends, mark_counts }
+
+with test_tabs
+
+// These points are in the picture, whose origin is the tile's middle.
+fn stroke_on(tab: BrowserTab, target: Str, from: (F64, F64), to: (F64, F64)) {
+  tab.point_at(role(:img, target), from.0, from.1)
+  tab.pointer_down()
+  tab.point_at(role(:img, target), to.0, to.1)
+  tab.pointer_up()
+}
+
+fn rings_on(tab: BrowserTab, kind: Str) -> Int {
+  tab.count(css("[aria-label='The {kind} tile'] .open-gate"))
+}
+
+test "each edge says which edges it meets" {
+  tab = open_tab("/")
+  expect tab.texts(css(".edge-label")) == [
+    "A meets D or E", "B meets C or G", "C meets B or F", "D meets A or H",
+    "E meets A", "F meets C or G", "G meets B or F", "H meets D",
+  ]
+}
+
+test "an end on E opens a matching point on A, and a stroke near that is pulled to it" {
+  tab = open_tab("/")
+  tab.click("Line")
+  expect (rings_on(tab, "thick"), rings_on(tab, "thin")) == (0, 0)
+
+  // This goes straight up through the point that's a fifth of the way along E.
+  stroke_on(tab, "The thin tile", (761.0, 0.0), (761.0, -250.0))
+  expect mark_counts(tab) == (3, 3)
+  expect (rings_on(tab, "thick"), rings_on(tab, "thin")) == (1, 0)
+  along = tab.attribute(css("[aria-label='The thick tile'] .open-gate"), "cx") else ""
+  expect (along.to_float() else 0.0).is_near(200.0, 8.0)
+
+  // This crosses A at about 270.
+  stroke_on(tab, "The thick tile", (-450.0, 30.0), (-690.0, -300.0))
+  expect line_ends(tab, 6).1 == "{along} 0"
+}
+
+test "a touch with the eraser takes a mark off a large tile" {
+  tab = open_tab("/")
+  stroke_on(tab, "The thick tile", (-700.0, 0.0), (-500.0, 0.0))
+  expect mark_counts(tab) == (4, 2)
+  tab.click("Erase")
+  stroke_on(tab, "The thick tile", (-650.0, 0.0), (-650.0, 0.0))
+  expect mark_counts(tab) == (3, 2)
+}
+
+test "a stroke that misses the tile makes no mark and no step" {
+  tab = open_tab("/")
+  stroke_on(tab, "The thin tile", (-1000.0, 300.0), (-700.0, 400.0))
+  expect tab.is_disabled("Undo")
+}
+
+test "picking a pair lights it on the floor, until it's picked again" {
+  tab = open_tab("/")
+  tab.click("Show where A meets D")
+  lit = tab.count(css(".meetings-on-floor path"))
+  expect tab.count(css(".meetings-on-floor path[transform^='translate(0 0)']")) == 5
+  tab.click("Show where A meets E")
+  expect tab.count(css(".meetings-on-floor path")) > lit
+  expect tab.count(css(".meetings-on-floor path[transform^='translate(0 0)']")) == 0
+  tab.click("Show where A meets E")
+  expect tab.count(css(".meetings-on-floor path")) == 0
+}

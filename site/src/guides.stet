@@ -1,0 +1,65 @@
+// Shows which edges can meet, and the points that a loose end will be pulled to.
+import ./drawing
+import ./hand
+import ./picture/arrows
+import ./picture/paths
+import ./rules/edges { Edge }
+import ./rules/snap
+import ./rules/tile { Kind }
+import ./viewport
+
+// The pair of edges that's picked out, on the two tiles and all over the floor.
+pub var meeting: (Edge, Edge)? = none
+
+pub fn toggle_meeting(pair: (Edge, Edge)) {
+  @meeting = if @meeting == pair { none } else { pair }
+}
+
+pub fn is_picked(edge: Edge) -> Bool { @meeting is some((one, other)) and [one, other].has(edge) }
+
+// The ends of the stroke that have been pulled to meet an earlier mark.
+live pulled = hand.draft_shown
+  .flat_map(mark => mark.gates())
+  .filter(gate => snap.pull(drawing.drawn, gate, 0) is not none)
+
+pub view Arrows(kind: Kind) {
+  for edge in edges.edges_of(kind) {
+    <path class="edge {edge.arrow.name}" class.picked={is_picked(edge)} d={arrows.path(edge)}/>
+  }
+}
+
+pub view MatchingPoints(kind: Kind) {
+  for gate in drawing.open_gates key gate {
+    if gate.edge.kind != kind { continue }
+    <circle class="open-gate" cx={gate.spot().x} cy={gate.spot().y} r="46"/>
+  }
+
+  for i, gate in @pulled key i {
+    if gate.edge.kind != kind { continue }
+    <circle class="pulled" cx={gate.spot().x} cy={gate.spot().y} r="46"/>
+  }
+}
+
+pub view GuideMarkers() {
+  <defs>
+    for kind in Kind.all {
+      <marker id="guides-{kind.name}" markerUnits="userSpaceOnUse" overflow="visible">
+        if hand.tool.brush is not none { <MatchingPoints kind={kind}/> }
+      </marker>
+    }
+  </defs>
+}
+
+// Lights up every place in view where the picked edges meet.
+pub view MeetingsOnFloor() {
+  (edge, other) = @meeting else return
+
+  for tile in viewport.tiles key tile {
+    if tile.kind != edge.kind or edges.neighbor(tile, edge)?.1 != other { continue }
+    <path
+      class="edge picked {edge.arrow.name}"
+      d={arrows.path(edge)}
+      transform={paths.placement(tile, viewport.origin)}
+    />
+  }
+}
