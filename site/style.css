@@ -70,3 +70,5 @@ marker { stroke-linecap: round; stroke-linejoin: round }
 .meeting[aria-pressed="true"] { border-color: var(--gold); color: var(--gold) }
 .outlined { stroke: #3b6570; stroke-width: 24; stroke-linejoin: round }
 .panel .never { align-self: center; padding: 2px; font-size: 0.75rem; line-height: 1.3; text-align: center }
+
+.loose-ends { display: flex; align-items: center; justify-content: space-between; gap: 8px; margin-top: 8px }

@@ -66,3 +66,17 @@ test "picking a pair lights it on the floor, until it's picked again" {
   tab.click("Show where A meets E")
   expect tab.count(css(".meetings-on-floor path")) == 0
 }
+
+test "Join them up closes every matching point, as one step" {
+  tab = open_tab("/")
+  expect tab.is_visible("There are no loose ends.") and tab.is_disabled("Join them up")
+  tab.click("Line")
+  stroke_on(tab, "The thin tile", (761.0, 0.0), (761.0, -250.0))
+  expect tab.is_visible("Loose ends wait at 1 point.")
+  tab.click("Join them up")
+
+  // The thick tile gets a line from A to D, and the thin one a stub on H.
+  expect mark_counts(tab) == (4, 4) and tab.count(css(".open-gate")) == 0
+  tab.click("Undo")
+  expect mark_counts(tab) == (3, 3)
+}

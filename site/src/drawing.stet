@@ -4,6 +4,7 @@ import widgets/toasts
 import ./rules/creatures { Joints, Piece }
 import ./rules/describe
 import ./rules/design { Design }
+import ./rules/joining
 import ./rules/marks { Mark }
 import ./rules/paint { Paint, Touch }
 import ./rules/patterns
@@ -35,6 +36,8 @@ pub fn add(more: [Mark]) {
 
   change_to(next)
 }
+
+pub fn join_loose_ends() { add(joining.missing_marks(@drawn)) }
 
 // Marks are named by value, since an Undo in the middle of a stroke may have moved them.
 pub fn erase(unwanted: [Mark]) {

@@ -1,5 +1,6 @@
 // The column beside the floor.
 import ./bench { LargeTile }
+import ./drawing
 import ./meetings { Meetings }
 
 pub view Panel() {
@@ -13,10 +14,28 @@ pub view Panel() {
     <section aria-label="Draw on a tile">
       <LargeTile kind={:thick}/>
       <LargeTile kind={:thin}/>
+      <LooseEnds/>
     </section>
     <section>
       <h2>"Edges that meet"</h2>
       <Meetings/>
     </section>
   </aside>
+}
+
+view LooseEnds() {
+  live count = drawing.open_gates.size
+
+  <div class="loose-ends">
+    <p>
+      if drawing.drawn.is_empty() {
+        "The tiles are bare."
+      } else if @count == 0 {
+        "There are no loose ends."
+      } else {
+        "Loose ends wait at {@count.with_noun("point", "points")}."
+      }
+    </p>
+    <button class="small" class.primary={@count > 0} disabled={@count == 0} on.click={drawing.join_loose_ends()}>"Join them up"</button>
+  </div>
 }
