@@ -72,3 +72,11 @@ marker { stroke-linecap: round; stroke-linejoin: round }
 .panel .never { align-self: center; padding: 2px; font-size: 0.75rem; line-height: 1.3; text-align: center }
 
 .loose-ends { display: flex; align-items: center; justify-content: space-between; gap: 8px; margin-top: 8px }
+
+/* The menus along the top of the floor */
+
+.top-bar { position: absolute; inset: 12px 12px auto; display: flex; justify-content: space-between; align-items: start; gap: 8px; pointer-events: none }
+.top-bar .tray { gap: 2px; padding: 4px; border-radius: 12px }
+.top-bar [aria-pressed="true"] { background: var(--gold); color: var(--deep) }
+.choice { display: grid; text-align: start }
+.choice small { color: var(--muted-foreground) }

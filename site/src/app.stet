@@ -6,6 +6,7 @@ import ./hand
 import ./panel { Panel }
 import ./stage { Stage }
 import ./toolbar { Toolbar }
+import ./top_bar { TopBar }
 
 view Page() {
   <main class="app dark">
@@ -14,6 +15,7 @@ view Page() {
     <Panel/>
     <section class="workspace" aria-label="Floor and tools">
       <Stage/>
+      <TopBar/>
       <Toolbar/>
     </section>
     <toasts.ToastList/>

@@ -2,16 +2,25 @@
 import ./drawing
 import ./picture/paths
 import ./rules/creatures { Piece }
-import ./rules/paint { Paint }
+import ./rules/paint { Coat, Paint }
 import ./viewport
 
-pub view Coats() {
-  live paints_in_use =
-    Paint.all.filter(pot => drawing.current.touches.any(touch => touch.paint == pot))
+// Whether every creature is colored by its length, under any color that it's been given.
+pub var colors_all = false
 
+pub live by_length = if @colors_all {
+  paint.by_length(drawing.drawn, drawing.joints, viewport.tiles, viewport.sheet)
+} else {
+  List<Coat>()
+}
+
+pub fn toggle_colors() { @colors_all = not @colors_all }
+
+pub view Coats() {
   <defs>
-    for pot in @paints_in_use { <PaintedMarks pot={pot}/> }
+    for pot in Paint.all { <PaintedMarks pot={pot}/> }
   </defs>
+  for coat in @by_length key coat.paint { <PaintedPieces pot={coat.paint} pieces={coat.pieces}/> }
   for i, touch in drawing.current.touches key i {
     <TouchedCreature start={touch.piece} pot={touch.paint}/>
   }

@@ -9,6 +9,7 @@ fn remark(tab: BrowserTab) -> Text { tab.texts(css(".hint"))[0] }
 
 // Draws an arc round the middle, from edge to edge of one tile, which makes a ring of five.
 fn draw_ring(tab: BrowserTab) {
+  tab.click("Clear")
   tab.click("Line")
   point_at_floor(tab, 250.0, 0.0)
   tab.pointer_down()
@@ -34,12 +35,11 @@ test "another color replaces the first, and Undo brings that back" {
   tab.click("Color")
   tab.click("Lime")
   tap_floor(tab, -250.0, 0.0)
-  before = painted(tab, "violet")
   tab.click("Violet")
   tap_floor(tab, 0.0, 250.0)
-  expect (painted(tab, "lime"), painted(tab, "violet")) == (0, before + 5)
+  expect (painted(tab, "lime"), painted(tab, "violet")) == (0, 5)
   tab.click("Undo")
-  expect (painted(tab, "lime"), painted(tab, "violet")) == (5, before)
+  expect (painted(tab, "lime"), painted(tab, "violet")) == (5, 0)
 }
 
 test "a touch on bare floor changes nothing" {
@@ -58,4 +58,16 @@ test "a color is still there after panning away and back" {
   expect painted(tab, "lime") == 0
   for _ in 0..3 { drag(tab, (100.0, 200.0), (700.0, 600.0)) }
   expect painted(tab, "lime") == 5
+}
+
+test "Color all gives creatures of one length one color, and can be turned off" {
+  tab = open_tab("/")
+  tab.click("Patterns")
+  tab.click("Garlands")
+  tab.click("Color all")
+  in_middle = "path[transform^='translate(0 0)']"
+  expect tab.count(css(".coat.rose > {in_middle}[marker-start$='-0)']")) == 5
+  expect tab.count(css(".coat > path")) == 2 * tab.count(css(".stage .stamps.marks > path"))
+  tab.click("Color all")
+  expect tab.count(css(".coat > path")) == 0
 }

@@ -10,7 +10,7 @@ import ./rules/paint { Paint, Touch }
 import ./rules/patterns
 import ./rules/snap
 
-pub var current = Design.of(patterns.lizards())
+pub var current = patterns.opening
 pub var history = History<Design>.new(max_steps: 200)
 
 // What the creature that was just touched turned out to be.

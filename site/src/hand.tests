@@ -15,10 +15,11 @@ test "a stroke spreads as it's drawn, and stays when it ends" {
 
 test "a line is kept in its tile's own coordinates, in the chosen ink" {
   tab = open_tab("/")
+  tab.click("Clear")
   tab.click("Line")
   tab.click("Clay")
   draw_stroke(tab)
-  expect line_ends(tab, 6) == ("750 0", "750 500")
+  expect line_ends(tab, 1) == ("750 0", "750 500")
   expect tab.attribute(css("#marks-thick > g:last-child"), "color") == "#b3806a"
 }
 
@@ -34,17 +35,18 @@ test "a stroke is one step to undo and redo" {
 
 test "the eraser takes a mark off every tile, by a touch or a rub" {
   tab = open_tab("/")
+  tab.click("Clear")
   draw_stroke(tab)
   tab.click("Erase")
   tap_floor(tab, 750.0, 400.0)
-  expect mark_counts(tab) == (4, 2)
+  expect mark_counts(tab) == (1, 0)
 
   point_at_floor(tab, 900.0, -40.0)
   tab.pointer_down()
   point_at_floor(tab, 680.0, -40.0)
   expect tab.count(css(".fading")) == 1
   tab.pointer_up()
-  expect mark_counts(tab) == (3, 2)
+  expect mark_counts(tab) == (0, 0)
 }
 
 test "a stroke that's interrupted, or that becomes a pinch, leaves no mark" {

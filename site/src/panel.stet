@@ -36,6 +36,13 @@ view LooseEnds() {
         "Loose ends wait at {@count.with_noun("point", "points")}."
       }
     </p>
-    <button class="small" class.primary={@count > 0} disabled={@count == 0} on.click={drawing.join_loose_ends()}>"Join them up"</button>
+    <button
+      class="small"
+      class.primary={@count > 0}
+      disabled={@count == 0}
+      on.click={drawing.join_loose_ends()}
+    >
+      "Join them up"
+    </button>
   </div>
 }

@@ -1,6 +1,8 @@
 // Color that's laid over whole creatures.
 import ./creatures { Creature, Joints, Piece }
 import ./grid { Area }
+import ./marks { Mark }
+import ./tile { Tile }
 
 pub table Paint | label: Str | color: Literal {
   gold          | "Gold"     | "#ffc94d"
@@ -35,4 +37,35 @@ fn within(creature: Creature, area: Area) -> List<Piece> {
   }
 
   found
+}
+
+pub data Coat { paint: Paint, pieces: List<Piece> }
+
+// Creatures with more pieces than this all count as long, so none has to be followed far.
+const longest_counted = 200
+
+// Colors every creature on these tiles by its number of pieces, so that twins match.
+pub fn by_length(drawn: [Mark], joints: Joints, tiles: [Tile], area: Area) -> List<Coat> {
+  var coats = Paint.all.map(paint => Coat { paint, pieces: [] }), known = Map<Piece, Paint>()
+  for tile in tiles {
+    for i, mark in drawn {
+      if mark.kind != tile.kind { continue }
+      piece = Piece { tile, mark: i }
+      if not known.has(piece) {
+        creature = joints.trace(piece, area.grown(2 * grid.side), most_outside: longest_counted)
+        for other in creature.pieces { known[other] = paint_for(creature) }
+      }
+
+      coats[Int(known[piece])].pieces.push(piece)
+    }
+  }
+
+  coats
+}
+
+// Rings on this floor mostly come in fives, so the number of fives has a say as well.
+fn paint_for(creature: Creature) -> Paint {
+  size = creature.pieces.size
+  if not creature.is_whole or size > longest_counted { return :gold }
+  Paint.all[1 + (size + size / 5) % 5]
 }

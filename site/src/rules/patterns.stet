@@ -1,23 +1,113 @@
-// Ready-made pairs of tiles to begin from.
+// Ready-made pairs of tiles to begin from. None of them has a loose end.
+import random
+import ./creatures { Joints, Piece }
+import ./design { Design }
 import ./edges { Edge }
-import ./grid { Point }
-import ./marks { End, Gate, Mark }
+import ./floor
+import ./grid { Area, Point }
+import ./joining
+import ./marks { Along, Brush, Gate, Ink, Mark }
+import ./paint { Paint, Touch }
+import ./tile { Tile }
 
-fn gate(edge: Edge, along: marks.Along) -> End { :at_gate(Gate { edge, along }) }
+pub table Pattern | label: Str  | about: Str {
+  lizards         | "Lizards"   | "Hatchlings, rings and long bodies"
+  garlands        | "Garlands"  | "Rings within rings"
+  wanderers       | "Wanderers" | "Every one has a head and a tail"
+  ribbons         | "Ribbons"   | "Lines that never end"
+  lace            | "Lace"      | "Knots of every size"
+}
 
-fn inside(x: Int, y: Int) -> End { :inside(Point { x, y }) }
+pub fn marks_of(pattern: Pattern) -> List<Mark> {
+  match pattern {
+    :lizards => lizards()
+    :garlands => [
+      link(at(:a, 780), at(:d, 780), :lizard, :jade),
+      link(at(:h, 780), at(:e, 780), :lizard, :jade),
+      link(at(:c, 240), at(:b, 240), :line, :clay),
+      link(at(:g, 240), at(:f, 240), :line, :clay),
+    ]
+    :wanderers => [
+      link(at(:a, 500), at(:c, 500), :lizard, :moss),
+      link(at(:b, 500), at(:d, 500), :lizard, :moss),
+      link(at(:h, 500), at(:g, 500), :lizard, :moss),
+      head(at(:f, 500), Point { x: 90, y: 390 }, :moss),
+      tail(Point { x: -40, y: 120 }, at(:e, 500), :moss),
+    ]
+    :ribbons => [
+      link(at(:a, 720), at(:c, 280), :line, :slate),
+      link(at(:b, 280), at(:d, 720), :line, :slate),
+      link(at(:e, 720), at(:g, 280), :line, :slate),
+      link(at(:f, 280), at(:h, 720), :line, :slate),
+    ]
+    :lace => [
+      link(at(:a, 280), at(:d, 280), :line, :bone),
+      link(at(:a, 720), at(:c, 280), :line, :bone),
+      link(at(:d, 720), at(:b, 280), :line, :bone),
+      link(at(:c, 720), at(:b, 720), :line, :bone),
+      link(at(:e, 280), at(:f, 720), :line, :bone),
+      link(at(:h, 280), at(:g, 720), :line, :bone),
+      link(at(:e, 720), at(:h, 720), :line, :bone),
+      link(at(:f, 280), at(:g, 280), :line, :bone),
+    ]
+  }
+}
 
-pub fn lizards() -> List<Mark> {
+fn lizards() -> List<Mark> {
   [
-    Mark { kind: :thick, start: gate(:a, 500), finish: gate(:d, 500) },
-    Mark {
-      kind: :thick,
-      start: gate(:c, 500),
-      bends: [Point { x: 860, y: 720 }],
-      finish: inside(1130, 800),
-    },
-    Mark { kind: :thick, start: inside(700, 330), finish: gate(:b, 500) },
-    Mark { kind: :thin, start: gate(:g, 500), finish: gate(:f, 500) },
-    Mark { kind: :thin, start: gate(:h, 500), finish: gate(:e, 500) },
+    link(at(:a, 590), at(:d, 590), :lizard, :jade),
+    head(at(:c, 460), Point { x: 730, y: 450 }, :jade),
+    tail(Point { x: 800, y: 140 }, at(:b, 460), :jade),
+    link(at(:g, 460), at(:e, 590), :lizard, :jade),
+    link(at(:h, 590), at(:f, 460), :lizard, :jade),
   ]
+}
+
+// What a first visit shows: the lizards, with the ring in the middle and the longest ones round it
+// already colored.
+pub const opening = colored_lizards()
+
+fn colored_lizards() -> Design {
+  var made = Design.of(lizards())
+  joints = Joints.of(made.marks)
+  _ = made.color(Touch { piece: Piece { tile: Tile { kind: :thick }, mark: 0 }, paint: :gold })
+  for tile in floor.tiles_in(Area.around(Point {}, 3600)) {
+    piece = Piece { tile, mark: 1 }
+    if tile.kind == :thick and paint.around(joints, piece).pieces.size > 8 {
+      _ = made.color(Touch { piece, paint: Paint.all[1 + tile.turn / 2] })
+    }
+  }
+
+  made
+}
+
+// Puts a head on one edge and a tail on another, and lets the rest follow from those.
+pub fn surprise(seed: u64) -> List<Mark> {
+  var dice = random.new(seed)
+  ink = Ink.all[dice.below(Ink.all.size)]
+  neck = at(Edge.all[dice.below(Edge.all.size)], somewhere(edit dice))
+  others = Edge.all.filter(edge => edge.arrow != neck.edge.arrow)
+  tip = at(others[dice.below(others.size)], somewhere(edit dice))
+  begun = [
+    Mark { kind: neck.edge.kind, ink, start: :at_gate(neck), finish: joining.stub_from(neck) },
+    Mark { kind: tip.edge.kind, ink, start: joining.stub_from(tip), finish: :at_gate(tip) },
+  ]
+
+  begun + joining.missing_marks(begun)
+}
+
+fn somewhere(edit dice: random.Rng) -> Along { 300 + dice.below(400) }
+
+fn at(edge: Edge, along: Along) -> Gate { Gate { edge, along } }
+
+fn link(from: Gate, to: Gate, brush: Brush, ink: Ink) -> Mark {
+  Mark { kind: from.edge.kind, brush, ink, start: :at_gate(from), finish: :at_gate(to) }
+}
+
+fn head(neck: Gate, snout: Point, ink: Ink) -> Mark {
+  Mark { kind: neck.edge.kind, ink, start: :at_gate(neck), finish: :inside(snout) }
+}
+
+fn tail(tip: Point, root: Gate, ink: Ink) -> Mark {
+  Mark { kind: root.edge.kind, ink, start: :inside(tip), finish: :at_gate(root) }
 }

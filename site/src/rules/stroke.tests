@@ -65,8 +65,11 @@ test "any stroke makes a chain of marks, each of which meets the next" (
   stops: List<(i16, i16)>,
   brush: Brush,
 ) {
-  made =
-    on_floor(stops.map(((x, y)) => vec(F64(x), F64(y)) / 16.0), Pen { brush }, patterns.lizards())
+  made = on_floor(
+    stops.map(((x, y)) => vec(F64(x), F64(y)) / 16.0),
+    Pen { brush },
+    patterns.marks_of(:lizards),
+  )
   for i in 1..made.size {
     (:at_gate(exit), :at_gate(entry)) =
       (made[i - 1].finish, made[i].start) else panic("the chain is broken")

@@ -1,0 +1,62 @@
+// The buttons and menus along the top of the floor.
+import icons { Icon }
+import widgets/menus { Menu, MenuItem }
+import ./coats
+import ./drawing
+import ./rules/design { Design }
+import ./rules/patterns { Pattern }
+
+pub view TopBar() {
+  <div class="top-bar">
+    <div class="tray">
+      <PatternMenu/>
+      <button
+        class="ghost"
+        aria-label="Clear"
+        disabled={drawing.drawn.is_empty()}
+        on.click={drawing.change_to(Design())}
+      >
+        <Icon name={icons.trash_2}/>
+        <span>"Clear"</span>
+      </button>
+      <button
+        class="ghost"
+        aria-label="Color all"
+        data-tip="Color every creature by its length"
+        aria-pressed={coats.colors_all}
+        on.click={coats.toggle_colors()}
+      >
+        <Icon name={icons.palette}/>
+        <span>"Color all"</span>
+      </button>
+    </div>
+  </div>
+}
+
+view PatternMenu() {
+  <Menu class="ghost" aria-label="Patterns">
+    view label() {
+      <Icon name={icons.shapes}/>
+      <span>"Patterns"</span>
+    }
+
+    for pattern in Pattern.all {
+      <MenuItem
+        aria-label={pattern.label}
+        on.click={drawing.change_to(Design.of(patterns.marks_of(pattern)))}
+      >
+        <Choice label={pattern.label} about={pattern.about}/>
+      </MenuItem>
+    }
+    <MenuItem
+      aria-label="Surprise me"
+      on.click={drawing.change_to(Design.of(patterns.surprise(u64(Random.below(1_000_000_000)))))}
+    >
+      <Choice label="Surprise me" about="New lizards each time"/>
+    </MenuItem>
+  </Menu>
+}
+
+view Choice(label: Str, about: Str) {
+  <span class="choice">{label}<small>{about}</small></span>
+}
