@@ -1,17 +1,23 @@
 // The paint on the floor's creatures.
 import ./drawing
 import ./picture/paths
-import ./rules/creatures { Piece }
-import ./rules/paint { Coat, Paint }
+import ./rules/paint { Paint, Painted }
 import ./viewport
 
-// Whether every creature is colored by its length, under any color that it's been given.
+// Whether the creatures that haven't been touched are colored by their length.
 pub var colors_all = false
 
-pub live by_length = if @colors_all {
-  paint.by_length(drawing.drawn, drawing.joints, viewport.tiles, viewport.sheet)
-} else {
-  List<Coat>()
+live traced = paint.trace_all(drawing.joints, drawing.current.touches)
+
+pub live painted = painted_pieces()
+
+fn painted_pieces() -> List<Painted> {
+  var colors = paint.by_touch(drawing.joints, @traced, viewport.sheet)
+  if @colors_all {
+    paint.fill_by_length(drawing.drawn, drawing.joints, viewport.tiles, viewport.sheet, edit colors)
+  }
+
+  paint.in_order(drawing.drawn, viewport.tiles, colors)
 }
 
 pub fn toggle_colors() { @colors_all = not @colors_all }
@@ -20,10 +26,16 @@ pub view Coats() {
   <defs>
     for pot in Paint.all { <PaintedMarks pot={pot}/> }
   </defs>
-  for coat in @by_length key coat.paint { <PaintedPieces pot={coat.paint} pieces={coat.pieces}/> }
-  for i, touch in drawing.current.touches key i {
-    <TouchedCreature start={touch.piece} pot={touch.paint}/>
-  }
+  <g class="coats">
+    for one in @painted {
+      <path
+        class="{one.paint.name}"
+        d="M0 0h1"
+        marker-start="url(#paint-{Int(one.paint)}-{one.piece.mark})"
+        transform={paths.placement(one.piece.tile, viewport.origin)}
+      />
+    }
+  </g>
 }
 
 // Each mark once more, in one color of paint.
@@ -33,23 +45,4 @@ view PaintedMarks(pot: Paint) {
       <use href="#marks-{i}" color={pot.color}/>
     </marker>
   }
-}
-
-// This is a view of its own so that a creature is traced again only when the marks change.
-view TouchedCreature(start: Piece, pot: Paint) {
-  live known = paint.around(drawing.joints, start)
-
-  <PaintedPieces pot={pot} pieces={paint.showing(drawing.joints, start, @known, viewport.sheet)}/>
-}
-
-view PaintedPieces(pot: Paint, pieces: [Piece]) {
-  <g class="coat {pot.name}">
-    for piece in pieces key piece {
-      <path
-        d="M0 0h1"
-        marker-start="url(#paint-{Int(pot)}-{piece.mark})"
-        transform={paths.placement(piece.tile, viewport.origin)}
-      />
-    }
-  </g>
 }

@@ -3,7 +3,7 @@ import ./helpers { drag, point_at_floor, tap_floor }
 
 with test_tabs
 
-fn painted(tab: BrowserTab, color: Str) -> Int { tab.count(css(".coat.{color} > path")) }
+fn pieces_painted(tab: BrowserTab, color: Str) -> Int { tab.count(css(".coats > .{color}")) }
 
 fn remark(tab: BrowserTab) -> Text { tab.texts(css(".hint"))[0] }
 
@@ -24,9 +24,9 @@ test "touching a line colors its whole ring, and touching it again washes it" {
   tab.click("Color")
   tab.click("Lime")
   tap_floor(tab, -250.0, 0.0)
-  expect painted(tab, "lime") == 5 and remark(tab) == "A ring of 5 pieces."
+  expect pieces_painted(tab, "lime") == 5 and remark(tab) == "A ring of 5 pieces."
   tap_floor(tab, 0.0, 250.0)
-  expect painted(tab, "lime") == 0
+  expect pieces_painted(tab, "lime") == 0
 }
 
 test "another color replaces the first, and Undo brings that back" {
@@ -37,9 +37,9 @@ test "another color replaces the first, and Undo brings that back" {
   tap_floor(tab, -250.0, 0.0)
   tab.click("Violet")
   tap_floor(tab, 0.0, 250.0)
-  expect (painted(tab, "lime"), painted(tab, "violet")) == (0, 5)
+  expect (pieces_painted(tab, "lime"), pieces_painted(tab, "violet")) == (0, 5)
   tab.click("Undo")
-  expect (painted(tab, "lime"), painted(tab, "violet")) == (5, 0)
+  expect (pieces_painted(tab, "lime"), pieces_painted(tab, "violet")) == (5, 0)
 }
 
 test "a touch on bare floor changes nothing" {
@@ -55,9 +55,9 @@ test "a color is still there after panning away and back" {
   tab.click("Lime")
   tap_floor(tab, -250.0, 0.0)
   for _ in 0..3 { drag(tab, (700.0, 600.0), (100.0, 200.0)) }
-  expect painted(tab, "lime") == 0
+  expect pieces_painted(tab, "lime") == 0
   for _ in 0..3 { drag(tab, (100.0, 200.0), (700.0, 600.0)) }
-  expect painted(tab, "lime") == 5
+  expect pieces_painted(tab, "lime") == 5
 }
 
 test "Color all gives creatures of one length one color, and can be turned off" {
@@ -65,9 +65,9 @@ test "Color all gives creatures of one length one color, and can be turned off" 
   tab.click("Patterns")
   tab.click("Garlands")
   tab.click("Color all")
-  in_middle = "path[transform^='translate(0 0)']"
-  expect tab.count(css(".coat.rose > {in_middle}[marker-start$='-0)']")) == 5
-  expect tab.count(css(".coat > path")) == 2 * tab.count(css(".stage .stamps.marks > path"))
+  in_middle = "[transform^='translate(0 0)']"
+  expect tab.count(css(".coats > .rose{in_middle}[marker-start$='-0)']")) == 5
+  expect tab.count(css(".coats > path")) == 2 * tab.count(css(".stage .stamps.marks > path"))
   tab.click("Color all")
-  expect tab.count(css(".coat > path")) == 0
+  expect tab.count(css(".coats > path")) == 0
 }

@@ -1,4 +1,3 @@
-import ./edges { Edge }
 import ./floor
 import ./grid { Point }
 import ./marks { Brush, End }

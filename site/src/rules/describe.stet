@@ -1,4 +1,5 @@
 // Says in words what a creature is.
+import ./atlas { Atlas }
 import ./creatures { Creature, Joints }
 import ./marks { Mark }
 
@@ -7,10 +8,10 @@ pub fn creature(found: Creature, drawn: [Mark], joints: Joints) -> Text {
     return "This one wanders on for more than {creatures.patience.with_commas()} pieces."
   }
 
-  var heads = 0, loose_ends = 0, is_ring = true
+  var heads = 0, loose_ends = 0, is_ring = true, atlas = Atlas()
   for piece in found.pieces {
     mark = drawn[piece.mark]
-    beyond = mark.gates().map(gate => joints.across(piece.tile, gate).size)
+    beyond = mark.gates().map(gate => joints.across(piece.tile, gate, edit atlas).size)
     if mark.brush == :lizard and mark.finish is :inside(_) { heads += 1 }
     loose_ends += beyond.count(count => count == 0)
     if beyond != [1, 1] { is_ring = false }

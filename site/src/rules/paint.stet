@@ -13,54 +13,80 @@ pub table Paint | label: Str | color: Literal {
   lime          | "Lime"     | "#b9f25c"
 }
 
-// Only the piece that was touched is remembered. So the color spreads to whatever is joined on
+// Only the piece that was touched is remembered, so the color spreads to whatever is joined on
 // later.
 pub data Touch { piece: Piece, paint: Paint }
 
-// The creature round a piece, as far as it can be followed from there.
+// A touch, and as much of its creature as can be followed from there. It doesn't depend on the
+// view.
+pub data Traced { touch: Touch, creature: Creature }
+
+pub data Painted { key piece: Piece, paint: Paint }
+
+pub type Colors = Map<Piece, Paint>
+
+// Creatures with more pieces than this all count as long, so none has to be followed far.
+const longest_counted = 200
+
 pub fn around(joints: Joints, start: Piece) -> Creature {
   joints.trace(start, Area.around(start.tile.anchor, 0))
 }
 
-// The pieces of a creature that show in an area. `known` is what `around` found, which doesn't
-// depend on the view, and is usually all of it.
-pub fn showing(joints: Joints, start: Piece, known: Creature, area: Area) -> List<Piece> {
-  near = area.grown(2 * grid.side)
-  if known.is_whole { return within(known, near) }
-  within(joints.trace(start, near), near)
-}
-
-fn within(creature: Creature, area: Area) -> List<Piece> {
-  var found = List<Piece>()
-  for piece in creature.pieces {
-    if area.has(piece.tile.anchor) { found.push(piece) }
+// The latest touch comes first. If creatures have since been joined, the earlier touches are left
+// out.
+pub fn trace_all(joints: Joints, touches: [Touch]) -> List<Traced> {
+  var found = List<Traced>()
+  for touch in reverse touches {
+    if found.any(later => later.creature.pieces.has(touch.piece)) { continue }
+    found.push(Traced { touch, creature: around(joints, touch.piece) })
   }
 
   found
 }
 
-pub data Coat { paint: Paint, pieces: List<Piece> }
-
-// Creatures with more pieces than this all count as long, so none has to be followed far.
-const longest_counted = 200
-
-// Colors every creature on these tiles by its number of pieces, so that twins match.
-pub fn by_length(drawn: [Mark], joints: Joints, tiles: [Tile], area: Area) -> List<Coat> {
-  var coats = Paint.all.map(paint => Coat { paint, pieces: [] }), known = Map<Piece, Paint>()
-  for tile in tiles {
-    for i, mark in drawn {
-      if mark.kind != tile.kind { continue }
-      piece = Piece { tile, mark: i }
-      if not known.has(piece) {
-        creature = joints.trace(piece, area.grown(2 * grid.side), most_outside: longest_counted)
-        for other in creature.pieces { known[other] = paint_for(creature) }
-      }
-
-      coats[Int(known[piece])].pieces.push(piece)
+// The colors that touches give to the pieces in and around an area.
+pub fn by_touch(joints: Joints, traced: [Traced], area: Area) -> Colors {
+  near = area.grown(2 * grid.side)
+  var colors = Colors()
+  for one in traced {
+    if colors.has(one.touch.piece) { continue }
+    if one.is_known_in(near) {
+      spread(one.touch.paint, one.creature, near, edit colors)
+    } else {
+      spread(one.touch.paint, joints.trace(one.touch.piece, near), near, edit colors)
     }
   }
 
-  coats
+  colors
+}
+
+// Whether the creature has been followed to its ends, or else well beyond an area.
+fn Traced.is_known_in(self, area: Area) -> Bool {
+  @creature.is_whole
+    or Area.around(@touch.piece.tile.anchor, @creature.followed_for / 4).covers(area)
+}
+
+fn spread(paint: Paint, creature: Creature, area: Area, edit colors: Colors) {
+  for piece in creature.pieces {
+    if area.has(piece.tile.anchor) and not colors.has(piece) { colors[piece] = paint }
+  }
+}
+
+// Gives each creature on these tiles a color for its number of pieces, so that twins match. Those
+// that have a color keep it.
+pub fn fill_by_length(
+  drawn: [Mark],
+  joints: Joints,
+  tiles: [Tile],
+  area: Area,
+  edit colors: Colors,
+) {
+  near = area.grown(2 * grid.side)
+  for piece in pieces_on(drawn, tiles) {
+    if colors.has(piece) { continue }
+    creature = joints.trace(piece, near, most_outside: longest_counted)
+    spread(paint_for(creature), creature, near, edit colors)
+  }
 }
 
 // Rings on this floor mostly come in fives, so the number of fives has a say as well.
@@ -68,4 +94,20 @@ fn paint_for(creature: Creature) -> Paint {
   size = creature.pieces.size
   if not creature.is_whole or size > longest_counted { return :gold }
   Paint.all[1 + (size + size / 5) % 5]
+}
+
+fn pieces_on(drawn: [Mark], tiles: [Tile]) -> List<Piece> {
+  var found = List<Piece>()
+  for tile in tiles {
+    for i, mark in drawn {
+      if mark.kind == tile.kind { found.push(Piece { tile, mark: i }) }
+    }
+  }
+
+  found
+}
+
+// The pieces to paint, in the floor's own order, so that the same one is on top from every view.
+pub fn in_order(drawn: [Mark], tiles: [Tile], colors: Colors) -> List<Painted> {
+  pieces_on(drawn, tiles).filter_map(piece => Painted { piece, paint: try colors.get(piece) })
 }

@@ -3,12 +3,9 @@ import ./grid { Point }
 import ./patterns { Pattern }
 
 fn colors_in(drawn: [Mark], area: Area) -> Map<Piece, Paint> {
-  var found = Map<Piece, Paint>()
-  for coat in by_length(drawn, Joints.of(drawn), floor.tiles_over(area), area) {
-    for piece in coat.pieces { found[piece] = coat.paint }
-  }
-
-  found
+  var colors = Colors()
+  fill_by_length(drawn, Joints.of(drawn), floor.tiles_over(area), area, edit colors)
+  colors
 }
 
 test "a creature's color by length is the same all along it, and from any view" (pattern: Pattern) {
@@ -20,13 +17,25 @@ test "a creature's color by length is the same all along it, and from any view" 
   }
 }
 
-test "an endless ribbon is still colored 500 tiles from where it was touched" {
-  drawn = patterns.marks_of(:ribbons)
-  joints = Joints.of(drawn)
-  start = Piece { tile: Tile { kind: :thick }, mark: 0 }
-  known = around(joints, start)
-  far = known.pieces.keys().first_where(piece => piece.tile.anchor.y > 500_000)
+test "an endless ribbon is colored far from where it was touched" {
+  joints = Joints.of(patterns.marks_of(:ribbons))
+  traced = trace_all(joints, [
+    Touch { piece: Piece { tile: Tile { kind: :thick }, mark: 0 }, paint: :sky },
+  ])
+  distance = each(50_000, 1_200_000)
+  far = traced[0].creature.pieces.keys().first_where(piece => piece.tile.anchor.y > distance)
     else panic("it's too short")
-  shown = showing(joints, start, known, Area.around(far.tile.anchor, 5000))
-  expect shown.has(far) and joints.joined_to(far).all(next => shown.has(next))
+  colors = by_touch(joints, traced, Area.around(far.tile.anchor, 5000))
+  expect colors.get(far) == :sky and joints.joined_to(far).all(next => colors.get(next) == :sky)
+}
+
+test "when two colored creatures are joined, the later color covers both" {
+  ring = [patterns.marks_of(:garlands)[0]]
+  touches = [
+    Touch { piece: Piece { tile: Tile { kind: :thick }, mark: 0 }, paint: :sky },
+    Touch { piece: Piece { tile: Tile { kind: :thick, turn: 4 }, mark: 0 }, paint: :rose },
+  ]
+  colors =
+    by_touch(Joints.of(ring), trace_all(Joints.of(ring), touches), Area.around(Point {}, 9000))
+  expect colors.size == 5 and colors.all((_, paint) => paint == :rose)
 }
