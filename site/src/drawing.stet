@@ -1,4 +1,5 @@
 // The person's design, and the steps that led to it.
+import storage
 import extra/undo { History }
 import widgets/toasts
 import ./rules/creatures { Joints, Piece }
@@ -10,12 +11,15 @@ import ./rules/paint { Paint, Touch }
 import ./rules/patterns
 import ./rules/snap
 
-pub var current = patterns.opening
+// Undo would wipe out what another tab has drawn, so a change from there ends the history.
+live saved = storage.slot("design", patterns.opening, on.outside_change: forget_steps())
+
 pub var history = History<Design>.new(max_steps: 200)
 
 // What the creature that was just touched turned out to be.
 pub var remark: Text? = none
 
+pub live current = @saved.value
 pub live drawn = @current.marks
 pub live joints = Joints.of(@drawn)
 pub live open_gates = snap.open_gates(@drawn)
@@ -24,7 +28,7 @@ pub live open_gates = snap.open_gates(@drawn)
 pub fn change_to(next: Design) {
   if next == @current { return }
   @history.record(@current)
-  @current = next
+  @saved.set(next)
   dismiss_remark()
 }
 
@@ -65,11 +69,18 @@ pub fn color(piece: Piece, chosen: Paint) {
 pub fn dismiss_remark() { @remark = none }
 
 pub fn step_back() {
-  @history.undo(edit @current)
+  var earlier = copy @current
+  if @history.undo(edit earlier) { @saved.set(earlier) }
   dismiss_remark()
 }
 
 pub fn step_forward() {
-  @history.redo(edit @current)
+  var later = copy @current
+  if @history.redo(edit later) { @saved.set(later) }
+  dismiss_remark()
+}
+
+fn forget_steps() {
+  @history.clear()
   dismiss_remark()
 }

@@ -1,15 +1,25 @@
 // Where the person is looking, and the tiles that are there.
+import storage
 import extra/gestures { Motion }
 import ./rules/camera { Camera, Frame }
 import ./rules/floor
 import ./rules/plane { Vec, vec }
 
+live last_view = storage.slot("view", Camera {}, shows_notice: false)
+
 pub var frame = Frame { width: 1.0, height: 1.0 }
-pub var eye = Camera {}
+pub var eye = @last_view.value.within_limits(@frame)
 
 pub live sheet = @eye.sheet(@frame)
 pub live origin = camera.origin_near(@sheet)
 pub live tiles = floor.tiles_over(@sheet)
+
+task remember_view {
+  restart on @eye
+
+  await sleep(300ms)
+  if @eye != @last_view.value { @last_view.set(@eye) }
+}
 
 pub fn resize(width: F64, height: F64) {
   @frame = Frame { width, height }

@@ -1,4 +1,5 @@
 // Which part of the floor is in view.
+import json { Json }
 import ./floor
 import ./grid { Area, Point }
 import ./plane { Vec, vec }
@@ -14,6 +15,7 @@ const most_tiles_in_view = 1400.0
 pub const range = floor.extent - 80_000 * grid.side
 
 pub data Camera { center: Vec = vec(0.0, 0.0), zoom: F64 = usual_zoom }
+pub Camera is Json
 
 // The size of the view, in pixels.
 pub data Frame { width: F64, height: F64 }

@@ -1,4 +1,5 @@
 // All that a person has made.
+import json { Json }
 import ./creatures { Creature, Piece }
 import ./marks { Mark }
 import ./paint { Paint, Touch }
@@ -13,6 +14,8 @@ pub type Design { pub readonly marks: List<Mark> = [], pub readonly touches: Lis
   claim @marks.size <= most_marks and @touches.size <= most_touches
   // Color never goes on a mark that's been erased, or on the wrong kind of tile.
   claim every touch in @touches { is_among(touch.piece, @marks) }
+
+pub Design is Json
 
 fn is_among(piece: Piece, drawn: [Mark]) -> Bool {
   piece.mark < drawn.size and drawn[piece.mark].kind == piece.tile.kind

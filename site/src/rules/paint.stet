@@ -1,5 +1,6 @@
 // Color that's laid over whole creatures.
 import ./creatures { Creature, Joints, Piece }
+import ./floor
 import ./grid { Area }
 import ./marks { Mark }
 import ./tile { Tile }
@@ -37,6 +38,8 @@ pub fn around(joints: Joints, start: Piece) -> Creature {
 pub fn trace_all(joints: Joints, touches: [Touch]) -> List<Traced> {
   var found = List<Traced>()
   for touch in reverse touches {
+    // A design that was written by hand could name a tile that isn't there.
+    if not floor.has(touch.piece.tile) { continue }
     if found.any(later => later.creature.pieces.has(touch.piece)) { continue }
     found.push(Traced { touch, creature: around(joints, touch.piece) })
   }

@@ -1,4 +1,3 @@
-import ./floor
 import ./grid { Point }
 import ./patterns { Pattern }
 
@@ -38,4 +37,11 @@ test "when two colored creatures are joined, the later color covers both" {
   colors =
     by_touch(Joints.of(ring), trace_all(Joints.of(ring), touches), Area.around(Point {}, 9000))
   expect colors.size == 5 and colors.all((_, paint) => paint == :rose)
+}
+
+test "a touch on a tile that isn't on the floor colors nothing" {
+  stray = Tile { kind: :thick, anchor: Point { x: each(1, Int.max_value()) } }
+  joints = Joints.of(patterns.marks_of(:garlands))
+  expect trace_all(joints, [Touch { piece: Piece { tile: stray, mark: 0 }, paint: :sky }])
+    .is_empty()
 }
