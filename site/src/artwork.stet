@@ -12,7 +12,7 @@ pub view Artwork(name: Literal, drawn: [Mark], fading: [Mark] = []) {
   <svg class="artwork" aria-hidden="true">
     <defs>
       for kind in Kind.all {
-        <marker id="{name}-{kind.name}" markerUnits="userSpaceOnUse" overflow="visible">
+        <marker id="{name}-{kind.id}" markerUnits="userSpaceOnUse" overflow="visible">
           for i, mark in drawn key i {
             if mark.kind != kind { continue }
             <g color={mark.ink.color}>
@@ -25,14 +25,9 @@ pub view Artwork(name: Literal, drawn: [Mark], fading: [Mark] = []) {
   </svg>
 }
 
-table word_for(kind: Kind) -> Literal {
-  :thick => "thick"
-  :thin  => "thin"
-}
-
 view Figure(mark: Mark) {
   for i, layer in figure.layers(mark) key i {
-    <path d={layer.path} fill={layer.fill} stroke={layer.stroke} stroke-width={layer.width}/>
+    <path d={layer.path} fill={layer.fill} stroke={layer.stroke} stroke-width={layer.width} fill-opacity={layer.opacity}/>
   }
 }
 
@@ -42,7 +37,7 @@ pub view Stamps(name: Literal, tiles: [Tile], origin: Point = Point {}) {
     for tile in tiles key tile {
       <path
         d="M0 0h1"
-        marker-start="url(#{name}-{word_for(tile.kind)})"
+        marker-start="url(#{name}-{tile.kind.id})"
         transform={paths.placement(tile, origin)}
       />
     }

@@ -43,7 +43,7 @@ pub view MatchingPoints(kind: Kind) {
 pub view GuideMarkers() {
   <defs>
     for kind in Kind.all {
-      <marker id="guides-{kind.name}" markerUnits="userSpaceOnUse" overflow="visible">
+      <marker id="guides-{kind.id}" markerUnits="userSpaceOnUse" overflow="visible">
         if hand.tool.brush is not none { <MatchingPoints kind={kind}/> }
       </marker>
     }

@@ -5,6 +5,7 @@ import ./coats
 import ./drawing
 import ./rules/design { Design }
 import ./rules/patterns { Pattern }
+import ./saving
 
 pub view TopBar() {
   <div class="top-bar">
@@ -30,6 +31,7 @@ pub view TopBar() {
         <span>"Color all"</span>
       </button>
     </div>
+    <div class="tray"><SaveMenu/></div>
   </div>
 }
 
@@ -53,6 +55,22 @@ view PatternMenu() {
       on.click={drawing.change_to(Design.of(patterns.surprise(u64(Random.below(1_000_000_000)))))}
     >
       <Choice label="Surprise me" about="New lizards each time"/>
+    </MenuItem>
+  </Menu>
+}
+
+view SaveMenu() {
+  <Menu class="primary" aria-label="Save view">
+    view label() {
+      <Icon name={icons.download}/>
+      <span>"Save view"</span>
+    }
+
+    <MenuItem aria-label="PNG picture" on.click={saving.save_png()}>
+      <Choice label="PNG picture" about="To send, or to use as a wallpaper"/>
+    </MenuItem>
+    <MenuItem aria-label="SVG drawing" on.click={saving.save_svg()}>
+      <Choice label="SVG drawing" about="To print at any size, or to edit"/>
     </MenuItem>
   </Menu>
 }

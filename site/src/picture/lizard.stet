@@ -31,7 +31,7 @@ pub fn layers(mark: Mark) -> List<Layer> {
     Layer { path: legs.map(leg => paths.line(leg)).join(""), stroke: skin, width: 34 },
     Layer { path: legs.map(leg => toes(leg)).join(""), stroke: skin, width: 16 },
     Layer { path: paths.polygon(body.overlap(left) + body.overlap(right).reversed()), fill: skin },
-    Layer { path: body.spots(), fill: "#06161c73" },
+    Layer { path: body.spots(), fill: rim, opacity: 0.45 },
     Layer { path: body.eyes(26.0), fill: "#fff6dc" },
     Layer { path: body.eyes(14.0), fill: rim },
   ]
