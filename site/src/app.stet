@@ -1,3 +1,4 @@
+import widgets/dialog
 import widgets/toasts
 import widgets/tooltips
 import ./artwork { Artwork }
@@ -18,6 +19,7 @@ view Page() {
       <TopBar/>
       <Toolbar/>
     </section>
+    <dialog.ConfirmDialog/>
     <toasts.ToastList/>
     <tooltips.Tooltips/>
   </main>

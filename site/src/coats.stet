@@ -1,11 +1,13 @@
 // The paint on the floor's creatures.
+import storage
 import ./drawing
 import ./picture/paths
 import ./rules/paint { Paint, Painted }
 import ./viewport
 
 // Whether the creatures that haven't been touched are colored by their length.
-pub var colors_all = false
+pub live colors_all = @saved_choice.value
+live saved_choice = storage.slot("colors_all", false, shows_notice: false)
 
 live traced = paint.trace_all(drawing.joints, drawing.current.touches)
 
@@ -20,7 +22,7 @@ fn painted_pieces() -> List<Painted> {
   paint.in_order(drawing.drawn, viewport.tiles, colors)
 }
 
-pub fn toggle_colors() { @colors_all = not @colors_all }
+pub fn set_colors_all(is_on: Bool) { @saved_choice.set(is_on) }
 
 pub view Coats() {
   <defs>

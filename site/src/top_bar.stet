@@ -6,6 +6,7 @@ import ./drawing
 import ./rules/design { Design }
 import ./rules/patterns { Pattern }
 import ./saving
+import ./sharing
 
 pub view TopBar() {
   <div class="top-bar">
@@ -25,7 +26,7 @@ pub view TopBar() {
         aria-label="Color all"
         data-tip="Color every creature by its length"
         aria-pressed={coats.colors_all}
-        on.click={coats.toggle_colors()}
+        on.click={coats.set_colors_all(not coats.colors_all)}
       >
         <Icon name={icons.palette}/>
         <span>"Color all"</span>
@@ -71,6 +72,9 @@ view SaveMenu() {
     </MenuItem>
     <MenuItem aria-label="SVG drawing" on.click={saving.save_svg()}>
       <Choice label="SVG drawing" about="To print at any size, or to edit"/>
+    </MenuItem>
+    <MenuItem aria-label="Copy a link" on.click={sharing.copy_link()}>
+      <Choice label="Copy a link" about="To come back here, or to show a friend"/>
     </MenuItem>
   </Menu>
 }
