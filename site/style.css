@@ -60,6 +60,7 @@ marker { stroke-linecap: round; stroke-linejoin: round }
 .edge { fill: none; stroke: currentColor; stroke-width: 12; stroke-linecap: round; stroke-linejoin: round }
 .edge.picked { stroke-width: 28 }
 .meeting .edge { stroke-width: 44 }
+.parents { fill: none; stroke: #fff6dc; stroke-width: 2px; stroke-linejoin: round; vector-effect: non-scaling-stroke }
 .open-gate { fill: var(--deep); stroke: #fff6dc; stroke-width: 16 }
 .pulled { fill: var(--gold); stroke: var(--deep); stroke-width: 16 }
 
@@ -77,6 +78,7 @@ marker { stroke-linecap: round; stroke-linejoin: round }
 
 .top-bar { position: absolute; inset: 12px 12px auto; display: flex; justify-content: space-between; align-items: start; gap: 8px; pointer-events: none }
 .top-bar .tray { gap: 2px; padding: 4px; border-radius: 12px }
-.top-bar [aria-pressed="true"] { background: var(--gold); color: var(--deep) }
+.compass { position: absolute; top: 68px; right: 12px; flex-direction: column; gap: 2px; padding: 4px; border-radius: 12px }
+:is(.top-bar, .compass) [aria-pressed="true"] { background: var(--gold); color: var(--deep) }
 .choice { display: grid; text-align: start }
 .choice small { color: var(--muted-foreground) }

@@ -2,6 +2,7 @@ import widgets/dialog
 import widgets/toasts
 import widgets/tooltips
 import ./artwork { Artwork }
+import ./compass { Compass }
 import ./drawing
 import ./hand
 import ./panel { Panel }
@@ -17,6 +18,7 @@ view Page() {
     <section class="workspace" aria-label="Floor and tools">
       <Stage/>
       <TopBar/>
+      <Compass/>
       <Toolbar/>
     </section>
     <dialog.ConfirmDialog/>

@@ -2,6 +2,7 @@
 import storage
 import extra/undo { History }
 import widgets/toasts
+import ./remarks
 import ./rules/creatures { Joints, Piece }
 import ./rules/describe
 import ./rules/design { Design }
@@ -16,9 +17,6 @@ live saved = storage.slot("design", patterns.opening, on.outside_change: forget_
 
 pub var history = History<Design>.new(max_steps: 200)
 
-// What the creature that was just touched turned out to be.
-pub var remark: Text? = none
-
 pub live current = @saved.value
 pub live drawn = @current.marks
 pub live joints = Joints.of(@drawn)
@@ -29,7 +27,7 @@ pub fn change_to(next: Design) {
   if next == @current { return }
   @history.record(@current)
   @saved.set(next)
-  dismiss_remark()
+  remarks.dismiss()
 }
 
 pub fn add(more: [Mark]) {
@@ -63,24 +61,22 @@ pub fn color(piece: Piece, chosen: Paint) {
   }
 
   change_to(next)
-  @remark = describe.creature(creature, @drawn, @joints)
+  remarks.say(describe.creature(creature, @drawn, @joints))
 }
-
-pub fn dismiss_remark() { @remark = none }
 
 pub fn step_back() {
   var earlier = copy @current
   if @history.undo(edit earlier) { @saved.set(earlier) }
-  dismiss_remark()
+  remarks.dismiss()
 }
 
 pub fn step_forward() {
   var later = copy @current
   if @history.redo(edit later) { @saved.set(later) }
-  dismiss_remark()
+  remarks.dismiss()
 }
 
 fn forget_steps() {
   @history.clear()
-  dismiss_remark()
+  remarks.dismiss()
 }

@@ -3,13 +3,27 @@ import ./drawing
 import ./hand
 import ./picture/arrows
 import ./picture/paths
+import ./remarks
 import ./rules/edges { Edge }
+import ./rules/floor
+import ./rules/grid { Level }
 import ./rules/snap
 import ./rules/tile { Kind }
 import ./viewport
 
 // The pair of edges that's picked out, on the two tiles and all over the floor.
 pub var meeting: (Edge, Edge)? = none
+
+// The level of the larger diamonds that are outlined over the floor, or 0 for none.
+pub var parent_level: Level = 0
+
+const highest_parent_level = 4
+
+pub fn next_parent_level() {
+  @parent_level = (@parent_level + 1) % (highest_parent_level + 1)
+  if @parent_level == 0 { return remarks.dismiss() }
+  remarks.say("The floor was cut from these diamonds, in {@parent_level.with_noun("step", "steps")}.")
+}
 
 pub fn toggle_meeting(pair: (Edge, Edge)) {
   @meeting = if @meeting == pair { none } else { pair }
@@ -62,4 +76,10 @@ pub view MeetingsOnFloor() {
       transform={paths.placement(tile, viewport.origin)}
     />
   }
+}
+
+pub view ParentDiamonds() {
+  if @parent_level == 0 { return }
+  diamonds = floor.tiles_over(viewport.sheet, level: @parent_level)
+  <path class="parents" d={diamonds.map(diamond => paths.outline(diamond, origin: viewport.origin, level: @parent_level)).join("")}/>
 }

@@ -1,5 +1,6 @@
 // The tool that's in the person's hand, and the stroke that they're making with it.
 import ./drawing
+import ./remarks
 import ./rules/design
 import ./rules/marks { Brush, Ink, Mark }
 import ./rules/paint { Paint }
@@ -48,7 +49,7 @@ pub live rubbed = if @sketch?.stroke is some(:rubbing(found)) { found } else { L
 
 pub fn pick(chosen: Tool) {
   @tool = chosen
-  drawing.dismiss_remark()
+  remarks.dismiss()
 }
 
 pub live makes_strokes = @tool.brush is not none or @tool == :erase

@@ -3,7 +3,7 @@ import browser
 import extra/gestures
 import ./artwork { Stamps }
 import ./coats { Coats }
-import ./guides { GuideMarkers, MeetingsOnFloor }
+import ./guides { GuideMarkers, MeetingsOnFloor, ParentDiamonds }
 import ./hand
 import ./picture/ground
 import ./picture/paths
@@ -76,6 +76,7 @@ pub view Stage() {
     // move.
     <Sheet>
       <GuideMarkers/>
+      <ParentDiamonds/>
       <Stamps name="draft" tiles={viewport.tiles} origin={viewport.origin}/>
       <Stamps name="guides" tiles={viewport.tiles} origin={viewport.origin}/>
       <g class="meetings-on-floor"><MeetingsOnFloor/></g>

@@ -1,14 +1,16 @@
 // The tools, along the bottom of the floor.
 import icons { Icon }
+import ./buttons { IconButton }
 import ./drawing
 import ./hand { Tool }
+import ./remarks
 import ./rules/marks { Ink }
 import ./rules/paint { Paint }
 
 pub view Toolbar() {
   <div class="dock">
-    <p class="hint" class.remark={drawing.remark is not none} role="status">
-      {drawing.remark else hand.tool.hint}
+    <p class="hint" class.remark={remarks.latest is not none} role="status">
+      {remarks.latest else hand.tool.hint}
     </p>
     <div class="tray">
       <div class="tools" role="group" aria-label="Tools">
@@ -21,24 +23,12 @@ pub view Toolbar() {
       </div>
       if hand.tool.brush is not none { <Inks/> } else { <Paints/> }
       <div class="steps">
-        <button
-          class="ghost icon"
-          aria-label="Undo"
-          data-tip="Undo"
-          disabled={not drawing.history.can_undo()}
-          on.click={drawing.step_back()}
-        >
+        <IconButton label="Undo" disabled={not drawing.history.can_undo()} on.click={drawing.step_back()}>
           <Icon name={icons.undo_2}/>
-        </button>
-        <button
-          class="ghost icon"
-          aria-label="Redo"
-          data-tip="Redo"
-          disabled={not drawing.history.can_redo()}
-          on.click={drawing.step_forward()}
-        >
+        </IconButton>
+        <IconButton label="Redo" disabled={not drawing.history.can_redo()} on.click={drawing.step_forward()}>
           <Icon name={icons.redo_2}/>
-        </button>
+        </IconButton>
       </div>
     </div>
   </div>

@@ -1,8 +1,10 @@
 // Where the person is looking, and the tiles that are there.
 import storage
 import extra/gestures { Motion }
+import ./remarks
 import ./rules/camera { Camera, Frame }
 import ./rules/floor
+import ./rules/grid
 import ./rules/plane { Vec, vec }
 
 live last_view = storage.slot("view", Camera {}, shows_notice: false)
@@ -35,6 +37,16 @@ pub fn follow(motion: Motion) {
 
 pub fn zoom_by(growth: F64) {
   @eye = @eye.moved(@frame.middle(), @frame.middle(), growth, @frame)
+}
+
+pub fn go_home() { look(Camera {}) }
+
+pub fn jump_far_away() {
+  (across, down) = (Random.below(2 * camera.range), Random.below(2 * camera.range))
+  center = vec(F64(across - camera.range), F64(down - camera.range))
+  look(Camera { ..@eye, center })
+  tiles_away = (center.length() / F64(grid.side)).to_int_clamped()
+  remarks.say("You're {tiles_away.with_commas()} tiles from the middle.")
 }
 
 pub fn spot_under(event: PointerEvent) -> Vec { @eye.spot_under(vec(event.x, event.y), @frame) }
