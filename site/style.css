@@ -22,6 +22,8 @@ body { margin: 0; background: var(--deep) }
 .stage { position: relative; overflow: hidden; touch-action: none; user-select: none; cursor: crosshair; outline-offset: -3px }
 .stage.tool-move { cursor: grab }
 .stage.tool-move:active { cursor: grabbing }
+/* Someone who's using the keyboard is shown the point that Enter touches. */
+.stage:focus-visible::after { content: ""; position: absolute; inset: calc(50% - 9px); border: 2px solid #fff6dc; border-radius: 50%; box-shadow: 0 0 0 2px var(--deep) }
 .sheet { position: absolute; top: 0; left: 0; max-width: none; pointer-events: none; will-change: transform }
 
 .artwork { position: absolute; width: 0; height: 0 }
@@ -82,3 +84,11 @@ marker { stroke-linecap: round; stroke-linejoin: round }
 :is(.top-bar, .compass) [aria-pressed="true"] { background: var(--gold); color: var(--deep) }
 .choice { display: grid; text-align: start }
 .choice small { color: var(--muted-foreground) }
+
+/* Help */
+
+dialog.help { width: min(46rem, 100% - 2rem); max-width: none }
+.help .columns { --column-width: 13rem; align-items: start }
+.help .columns > .stack { flex: 2 1 22rem }
+.help p { margin: 0 }
+.help footer { display: flex; justify-content: end }

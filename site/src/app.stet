@@ -2,6 +2,7 @@ import widgets/dialog
 import widgets/toasts
 import widgets/tooltips
 import ./artwork { Artwork }
+import ./commands
 import ./compass { Compass }
 import ./drawing
 import ./hand
@@ -11,7 +12,7 @@ import ./toolbar { Toolbar }
 import ./top_bar { TopBar }
 
 view Page() {
-  <main class="app dark">
+  <main class="app dark" on.keydown={commands.press(event)}>
     <Artwork name="marks" drawn={drawing.drawn} fading={hand.rubbed}/>
     <Artwork name="draft" drawn={hand.draft_shown}/>
     <Panel/>
@@ -21,6 +22,7 @@ view Page() {
       <Compass/>
       <Toolbar/>
     </section>
+    <commands.Help/>
     <dialog.ConfirmDialog/>
     <toasts.ToastList/>
     <tooltips.Tooltips/>

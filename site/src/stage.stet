@@ -16,22 +16,22 @@ fn measure(element: HTMLElement) {
 }
 
 var pointers = gestures.Pointers.new()
+var is_panning = false
 
 // One pointer uses the tool. A second finger or another button always moves the floor.
 fn press(event: PointerEvent) {
   @pointers.press(event)
   hand.abandon()
-  if @pointers.count() == 1 and event.button == 0 and hand.makes_strokes {
-    hand.begin(:floor, viewport.spot_under(event), viewport.eye.scale())
-  }
+  @is_panning = @pointers.count() > 1 or event.button != 0 or not hand.makes_strokes
+  if not @is_panning { hand.begin(:floor, viewport.spot_under(event), viewport.eye.scale()) }
 }
 
 fn move(event: PointerEvent) {
   motion = @pointers.move(event) else return
-  if hand.is_sketching_on(:floor) {
-    hand.extend(viewport.spot_under(event))
-  } else {
+  if @is_panning {
     viewport.follow(motion)
+  } else if hand.is_sketching_on(:floor) {
+    hand.extend(viewport.spot_under(event))
   }
 }
 
@@ -42,6 +42,12 @@ fn lift(event: PointerEvent) {
   } else if hand.is_sketching_on(:floor) {
     hand.finish()
   }
+}
+
+fn steer(event: KeyEvent) {
+  motion = gestures.key(event, viewport.frame.width, viewport.frame.height) else return
+  event.prevent_default()
+  viewport.follow(motion)
 }
 
 pub view Stage() {
@@ -60,11 +66,8 @@ pub view Stage() {
     }
     on.contextmenu.prevent={}
     on.wheel.prevent={viewport.follow(gestures.wheel(event, always_zooms: true))}
-    on.keydown={
-      motion = gestures.key(event, viewport.frame.width, viewport.frame.height) else return
-      event.prevent_default()
-      viewport.follow(motion)
-    }
+    on.keydown={steer(event)}
+    on.keydown.enter={hand.touch_floor(viewport.eye.center, viewport.eye.scale())}
   >
     <Sheet>
       <Ground/>

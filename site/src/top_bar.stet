@@ -1,7 +1,9 @@
 // The buttons and menus along the top of the floor.
 import icons { Icon }
 import widgets/menus { Menu, MenuItem }
+import ./buttons { IconButton }
 import ./coats
+import ./commands
 import ./drawing
 import ./rules/design { Design }
 import ./rules/patterns { Pattern }
@@ -32,7 +34,10 @@ pub view TopBar() {
         <span>"Color all"</span>
       </button>
     </div>
-    <div class="tray"><SaveMenu/></div>
+    <div class="tray">
+      <IconButton label="How it works" on.click={commands.open_help()}><Icon name={icons.circle_question_mark}/></IconButton>
+      <SaveMenu/>
+    </div>
   </div>
 }
 
