@@ -14,8 +14,8 @@
 
 body { margin: 0; background: var(--deep) }
 
-.app { position: fixed; inset: 0; display: grid; grid-template: 100% / 372px 1fr }
-.workspace { position: relative; display: grid; min-width: 0 }
+.app { position: fixed; inset: 0; display: grid; grid-template: 100% / clamp(250px, 29.0625vw, 450px) 1fr }
+.workspace { position: relative; display: grid; min-width: 0; container-type: inline-size }
 
 /* The floor */
 
@@ -62,7 +62,7 @@ marker { stroke-linecap: round; stroke-linejoin: round }
 .edge { fill: none; stroke: currentColor; stroke-width: 12; stroke-linecap: round; stroke-linejoin: round }
 .edge.picked { stroke-width: 28 }
 .meeting .edge { stroke-width: 44 }
-.parents { fill: none; stroke: #fff6dc; stroke-width: 2px; stroke-linejoin: round; vector-effect: non-scaling-stroke }
+.parents { fill: #07151a99; stroke: #fff6dc; stroke-width: 2px; stroke-linejoin: round; vector-effect: non-scaling-stroke }
 .open-gate { fill: var(--deep); stroke: #fff6dc; stroke-width: 16 }
 .pulled { fill: var(--gold); stroke: var(--deep); stroke-width: 16 }
 
@@ -82,6 +82,8 @@ marker { stroke-linecap: round; stroke-linejoin: round }
 .top-bar .tray { gap: 2px; padding: 4px; border-radius: 12px }
 .compass { position: absolute; top: 68px; right: 12px; flex-direction: column; gap: 2px; padding: 4px; border-radius: 12px }
 :is(.top-bar, .compass) [aria-pressed="true"] { background: var(--gold); color: var(--deep) }
+.floating-panel, dialog, .toast { background: var(--panel); border: 1px solid var(--edge) }
+[role="menuitem"]:has(.choice) { height: auto; padding: 7px 12px }
 .choice { display: grid; text-align: start }
 .choice small { color: var(--muted-foreground) }
 
@@ -92,3 +94,42 @@ dialog.help { width: min(46rem, 100% - 2rem); max-width: none }
 .help .columns > .stack { flex: 2 1 22rem }
 .help p { margin: 0 }
 .help footer { display: flex; justify-content: end }
+
+/* Where the floor is narrow, the tools take two rows and the menus lose their words. */
+
+@container (max-width: 640px) {
+  .dock { inset: auto 8px 8px; gap: 6px }
+  .dock .tray { flex-wrap: wrap; justify-content: center; max-width: 330px }
+  .hint { font-size: 0.75rem }
+  .top-bar { inset: 8px 8px auto }
+  .compass { top: 66px; right: 8px }
+}
+
+@container (max-width: 560px) {
+  .top-bar > .tray > button > span { display: none }
+}
+
+/* Fingers can pinch, so they don't need the two zoom buttons. */
+@media (pointer: coarse) {
+  .compass { top: 72px }
+  .compass > :nth-child(-n + 2) { display: none }
+}
+
+@media (max-height: 520px) {
+  .panel { gap: 8px; padding: 12px }
+  .panel h1 { font-size: 1.1rem }
+  .panel header p, .hint:not(.remark) { display: none }
+}
+
+/* On a phone that's held upright, the two tiles lie side by side above the floor. */
+
+@media (max-width: 700px) and (orientation: portrait) {
+  .app { grid-template: auto 1fr / 100% }
+  .panel { gap: 4px; max-height: 220px; padding: 10px 12px; border-right: 0; border-bottom: 1px solid var(--edge) }
+  .panel h1 { margin: 0; font-size: 1.25rem }
+  .panel header p { display: none }
+  .bench { display: grid; grid-template-columns: 1fr 1fr; align-items: center; gap: 0 8px }
+  .edge-label { font-size: 0 }
+  .edge-label .letter { font-size: 170px }
+  .loose-ends { grid-column: 1 / -1; margin: 0 }
+}

@@ -11,7 +11,7 @@ pub view Panel() {
         "The whole floor is made of these two tiles. Draw on one, here or out there, and you've drawn on all of its kind."
       </p>
     </header>
-    <section aria-label="Draw on a tile">
+    <section class="bench" aria-label="Draw on a tile">
       <LargeTile kind={:thick}/>
       <LargeTile kind={:thin}/>
       <LooseEnds/>

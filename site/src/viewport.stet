@@ -7,9 +7,11 @@ import ./rules/floor
 import ./rules/grid
 import ./rules/plane { Vec, vec }
 
+const unmeasured = Frame { width: 1.0, height: 1.0 }
+
 live last_view = storage.slot("view", Camera {}, shows_notice: false)
 
-pub var frame = Frame { width: 1.0, height: 1.0 }
+pub var frame = unmeasured
 pub var eye = @last_view.value.within_limits(@frame)
 
 pub live sheet = @eye.sheet(@frame)
@@ -24,8 +26,9 @@ task remember_view {
 }
 
 pub fn resize(width: F64, height: F64) {
+  is_first_visit = @frame == unmeasured and @last_view.found is none
   @frame = Frame { width, height }
-  look(@eye)
+  if is_first_visit { go_home() } else { look(@eye) }
 }
 
 pub fn look(wanted: Camera) { @eye = wanted.within_limits(@frame) }
@@ -39,7 +42,7 @@ pub fn zoom_by(growth: F64) {
   @eye = @eye.moved(@frame.middle(), @frame.middle(), growth, @frame)
 }
 
-pub fn go_home() { look(Camera {}) }
+pub fn go_home() { look(@frame.home()) }
 
 pub fn jump_far_away() {
   (across, down) = (Random.below(2 * camera.range), Random.below(2 * camera.range))
