@@ -27,7 +27,9 @@ pub fn Frame.farthest_zoom(self) -> F64 {
 }
 
 // The middle of the floor, with about as many tiles across on a small screen as on a large one.
-pub fn Frame.home(self) -> Camera { Camera { zoom: (min(@width, @height) * 0.105).round().clamp(56.0, 120.0) } }
+pub fn Frame.home(self) -> Camera {
+  Camera { zoom: (min(@width, @height) * 0.105).round().clamp(56.0, 120.0) }
+}
 
 // Pixels for each unit of the floor.
 pub fn Camera.scale(self) -> F64 { @zoom / F64(grid.side) }

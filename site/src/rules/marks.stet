@@ -82,3 +82,6 @@ pub fn heading(edge: Edge) -> Vec { plane.of(Point {}.step(edge.heading)) / F64(
 pub fn inward(edge: Edge) -> Vec {
   heading(edge).perpendicular() * (if edge.is_clockwise() { 1.0 } else { -1.0 })
 }
+
+// How far a spot is from an edge, on the tile's side of it. On the other side, it's negative.
+pub fn depth(edge: Edge, spot: Vec) -> F64 { (spot - Gate { edge, along: 0 }.spot()).dot(inward(edge)) }

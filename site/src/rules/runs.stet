@@ -2,7 +2,7 @@
 import ./edges { Edge }
 import ./floor
 import ./grid { Area }
-import ./marks { Gate }
+import ./marks { Gate, depth }
 import ./plane { Vec }
 import ./tile { Kind, Tile }
 
@@ -46,10 +46,6 @@ fn Run.leave(edit self, edge: Edge, spot: Vec) -> Gate {
   exit = crossing(edge, @spots.last() else @entry?.spot() else outside, outside)
   @exit = exit
   exit
-}
-
-fn depth(edge: Edge, spot: Vec) -> F64 {
-  (spot - Gate { edge, along: 0 }.spot()).dot(marks.inward(edge))
 }
 
 pub fn tile_under(spot: Vec) -> Tile? {

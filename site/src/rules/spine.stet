@@ -1,6 +1,8 @@
 // The smooth curve down the middle of a mark.
-import ./marks { End, Mark }
+import ./edges
+import ./marks { Mark }
 import ./plane { Vec }
+import ./tile { Kind }
 
 // The curve is given as points that are about this far apart.
 const spacing = 22.0
@@ -15,7 +17,8 @@ pub fn of(mark: Mark) -> List<Vec> {
     (from, to) = (knots[i - 1], knots[i])
     (setting_out, coming_in) = (direction(mark, knots, i - 1), direction(mark, knots, i))
     reach = (to - from).length() * handle_share(setting_out, coming_in)
-    (leave, arrive) = (from + setting_out * reach, to - coming_in * reach)
+    leave = kept_inside(mark.kind, from, from + setting_out * reach)
+    arrive = kept_inside(mark.kind, to, to - coming_in * reach)
     count = max(2, ((to - from).length() / spacing).to_int_clamped())
     for step in 1..=count {
       curve.push(bezier(from, leave, arrive, to, F64(step) / F64(count)))
@@ -30,6 +33,18 @@ pub fn of(mark: Mark) -> List<Vec> {
 fn handle_share(before: Vec, after: Vec) -> F64 {
   half_turn_cosine = (max(0.0, 1.0 + before.dot(after)) / 2.0).sqrt()
   2.0 / (3.0 * (1.0 + half_turn_cosine))
+}
+
+// Shortens a handle that pokes out of the tile. A Bézier curve stays between its ends and handles,
+// so then the mark can't swing out over a neighbor.
+fn kept_inside(kind: Kind, knot: Vec, handle: Vec) -> Vec {
+  var share = 1.0
+  for edge in edges.edges_of(kind) {
+    (room, left) = (max(marks.depth(edge, knot), 0.0), marks.depth(edge, handle))
+    if left < -1.0 { share = min(share, room / (room - left)) }
+  }
+
+  knot.mix(handle, share)
 }
 
 // Which way the curve runs at one of its knots. It's zero at a corner.

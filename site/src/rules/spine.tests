@@ -38,3 +38,11 @@ test "a line keeps a sharp corner" {
   expect (spot_along(curve, 400.0) - plane.vec(600.0, 300.0)).length() < 0.001
   expect distance_to(curve, plane.vec(500.0, 250.0)).is_near(50.0, 0.001)
 }
+
+test "a mark from edge to edge stays on its tile" (from: Gate, to: Gate) {
+  if from.edge.kind != to.edge.kind { return }
+  curve = of(Mark { kind: from.edge.kind, start: :at_gate(from), finish: :at_gate(to) })
+  for edge in edges.edges_of(from.edge.kind) {
+    expect curve.all(spot => marks.depth(edge, spot) > -2.0)
+  }
+}

@@ -60,14 +60,19 @@ pub fn on_lone_tile(kind: Kind, path: [Vec], pen: Pen, drawn: [Mark]) -> List<Ma
 
 // Where a pen that's put down or lifted at a spot is pulled to. That's a matching point within
 // reach, or else an edge that the mark would all but touch.
-pub fn Pen.land(self, kind: Kind, spot: Vec?, drawn: [Mark]) -> Gate? {
+fn Pen.land(self, kind: Kind, spot: Vec?, drawn: [Mark]) -> Gate? {
   (nearest, depth) = runs.nearest_border(kind, try spot)
   if snap.pull(drawn, nearest, @reach) is some(found) {
     gate = Gate { ..nearest, along: found.along }
     if (gate.spot() - try spot).length() <= F64(@reach) { return gate }
   }
 
-  if depth <= F64(@reach) / 4.0 { @settle(nearest, drawn) } else { none }
+  // A lizard has to be right on the edge, since an end there costs it its head or its tail.
+  if depth <= F64(@reach) / (if @brush == :lizard { 12.0 } else { 4.0 }) {
+    @settle(nearest, drawn)
+  } else {
+    none
+  }
 }
 
 fn Pen.settle(self, gate: Gate, drawn: [Mark]) -> Gate? {

@@ -85,3 +85,9 @@ test "any stroke over a lone tile marks only that tile" (
   made = on_lone_tile(kind, stops.map(((x, y)) => vec(F64(x), F64(y)) / 24.0), Pen { brush }, [])
   expect made.all(mark => mark.kind == kind)
 }
+
+test "a lizard keeps its head near a bare edge, where a line would be pulled onto it" {
+  path = [vec(600.0, 600.0), vec(600.0, 30.0)]
+  expect on_floor(path, Pen {}, [])[0].finish == inside(600, 30)
+  expect on_floor(path, line_pen, [])[0].finish == gate(:a, 600)
+}
