@@ -7,12 +7,13 @@ import ./rules/floor
 import ./rules/grid
 import ./rules/plane { Vec, vec }
 
-const unmeasured = Frame { width: 1.0, height: 1.0 }
-
 live last_view = storage.slot("view", Camera {}, shows_notice: false)
 
-pub var frame = unmeasured
+pub var frame = Frame { width: 1.0, height: 1.0 }
 pub var eye = @last_view.value.within_limits(@frame)
+
+// Whether a view has been chosen, by an earlier visit or a link. If not, it's fitted to the frame.
+var has_looked = @last_view.found is not none
 
 pub live sheet = @eye.sheet(@frame)
 pub live origin = camera.origin_near(@sheet)
@@ -26,12 +27,14 @@ task remember_view {
 }
 
 pub fn resize(width: F64, height: F64) {
-  is_first_visit = @frame == unmeasured and @last_view.found is none
   @frame = Frame { width, height }
-  if is_first_visit { go_home() } else { look(@eye) }
+  if @has_looked { look(@eye) } else { go_home() }
 }
 
-pub fn look(wanted: Camera) { @eye = wanted.within_limits(@frame) }
+pub fn look(wanted: Camera) {
+  @eye = wanted.within_limits(@frame)
+  @has_looked = true
+}
 
 pub fn follow(motion: Motion) {
   to = vec(motion.x, motion.y)
