@@ -62,7 +62,7 @@ marker { stroke-linecap: round; stroke-linejoin: round }
 .edge { fill: none; stroke: currentColor; stroke-width: 12; stroke-linecap: round; stroke-linejoin: round }
 .edge.picked { stroke-width: 28 }
 .meeting .edge { stroke-width: 44 }
-.parents { fill: #07151a99; stroke: #fff6dc; stroke-width: 2px; stroke-linejoin: round; vector-effect: non-scaling-stroke }
+.parents { fill: #07151a80; stroke: #fff6dc; stroke-width: 2px; stroke-linejoin: round; vector-effect: non-scaling-stroke }
 .open-gate { fill: var(--deep); stroke: #fff6dc; stroke-width: 16 }
 .pulled { fill: var(--gold); stroke: var(--deep); stroke-width: 16 }
 
@@ -82,7 +82,7 @@ marker { stroke-linecap: round; stroke-linejoin: round }
 .top-bar .tray { gap: 2px; padding: 4px; border-radius: 12px }
 .compass { position: absolute; top: 68px; right: 12px; flex-direction: column; gap: 2px; padding: 4px; border-radius: 12px }
 :is(.top-bar, .compass) [aria-pressed="true"] { background: var(--gold); color: var(--deep) }
-.floating-panel, dialog, .toast { background: var(--panel); border: 1px solid var(--edge) }
+.floating-panel, [role="menu"], dialog, .toast { background: var(--panel); border: 1px solid var(--edge) }
 [role="menuitem"]:has(.choice) { height: auto; padding: 7px 12px }
 .choice { display: grid; text-align: start }
 .choice small { color: var(--muted-foreground) }

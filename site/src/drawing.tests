@@ -35,3 +35,18 @@ test "drawing goes on when the browser's storage is full" {
   draw_stroke(tab)
   expect mark_counts(tab) == (5, 2)
 }
+
+test "Clear and the patterns replace the design, and Undo brings it back" {
+  tab = open_tab("/")
+  draw_stroke(tab)
+  tab.click("Clear")
+  expect mark_counts(tab) == (0, 0)
+    and tab.is_disabled("Clear")
+    and tab.is_visible("The tiles are bare.")
+  tab.click("Patterns")
+  tab.click("Surprise me")
+  expect mark_counts(tab) != (0, 0) and tab.is_visible("There are no loose ends.")
+  tab.click("Undo")
+  tab.click("Undo")
+  expect mark_counts(tab) == (5, 2)
+}

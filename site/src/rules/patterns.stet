@@ -8,6 +8,7 @@ import ./grid { Area, Point }
 import ./joining
 import ./marks { Along, Brush, Gate, Ink, Mark }
 import ./paint { Paint, Touch }
+import ./spine
 import ./tile { Tile }
 
 pub table Pattern | label: Str  | about: Str {
@@ -81,9 +82,34 @@ fn colored_lizards() -> Design {
   made
 }
 
-// Puts a head on one edge and a tail on another, and lets the rest follow from those.
+// Tries a few designs at random, and keeps the one whose heads and tails have the most room.
 pub fn surprise(seed: u64) -> List<Mark> {
   var dice = random.new(seed)
+  var best = random_lizards(edit dice)
+  for _ in 0..5 {
+    another = random_lizards(edit dice)
+    if elbow_room(another) > elbow_room(best) { best = another }
+  }
+
+  best
+}
+
+// The least distance from a snout or the tip of a tail to another mark.
+fn elbow_room(drawn: [Mark]) -> F64 {
+  var least = F64.infinity()
+  for mark in drawn {
+    for end in [mark.start, mark.finish].filter(end => end is :inside(_)) {
+      for other in drawn.filter(other => other.kind == mark.kind and other != mark) {
+        least = min(least, spine.distance_to(spine.of(other), end.spot()))
+      }
+    }
+  }
+
+  least
+}
+
+// Puts a head on one edge and a tail on another, and lets the rest follow from those.
+fn random_lizards(edit dice: random.Rng) -> List<Mark> {
   ink = Ink.all[dice.below(Ink.all.size)]
   neck = at(Edge.all[dice.below(Edge.all.size)], somewhere(edit dice))
   others = Edge.all.filter(edge => edge.arrow != neck.edge.arrow)
@@ -93,7 +119,7 @@ pub fn surprise(seed: u64) -> List<Mark> {
     Mark { kind: tip.edge.kind, ink, start: joining.stub_from(tip), finish: :at_gate(tip) },
   ]
 
-  begun + joining.missing_marks(begun)
+  joining.missing_marks(begun) + begun
 }
 
 fn somewhere(edit dice: random.Rng) -> Along { 300 + dice.below(400) }
