@@ -1,4 +1,4 @@
-import test_tabs { css, open_blank_tab, role }
+import test_tabs { css, open_blank_tab, open_tab, role }
 import ./helpers { mark_counts, the_floor }
 
 with test_tabs
@@ -22,4 +22,9 @@ test "on a phone, the tiles, the floor and the tools all fit, and a finger draws
   tab.finger_move(thick, -200.0, 0.0)
   tab.finger_up()
   expect mark_counts(tab) == (4, 2)
+}
+
+test "pressing things at random breaks nothing" {
+  set_time_limit(240s)
+  open_tab("/").run_random_steps(40)
 }

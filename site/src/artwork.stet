@@ -27,7 +27,13 @@ pub view Artwork(name: Literal, drawn: [Mark], fading: [Mark] = []) {
 
 view Figure(mark: Mark) {
   for i, layer in figure.layers(mark) key i {
-    <path d={layer.path} fill={layer.fill} stroke={layer.stroke} stroke-width={layer.width} fill-opacity={layer.opacity}/>
+    <path
+      d={layer.path}
+      fill={layer.fill}
+      stroke={layer.stroke}
+      stroke-width={layer.width}
+      fill-opacity={layer.opacity}
+    />
   }
 }
 

@@ -17,7 +17,10 @@ data Shape { layer: Layer, path: Path2D }
 
 pub fn png(shot: Snapshot) -> List<u8> {
   sharpness = min(2.0, longest_side / F64(max(shot.width, shot.height)))
-  (width, height) = ((F64(shot.width) * sharpness).to_int_clamped(), (F64(shot.height) * sharpness).to_int_clamped())
+  (width, height) = (
+    (F64(shot.width) * sharpness).to_int_clamped(),
+    (F64(shot.height) * sharpness).to_int_clamped(),
+  )
   canvas = OffscreenCanvas(width, height)
   pen = canvas.get_context("2d") else panic("a new canvas has a 2D context")
   scale = F64(width) / F64(shot.area.right - shot.area.left)
@@ -31,7 +34,13 @@ pub fn png(shot: Snapshot) -> List<u8> {
 
 fn paint(pen: Pen, shot: Snapshot) {
   for glaze in ground.glazes(shot.tiles, shot.origin()) {
-    slab = Layer { path: glaze.path, fill: glaze.color, stroke: ground.grout, width: ground.grout_width }
+    slab = Layer {
+      path: glaze.path,
+      fill: glaze.color,
+      stroke: ground.grout,
+      width: ground.grout_width,
+    }
+
     draw(pen, shape_of(slab), "")
   }
 
@@ -42,7 +51,9 @@ fn paint(pen: Pen, shot: Snapshot) {
     }
   }
 
-  for one in shot.painted { stamp(pen, figures[one.piece.mark], one.piece.tile, shot.origin(), one.paint.color) }
+  for one in shot.painted {
+    stamp(pen, figures[one.piece.mark], one.piece.tile, shot.origin(), one.paint.color)
+  }
 }
 
 fn shape_of(part: Layer) -> Shape { Shape { layer: part, path: Path2D(part.path) } }

@@ -22,7 +22,9 @@ const highest_parent_level = 4
 pub fn next_parent_level() {
   @parent_level = (@parent_level + 1) % (highest_parent_level + 1)
   if @parent_level == 0 { return remarks.dismiss() }
-  remarks.say("The floor was cut from these diamonds, in {@parent_level.with_noun("step", "steps")}.")
+  remarks.say(
+    "The floor was cut from these diamonds, in {@parent_level.with_noun("step", "steps")}."
+  )
 }
 
 pub fn toggle_meeting(pair: (Edge, Edge)) {
@@ -80,6 +82,15 @@ pub view MeetingsOnFloor() {
 
 pub view ParentDiamonds() {
   if @parent_level == 0 { return }
+
   diamonds = floor.tiles_over(viewport.sheet, level: @parent_level)
-  <path class="parents" d={diamonds.map(diamond => paths.outline(diamond, origin: viewport.origin, level: @parent_level)).join("")}/>
+
+  <path
+    class="parents"
+    d={
+      diamonds
+        .map(diamond => paths.outline(diamond, origin: viewport.origin, level: @parent_level))
+        .join("")
+    }
+  />
 }

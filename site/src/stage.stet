@@ -23,7 +23,9 @@ fn press(event: PointerEvent) {
   @pointers.press(event)
   hand.abandon()
   @is_panning = @pointers.count() > 1 or event.button != 0 or not hand.makes_strokes
-  if not @is_panning { hand.begin(:floor, viewport.spot_under(event), viewport.eye.scale()) }
+  if not @is_panning {
+    hand.begin(:floor, viewport.spot_under(event), viewport.eye.scale())
+  }
 }
 
 fn move(event: PointerEvent) {

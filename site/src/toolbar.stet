@@ -23,10 +23,18 @@ pub view Toolbar() {
       </div>
       if hand.tool.brush is not none { <Inks/> } else { <Paints/> }
       <div class="steps">
-        <IconButton label="Undo" disabled={not drawing.history.can_undo()} on.click={drawing.step_back()}>
+        <IconButton
+          label="Undo"
+          disabled={not drawing.history.can_undo()}
+          on.click={drawing.step_back()}
+        >
           <Icon name={icons.undo_2}/>
         </IconButton>
-        <IconButton label="Redo" disabled={not drawing.history.can_redo()} on.click={drawing.step_forward()}>
+        <IconButton
+          label="Redo"
+          disabled={not drawing.history.can_redo()}
+          on.click={drawing.step_forward()}
+        >
           <Icon name={icons.redo_2}/>
         </IconButton>
       </div>

@@ -35,7 +35,9 @@ pub view TopBar() {
       </button>
     </div>
     <div class="tray">
-      <IconButton label="How it works" on.click={commands.open_help()}><Icon name={icons.circle_question_mark}/></IconButton>
+      <IconButton label="How it works" on.click={commands.open_help()}>
+        <Icon name={icons.circle_question_mark}/>
+      </IconButton>
       <SaveMenu/>
     </div>
   </div>

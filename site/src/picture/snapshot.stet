@@ -10,7 +10,14 @@ import ./layer { Layer }
 import ./paths
 
 // `width` and `height` are in pixels.
-pub data Snapshot { area: Area, width: Int, height: Int, tiles: List<Tile>, drawn: List<Mark>, painted: List<Painted> }
+pub data Snapshot {
+  area: Area,
+  width: Int,
+  height: Int,
+  tiles: List<Tile>,
+  drawn: List<Mark>,
+  painted: List<Painted>,
+}
 
 pub fn Snapshot.origin(self) -> Point { Point { x: @area.left, y: @area.top } }
 

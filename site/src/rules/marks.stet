@@ -84,4 +84,6 @@ pub fn inward(edge: Edge) -> Vec {
 }
 
 // How far a spot is from an edge, on the tile's side of it. On the other side, it's negative.
-pub fn depth(edge: Edge, spot: Vec) -> F64 { (spot - Gate { edge, along: 0 }.spot()).dot(inward(edge)) }
+pub fn depth(edge: Edge, spot: Vec) -> F64 {
+  (spot - Gate { edge, along: 0 }.spot()).dot(inward(edge))
+}

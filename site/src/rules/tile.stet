@@ -3,8 +3,8 @@ import ./grid { Level, Point, Turn, turned }
 
 // `spread` is the angle at a diamond's anchor, in turns of 36 degrees. `id` names the kind in SVG.
 pub table Kind | spread: Turn | id: Literal {
-  thick | 2 | "thick"
-  thin | 4 | "thin"
+  thick        | 2            | "thick"
+  thin         | 4            | "thin"
 }
 
 // A tile's first side leaves its anchor in the direction of `turn`. Tiles are only ever moved and
