@@ -91,7 +91,13 @@ spec fn has_all_joined(joints: Joints, piece: Piece, pieces: Set<Piece>) -> Bool
 
 // Finds the creature that a piece belongs to. It heads for the area that's in view, and however
 // many pieces it finds there, only those elsewhere count toward `most_outside`.
-pub fn Joints.trace(self, start: Piece, in_view: Area, most_outside: Int = patience) -> Creature {
+pub fn Joints.trace(
+  self,
+  start: Piece,
+  in_view: Area,
+  edit atlas: Atlas,
+  most_outside: Int = patience,
+) -> Creature {
   claim result.pieces.has(start)
   claim if result.is_whole {
     every piece in result.pieces {
@@ -100,7 +106,6 @@ pub fn Joints.trace(self, start: Piece, in_view: Area, most_outside: Int = patie
   }
 
   var pieces = Set.of([start]), waiting = Set.of([start]), outside = 0, followed_for = 0
-  var atlas = Atlas()
   var nearest_first = Heap<(Int, Piece)>()
   nearest_first.push((0, start), is_nearer)
   while nearest_first.pop(is_nearer) is some((distance, piece)) {

@@ -16,8 +16,13 @@ fn thick(start: End, finish: End, brush: Brush = :line) -> Mark {
 
 fn thin(start: End, finish: End) -> Mark { Mark { kind: :thin, brush: :line, start, finish } }
 
+fn traced(drawn: [Mark], start: Piece, in_view: Area, most_outside: Int = patience) -> Creature {
+  var remembered = Atlas()
+  Joints.of(drawn).trace(start, in_view, edit remembered, most_outside: most_outside)
+}
+
 fn size_from_first(drawn: [Mark]) -> Int {
-  Joints.of(drawn).trace(Piece { tile: first_tile, mark: 0 }, middle).pieces.size
+  traced(drawn, Piece { tile: first_tile, mark: 0 }, middle).pieces.size
 }
 
 test "an arc round the anchor makes a ring of five on the middle star" {
@@ -46,7 +51,7 @@ test "a net that never ends is followed all over a view that's far from where it
     thin(gate(:e), gate(:f)), thin(gate(:f), gate(:g)), thin(gate(:g), gate(:h)),
   ]
   far = Area.around(Point { x: 300_000, y: -200_000 }, 30_000)
-  found = Joints.of(net).trace(Piece { tile: first_tile, mark: 0 }, far)
+  found = traced(net, Piece { tile: first_tile, mark: 0 }, far)
   expect not found.is_whole
   expect found.pieces.keys().count(piece => far.has(piece.tile.anchor))
     == 3 * floor.tiles_in(far).size
@@ -94,7 +99,7 @@ test "a creature is just the pieces whose ends touch" (
   kind = (drawn.first() else return).kind
   choices = floor.tiles_in(middle).filter(tile => tile.kind == kind)
   start = Piece { tile: choices[Int(pick) % choices.size], mark: 0 }
-  found = Joints.of(drawn).trace(start, middle, most_outside: 60)
+  found = traced(drawn, start, middle, most_outside: 60)
   if not found.pieces.keys().all(piece => middle.grown(4000).has(piece.tile.anchor)) { return }
   expected = by_touching_ends(drawn, start, floor.tiles_in(middle.grown(8000)))
   expect if found.is_whole {

@@ -1,4 +1,5 @@
 // Color that's laid over whole creatures.
+import ./atlas { Atlas }
 import ./creatures { Creature, Joints, Piece }
 import ./floor
 import ./grid { Area }
@@ -30,7 +31,8 @@ pub type Colors = Map<Piece, Paint>
 const longest_counted = 200
 
 pub fn around(joints: Joints, start: Piece) -> Creature {
-  joints.trace(start, Area.around(start.tile.anchor, 0))
+  var atlas = Atlas()
+  joints.trace(start, Area.around(start.tile.anchor, 0), edit atlas)
 }
 
 // The latest touch comes first. If creatures have since been joined, the earlier touches are left
@@ -50,13 +52,13 @@ pub fn trace_all(joints: Joints, touches: [Touch]) -> List<Traced> {
 // The colors that touches give to the pieces in and around an area.
 pub fn by_touch(joints: Joints, traced: [Traced], area: Area) -> Colors {
   near = area.grown(2 * grid.side)
-  var colors = Colors()
+  var colors = Colors(), atlas = Atlas()
   for one in traced {
     if colors.has(one.touch.piece) { continue }
     if one.is_known_in(near) {
       spread(one.touch.paint, one.creature, near, edit colors)
     } else {
-      spread(one.touch.paint, joints.trace(one.touch.piece, near), near, edit colors)
+      spread(one.touch.paint, joints.trace(one.touch.piece, near, edit atlas), near, edit colors)
     }
   }
 
@@ -85,9 +87,10 @@ pub fn fill_by_length(
   edit colors: Colors,
 ) {
   near = area.grown(2 * grid.side)
+  var atlas = Atlas()
   for piece in pieces_on(drawn, tiles) {
     if colors.has(piece) { continue }
-    creature = joints.trace(piece, near, most_outside: longest_counted)
+    creature = joints.trace(piece, near, edit atlas, most_outside: longest_counted)
     spread(paint_for(creature), creature, near, edit colors)
   }
 }
