@@ -1,3 +1,4 @@
+import site
 import widgets/dialog
 import widgets/toasts
 import widgets/tooltips
@@ -10,6 +11,8 @@ import ./panel { Panel }
 import ./stage { Stage }
 import ./toolbar { Toolbar }
 import ./top_bar { TopBar }
+
+const config = site.Config { base: "./" }
 
 view Page() {
   <main class="app dark" on.keydown={commands.press(event)}>
