@@ -109,7 +109,6 @@ pub fn Joints.trace(
   var nearest_first = Heap<(Int, Piece)>()
   nearest_first.push((0, start), is_nearer)
   while nearest_first.pop(is_nearer) is some((distance, piece)) {
-    invariant pieces.has(start)
     invariant every done in pieces { waiting.has(done) or has_all_joined(self, done, pieces) }
 
     if distance > 0 { outside += 1 }

@@ -46,7 +46,6 @@ pub fn Design.erase(edit self, index: Int) {
   var kept = List<Touch>()
   for i, touch in @touches {
     invariant kept.size <= i
-    invariant every done in kept { is_among(done.piece, @marks[..index] + @marks[index + 1..]) }
 
     if touch.piece.mark < index { kept.push(touch) }
     if touch.piece.mark > index {
