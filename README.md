@@ -54,9 +54,10 @@ pairs of edges, but only seven occur: E never meets H.
 of an edge, or if a plain line stops on another mark. Marks that only cross pass over and under.
 
 - Proved: when a creature is reported as whole, it has the piece that was touched and every piece
-  that's joined to any of its own. A color is never left on a mark that has been erased.
+  that's joined to any of its own. Every saved color names a mark that exists on its tile.
 - Tested: it has no other pieces, which is compared with a slow search by position. Which marks count
-  as joined, creatures that don't end, and laying on the color are only tested.
+  as joined, that a small creature is reported as whole, creatures that don't end, laying on the
+  color, and keeping it on the right marks after an erasure are only tested.
 
 The proofs cover calls that return. They don't show that no number overflows. Of a PNG file, the tests
 check only its size and that it changes with the colors.

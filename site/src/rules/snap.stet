@@ -42,10 +42,20 @@ pub fn pull(drawn: [Mark], loose: Gate, reach: Int) -> Gate? {
   if gap(nearest, loose) <= reach { nearest } else { none }
 }
 
+spec fn suits_crossing(drawn: [Mark], exit: Gate, entry: Edge, gate: Gate) -> Bool {
+  is_match(drawn, exit.edge, gate) or is_match(drawn, entry, gate)
+}
+
 // A line that crosses from one tile to the next makes an end on each, and they move together.
 pub fn pull_crossing(drawn: [Mark], exit: Gate, entry: Edge, reach: Int) -> Gate? {
   claim if result is some(found) {
-    is_match(drawn, exit.edge, found) or is_match(drawn, entry, found)
+    suits_crossing(drawn, exit, entry, found) and gap(found, exit) <= reach
+  }
+
+  claim every gate: Gate {
+    if suits_crossing(drawn, exit, entry, gate) and gap(gate, exit) <= reach {
+      result is some(found) and gap(found, exit) <= gap(gate, exit)
+    }
   }
 
   ahead = pull(drawn, exit, reach)
