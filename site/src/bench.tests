@@ -80,3 +80,9 @@ test "Join them up closes every matching point, as one step" {
   tab.click("Undo")
   expect mark_counts(tab) == (3, 3)
 }
+
+test "the picture of A and E has a thin tile on the far side of the thick one's first edge" {
+  tab = open_tab("/")
+  second_tile = css("[aria-label='Show where A meets E'] .outlined:nth-child(2)")
+  expect tab.attribute(second_tile, "d") == "M1000 0L0 0L809 -588L1809 -588Z"
+}

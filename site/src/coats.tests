@@ -1,5 +1,5 @@
 import test_tabs { BrowserTab, css, open_tab }
-import ./helpers { drag, point_at_floor, tap_floor }
+import ./helpers { drag, draw_stroke, point_at_floor, tap_floor }
 
 with test_tabs
 
@@ -70,4 +70,21 @@ test "Color all gives creatures of one length one color, and can be turned off" 
   expect tab.count(css(".coats > path")) == 2 * tab.count(css(".stage .stamps.marks > path"))
   tab.click("Color all")
   expect tab.count(css(".coats > path")) == 0
+}
+
+test "paint is the chosen color, and lies on the touched tile however far out that is" {
+  tab = open_tab("/")
+  tab.click("Clear")
+  tab.click("Jump far away")
+  tab.click("Line")
+  draw_stroke(tab)
+  tab.click("Color")
+  tab.click("Sky")
+  tap_floor(tab, 750.0, 0.0)
+  first = css(".coats > path:first-child")
+  marker = (tab.attribute(first, "marker-start") else "").replace("url(", "").replace(")", "")
+  expect tab.attribute(css("{marker} use"), "color") == "#5ccfff"
+  expect tab.count(
+    css(".stage .stamps.marks > [transform='{tab.attribute(first, "transform") else ""}']")
+  ) > 0
 }

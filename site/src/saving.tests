@@ -25,6 +25,7 @@ test "the SVG file has the view's tiles, marks and colors, and none of the guide
   expect occurrences(svg, `<g id="mark-`) == tab.count(css("#marks-thick > g, #marks-thin > g"))
   expect occurrences(svg, `href="#thi`) == tab.count(css(".stage .stamps.marks > path"))
   expect occurrences(svg, `href="#mark-`) == tab.count(css(".coats > path"))
+  expect occurrences(svg, `color="#ffc94d"`) == tab.count(css(".coats > .gold"))
   expect not svg.contains("circle")
 
   // The middle of the floor is 370 pixels from the left and 400 from the top, at 84 to a side.
