@@ -40,7 +40,7 @@ pairs of edges, but only seven occur: E never meets H.
 
 - Proved: the table of edges that meet is exactly the pairs found on a patch of the real floor. The
   end that a loose one is pulled toward is on such an edge, and is the nearest one within reach. If
-  there's one within reach, it is pulled.
+  there's one within reach, it is found.
 - Tested: no other pair occurs elsewhere on the floor. Cutting a stroke into marks, and moving their
   ends to the points that were found, is only tested too.
 
