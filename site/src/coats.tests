@@ -1,5 +1,16 @@
-import test_tabs { BrowserTab, css, open_tab }
-import ./helpers { drag, draw_stroke, point_at_floor, tap_floor }
+import json
+import test_tabs { BrowserTab, css, open_blank_tab, open_tab, wait }
+import ./helpers { drag, draw_stroke, net, point_at_floor, tap_floor, the_floor }
+import ./rules/camera { Camera, Frame }
+import ./rules/creatures { Joints, Piece }
+import ./rules/design { Design }
+import ./rules/floor
+import ./rules/grid { Area }
+import ./rules/marks { Mark }
+import ./rules/patterns
+import ./rules/plane { Vec, vec }
+import ./rules/spine
+import ./rules/tile { Tile }
 
 with test_tabs
 
@@ -87,4 +98,167 @@ test "paint is the chosen color, and lies on the touched tile however far out th
   expect tab.count(
     css(".stage .stamps.marks > [transform='{tab.attribute(first, "transform") else ""}']")
   ) > 0
+}
+
+fn open_net() -> BrowserTab {
+  tab = open_blank_tab()
+  tab.store(:local, "design", json.encode(Design.of(net)))
+  tab.visit("/")
+  tab.click("Color")
+  tab
+}
+
+fn zoom_all_the_way_out(tab: BrowserTab) {
+  while tab.is_enabled("Zoom out") { tab.click("Zoom out") }
+}
+
+fn camera_of(tab: BrowserTab) -> Camera {
+  wait(1s)
+  saved = tab.stored(:local, "view") else return Camera {}
+  json.try_decode<Camera>(saved) else panic("the saved view is damaged")
+}
+
+fn frame_of(tab: BrowserTab) -> Frame {
+  box = tab.bounding_box(the_floor)
+  Frame { width: box.width, height: box.height }
+}
+
+// It's touched near its start, which is clear of the marks that cross it.
+fn touch_piece(tab: BrowserTab, drawn: [Mark], piece: Piece) {
+  curve = spine.of(drawn[piece.mark])
+  spot = plane.to_floor(piece.tile, curve[curve.size / 6])
+  pixel = camera_of(tab).pixel_of(spot, frame_of(tab))
+  tab.point_at(the_floor, pixel.x, pixel.y)
+  tab.pointer_down()
+  tab.pointer_up()
+}
+
+// These are shares of the view's width and height.
+const top_left = vec(0.06, 0.14)
+const center = vec(0.5, 0.5)
+const bottom_right = vec(0.94, 0.82)
+
+fn touch_net(tab: BrowserTab, place: Vec) {
+  frame = frame_of(tab)
+  spot = camera_of(tab).spot_under(vec(place.x * frame.width, place.y * frame.height), frame)
+  tile = floor.tiles_over(Area.around(plane.rounded(spot), 0))
+      .min_by(tile => (plane.middle_of(tile) - spot).length().to_int_clamped())
+    else panic("there's no floor")
+  touch_piece(tab, net, Piece { tile, mark: if tile.kind == :thick { 0 } else { 3 } })
+}
+
+fn is_whole_net(tab: BrowserTab, color: Str) -> Bool {
+  pieces_painted(tab, color) == 3 * tab.count(css(".stage .stamps.marks > path"))
+}
+
+fn is_unpainted(tab: BrowserTab) -> Bool { tab.count(css(".coats > path")) == 0 }
+
+test "an endless net is washed from the opposite corner of the view" {
+  set_time_limit(120s)
+  tab = open_net()
+  zoom_all_the_way_out(tab)
+  touch_net(tab, top_left)
+  expect is_whole_net(tab, "coral")
+  touch_net(tab, bottom_right)
+  expect is_unpainted(tab)
+  touch_net(tab, bottom_right)
+  expect is_whole_net(tab, "coral")
+}
+
+test "no older color comes back when a net is washed, and each touch is one step to undo" {
+  set_time_limit(120s)
+  tab = open_net()
+  zoom_all_the_way_out(tab)
+  touch_net(tab, top_left)
+  tab.click("Sky")
+  touch_net(tab, bottom_right)
+  expect is_whole_net(tab, "sky")
+  touch_net(tab, bottom_right)
+  expect is_unpainted(tab)
+  tab.click("Undo")
+  expect is_whole_net(tab, "sky")
+  tab.click("Undo")
+  expect is_whole_net(tab, "coral")
+}
+
+test "a net that's washed after panning is washed where it was touched, and after a reload" {
+  set_time_limit(120s)
+  tab = open_net()
+  touch_net(tab, center)
+  for _ in 0..3 { drag(tab, (800.0, 400.0), (50.0, 400.0)) }
+  expect is_whole_net(tab, "coral")
+  touch_net(tab, center)
+  expect is_unpainted(tab)
+  tab.click("Back to the middle")
+  expect is_unpainted(tab)
+  tab.reload()
+  expect is_unpainted(tab) and tab.count(css("#marks-thick > g")) == 3
+}
+
+test "washing a ribbon by the border of the view leaves the one that crosses it" {
+  set_time_limit(120s)
+  ribbons = patterns.marks_of(:ribbons)
+  (washed, kept) =
+    (Piece { tile: Tile { kind: :thick }, mark: 0 }, Piece { tile: Tile { kind: :thick }, mark: 1 })
+  tab = open_tab("/")
+  tab.click("Patterns")
+  tab.click("Ribbons")
+  tab.click("Color")
+  zoom_all_the_way_out(tab)
+  touch_piece(tab, ribbons, kept)
+  kept_alone = coats_drawn(tab)
+  touch_piece(tab, ribbons, washed)
+  expect 20 < kept_alone.size < pieces_painted(tab, "coral") - 20
+
+  border = camera_of(tab).in_view(frame_of(tab)).top + 2000
+  by_border = paint.around(Joints.of(ribbons), washed).pieces
+      .keys()
+      .min_by(piece => (piece.tile.anchor.y - border).abs())
+    else panic("it has no pieces")
+  touch_piece(tab, ribbons, by_border)
+  expect coats_drawn(tab) == kept_alone
+}
+
+// The color, mark and place of each piece that's painted.
+fn coats_drawn(tab: BrowserTab) -> List<(Text?, Text?)> {
+  List.filled_by(tab.count(css(".coats > path")), i => {
+    coat = css(".coats > path:nth-child({i + 1})")
+    (tab.attribute(coat, "marker-start"), tab.attribute(coat, "transform"))
+  })
+}
+
+test "a touch that's too far off to show is left alone" {
+  set_time_limit(120s)
+  tab = open_net()
+  touch_net(tab, center)
+  tab.store(:local, "view", json.encode(Camera { center: vec(100_000_000.0, 0.0) }))
+  tab.reload()
+  expect is_unpainted(tab)
+  touch_net(tab, center)
+  expect is_whole_net(tab, "coral")
+  touch_net(tab, center)
+  expect is_unpainted(tab)
+  tab.click("Back to the middle")
+  expect is_whole_net(tab, "coral")
+}
+
+test "washing the gold ring of a first visit leaves the five lizards round it" {
+  tab = open_tab("/")
+  before = Paint.all.map(pot => pieces_painted(tab, pot.name))
+  expect before[0] == 5 and before.all(count => count > 0)
+  tab.click("Color")
+  tab.click("Gold")
+  touch_piece(tab, patterns.opening.marks, Piece { tile: Tile { kind: :thick }, mark: 0 })
+  expect Paint.all.map(pot => pieces_painted(tab, pot.name)) == [0] + before[1..]
+}
+
+test "a color that comes only from Color all doesn't make a touch wash" {
+  set_time_limit(120s)
+  tab = open_net()
+  tab.click("Color all")
+  tab.click("Gold")
+  expect is_whole_net(tab, "gold")
+  touch_net(tab, center)
+  tab.click("Color all")
+  expect is_whole_net(tab, "gold")
 }

@@ -1,7 +1,23 @@
 // Steps and questions that the page tests share.
 import test_tabs { BrowserTab, css }
+import ./rules/edges { Edge }
+import ./rules/marks { Gate, Mark }
 
 pub const the_floor = "The floor"
+
+// Six lines between the middles of edges, which make one net over the whole floor.
+pub const net: List<Mark> = [
+  line(:a, :b), line(:b, :c), line(:c, :d), line(:e, :f), line(:f, :g), line(:g, :h),
+]
+
+fn line(from: Edge, to: Edge) -> Mark {
+  Mark {
+    kind: from.kind,
+    brush: :line,
+    start: :at_gate(Gate { edge: from, along: 500 }),
+    finish: :at_gate(Gate { edge: to, along: 500 }),
+  }
+}
 
 pub fn drag(tab: BrowserTab, from: (F64, F64), to: (F64, F64)) {
   tab.point_at(the_floor, from.0, from.1)
