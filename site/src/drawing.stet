@@ -55,8 +55,7 @@ pub fn erase(unwanted: [Mark]) {
 pub fn color(piece: Piece, chosen: Paint) {
   creature = paint.around(@joints, piece)
   var next = copy @current
-  next.wash(creature)
-  if @current.paint_on(creature) != chosen and not next.color(Touch { piece, paint: chosen }) {
+  if not next.touch(Touch { piece, paint: chosen }, creature) {
     toasts.show("The floor can't hold more colors. Wash a creature first.", kind: :warning)
   }
 

@@ -79,3 +79,10 @@ pub fn Design.color(edit self, touch: Touch) -> Bool {
   @touches.push(touch)
   true
 }
+
+// Colors a creature, or washes it if that's its color already. Returns false if there's no room.
+pub fn Design.touch(edit self, touch: Touch, creature: Creature) -> Bool {
+  is_washing = @paint_on(creature) == touch.paint
+  @wash(creature)
+  is_washing or @color(touch)
+}

@@ -1,4 +1,13 @@
-import ./grid { Point }
+import random { Rng }
+import ../helpers { net }
+import ./atlas { Atlas }
+import ./creatures { Joints }
+import ./floor
+import ./grid { Area, Point }
+import ./paint { Colors }
+import ./patterns
+import ./plane { vec }
+import ./stroke { Pen }
 import ./tile { Tile }
 
 fn dash(y: Int) -> Mark {
@@ -22,4 +31,100 @@ test "there's a limit to the touches, and none can be on a missing mark" {
   expect not made.color(touch_on(1, :sky))
   for _ in 0..most_touches { expect made.color(touch_on(0, :sky)) }
   expect not made.color(touch_on(0, :sky))
+}
+
+fn colors_in(made: Design, area: Area) -> Colors {
+  joints = Joints.of(made.marks)
+  paint.by_touch(joints, paint.trace_all(joints, made.touches), area)
+}
+
+// Touches a piece as the page does, with this area in view.
+fn touch_in(edit made: Design, touch: Touch, area: Area) -> Bool {
+  made.touch(touch, paint.around(Joints.of(made.marks), touch.piece))
+}
+
+fn joined_in(made: Design, piece: Piece, area: Area, most_outside: Int) -> Set<Piece> {
+  var atlas = Atlas()
+  Joints.of(made.marks).trace(piece, area, edit atlas, most_outside: most_outside).pieces
+}
+
+// Makes a touch, and holds what then shows to what showed before. It doesn't look at the touches.
+fn check_touch(edit made: Design, touch: Touch, area: Area) {
+  before = colors_in(made, area)
+  expect touch_in(edit made, touch, area)
+  after = colors_in(made, area)
+  wanted = if before.get(touch.piece) == touch.paint { none } else { some(touch.paint) }
+
+  plainly_joined =
+    joined_in(made, touch.piece, area, 0).filter(piece => area.has(piece.tile.anchor))
+  expect plainly_joined.count(piece => after.get(piece) != wanted) == 0
+
+  // Where it leaves the view and comes back, no other color stays on it.
+  joined = joined_in(made, touch.piece, area, creatures.patience)
+  expect joined.count(piece => after.has(piece) and after.get(piece) != wanted) == 0
+
+  changed = (before.keys() + after.keys()).filter(piece => before.get(piece) != after.get(piece))
+  expect changed.count(piece => after.get(piece) != wanted) == 0
+  if changed.all(piece => joined.has(piece)) { return }
+  joined_far_off = joined_in(made, touch.piece, area, 20 * creatures.patience)
+  expect changed.count(piece => not joined_far_off.has(piece)) == 0
+}
+
+type Doodle = one_net | ribbons | garlands | lace | freehand
+
+fn marks_of(doodle: Doodle, edit dice: Rng) -> List<Mark> {
+  match doodle {
+    :one_net => net
+    :ribbons => patterns.marks_of(:ribbons)
+    :garlands => patterns.marks_of(:garlands)
+    :lace => patterns.marks_of(:lace)
+    :freehand => ten_strokes(edit dice)
+  }
+}
+
+fn ten_strokes(edit dice: Rng) -> List<Mark> {
+  var made = Design()
+  for _ in 0..10 {
+    from = plane.of(somewhere(3000, edit dice))
+    to = from + plane.of(somewhere(1000, edit dice))
+    _ = made.add(stroke.on_floor([from, to], Pen { brush: :line }, made.marks))
+  }
+
+  made.marks
+}
+
+fn somewhere(most: Int, edit dice: Rng) -> Point {
+  Point { x: dice.between(-most, most), y: dice.between(-most, most) }
+}
+
+// Mostly it's a piece that has a color, since otherwise two touches would seldom meet.
+fn some_piece(made: Design, area: Area, edit dice: Rng) -> Piece {
+  colored = colors_in(made, area).keys().filter(piece => area.has(piece.tile.anchor))
+  if dice.chance(0.6) and dice.choice(colored) is some(piece) { return piece }
+  mark = dice.below(made.marks.size)
+  tiles = floor.tiles_in(area).filter(tile => tile.kind == made.marks[mark].kind)
+  Piece { tile: tiles[dice.below(tiles.size)], mark }
+}
+
+fn touch_at_random(doodle: Doodle, seed: u64, steps: Int) {
+  var dice = random.new(seed)
+  var made = Design.of(marks_of(doodle, edit dice))
+  for _ in 0..steps {
+    center = somewhere([0, 30_000, 200_000][dice.below(3)], edit dice)
+    area = Area.around(center, [2000, 8000, 22_000][dice.below(3)])
+    piece = some_piece(made, area, edit dice)
+    check_touch(
+      edit made,
+      Touch { piece, paint: if dice.chance(0.7) { :coral } else { :sky } },
+      area,
+    )
+  }
+}
+
+test "what a line shows decides what a touch does to its shape, and no other shape changes" (
+  doodle: Doodle,
+  seed: u64,
+) {
+  set_time_limit(240s)
+  touch_at_random(doodle, seed, 6)
 }
