@@ -59,6 +59,18 @@ of an edge, or if a plain line stops on another mark. Marks that only cross pass
   as joined, that a small creature is reported as whole, creatures that don't end, laying on the
   color, and keeping it on the right marks after an erasure are only tested.
 
+**What the page shows decides what a touch does.** If the line shows the chosen color from an earlier
+touch, wherever that was made, its shape is washed throughout the view, at any zoom and after any
+panning, and no older color comes back there. Otherwise its shape takes the chosen color. Color that
+comes only from *Color all* doesn't count. Either way it's one step to undo, and a shape that isn't
+joined to it never changes color.
+
+- Proved: of the pieces that were found to be the shape, a wash leaves none with a saved touch, and
+  coloring leaves none with a saved touch of another color. Saved touches on all other pieces stay as
+  they were.
+- Tested: finding those pieces, the colors that the view then shows, and Undo. Random touches on nets,
+  ribbons, rings and doodles are compared with what the view showed before.
+
 The proofs cover calls that return. They don't show that no number overflows. Of a PNG file, the tests
 check only its size and that it changes with the colors.
 
@@ -68,7 +80,10 @@ check only its size and that it changes with the colors.
 - A design holds 48 marks and 300 touches. With most of those marks, or with *Color all* and the view
   far out, a repaint can take a second or more.
 - Some creatures never end. One is followed through all that's in view and through 4,000 pieces
-  outside it, so a part that's joined on only by a longer way round isn't colored.
+  outside it, so a part that's joined on only by a longer way round isn't colored or washed with it.
+- A touch's color reaches a view only if it gets there within those 4,000 pieces, which on a plain
+  net is some hundreds of tiles. A touch that's too far off for that may be left as it is when its
+  shape is colored or washed, so its color can still be there when you go back.
 - Drawing needs a pointer. The keyboard can move, color and erase.
 
 ## Where the brief was silent

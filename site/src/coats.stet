@@ -1,8 +1,12 @@
 // The paint on the floor's creatures.
 import storage
+import widgets/toasts
 import ./drawing
 import ./picture/paths
-import ./rules/paint { Paint, Painted }
+import ./remarks
+import ./rules/creatures { Piece }
+import ./rules/describe
+import ./rules/paint { Paint, Painted, Touch }
 import ./viewport
 
 // Whether the creatures that haven't been touched are colored by their length.
@@ -10,11 +14,12 @@ pub live colors_all = @saved_choice.value
 live saved_choice = storage.slot("colors_all", false, shows_notice: false)
 
 live traced = paint.trace_all(drawing.joints, drawing.current.touches)
+live by_touch = paint.by_touch(drawing.joints, @traced, viewport.sheet)
 
 pub live painted = painted_pieces()
 
 fn painted_pieces() -> List<Painted> {
-  var colors = paint.by_touch(drawing.joints, @traced, viewport.sheet)
+  var colors = copy @by_touch
   if @colors_all {
     paint.fill_by_length(drawing.drawn, drawing.joints, viewport.tiles, viewport.sheet, edit colors)
   }
@@ -23,6 +28,18 @@ fn painted_pieces() -> List<Painted> {
 }
 
 pub fn set_colors_all(is_on: Bool) { @saved_choice.set(is_on) }
+
+// Colors a piece's shape, or washes it if the piece shows that color from an earlier touch.
+pub fn touch(piece: Piece, chosen: Paint) {
+  shape = paint.shape_in(drawing.joints, @traced, viewport.sheet, piece)
+  var next = copy drawing.current
+  if not next.touch(Touch { piece, paint: chosen }, shape, @by_touch) {
+    toasts.show("The floor can't hold more colors. Wash a creature first.", kind: :warning)
+  }
+
+  drawing.change_to(next)
+  remarks.say(describe.creature(shape.nearby, drawing.drawn, drawing.joints))
+}
 
 pub view Coats() {
   <defs>

@@ -3,12 +3,10 @@ import storage
 import extra/undo { History }
 import widgets/toasts
 import ./remarks
-import ./rules/creatures { Joints, Piece }
-import ./rules/describe
+import ./rules/creatures { Joints }
 import ./rules/design { Design }
 import ./rules/joining
 import ./rules/marks { Mark }
-import ./rules/paint { Paint, Touch }
 import ./rules/patterns
 import ./rules/snap
 
@@ -49,18 +47,6 @@ pub fn erase(unwanted: [Mark]) {
   }
 
   change_to(next)
-}
-
-// Colors a piece's creature, or washes it if that's its color already.
-pub fn color(piece: Piece, chosen: Paint) {
-  creature = paint.around(@joints, piece)
-  var next = copy @current
-  if not next.touch(Touch { piece, paint: chosen }, creature) {
-    toasts.show("The floor can't hold more colors. Wash a creature first.", kind: :warning)
-  }
-
-  change_to(next)
-  remarks.say(describe.creature(creature, @drawn, @joints))
 }
 
 pub fn step_back() {

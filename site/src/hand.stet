@@ -1,4 +1,5 @@
 // The tool that's in the person's hand, and the stroke that they're making with it.
+import ./coats
 import ./drawing
 import ./remarks
 import ./rules/design
@@ -111,7 +112,7 @@ pub fn touch_floor(spot: Vec, scale: F64) {
   if @tool == :erase {
     drawing.erase([drawing.drawn[piece.mark]])
   } else {
-    drawing.color(piece, @pot)
+    coats.touch(piece, @pot)
   }
 }
 

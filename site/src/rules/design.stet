@@ -1,8 +1,8 @@
 // All that a person has made.
 import json { Json }
-import ./creatures { Creature, Piece }
+import ./creatures { Piece }
 import ./marks { Mark }
-import ./paint { Paint, Touch }
+import ./paint { Colors, Paint, Shape, Touch }
 
 // Each mark is drawn hundreds of times, so a browser can't keep up with many more than this.
 pub const most_marks = 48
@@ -57,16 +57,35 @@ pub fn Design.erase(edit self, index: Int) {
   @marks.remove(index)
 }
 
-// The color that a creature has been given. If it has had several, the latest is on top.
-pub fn Design.paint_on(self, creature: Creature) -> Paint? {
-  @touches.last_where(touch => creature.pieces.has(touch.piece))?.paint
+spec fn outside(pieces: Set<Piece>, touches: [Touch]) -> [Touch] {
+  touches.filter(touch => not pieces.has(touch.piece))
 }
 
-pub fn Design.wash(edit self, creature: Creature) {
-  claim @marks == old @marks
-  claim @touches == (old @touches).filter(touch => not creature.pieces.has(touch.piece))
+proof fn outside_both(few: Set<Piece>, many: Set<Piece>, touches: [Touch]) {
+  require many.has_all(few)
+  claim outside(many, outside(few, touches)) == outside(many, touches)
 
-  @touches.retain(touch => not creature.pieces.has(touch.piece))
+  if touches.size > 0 { outside_both(few, many, touches[1..]) }
+}
+
+fn Design.wash(edit self, pieces: Set<Piece>) {
+  claim @marks == old @marks
+  claim @touches == (old @touches).filter(touch => not pieces.has(touch.piece))
+
+  @touches.retain(touch => not pieces.has(touch.piece))
+}
+
+fn Design.repaint(edit self, pieces: Set<Piece>, chosen: Paint) {
+  claim outside(pieces, @touches) == outside(pieces, old @touches)
+
+  var repainted = List<Touch>()
+  for i, touch in @touches {
+    invariant repainted.size == i and outside(pieces, repainted) == outside(pieces, @touches[..i])
+
+    repainted.push(if pieces.has(touch.piece) { Touch { ..touch, paint: chosen } } else { touch })
+  }
+
+  @touches = repainted
 }
 
 // Returns false if there's no room for another touch, or no such piece.
@@ -80,9 +99,32 @@ pub fn Design.color(edit self, touch: Touch) -> Bool {
   true
 }
 
-// Colors a creature, or washes it if that's its color already. Returns false if there's no room.
-pub fn Design.touch(edit self, touch: Touch, creature: Creature) -> Bool {
-  is_washing = @paint_on(creature) == touch.paint
-  @wash(creature)
-  is_washing or @color(touch)
+// Colors a shape, or washes it if `shown` has that color on the touched piece. Returns false if
+// there's no room.
+pub fn Design.touch(edit self, touch: Touch, shape: Shape, shown: Colors) -> Bool {
+  require shape.all.has(touch.piece)
+  claim @marks == old @marks
+  claim if shown.get(touch.piece) == touch.paint {
+    every left in @touches { not shape.all.has(left.piece) }
+  } else {
+    every left in @touches { not shape.all.has(left.piece) or left.paint == touch.paint }
+  }
+
+  claim if result and shown.get(touch.piece) != touch.paint { @touches.last() == touch }
+
+  // No other shape gains a touch, loses one or has one changed.
+  claim outside(shape.all, @touches) == outside(shape.all, old @touches)
+
+  if shown.get(touch.piece) == touch.paint {
+    @wash(shape.all)
+    return true
+  }
+
+  // The shape's farther touches may color parts of it that this one won't reach. So they stay, in
+  // the new color, unless the design is full.
+  replaced = if @touches.size < most_touches { shape.nearby.pieces } else { shape.all }
+  proof outside_both(replaced, shape.all, @touches)
+  @wash(replaced)
+  @repaint(shape.all, touch.paint)
+  @color(touch)
 }

@@ -4,7 +4,6 @@ import ./atlas { Atlas }
 import ./creatures { Joints }
 import ./floor
 import ./grid { Area, Point }
-import ./paint { Colors }
 import ./patterns
 import ./plane { vec }
 import ./stroke { Pen }
@@ -40,7 +39,13 @@ fn colors_in(made: Design, area: Area) -> Colors {
 
 // Touches a piece as the page does, with this area in view.
 fn touch_in(edit made: Design, touch: Touch, area: Area) -> Bool {
-  made.touch(touch, paint.around(Joints.of(made.marks), touch.piece))
+  joints = Joints.of(made.marks)
+  traced = paint.trace_all(joints, made.touches)
+  made.touch(
+    touch,
+    paint.shape_in(joints, traced, area, touch.piece),
+    paint.by_touch(joints, traced, area),
+  )
 }
 
 fn joined_in(made: Design, piece: Piece, area: Area, most_outside: Int) -> Set<Piece> {
@@ -60,11 +65,15 @@ fn check_touch(edit made: Design, touch: Touch, area: Area) {
   expect plainly_joined.count(piece => after.get(piece) != wanted) == 0
 
   // Where it leaves the view and comes back, no other color stays on it.
-  joined = joined_in(made, touch.piece, area, creatures.patience)
+  joined = joined_in(made, touch.piece, area.grown(2 * grid.side), creatures.patience)
   expect joined.count(piece => after.has(piece) and after.get(piece) != wanted) == 0
 
   changed = (before.keys() + after.keys()).filter(piece => before.get(piece) != after.get(piece))
-  expect changed.count(piece => after.get(piece) != wanted) == 0
+
+  // A part that's joined on only by a longer way round than that may be left with no color.
+  expect changed.count(
+    piece => after.get(piece) != wanted and (joined.has(piece) or after.has(piece))
+  ) == 0
   if changed.all(piece => joined.has(piece)) { return }
   joined_far_off = joined_in(made, touch.piece, area, 20 * creatures.patience)
   expect changed.count(piece => not joined_far_off.has(piece)) == 0
@@ -121,10 +130,57 @@ fn touch_at_random(doodle: Doodle, seed: u64, steps: Int) {
   }
 }
 
+// Each run takes about a second.
+type Seed = u64 where it < 12
+
 test "what a line shows decides what a touch does to its shape, and no other shape changes" (
   doodle: Doodle,
-  seed: u64,
+  seed: Seed,
 ) {
-  set_time_limit(240s)
+  set_time_limit(120s)
   touch_at_random(doodle, seed, 6)
+}
+
+test "a dense doodle is colored again from another spot, in a view that's far out" {
+  set_time_limit(120s)
+  touch_at_random(:freehand, each(64, 85), 8)
+}
+
+fn view_at(tiles_right: Int) -> Area { Area.around(Point { x: tiles_right * grid.side }, 3000) }
+
+fn on_net(tiles_right: Int, chosen: Paint) -> Touch {
+  tile = floor.tiles_in(view_at(tiles_right)).first_where(tile => tile.kind == :thick)
+    else panic("there's no floor")
+  Touch { piece: Piece { tile, mark: 0 }, paint: chosen }
+}
+
+fn net_shows(made: Design, tiles_right: Int) -> Paint? {
+  colors_in(made, view_at(tiles_right)).get(on_net(tiles_right, :sky).piece)
+}
+
+test "a design that was saved with several colors along one net is washed by one touch" {
+  var made = Design.of(net)
+  for i, chosen in Paint.all { expect made.color(on_net(60 * i, chosen)) }
+  expect net_shows(made, -100) == :lime
+  expect touch_in(edit made, on_net(-100, :lime), view_at(-100)) and made.touches.is_empty()
+}
+
+test "a new color reaches as far as the one that it replaces" {
+  var made = Design.of(net)
+  expect made.color(on_net(0, :coral))
+  expect [-500, 500].all(place => net_shows(made, place) == :coral)
+  expect net_shows(made, 1000) is none
+  expect touch_in(edit made, on_net(500, :sky), view_at(500))
+  expect [-500, 0, 500, 1000].all(place => net_shows(made, place) == :sky)
+}
+
+test "with no room for a touch, a colored shape can still change color, and a bare one can't" {
+  var made = Design.of(net + [dash(300), dash(700)])
+  expect made.color(on_net(0, :coral))
+  for _ in 1..most_touches { expect made.color(touch_on(6, :gold)) }
+  full = copy made
+  expect not touch_in(edit made, touch_on(7, :sky), view_at(0)) and made == full
+  expect touch_in(edit made, on_net(100, :sky), view_at(100))
+  expect net_shows(made, 100) == :sky and net_shows(made, 0) == :sky
+  expect colors_in(made, view_at(0)).get(touch_on(6, :gold).piece) == :gold
 }

@@ -65,6 +65,46 @@ pub fn by_touch(joints: Joints, traced: [Traced], area: Area) -> Colors {
   colors
 }
 
+// A piece's creature as it's followed from the piece itself, and `all` that's known to be joined to
+// it from one view.
+pub type Shape { pub readonly nearby: Creature, pub readonly all: Set<Piece> }
+  claim every piece in @nearby.pieces { @all.has(piece) }
+
+// Color comes into a view from touches that are much farther off than `around` looks. So each touch
+// is followed as `by_touch` follows it, and those that run into the shape are part of it.
+pub fn shape_in(joints: Joints, traced: [Traced], area: Area, piece: Piece) -> Shape {
+  claim result.all.has(piece)
+
+  nearby = around(joints, piece)
+  if nearby.is_whole { return Shape { nearby, all: nearby.pieces } }
+
+  near = area.grown(2 * grid.side)
+  var atlas = Atlas(), parts = List<Set<Piece>>()
+  for one in traced {
+    parts.push(one.creature.pieces)
+    if not one.is_known_in(near) {
+      parts.push(joints.trace(one.touch.piece, near, edit atlas).pieces)
+    }
+  }
+
+  in_view = joints.trace(piece, near, edit atlas)
+  Shape { nearby, all: joined_up(in_view.pieces.union(nearby.pieces), parts) }
+}
+
+// Adds each part that shares a piece with the shape, or with a part that's been added.
+fn joined_up(take shape: Set<Piece>, take parts: List<Set<Piece>>) -> Set<Piece> {
+  claim result.has_all(old shape)
+  claim every part in old parts { result.has_all(part) or not result.has_any(part) }
+
+  while parts.find_where(part => shape.has_any(part)) is some(i) {
+    invariant every part in old parts { parts.has(part) or shape.has_all(part) }
+
+    shape.add_all(parts.swap_remove(i))
+  }
+
+  shape
+}
+
 // Whether the creature has been followed to its ends, or else well beyond an area.
 fn Traced.is_known_in(self, area: Area) -> Bool {
   @creature.is_whole
