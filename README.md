@@ -78,7 +78,8 @@ check only its size and that it changes with the colors.
 
 - The floor isn't truly endless. You can travel 400,000 tiles each way from the middle.
 - A design holds 48 marks and 300 touches. With most of those marks, or with *Color all* and the view
-  far out, a repaint can take a second or more.
+  far out, a repaint can take a second or more. Each touch on a shape that never ends adds to that:
+  with forty of them far apart, a visit or a touch takes about ten seconds.
 - Some creatures never end. One is followed through all that's in view and through 4,000 pieces
   outside it, so a part that's joined on only by a longer way round isn't colored or washed with it.
 - A touch's color reaches a view only if it gets there within those 4,000 pieces, which on a plain
