@@ -1,4 +1,6 @@
 import math
+import random
+import ./pentagrid
 
 type Coordinate = Int where -extent <= it <= extent
 
@@ -84,5 +86,37 @@ test "a half of any shape has all of its parts within its bounds" {
       half = Half { kind, anchor: Point {}, turn, hand }
       expect half.parts(level).all(part => half.bounds(level).covers(part.bounds(level - 1)))
     }
+  }
+}
+
+fn check_against_pentagrid(area: Area) {
+  (cut, crossed) = (tiles_in(area), pentagrid.tiles_in(area))
+  expect cut.size == crossed.size and cut.size > 0
+  expect Set.of(cut) == Set.of(crossed)
+}
+
+test "the floor is the one that de Bruijn's pentagrid gives, in the middle and at the corners" {
+  (x, y) = (each(-extent, 0, extent), each(-extent, 0, extent))
+  check_against_pentagrid(Area.around(Point { x, y }, 30_000))
+}
+
+// Generated coordinates would mostly be close to the middle, so these are drawn evenly.
+test "the floor is the pentagrid's anywhere else too" (seed: u64) {
+  var dice = random.new(seed)
+  center = Point { x: dice.between(-extent, extent), y: dice.between(-extent, extent) }
+  check_against_pentagrid(Area.around(center, 6000))
+}
+
+type ShownLevel = Int where 0 <= it <= 4
+
+test "the tiles over an area are all those that show in it, at each level that's shown" (
+  x: Coordinate,
+  y: Coordinate,
+  level: ShownLevel,
+) {
+  area = Area.around(Point { x, y }, 1500)
+  over = tiles_over(area, level: level)
+  for tile in tiles_in(area.grown(20_000), level: level) {
+    if tile.corners(level: level).any(corner => area.has(corner)) { expect over.has(tile) }
   }
 }
