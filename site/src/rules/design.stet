@@ -3,6 +3,7 @@ import json { Json }
 import ./creatures { Piece }
 import ./marks { Mark }
 import ./paint { Colors, Paint, Shape, Touch }
+import ./tile { Tile }
 
 // Each mark is drawn hundreds of times, so a browser can't keep up with many more than this.
 pub const most_marks = 48
@@ -33,19 +34,42 @@ pub fn Design.of(drawn: [Mark]) -> Design {
 pub fn Design.add(edit self, more: [Mark]) -> Bool {
   claim result == (old @marks.size + more.size <= most_marks)
   claim @marks == old @marks + more[..min(more.size, most_marks - old @marks.size)]
+  claim @touches == old @touches
 
   room = most_marks - @marks.size
   @marks.extend(more[..min(more.size, room)])
   more.size <= room
 }
 
+// What a touch means, whichever position its mark has in the list.
+spec fn meaning(touch: Touch, drawn: [Mark]) -> (Tile, Mark?, Paint) {
+  (touch.piece.tile, drawn.get(touch.piece.mark), touch.paint)
+}
+
 pub fn Design.erase(edit self, index: Int) {
   require 0 <= index < @marks.size
   claim @marks == old @marks[..index] + old @marks[index + 1..]
 
+  // The touches on the erased mark go, and the others keep their order.
+  spec spared = (old @touches).filter(touch => touch.piece.mark != index)
+  claim @touches.size == spared.size
+  claim every i, touch in spared {
+    @touches[i].piece.mark == touch.piece.mark - (if touch.piece.mark > index { 1 } else { 0 })
+  }
+
+  // No color jumps to another tile or another mark.
+  claim every i, touch in spared { meaning(@touches[i], @marks) == meaning(touch, old @marks) }
+
   var kept = List<Touch>()
   for i, touch in @touches {
-    invariant kept.size <= i
+    spec done = @touches[..i].filter(other => other.piece.mark != index)
+
+    invariant kept.size == done.size and kept.size <= i
+    invariant every j, other in done {
+      kept[j].piece.tile == other.piece.tile
+        and kept[j].paint == other.paint
+        and kept[j].piece.mark == other.piece.mark - (if other.piece.mark > index { 1 } else { 0 })
+    }
 
     if touch.piece.mark < index { kept.push(touch) }
     if touch.piece.mark > index {
@@ -76,6 +100,12 @@ fn Design.wash(edit self, pieces: Set<Piece>) {
 }
 
 fn Design.repaint(edit self, pieces: Set<Piece>, chosen: Paint) {
+  claim @marks == old @marks and @touches.size == old @touches.size
+  claim every i, touch in old @touches {
+    @touches[i].piece == touch.piece
+      and @touches[i].paint == if pieces.has(touch.piece) { chosen } else { touch.paint }
+  }
+
   claim outside(pieces, @touches) == outside(pieces, old @touches)
 
   var repainted = List<Touch>()
@@ -111,6 +141,16 @@ pub fn Design.touch(edit self, touch: Touch, shape: Shape, shown: Colors) -> Boo
   }
 
   claim if result and shown.get(touch.piece) != touch.paint { @touches.last() == touch }
+
+  // Only a full design refuses a touch, and then only on a shape that has none to give up.
+  claim if is_among(touch.piece, @marks) {
+    result
+      == (shown.get(touch.piece) == touch.paint
+        or old @touches.size < most_touches
+        or any earlier in old @touches { shape.all.has(earlier.piece) })
+  }
+
+  claim if is_among(touch.piece, @marks) and not result { @touches == old @touches }
 
   // No other shape gains a touch, loses one or has one changed.
   claim outside(shape.all, @touches) == outside(shape.all, old @touches)

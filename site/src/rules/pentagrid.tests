@@ -41,7 +41,10 @@ fn tile_where(first: Int, first_line: Int, second: Int, second_line: Int) -> Til
   // A corner's numbers add up to between 4 and 7, and double arrows set out from a 4 or a 7. The
   // anchor is the corner opposite that one.
   is_reversed = space.sum() == 4
-  if is_reversed { (space[first], space[second]) = (first_line + 1, second_line + 1) }
+  if is_reversed {
+    (space[first], space[second]) = (first_line + 1, second_line + 1)
+  }
+
   Tile {
     kind: if (second - first).floor_mod(5) == 1 { :thick } else { :thin },
     anchor: corner_of(space),
