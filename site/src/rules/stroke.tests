@@ -91,3 +91,24 @@ test "a lizard keeps its head near a bare edge, where a line would be pulled ont
   expect on_floor(path, Pen {}, [])[0].finish == inside(600, 30)
   expect on_floor(path, line_pen, [])[0].finish == gate(:a, 600)
 }
+
+test "an end that only just overshoots its edge isn't pulled to a mark that it can't meet" {
+  // D meets H, but the scrap of line on D is dropped, and A doesn't meet H.
+  (path, drawn) = ([vec(600.0, 500.0), vec(600.0, -25.0)], [ending_at(:h, 700)])
+  expect ends(on_floor(path, line_pen, drawn)) == [(inside(600, 500), gate(:a, 600))]
+  expect ends(on_floor(path.reversed(), line_pen, drawn)) == [(gate(:a, 600), inside(600, 500))]
+}
+
+test "an end that overshoots its edge is still pulled to a mark that it can meet" {
+  (path, drawn) = ([vec(600.0, 500.0), vec(600.0, -25.0)], [ending_at(:h, 610), ending_at(:e, 700)])
+  expect ends(on_floor(path, line_pen, drawn)) == [(inside(600, 500), gate(:a, 700))]
+  expect ends(on_floor(path.reversed(), line_pen, drawn)) == [(gate(:a, 700), inside(600, 500))]
+}
+
+test "the last mark that there's room for isn't pulled by the edge beyond it" {
+  path = [vec(600.0, 400.0), vec(600.0, -400.0)]
+  with_room_for = each(1, 2)
+  drawn = List.filled(design.most_marks - with_room_for, ending_at(:h, 700))
+  expect on_floor(path, line_pen, drawn)[0].finish
+    == gate(:a, if with_room_for == 1 { 600 } else { 700 })
+}
