@@ -19,6 +19,9 @@ pub data Run { kind: Kind, entry: Gate? = none, spots: List<Vec> = [], exit: Gat
 
 // The nearest point of a tile's border, and how far inside that a spot is. Outside, it's negative.
 pub fn nearest_border(kind: Kind, spot: Vec) -> (Gate, F64) {
+  claim never panics
+  claim result.0.edge.kind == kind
+
   edge = edges.edges_of(kind).min_by(edge => depth(edge, spot).ordered_bits())
     else panic("a tile has edges")
   (gate_nearest(edge, spot), depth(edge, spot))
@@ -37,6 +40,8 @@ fn crossing(edge: Edge, inside: Vec, outside: Vec) -> Gate {
 
 // Ends a run at the point where the pen went over an edge, which may be a few spots back.
 fn Run.leave(edit self, edge: Edge, spot: Vec) -> Gate {
+  claim result.edge == edge and @exit == result and @entry == old @entry
+
   var outside = spot
   while @spots.last() is some(last) and depth(edge, last) < 0.0 {
     outside = last
@@ -53,12 +58,30 @@ pub fn tile_under(spot: Vec) -> Tile? {
     .max_by(tile => nearest_border(tile.kind, plane.to_tile(tile, spot)).1.ordered_bits())
 }
 
+// Whether one run leaves its tile just where the next comes in, by an edge that meets that one.
+pub spec fn leads_into(run: Run, next: Run) -> Bool {
+  run.exit is some(exit)
+    and next.entry is some(entry)
+    and edges.can_meet(exit.edge, entry.edge)
+    and exit.along == entry.along
+}
+
+pub spec fn is_unbroken(crossed: [Run]) -> Bool {
+  every i in 1..crossed.size { leads_into(crossed[i - 1], crossed[i]) }
+}
+
 pub fn over_floor(path: [Vec]) -> List<Run> {
+  claim is_unbroken(result)
+
   var tile = tile_under(path.first() else return []) else return []
   var done = List<Run>(), run = Run { kind: tile.kind }
   for spot in in_small_steps(path) {
+    invariant is_unbroken(done) and if done.last() is some(last) { leads_into(last, run) }
+
     // One step past a corner can cross several of the seven tiles that may meet there.
     for _ in 0..7 {
+      invariant is_unbroken(done) and if done.last() is some(last) { leads_into(last, run) }
+
       (nearest, inside) = nearest_border(tile.kind, plane.to_tile(tile, spot))
       if inside > -slack { break }
       (beside, edge) = edges.neighbor(tile, nearest.edge) else break

@@ -17,6 +17,9 @@ const shortest_head = 290.0
 // The mark for a run whose ends have been moved to these gates. An end with none stays inside. A
 // line keeps to within `tolerance` of the pen.
 pub fn mark(run: Run, entry: Gate?, exit: Gate?, brush: Brush, ink: Ink, tolerance: F64) -> Mark {
+  claim (result.kind, result.brush, result.ink) == (run.kind, brush, ink)
+  claim result.start.gate() == entry and result.finish.gate() == exit
+
   var path = List<Vec>()
   if run.entry is some(gate) { path.push(gate.spot()) }
   path.extend(run.spots)

@@ -1,6 +1,6 @@
 // Pulling a loose end to a point where it will meet another mark.
 import ./edges { Edge, can_meet }
-import ./marks { Gate, Mark }
+import ./marks { Along, Gate, Mark }
 
 // The ends of marks that can come up against this edge from its other side.
 pub fn matches(drawn: [Mark], edge: Edge) -> List<Gate> {
@@ -15,8 +15,15 @@ pub fn matches(drawn: [Mark], edge: Edge) -> List<Gate> {
   found
 }
 
-spec fn is_match(drawn: [Mark], edge: Edge, gate: Gate) -> Bool {
+pub spec fn is_match(drawn: [Mark], edge: Edge, gate: Gate) -> Bool {
   can_meet(edge, gate.edge) and any mark in drawn { mark.ends_at(gate) }
+}
+
+// Whether one of these marks ends at the same point as a gate, on an edge that meets the gate's.
+pub spec fn is_met(drawn: [Mark], gate: Gate) -> Bool {
+  any other: Gate {
+    other.along == gate.along and is_match(drawn, gate.edge, other)
+  }
 }
 
 fn gap(one: Gate, other: Gate) -> Int { (one.along - other.along).abs() }
@@ -64,11 +71,56 @@ pub fn pull_crossing(drawn: [Mark], exit: Gate, entry: Edge, reach: Int) -> Gate
   if behind is none { ahead } else { behind }
 }
 
+// Whether `along` is where an end that's aimed at a gate should go. That's level with the nearest
+// match in reach, for its own edge or the one `beyond` it. With no such match it's `unpulled`.
+pub spec fn is_snapped(
+  drawn: [Mark],
+  aimed: Gate,
+  beyond: Edge,
+  reach: Int,
+  unpulled: Along,
+  along: Along,
+) -> Bool {
+  if any gate: Gate {
+    suits_crossing(drawn, aimed, beyond, gate) and gap(gate, aimed) <= reach
+  } {
+    any found: Gate {
+      found.along == along and suits_crossing(drawn, aimed, beyond, found) and every gate: Gate {
+        if suits_crossing(drawn, aimed, beyond, gate) { gap(found, aimed) <= gap(gate, aimed) }
+      }
+    }
+  } else {
+    along == unpulled
+  }
+}
+
+spec fn is_open(drawn: [Mark], gate: Gate) -> Bool {
+  is_met(drawn, gate) and every mark in drawn { not mark.ends_at(gate) }
+}
+
 // The points where a mark on a neighboring tile ends, and nothing carries it on.
 pub fn open_gates(drawn: [Mark]) -> List<Gate> {
+  claim every gate: Gate { result.has(gate) == is_open(drawn, gate) }
+
   var open = List<Gate>()
-  for edge in Edge.all {
-    for other in matches(drawn, edge) {
+  for i, edge in Edge.all {
+    invariant every gate: Gate {
+      open.has(gate) == (Int(gate.edge) < i and is_open(drawn, gate))
+    }
+
+    others = matches(drawn, edge)
+    for j, other in others {
+      invariant every gate in open { Int(gate.edge) <= i and is_open(drawn, gate) }
+      invariant every gate: Gate {
+        if Int(gate.edge) < i and is_open(drawn, gate) { open.has(gate) }
+      }
+
+      invariant every done in others[..j] {
+        if is_open(drawn, Gate { edge, along: done.along }) {
+          open.has(Gate { edge, along: done.along })
+        }
+      }
+
       gate = Gate { edge, along: other.along }
       if not drawn.any(mark => mark.ends_at(gate)) { open.push_unique(gate) }
     }

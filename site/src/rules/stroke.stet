@@ -1,13 +1,16 @@
 // Turns the runs of one stroke into marks, whose ends are pulled to meet the marks already there.
 import ./design
+import ./edges { Edge }
 import ./grid
-import ./marks { Along, Brush, Gate, Ink, Mark }
+import ./marks { Along, Brush, End, Gate, Ink, Mark }
 import ./plane { Vec }
 import ./runs { Run }
 import ./shaping
 import ./snap
 import ./spine
 import ./tile { Kind }
+
+part stroke/meaning, stroke/proofs
 
 // `reach` is how far an end may be pulled, in the floor's units.
 pub data Pen { brush: Brush = :lizard, ink: Ink = :jade, reach: Int = 150 }
@@ -18,21 +21,50 @@ const shortest_stroke = 40.0
 // The marks for a path across the floor. A stub makes no mark, so it's left out before the ends
 // are settled. Otherwise its edge could pull the next mark's end to a point where nothing meets it.
 pub fn on_floor(path: [Vec], pen: Pen, drawn: [Mark]) -> List<Mark> {
+  // Each run gets a mark, but for a scrap at either end, and each end is pulled as it should be.
+  claim if runs.over_floor(path) returns crossed {
+    any from in 0..=1 { pen.follows(crossed, from, drawn, result) }
+  }
+
+  // Of the marks that there's room for, none has an end that was moved to where nothing meets it.
+  claim if runs.over_floor(path) returns crossed { pen.strands_none(crossed, drawn, result) }
+
   crossed = runs.over_floor(path)
-  if crossed.is_empty() { return [] }
+  if crossed.is_empty() {
+    prove pen.follows(crossed, 0, drawn, [])
+    return []
+  }
+
   (first, last) = (crossed[0], crossed[crossed.size - 1])
   begins_with_stub = crossed.size > 1 and pen.is_stub(first, pen.start(first, drawn), first.exit)
   from = if begins_with_stub { 1 } else { 0 }
-  made = pen.chain(crossed[from..], drawn)
-  ending = made[made.size - 1]
-  if not pen.is_stub(last, ending.start.gate(), ending.finish.gate()) { return made }
-  pen.chain(crossed[from..crossed.size - 1], drawn)
+  var made = pen.chain(crossed[from..], drawn)
+  (entry, exit) = (made[made.size - 1].start.gate(), made[made.size - 1].finish.gate())
+  if pen.is_stub(last, entry, exit) { made = pen.chain(crossed[from..crossed.size - 1], drawn) }
+  prove pen.follows(crossed, from, drawn, made)
+  proof chain_strands_none(pen, crossed, from, drawn, made)
+  made
 }
 
 // One mark for each run, where each run begins at the point that the one before it left by.
 fn Pen.chain(self, crossed: [Run], drawn: [Mark]) -> List<Mark> {
+  proved require runs.is_unbroken(crossed)
+  claim @is_chain(crossed, drawn, result)
+
   var all: List<Mark> = copy drawn, arrival: Gate? = none
   for i, run in crossed {
+    invariant all.size == drawn.size + i and all[..drawn.size] == drawn
+    invariant every j in 0..i {
+      at = drawn.size + j
+      @is_link(
+        crossed,
+        j,
+        all[..at],
+        all[at],
+        if j + 1 < i { all[at + 1].start.gate() } else { arrival },
+      )
+    }
+
     entry = if i == 0 { @start(run, all) } else { arrival }
     var exit: Gate? = none
     if run.exit is some(leaving) and crossed.get(i + 1)?.entry is some(entering) {
@@ -51,8 +83,25 @@ fn Pen.chain(self, crossed: [Run], drawn: [Mark]) -> List<Mark> {
 
 // The marks for a path over one tile by itself, in its own coordinates.
 pub fn on_lone_tile(kind: Kind, path: [Vec], pen: Pen, drawn: [Mark]) -> List<Mark> {
+  claim if runs.over_lone_tile(kind, path) returns passed {
+    every i, mark in result {
+      any run in passed { pen.is_lone_mark(run, drawn + result[..i], mark) }
+    }
+  }
+
+  claim if runs.over_lone_tile(kind, path) returns passed {
+    passed.count(run => not pen.is_scrap(run)) <= result.size <= passed.size
+  }
+
   var all: List<Mark> = copy drawn
-  for run in runs.over_lone_tile(kind, path) {
+  passed = runs.over_lone_tile(kind, path)
+  for at, run in passed {
+    invariant passed[..at].count(done => not pen.is_scrap(done)) <= all.size - drawn.size <= at
+    invariant all.size >= drawn.size and all[..drawn.size] == drawn
+    invariant every i in drawn.size..all.size {
+      any done in passed { pen.is_lone_mark(done, all[..i], all[i]) }
+    }
+
     (entry, exit) = (pen.start(run, all), pen.finish(run, all))
     if not pen.is_stub(run, entry, exit) { all.push(pen.mark(run, entry, exit)) }
   }
@@ -62,6 +111,8 @@ pub fn on_lone_tile(kind: Kind, path: [Vec], pen: Pen, drawn: [Mark]) -> List<Ma
 
 // Where a run begins, when no mark of the stroke leads into it.
 fn Pen.start(self, run: Run, drawn: [Mark]) -> Gate? {
+  claim @leaves_loose(run.kind, run.entry, run.spots.first(), drawn, result)
+
   if run.entry is some(gate) {
     @settle(gate, drawn)
   } else {
@@ -71,6 +122,8 @@ fn Pen.start(self, run: Run, drawn: [Mark]) -> Gate? {
 
 // Where a run ends, when no mark of the stroke carries it on.
 fn Pen.finish(self, run: Run, drawn: [Mark]) -> Gate? {
+  claim @leaves_loose(run.kind, run.exit, run.spots.last(), drawn, result)
+
   if run.exit is some(gate) {
     @settle(gate, drawn)
   } else {
@@ -80,6 +133,8 @@ fn Pen.finish(self, run: Run, drawn: [Mark]) -> Gate? {
 
 // If this mark is the last that a design has room for, the edge beyond it gets no mark, and no say.
 fn Pen.cross(self, leaving: Gate, entering: Gate, drawn: [Mark]) -> Along {
+  claim @crosses(leaving, entering.edge, drawn, Gate { ..leaving, along: result })
+
   beyond = if drawn.size + 1 == design.most_marks { leaving.edge } else { entering.edge }
   snap.pull_crossing(drawn, leaving, beyond, @reach)?.along else @clear_of_corners(leaving)
 }
@@ -87,21 +142,24 @@ fn Pen.cross(self, leaving: Gate, entering: Gate, drawn: [Mark]) -> Along {
 // Where a pen that's put down or lifted at a spot is pulled to. That's a matching point within
 // reach, or else an edge that the mark would all but touch.
 fn Pen.land(self, kind: Kind, spot: Vec, drawn: [Mark]) -> Gate? {
-  (nearest, depth) = runs.nearest_border(kind, spot)
-  if snap.pull(drawn, nearest, @reach) is some(found) {
-    gate = Gate { ..nearest, along: found.along }
-    if (gate.spot() - spot).length() <= F64(@reach) { return gate }
-  }
+  claim @lands(kind, spot, drawn, result)
 
-  // A lizard has to be right on the edge, since an end there costs it its head or its tail.
-  if depth <= F64(@reach) / (if @brush == :lizard { 12.0 } else { 4.0 }) {
-    @settle(nearest, drawn)
-  } else {
-    none
-  }
+  (nearest, depth) = runs.nearest_border(kind, spot)
+  gate = @settle(nearest, drawn)
+  is_pulled = snap.pull(drawn, nearest, @reach) is not none and @reaches(gate, spot)
+  if is_pulled or @is_on_edge(depth) { gate } else { none }
+}
+
+fn Pen.reaches(self, gate: Gate, spot: Vec) -> Bool { (gate.spot() - spot).length() <= F64(@reach) }
+
+// A lizard has to be right on the edge, since an end there costs it its head or its tail.
+fn Pen.is_on_edge(self, depth: F64) -> Bool {
+  depth <= F64(@reach) / (if @brush == :lizard { 12.0 } else { 4.0 })
 }
 
 fn Pen.settle(self, gate: Gate, drawn: [Mark]) -> Gate {
+  claim @snaps(gate, gate.edge, drawn, result)
+
   Gate { ..gate, along: snap.pull(drawn, gate, @reach)?.along else @clear_of_corners(gate) }
 }
 
@@ -117,6 +175,8 @@ fn Pen.mark(self, run: Run, entry: Gate?, exit: Gate?) -> Mark {
 
 // A stub is the bit of a stroke that only just overshoots an edge, or the whole of a tiny one.
 fn Pen.is_stub(self, run: Run, entry: Gate?, exit: Gate?) -> Bool {
+  claim if result { @is_scrap(run) }
+
   if run.entry is not none and run.exit is not none { return false }
   if entry is some(first) and exit is some(last) and first.edge == last.edge {
     return spine.length(run.spots) <= 1.5 * F64(@reach)

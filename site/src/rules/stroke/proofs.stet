@@ -1,0 +1,85 @@
+// Why marks that follow the rules for pulling leave no end stranded.
+part of stroke
+
+proof fn chain_strands_none(pen: Pen, crossed: [Run], from: Int, drawn: [Mark], made: [Mark]) {
+  require runs.is_unbroken(crossed) and pen.follows(crossed, from, drawn, made)
+  claim pen.strands_none(crossed, drawn, made)
+
+  spec fitting = made[..max(0, min(made.size, design.most_marks - drawn.size))]
+  spec kept = drawn + fitting
+  prove every i in 0..fitting.size {
+    pen.is_sound(crossed, kept, made[i].start) and pen.is_sound(crossed, kept, made[i].finish)
+  } by {
+    spec earlier = drawn + made[..i]
+    prove every mark in earlier { kept.has(mark) }
+    if i == 0 {
+      loose_is_sound(pen, crossed, from + i, true, earlier, kept, made[i].start)
+    } else {
+      prove pen.is_link(
+        crossed[from..from + made.size],
+        i - 1,
+        drawn + made[..i - 1],
+        made[i - 1],
+        made[i].start.gate(),
+      )
+      prove runs.leads_into(crossed[from + i - 1], crossed[from + i])
+      prove kept.has(made[i - 1])
+      if made[i - 1].finish is :at_gate(exit) and made[i].start is :at_gate(entry) {
+        prove snap.is_match(kept, entry.edge, exit)
+      }
+
+      prove pen.is_sound(crossed, kept, made[i].start)
+    }
+
+    if i + 1 == made.size {
+      loose_is_sound(pen, crossed, from + i, false, earlier, kept, made[i].finish)
+    } else {
+      prove pen.is_link(
+        crossed[from..from + made.size],
+        i,
+        earlier,
+        made[i],
+        made[i + 1].start.gate(),
+      )
+      prove runs.leads_into(crossed[from + i], crossed[from + i + 1])
+      if i + 1 < fitting.size {
+        prove kept.has(made[i + 1])
+        if made[i].finish is :at_gate(exit) and made[i + 1].start is :at_gate(entry) {
+          prove snap.is_match(kept, exit.edge, entry)
+        }
+      } else {
+        loose_is_sound(pen, crossed, from + i, false, earlier, kept, made[i].finish)
+      }
+    }
+  }
+}
+
+proof fn loose_is_sound(
+  pen: Pen,
+  crossed: [Run],
+  at: Int,
+  is_start: Bool,
+  earlier: [Mark],
+  kept: [Mark],
+  end: End,
+) {
+  require 0 <= at < crossed.size and every mark in earlier { kept.has(mark) }
+
+  spec run = crossed[at]
+
+  require if is_start {
+    pen.leaves_loose(run.kind, run.entry, run.spots.first(), earlier, end.gate())
+  } else {
+    pen.leaves_loose(run.kind, run.exit, run.spots.last(), earlier, end.gate())
+  }
+
+  claim pen.is_sound(crossed, kept, end)
+
+  prove every edge: Edge {
+    every gate: Gate {
+      if snap.is_match(earlier, edge, gate) { snap.is_match(kept, edge, gate) }
+    }
+  }
+
+  if end is :at_gate(gate) { prove snap.is_met(kept, gate) or pen.is_unmoved(run, gate) }
+}
