@@ -31,6 +31,7 @@ fn Atlas.has(edit self, tile: Tile) -> Bool {
 
 pub fn Atlas.neighbor(edit self, tile: Tile, edge: Edge) -> (Tile, Edge)? {
   claim result == edges.neighbor(tile, edge)
+  claim result == edges.tile_beside(tile, edge)
 
   candidates = edges.partners(edge)
   for i, other in candidates {

@@ -6,6 +6,8 @@ import ./marks { Gate, Mark }
 import ./spine
 import ./tile { Tile }
 
+part creatures/proofs
+
 // One mark as it appears on one tile. `mark` is a position in the design's list.
 pub data Piece { tile: Tile, mark: Size }
 
@@ -13,14 +15,43 @@ pub data Piece { tile: Tile, mark: Size }
 pub type Joints { gates: List<(Gate?, Gate?)>, on_same_tile: List<List<Size>> }
 
 pub fn Joints.of(drawn: [Mark]) -> Joints {
+  claim result.gates.size == drawn.size and result.on_same_tile.size == drawn.size
+  claim every i, mark in drawn {
+    result.gates[i] == (mark.start.gate(), mark.finish.gate()) and every j: Size {
+      result.on_same_tile[i].has(j) == join_within_tile(drawn, i, j)
+    }
+  }
+
   var on_same_tile = List.filled(drawn.size, List<Size>())
   for i, mark in drawn {
+    invariant on_same_tile.size == drawn.size
+    invariant every k in 0..drawn.size {
+      every j: Size {
+        on_same_tile[k].has(j) == (k < i and join_within_tile(drawn, k, j))
+      }
+    }
+
     for j, other in drawn {
+      invariant on_same_tile.size == drawn.size
+      invariant every k in 0..drawn.size {
+        every l: Size {
+          on_same_tile[k].has(l)
+            == ((k < i or (k == i and l < j)) and join_within_tile(drawn, k, l))
+        }
+      }
+
       if i != j and (rests_on(mark, other) or rests_on(other, mark)) { on_same_tile[i].push(j) }
     }
   }
 
   Joints { gates: drawn.map(mark => (mark.start.gate(), mark.finish.gate())), on_same_tile }
+}
+
+spec fn join_within_tile(drawn: [Mark], i: Int, j: Int) -> Bool {
+  i != j
+    and drawn.get(i) is some(mark)
+    and drawn.get(j) is some(other)
+    and (rests_on(mark, other) or rests_on(other, mark))
 }
 
 // Marks that only cross pass over and under each other, and so does a lizard's head or tail.
@@ -33,8 +64,56 @@ fn rests_on(mark: Mark, other: Mark) -> Bool {
   })
 }
 
+spec fn Joints.ends_at(self, mark: Size, gate: Gate) -> Bool {
+  @gates.get(mark) is some((entry, exit)) and (entry == gate or exit == gate)
+}
+
+// Whether a piece is on the tile that's beside a gate, and ends at the same point of that edge.
+spec fn Joints.carries_on(self, gate: Gate, beside: (Tile, Edge)?, other: Piece) -> Bool {
+  opaque
+
+  beside is some((tile, edge))
+    and other.tile == tile
+    and @ends_at(other.mark, Gate { edge, along: gate.along })
+}
+
+spec fn Joints.faces(self, tile: Tile, end: Gate?, other: Piece) -> Bool {
+  opaque
+
+  end is some(gate) and @carries_on(gate, edges.tile_beside(tile, gate.edge), other)
+}
+
+// Whether one piece runs straight into another, within its tile or across an edge.
+pub spec fn Joints.meets(self, piece: Piece, other: Piece) -> Bool {
+  opaque
+
+  (entry, exit) = @gates.get(piece.mark) else return false
+  within = @on_same_tile.get(piece.mark) else return false
+  (other.tile == piece.tile and within.has(other.mark))
+    or @faces(piece.tile, entry, other)
+    or @faces(piece.tile, exit, other)
+}
+
+// It's a spec type so that it can be of any length.
+spec data Way { pieces: List<Piece> }
+
+spec fn Joints.is_way(self, way: Way, from: Piece, to: Piece) -> Bool {
+  way.pieces.first() == from and way.pieces.last() == to and every i in 1..way.pieces.size {
+    @meets(way.pieces[i - 1], way.pieces[i]) or @meets(way.pieces[i], way.pieces[i - 1])
+  }
+}
+
+// Whether two pieces are of one creature, however long the way from one to the other is.
+pub spec fn Joints.are_joined(self, one: Piece, other: Piece) -> Bool {
+  opaque
+
+  any way: Way { @is_way(way, one, other) }
+}
+
 // The pieces that carry on from a gate, on the tile that's beside it.
 fn Joints.beyond(self, gate: Gate, beside: (Tile, Edge)?) -> List<Piece> {
+  claim every other: Piece { result.has(other) == @carries_on(gate, beside, other) }
+
   (tile, edge) = beside else return []
   facing = some(Gate { edge, along: gate.along })
   var found = List<Piece>()
@@ -46,28 +125,41 @@ fn Joints.beyond(self, gate: Gate, beside: (Tile, Edge)?) -> List<Piece> {
 }
 
 fn Joints.beside_on_tile(self, piece: Piece) -> List<Piece> {
+  claim every other: Piece {
+    result.has(other)
+      == (other.tile == piece.tile
+        and @on_same_tile.get(piece.mark) is some(within)
+        and within.has(other.mark))
+  }
+
   @on_same_tile[piece.mark].map(mark => Piece { tile: piece.tile, mark })
 }
 
-// What it means for pieces to be joined. The functions below find the same ones more quickly.
+// The pieces that one runs into. The functions below find the same ones more quickly.
 pub fn Joints.joined_to(self, piece: Piece) -> List<Piece> {
+  claim every other: Piece { result.has(other) == @meets(piece, other) }
+
   (entry, exit) = @gates[piece.mark]
   @beside_on_tile(piece) + @joined_at(piece.tile, entry) + @joined_at(piece.tile, exit)
 }
 
 fn Joints.joined_at(self, tile: Tile, end: Gate?) -> List<Piece> {
+  claim every other: Piece { result.has(other) == @faces(tile, end, other) }
+
   gate = end else return []
   @beyond(gate, edges.neighbor(tile, gate.edge))
 }
 
 pub fn Joints.across(self, tile: Tile, end: Gate?, edit atlas: Atlas) -> List<Piece> {
   claim result == @joined_at(tile, end)
+  claim every other: Piece { result.has(other) == @faces(tile, end, other) }
 
   gate = end else return []
   @beyond(gate, atlas.neighbor(tile, gate.edge))
 }
 
 fn Joints.next_to(self, piece: Piece, edit atlas: Atlas) -> List<Piece> {
+  claim every other: Piece { result.has(other) == @meets(piece, other) }
   claim if @joined_to(piece) returns joined { result == joined }
 
   (entry, exit) = @gates[piece.mark]
@@ -83,9 +175,10 @@ pub data Creature { pieces: Set<Piece>, is_whole: Bool, followed_for: Int }
 // A creature is followed through this many pieces that are out of view.
 pub const patience = 4000
 
-spec fn has_all_joined(joints: Joints, piece: Piece, pieces: Set<Piece>) -> Bool {
-  if joints.joined_to(piece) returns joined {
-    every next in joined { pieces.has(next) }
+// Whether these pieces include all that one piece runs into.
+pub spec fn Joints.is_followed(self, piece: Piece, pieces: Set<Piece>) -> Bool {
+  every next: Piece {
+    if @meets(piece, next) { pieces.has(next) }
   }
 }
 
@@ -99,32 +192,70 @@ pub fn Joints.trace(
   most_outside: Int = patience,
 ) -> Creature {
   claim result.pieces.has(start)
+  claim every piece in result.pieces { @are_joined(start, piece) }
   claim if result.is_whole {
     every piece in result.pieces {
       every next in @joined_to(piece) { result.pieces.has(next) }
     }
   }
 
+  // One that doesn't end is still followed through all that's in view, and some way beyond.
+  claim result.is_whole or most_outside < 0 or result.followed_for > 0
+  claim every piece in result.pieces {
+    if result.is_whole or in_view.gap_to(piece.tile.anchor) < result.followed_for {
+      @is_followed(piece, result.pieces)
+    }
+  }
+
   var pieces = Set.of([start]), waiting = Set.of([start]), outside = 0, followed_for = 0
   var nearest_first = Heap<(Int, Piece)>()
   nearest_first.push((0, start), is_nearer)
+  proof joined_to_itself(self, start)
   while nearest_first.pop(is_nearer) is some((distance, piece)) {
-    invariant every done in pieces { waiting.has(done) or has_all_joined(self, done, pieces) }
+    invariant pieces.has(start) and (most_outside < 0 or outside <= most_outside)
+    invariant every done in pieces { waiting.has(done) or @is_followed(done, pieces) }
+    invariant every found in pieces { @are_joined(start, found) }
+    invariant is_heap(nearest_first.items(), is_nearer)
+    invariant every queued in nearest_first.items() { pieces.has(queued.1) }
+    invariant every later in waiting { is_queued(later, nearest_first.items(), in_view) }
 
     if distance > 0 { outside += 1 }
     followed_for = distance
     if outside > most_outside { break }
-    for next in @next_to(piece, edit atlas) {
+    spec before = pieces
+    beside = @next_to(piece, edit atlas)
+    prove every next in beside { @meets(piece, next) }
+    for i, next in beside {
+      invariant pieces.has_all(before) and every done in beside[..i] { pieces.has(done) }
+      invariant every done in pieces {
+        waiting.has(done) or (before.has(done) and @is_followed(done, before))
+      }
+
+      invariant every found in pieces { @are_joined(start, found) }
+      invariant is_heap(nearest_first.items(), is_nearer)
+      invariant every queued in nearest_first.items() { pieces.has(queued.1) }
+      invariant every later in waiting {
+        later == piece or is_queued(later, nearest_first.items(), in_view)
+      }
+
       if pieces.has(next) { continue }
+      proof one_step_on(self, start, piece, next)
       pieces.add(next)
       waiting.add(next)
       nearest_first.push((in_view.distance_to(next.tile.anchor), next), is_nearer)
     }
 
+    prove @is_followed(piece, pieces)
     waiting.swap_remove(piece)
   }
 
   Creature { pieces, is_whole: waiting.is_empty(), followed_for }
+}
+
+spec fn is_queued(piece: Piece, queue: [(Int, Piece)], in_view: Area) -> Bool {
+  any queued in queue {
+    queued.1 == piece and queued.0 <= in_view.gap_to(piece.tile.anchor)
+  }
 }
 
 fn is_nearer(one: (Int, Piece), other: (Int, Piece)) -> Bool { one.0 < other.0 }

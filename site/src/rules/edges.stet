@@ -72,25 +72,55 @@ pub fn Edge.is_clockwise(self) -> Bool { @to == (@from + 1) % 4 }
 
 // Where the edge's arrow begins and ends on a tile.
 pub fn Edge.ends_on(self, tile: Tile) -> (Point, Point) {
+  claim if tile.kind == @kind { result.1 == result.0.step(turned(tile.turn, @heading)) } by {
+    cases self, tile.turn
+  }
+
   corners = tile.corners()
   (corners[@from], corners[@to])
 }
 
 // The tile that would lie with its edge `other` along this tile's `edge`.
 pub fn laid_against(tile: Tile, edge: Edge, other: Edge) -> Tile {
+  claim result.kind == other.kind
+  claim if edge.kind == tile.kind {
+    if other.ends_on(result) returns ends { ends == edge.ends_on(tile) }
+  }
+
   turn = turned(tile.turn, edge.heading - other.heading)
   (wanted, _) = edge.ends_on(tile)
   (offset, _) = other.ends_on(Tile { kind: other.kind, turn })
-  Tile { kind: other.kind, anchor: Point { x: wanted.x - offset.x, y: wanted.y - offset.y }, turn }
+  beside = Tile {
+    kind: other.kind,
+    anchor: Point { x: wanted.x - offset.x, y: wanted.y - offset.y },
+    turn,
+  }
+
+  prove if other.ends_on(beside) returns ends { ends.0 == wanted } by { cases other }
+  prove turned(turn, other.heading) == turned(tile.turn, edge.heading)
+  beside
 }
 
 pub spec fn edge_beside(tile: Tile, edge: Edge) -> Edge? {
   partners(edge).first_where(other => floor.whole_floor(0).has(laid_against(tile, edge, other)))
 }
 
+// To a proof this is none where a coordinate would overflow, so a claim can use it on any tile.
+fn fitted(tile: Tile, edge: Edge, other: Edge) -> Tile? { laid_against(tile, edge, other) }
+
+pub spec fn tile_beside(tile: Tile, edge: Edge) -> (Tile, Edge)? {
+  opaque
+
+  other = try partners(edge).first_where(
+    other => fitted(tile, edge, other) is some(beside) and floor.whole_floor(0).has(beside)
+  )
+  (try fitted(tile, edge, other), other)
+}
+
 // The tile across an edge, and its own edge there. It's none only at the floor's outer rim.
 pub fn neighbor(tile: Tile, edge: Edge) -> (Tile, Edge)? {
   claim result?.1 == edge_beside(tile, edge)
+  claim result == tile_beside(tile, edge)
   claim if result is some((beside, other)) {
     can_meet(edge, other)
       and beside == laid_against(tile, edge, other)

@@ -96,6 +96,12 @@ pub fn Area.shared_with(self, other: Area) -> Area {
 }
 
 // How far a point is outside, counting across and down as a taxi would. It's 0 for one inside.
+pub spec fn Area.gap_to(self, point: Point) -> Int {
+  max(0, max(@left - point.x, point.x - @right)) + max(0, max(@top - point.y, point.y - @bottom))
+}
+
 pub fn Area.distance_to(self, point: Point) -> Int {
+  claim result == @gap_to(point) and (result == 0) == @has(point)
+
   max(0, max(@left - point.x, point.x - @right)) + max(0, max(@top - point.y, point.y - @bottom))
 }
