@@ -182,6 +182,18 @@ pub spec fn Joints.is_followed(self, piece: Piece, pieces: Set<Piece>) -> Bool {
   }
 }
 
+// Whether these are pieces of one creature, with none missing unless it's well out of view.
+pub spec fn Joints.is_traced(self, creature: Creature, start: Piece, in_view: Area) -> Bool {
+  creature.pieces.has(start)
+    and (creature.is_whole or creature.followed_for > 0)
+    and every piece in creature.pieces {
+      @are_joined(start, piece)
+        and if creature.is_whole or in_view.gap_to(piece.tile.anchor) < creature.followed_for {
+          @is_followed(piece, creature.pieces)
+        }
+    }
+}
+
 // Finds the creature that a piece belongs to. It heads for the area that's in view, and however
 // many pieces it finds there, only those elsewhere count toward `most_outside`.
 pub fn Joints.trace(

@@ -2,9 +2,11 @@
 import ./atlas { Atlas }
 import ./creatures { Creature, Joints, Piece }
 import ./floor
-import ./grid { Area }
+import ./grid { Area, Point }
 import ./marks { Mark }
 import ./tile { Tile }
+
+part paint/proofs
 
 pub table Paint | label: Str | color: Literal {
   gold          | "Gold"     | "#ffc94d"
@@ -30,7 +32,32 @@ pub type Colors = Map<Piece, Paint>
 // Creatures with more pieces than this all count as long, so none has to be followed far.
 const longest_counted = 200
 
+spec fn is_around(joints: Joints, start: Piece, creature: Creature) -> Bool {
+  Point { x, y } = start.tile.anchor
+  joints.is_traced(creature, start, Area { left: x, top: y, right: x, bottom: y })
+}
+
+pub spec fn are_traced(joints: Joints, traced: [Traced]) -> Bool {
+  every one in traced { is_around(joints, one.touch.piece, one.creature) }
+}
+
+// Whether none of the traced touches ahead of this one is on its creature.
+pub spec fn is_foremost(joints: Joints, traced: [Traced], at: Int) -> Bool {
+  0 <= at < traced.size and every i in 0..at {
+    not joints.are_joined(traced[i].touch.piece, traced[at].touch.piece)
+  }
+}
+
+// Whether no later touch is on this one's creature.
+pub spec fn is_latest(joints: Joints, touches: [Touch], at: Int) -> Bool {
+  0 <= at < touches.size and every i in at + 1..touches.size {
+    not joints.are_joined(touches[i].piece, touches[at].piece)
+  }
+}
+
 pub fn around(joints: Joints, start: Piece) -> Creature {
+  claim is_around(joints, start, result)
+
   var atlas = Atlas()
   joints.trace(start, Area.around(start.tile.anchor, 0), edit atlas)
 }
@@ -38,8 +65,29 @@ pub fn around(joints: Joints, start: Piece) -> Creature {
 // The latest touch comes first. If creatures have since been joined, the earlier touches are left
 // out.
 pub fn trace_all(joints: Joints, touches: [Touch]) -> List<Traced> {
+  claim are_traced(joints, result) and every one in result { touches.has(one.touch) }
+  claim every i, touch in touches {
+    if floor.whole_floor(0).has(touch.piece.tile) and is_latest(joints, touches, i) {
+      any at in 0..result.size {
+        result[at].touch == touch and is_foremost(joints, result, at)
+      }
+    }
+  }
+
   var found = List<Traced>()
-  for touch in reverse touches {
+  for at, touch in reverse touches {
+    invariant are_traced(joints, found) and every one in found {
+      any i in at..touches.size { touches[i] == one.touch }
+    }
+
+    invariant every i in at..touches.size {
+      if floor.whole_floor(0).has(touches[i].piece.tile) and is_latest(joints, touches, i) {
+        any place in 0..found.size {
+          found[place].touch == touches[i] and is_foremost(joints, found, place)
+        }
+      }
+    }
+
     // A design that was written by hand could name a tile that isn't there.
     if not floor.has(touch.piece.tile) { continue }
     if found.any(later => later.creature.pieces.has(touch.piece)) { continue }
@@ -49,16 +97,83 @@ pub fn trace_all(joints: Joints, touches: [Touch]) -> List<Traced> {
   found
 }
 
+// The anchors of the tiles that may show in an area.
+pub fn surroundings(area: Area) -> Area { area.grown(2 * grid.side) }
+
+spec fn come_from(joints: Joints, traced: [Traced], colors: Colors) -> Bool {
+  every piece, color in colors {
+    any one in traced {
+      one.touch.paint == color and joints.are_joined(one.touch.piece, piece)
+    }
+  }
+}
+
+// Within an area, a color never stops or changes where two pieces meet.
+pub spec fn is_seamless(joints: Joints, near: Area, colors: Colors) -> Bool {
+  every piece, color in colors {
+    near.has(piece.tile.anchor) and every next: Piece {
+      if near.has(next.tile.anchor) and joints.meets(piece, next) and joints.meets(next, piece) {
+        colors.get(next) == color
+      }
+    }
+  }
+}
+
+// Within an area, the touched piece has the touch's color, and so does all of a creature that ends.
+pub spec fn Traced.shows(self, near: Area, colors: Colors) -> Bool {
+  every piece in @creature.pieces {
+    if near.has(piece.tile.anchor) and (@creature.is_whole or piece == @touch.piece) {
+      colors.get(piece) == @touch.paint
+    }
+  }
+}
+
 // The colors that touches give to the pieces in and around an area.
 pub fn by_touch(joints: Joints, traced: [Traced], area: Area) -> Colors {
-  near = area.grown(2 * grid.side)
+  claim if are_traced(joints, traced) { come_from(joints, traced, result) }
+  claim if are_traced(joints, traced) { is_seamless(joints, surroundings(area), result) }
+  claim if are_traced(joints, traced) {
+    every i, one in traced {
+      if is_foremost(joints, traced, i) { one.shows(surroundings(area), result) }
+    }
+  }
+
+  near = surroundings(area)
   var colors = Colors(), atlas = Atlas()
-  for one in traced {
+  for at, one in traced {
+    invariant if are_traced(joints, traced) { come_from(joints, traced[..at], colors) }
+    invariant if are_traced(joints, traced) { is_seamless(joints, near, colors) }
+    invariant if are_traced(joints, traced) {
+      every i in 0..at {
+        if is_foremost(joints, traced, i) { traced[i].shows(near, colors) }
+      }
+    }
+
+    proof {
+      if are_traced(joints, traced) and is_foremost(joints, traced, at) {
+        still_bare(joints, traced, at, colors)
+      }
+    }
+
     if colors.has(one.touch.piece) { continue }
+    spec before = colors
     if one.is_known_in(near) {
+      prove if are_traced(joints, traced) { fills(joints, one.creature, one.touch.piece, near) }
       spread(one.touch.paint, one.creature, near, edit colors)
+      proof {
+        if are_traced(joints, traced) {
+          spread_keeps(joints, traced, at, one.creature, near, before, colors)
+        }
+      }
     } else {
-      spread(one.touch.paint, joints.trace(one.touch.piece, near, edit atlas), near, edit colors)
+      creature = joints.trace(one.touch.piece, near, edit atlas)
+      prove fills(joints, creature, one.touch.piece, near)
+      spread(one.touch.paint, creature, near, edit colors)
+      proof {
+        if are_traced(joints, traced) {
+          spread_keeps(joints, traced, at, creature, near, before, colors)
+        }
+      }
     }
   }
 
@@ -78,7 +193,7 @@ pub fn shape_in(joints: Joints, traced: [Traced], area: Area, piece: Piece) -> S
   nearby = around(joints, piece)
   if nearby.is_whole { return Shape { nearby, all: nearby.pieces } }
 
-  near = area.grown(2 * grid.side)
+  near = surroundings(area)
   var atlas = Atlas(), parts = List<Set<Piece>>()
   for one in traced {
     parts.push(one.creature.pieces)
@@ -111,8 +226,40 @@ fn Traced.is_known_in(self, area: Area) -> Bool {
     or Area.around(@touch.piece.tile.anchor, @creature.followed_for / 4).covers(area)
 }
 
+// A piece that has a color keeps it, and the creature's other pieces in the area get this one.
+spec fn is_spread(
+  paint: Paint,
+  creature: Creature,
+  area: Area,
+  before: Colors,
+  after: Colors,
+) -> Bool {
+  every piece: Piece {
+    after.get(piece)
+      == if not before.has(piece) and creature.pieces.has(piece) and area.has(piece.tile.anchor) {
+        some(paint)
+      } else {
+        before.get(piece)
+      }
+  }
+}
+
 fn spread(paint: Paint, creature: Creature, area: Area, edit colors: Colors) {
+  claim is_spread(paint, creature, area, old colors, colors)
+
   for piece in creature.pieces {
+    invariant every done: Piece {
+      colors.get(done)
+        == if not (old colors).has(done)
+            and creature.pieces.has(done)
+            and not _rest.has(done)
+            and area.has(done.tile.anchor) {
+              some(paint)
+            } else {
+              (old colors).get(done)
+            }
+    }
+
     if area.has(piece.tile.anchor) and not colors.has(piece) { colors[piece] = paint }
   }
 }
@@ -126,9 +273,13 @@ pub fn fill_by_length(
   area: Area,
   edit colors: Colors,
 ) {
-  near = area.grown(2 * grid.side)
+  claim every piece, color in old colors { colors.get(piece) == color }
+
+  near = surroundings(area)
   var atlas = Atlas()
   for piece in pieces_on(drawn, tiles) {
+    invariant every kept, color in old colors { colors.get(kept) == color }
+
     if colors.has(piece) { continue }
     creature = joints.trace(piece, near, edit atlas, most_outside: longest_counted)
     spread(paint_for(creature), creature, near, edit colors)
@@ -142,7 +293,13 @@ fn paint_for(creature: Creature) -> Paint {
   Paint.all[1 + (size + size / 5) % 5]
 }
 
+spec fn is_on(drawn: [Mark], tiles: [Tile], piece: Piece) -> Bool {
+  tiles.has(piece.tile) and drawn.get(piece.mark)?.kind == piece.tile.kind
+}
+
 fn pieces_on(drawn: [Mark], tiles: [Tile]) -> List<Piece> {
+  claim every piece: Piece { result.has(piece) == is_on(drawn, tiles, piece) }
+
   var found = List<Piece>()
   for tile in tiles {
     for i, mark in drawn {
@@ -155,5 +312,9 @@ fn pieces_on(drawn: [Mark], tiles: [Tile]) -> List<Piece> {
 
 // The pieces to paint, in the floor's own order, so that the same one is on top from every view.
 pub fn in_order(drawn: [Mark], tiles: [Tile], colors: Colors) -> List<Painted> {
+  claim every one: Painted {
+    result.has(one) == (is_on(drawn, tiles, one.piece) and colors.get(one.piece) == one.paint)
+  }
+
   pieces_on(drawn, tiles).filter_map(piece => Painted { piece, paint: try colors.get(piece) })
 }
