@@ -81,7 +81,7 @@ pub fn Design.erase(edit self, index: Int) {
   @marks.remove(index)
 }
 
-spec fn outside(pieces: Set<Piece>, touches: [Touch]) -> [Touch] {
+pub spec fn outside(pieces: Set<Piece>, touches: [Touch]) -> [Touch] {
   touches.filter(touch => not pieces.has(touch.piece))
 }
 

@@ -7,7 +7,7 @@ import ./grid { Area, Point }
 import ./patterns
 import ./plane { vec }
 import ./stroke { Pen }
-import ./tile { Tile }
+import ./touching
 
 fn dash(y: Int) -> Mark {
   Mark { kind: :thick, start: :inside(Point { x: 300, y }), finish: :inside(Point { x: 900, y }) }
@@ -33,19 +33,11 @@ test "there's a limit to the touches, and none can be on a missing mark" {
 }
 
 fn colors_in(made: Design, area: Area) -> Colors {
-  joints = Joints.of(made.marks)
-  paint.by_touch(joints, paint.trace_all(joints, made.touches), area)
+  touching.colors_in(Joints.of(made.marks), made.touches, area)
 }
 
-// Touches a piece as the page does, with this area in view.
 fn touch_in(edit made: Design, touch: Touch, area: Area) -> Bool {
-  joints = Joints.of(made.marks)
-  traced = paint.trace_all(joints, made.touches)
-  made.touch(
-    touch,
-    paint.shape_in(joints, traced, area, touch.piece),
-    paint.by_touch(joints, traced, area),
-  )
+  touching.touch_in(edit made, Joints.of(made.marks), touch, area)
 }
 
 fn joined_in(made: Design, piece: Piece, area: Area, most_outside: Int) -> Set<Piece> {

@@ -66,6 +66,7 @@ pub fn around(joints: Joints, start: Piece) -> Creature {
 // out.
 pub fn trace_all(joints: Joints, touches: [Touch]) -> List<Traced> {
   claim are_traced(joints, result) and every one in result { touches.has(one.touch) }
+  claim every one in result { identical(one.creature, around(joints, one.touch.piece)) }
   claim every i, touch in touches {
     if floor.whole_floor(0).has(touch.piece.tile) and is_latest(joints, touches, i) {
       any at in 0..result.size {
@@ -80,6 +81,7 @@ pub fn trace_all(joints: Joints, touches: [Touch]) -> List<Traced> {
       any i in at..touches.size { touches[i] == one.touch }
     }
 
+    invariant every one in found { identical(one.creature, around(joints, one.touch.piece)) }
     invariant every i in at..touches.size {
       if floor.whole_floor(0).has(touches[i].piece.tile) and is_latest(joints, touches, i) {
         any place in 0..found.size {
@@ -120,10 +122,10 @@ pub spec fn is_seamless(joints: Joints, near: Area, colors: Colors) -> Bool {
 }
 
 // Within an area, the touched piece has the touch's color, and so does all of a creature that ends.
-pub spec fn Traced.shows(self, near: Area, colors: Colors) -> Bool {
-  every piece in @creature.pieces {
-    if near.has(piece.tile.anchor) and (@creature.is_whole or piece == @touch.piece) {
-      colors.get(piece) == @touch.paint
+pub spec fn shows(touch: Touch, creature: Creature, near: Area, colors: Colors) -> Bool {
+  every piece in creature.pieces {
+    if near.has(piece.tile.anchor) and (creature.is_whole or piece == touch.piece) {
+      colors.get(piece) == touch.paint
     }
   }
 }
@@ -134,7 +136,9 @@ pub fn by_touch(joints: Joints, traced: [Traced], area: Area) -> Colors {
   claim if are_traced(joints, traced) { is_seamless(joints, surroundings(area), result) }
   claim if are_traced(joints, traced) {
     every i, one in traced {
-      if is_foremost(joints, traced, i) { one.shows(surroundings(area), result) }
+      if is_foremost(joints, traced, i) {
+        shows(one.touch, one.creature, surroundings(area), result)
+      }
     }
   }
 
@@ -145,7 +149,9 @@ pub fn by_touch(joints: Joints, traced: [Traced], area: Area) -> Colors {
     invariant if are_traced(joints, traced) { is_seamless(joints, near, colors) }
     invariant if are_traced(joints, traced) {
       every i in 0..at {
-        if is_foremost(joints, traced, i) { traced[i].shows(near, colors) }
+        if is_foremost(joints, traced, i) {
+          shows(traced[i].touch, traced[i].creature, near, colors)
+        }
       }
     }
 
@@ -185,10 +191,18 @@ pub fn by_touch(joints: Joints, traced: [Traced], area: Area) -> Colors {
 pub type Shape { pub readonly nearby: Creature, pub readonly all: Set<Piece> }
   claim every piece in @nearby.pieces { @all.has(piece) }
 
+pub spec fn all_joined_to(joints: Joints, start: Piece, pieces: Set<Piece>) -> Bool {
+  every piece in pieces { joints.are_joined(start, piece) }
+}
+
 // Color comes into a view from touches that are much farther off than `around` looks. So each touch
 // is followed as `by_touch` follows it, and those that run into the shape are part of it.
 pub fn shape_in(joints: Joints, traced: [Traced], area: Area, piece: Piece) -> Shape {
-  claim result.all.has(piece)
+  claim result.all.has(piece) and identical(result.nearby, around(joints, piece))
+  claim if are_traced(joints, traced) { all_joined_to(joints, piece, result.all) }
+  claim if result.nearby.is_whole {
+    every found in result.all { joints.is_followed(found, result.all) }
+  }
 
   nearby = around(joints, piece)
   if nearby.is_whole { return Shape { nearby, all: nearby.pieces } }
@@ -196,6 +210,8 @@ pub fn shape_in(joints: Joints, traced: [Traced], area: Area, piece: Piece) -> S
   near = surroundings(area)
   var atlas = Atlas(), parts = List<Set<Piece>>()
   for one in traced {
+    invariant if are_traced(joints, traced) { are_connected(joints, parts) }
+
     parts.push(one.creature.pieces)
     if not one.is_known_in(near) {
       parts.push(joints.trace(one.touch.piece, near, edit atlas).pieces)
@@ -203,16 +219,38 @@ pub fn shape_in(joints: Joints, traced: [Traced], area: Area, piece: Piece) -> S
   }
 
   in_view = joints.trace(piece, near, edit atlas)
-  Shape { nearby, all: joined_up(in_view.pieces.union(nearby.pieces), parts) }
+  Shape {
+    nearby,
+    all: joined_up(
+      in_view.pieces.union(nearby.pieces),
+      parts,
+      proof_only(joints),
+      proof_only(piece),
+    ),
+  }
 }
 
 // Adds each part that shares a piece with the shape, or with a part that's been added.
-fn joined_up(take shape: Set<Piece>, take parts: List<Set<Piece>>) -> Set<Piece> {
+fn joined_up(
+  take shape: Set<Piece>,
+  take parts: List<Set<Piece>>,
+  joints: ProofOnly<Joints>,
+  start: ProofOnly<Piece>,
+) -> Set<Piece> {
+  spec is_sound = all_joined_to(joints, start, old shape) and are_connected(joints, old parts)
+  claim if is_sound { all_joined_to(joints, start, result) }
   claim result.has_all(old shape)
   claim every part in old parts { result.has_all(part) or not result.has_any(part) }
 
   while parts.find_where(part => shape.has_any(part)) is some(i) {
     invariant every part in old parts { parts.has(part) or shape.has_all(part) }
+    invariant if is_sound {
+      all_joined_to(joints, start, shape) and are_connected(joints, parts)
+    }
+
+    proof {
+      if is_sound { part_is_joined(joints, start, shape, parts[i]) }
+    }
 
     shape.add_all(parts.swap_remove(i))
   }

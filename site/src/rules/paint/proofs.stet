@@ -41,3 +41,31 @@ proof fn spread_keeps(
   claim come_from(joints, traced[..at + 1], after)
   claim is_seamless(joints, near, after)
 }
+
+spec fn is_connected(joints: Joints, part: Set<Piece>) -> Bool {
+  any start: Piece { all_joined_to(joints, start, part) }
+}
+
+spec fn are_connected(joints: Joints, parts: [Set<Piece>]) -> Bool {
+  every part in parts { is_connected(joints, part) }
+}
+
+// A part that shares one piece with a shape is joined to it throughout.
+proof fn part_is_joined(joints: Joints, start: Piece, shape: Set<Piece>, part: Set<Piece>) {
+  require all_joined_to(joints, start, shape) and is_connected(joints, part) and shape.has_any(part)
+  claim all_joined_to(joints, start, part)
+
+  prove every root: Piece {
+    every shared in part {
+      if all_joined_to(joints, root, part) and shape.has(shared) {
+        all_joined_to(joints, start, part)
+      }
+    }
+  } by {
+    creatures.joined_both_ways(joints, root, shared)
+    creatures.joined_through(joints, start, shared, root)
+    prove every piece in part { joints.are_joined(start, piece) } by {
+      creatures.joined_through(joints, start, root, piece)
+    }
+  }
+}

@@ -1,0 +1,83 @@
+// All the steps from a touch to the colors in view, so that claims and tests can span them. The
+// page takes the same steps in coats.stet, where it keeps each result until that's out of date.
+import ./creatures { Joints, Piece }
+import ./design { Design }
+import ./floor
+import ./grid { Area }
+import ./paint { Colors, Touch }
+
+pub fn colors_in(joints: Joints, touches: [Touch], area: Area) -> Colors {
+  // A piece never shows the color of a touch on another shape.
+  claim every piece, color in result {
+    any touch in touches {
+      touch.paint == color and joints.are_joined(touch.piece, piece)
+    }
+  }
+
+  claim paint.is_seamless(joints, paint.surroundings(area), result)
+
+  claim if touches.last() is some(last) and is_in_view(last.piece, area) {
+    result.get(last.piece) == last.paint
+  }
+
+  // The latest touch on a creature shows on its piece, and all over one that's followed to its
+  // ends.
+  claim every i, touch in touches {
+    if floor.whole_floor(0).has(touch.piece.tile) and paint.is_latest(joints, touches, i) {
+      paint.shows(touch, paint.around(joints, touch.piece), paint.surroundings(area), result)
+    }
+  }
+
+  prove touches.is_empty() or paint.is_latest(joints, touches, touches.size - 1)
+  paint.by_touch(joints, paint.trace_all(joints, touches), area)
+}
+
+spec fn elsewhere(joints: Joints, touch: Touch, touches: [Touch]) -> [Touch] {
+  touches.filter(other => not joints.are_joined(touch.piece, other.piece))
+}
+
+spec fn is_in_view(piece: Piece, area: Area) -> Bool {
+  floor.whole_floor(0).has(piece.tile) and paint.surroundings(area).has(piece.tile.anchor)
+}
+
+// Returns false if there's no room for the touch.
+pub fn touch_in(edit made: Design, joints: Joints, touch: Touch, area: Area) -> Bool {
+  claim made.marks == old made.marks
+
+  // A shape that isn't joined to the touched one keeps its touches, in their order, and gains none.
+  claim elsewhere(joints, touch, made.touches) == elsewhere(joints, touch, old made.touches)
+
+  // If the piece showed the chosen color, no touch is left on its creature. Otherwise it shows
+  // that.
+  spec showed_it = colors_in(joints, old made.touches, area).get(touch.piece) == touch.paint
+  claim every left in made.touches {
+    if paint.around(joints, touch.piece).pieces.has(left.piece) {
+      not showed_it and left.paint == touch.paint
+    }
+  }
+
+  claim if result and not showed_it and is_in_view(touch.piece, area) {
+    if colors_in(joints, made.touches, area) returns colors {
+      colors.get(touch.piece) == touch.paint
+    }
+  }
+
+  traced = paint.trace_all(joints, made.touches)
+  shape = paint.shape_in(joints, traced, area, touch.piece)
+  spec before = made.touches
+  has_room = made.touch(touch, shape, paint.by_touch(joints, traced, area))
+  proof {
+    none_outside(joints, touch, shape.all, before)
+    none_outside(joints, touch, shape.all, made.touches)
+  }
+
+  has_room
+}
+
+proof fn none_outside(joints: Joints, touch: Touch, pieces: Set<Piece>, touches: [Touch]) {
+  require paint.all_joined_to(joints, touch.piece, pieces)
+  claim elsewhere(joints, touch, design.outside(pieces, touches))
+    == elsewhere(joints, touch, touches)
+
+  if touches.size > 0 { none_outside(joints, touch, pieces, touches[1..]) }
+}
