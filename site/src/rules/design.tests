@@ -2,11 +2,10 @@ import random { Rng }
 import ../helpers { net }
 import ./atlas { Atlas }
 import ./creatures { Joints }
+import ./doodles { Doodle, marks_of, somewhere }
 import ./floor
 import ./grid { Area, Point }
-import ./patterns
-import ./plane { vec }
-import ./stroke { Pen }
+import ./plain_floor
 import ./touching
 
 fn dash(y: Int) -> Mark {
@@ -52,8 +51,8 @@ fn check_touch(edit made: Design, touch: Touch, area: Area) {
   after = colors_in(made, area)
   wanted = if before.get(touch.piece) == touch.paint { none } else { some(touch.paint) }
 
-  plainly_joined =
-    joined_in(made, touch.piece, area, 0).filter(piece => area.has(piece.tile.anchor))
+  shapes = plain_floor.shapes_in(area, made.marks)
+  plainly_joined = shapes.keys().filter(piece => shapes[piece] == shapes[touch.piece])
   expect plainly_joined.count(piece => after.get(piece) != wanted) == 0
 
   // Where it leaves the view and comes back, no other color stays on it.
@@ -62,40 +61,15 @@ fn check_touch(edit made: Design, touch: Touch, area: Area) {
 
   changed = (before.keys() + after.keys()).filter(piece => before.get(piece) != after.get(piece))
 
-  // A part that's joined on only by a longer way round than that may be left with no color.
+  // A part that's joined on only by a longer way round than that may be left with no color, as
+  // README.md says. With these seeds, that's never a part that's in view.
+  expect changed.count(piece => area.has(piece.tile.anchor) and after.get(piece) != wanted) == 0
   expect changed.count(
     piece => after.get(piece) != wanted and (joined.has(piece) or after.has(piece))
   ) == 0
   if changed.all(piece => joined.has(piece)) { return }
   joined_far_off = joined_in(made, touch.piece, area, 20 * creatures.patience)
   expect changed.count(piece => not joined_far_off.has(piece)) == 0
-}
-
-type Doodle = one_net | ribbons | garlands | lace | freehand
-
-fn marks_of(doodle: Doodle, edit dice: Rng) -> List<Mark> {
-  match doodle {
-    :one_net => net
-    :ribbons => patterns.marks_of(:ribbons)
-    :garlands => patterns.marks_of(:garlands)
-    :lace => patterns.marks_of(:lace)
-    :freehand => ten_strokes(edit dice)
-  }
-}
-
-fn ten_strokes(edit dice: Rng) -> List<Mark> {
-  var made = Design()
-  for _ in 0..10 {
-    from = plane.of(somewhere(3000, edit dice))
-    to = from + plane.of(somewhere(1000, edit dice))
-    _ = made.add(stroke.on_floor([from, to], Pen { brush: :line }, made.marks))
-  }
-
-  made.marks
-}
-
-fn somewhere(most: Int, edit dice: Rng) -> Point {
-  Point { x: dice.between(-most, most), y: dice.between(-most, most) }
 }
 
 // Mostly it's a piece that has a color, since otherwise two touches would seldom meet.

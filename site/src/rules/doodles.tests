@@ -1,0 +1,36 @@
+// Designs for the tests of random touches.
+import random { Rng }
+import ../helpers { net }
+import ./design { Design }
+import ./grid { Point }
+import ./marks { Mark }
+import ./patterns
+import ./plane
+import ./stroke { Pen }
+
+pub type Doodle = one_net | ribbons | garlands | lace | freehand
+
+pub fn marks_of(doodle: Doodle, edit dice: Rng) -> List<Mark> {
+  match doodle {
+    :one_net => net
+    :ribbons => patterns.marks_of(:ribbons)
+    :garlands => patterns.marks_of(:garlands)
+    :lace => patterns.marks_of(:lace)
+    :freehand => ten_strokes(edit dice)
+  }
+}
+
+fn ten_strokes(edit dice: Rng) -> List<Mark> {
+  var made = Design()
+  for _ in 0..10 {
+    from = plane.of(somewhere(3000, edit dice))
+    to = from + plane.of(somewhere(1000, edit dice))
+    _ = made.add(stroke.on_floor([from, to], Pen { brush: :line }, made.marks))
+  }
+
+  made.marks
+}
+
+pub fn somewhere(most: Int, edit dice: Rng) -> Point {
+  Point { x: dice.between(-most, most), y: dice.between(-most, most) }
+}
