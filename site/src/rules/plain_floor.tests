@@ -1,5 +1,5 @@
-// A slow and plain account of shapes and their colors, on a patch of the pentagrid's floor. It knows
-// nothing of neighbors, Joints or trails, and doesn't depend on a view.
+// A slow and plain account of shapes and their colors, on a patch of the pentagrid's floor. It
+// knows nothing of neighbors, Joints or trails, and doesn't depend on a view.
 import ./creatures { Piece }
 import ./grid { Area, Point }
 import ./marks { Mark }
@@ -23,7 +23,11 @@ pub fn shapes_in(patch: Area, drawn: [Mark]) -> Shapes {
       leaders.push(number)
       shapes[Piece { tile, mark: i }] = number
       for gate in mark.gates() {
-        unite(edit leaders, number, ends.get_or_insert((gate.edge.ends_on(tile), gate.along), number))
+        unite(
+          edit leaders,
+          number,
+          ends.get_or_insert((gate.edge.ends_on(tile), gate.along), number),
+        )
       }
     }
 
