@@ -1,5 +1,15 @@
-import test_tabs { open_tab, wait }
-import ./helpers { drag, ground_drawn }
+import json
+import test_tabs { BrowserTab, open_blank_tab, open_tab, wait }
+import ./helpers { drag, ground_drawn, the_floor }
+import ./picture/ground
+import ./rules/camera { Camera }
+import ./rules/design { Design }
+import ./rules/grid { Area, Point }
+import ./rules/marks { Ink, Mark }
+import ./rules/pentagrid
+import ./rules/plane { Vec, vec }
+import ./rules/tile { Kind }
+import ./scene { rgb }
 
 with test_tabs
 
@@ -22,4 +32,60 @@ test "the view is where it was left after a reload" {
   wait(1s)
   tab.reload()
   expect ground_drawn(tab) == moved and moved != home
+}
+
+test "panning away and back shows the same marks and colors too" {
+  set_time_limit(120s)
+  tab = open_tab("/")
+  tab.click("Move")
+  for _ in 0..2 { tab.click("Zoom in") }
+  before = scene.on_page(tab)
+  for _ in 0..4 { drag(tab, (700.0, 600.0), (100.0, 200.0)) }
+  for _ in 0..4 { drag(tab, (100.0, 200.0), (700.0, 600.0)) }
+  expect scene.on_page(tab) == before
+}
+
+// A straight line along a tile's first side, a little way in from it.
+fn dash(kind: Kind, ink: Ink) -> Mark {
+  Mark {
+    kind,
+    brush: :line,
+    ink,
+    start: :inside(Point { x: 200, y: 100 }),
+    finish: :inside(Point { x: 600, y: 100 }),
+  }
+}
+
+// Checks each tile that the pentagrid has in view, whose side is `zoom` pixels long.
+fn check_tiles_shown(tab: BrowserTab, center: Vec, zoom: F64) {
+  (page, stage) = (scene.on_page(tab), tab.bounding_box(the_floor))
+  var checked = 0
+  for tile in pentagrid.tiles_in(Area.around(plane.rounded(center), 8000)) {
+    anchor = vec(stage.width, stage.height) / 2.0
+      + (vec(F64(tile.anchor.x), F64(tile.anchor.y)) - center) * zoom / 1000.0
+    angle = (36.0 * F64(tile.turn)).to_radians()
+    (along, inward) = (vec(angle.cos(), angle.sin()) * zoom, vec(-angle.sin(), angle.cos()) * zoom)
+    on_side = anchor + along * 0.4
+    (on_dash, bare) = (on_side + inward * 0.1, on_side + inward * 0.3)
+    if not (0.0 < on_dash.x < stage.width and 0.0 < on_dash.y < stage.height) { continue }
+    expect page.color_at(on_side) == rgb(ground.grout)
+    expect page.color_at(on_dash) == rgb(if tile.kind == :thick { "#b3806a" } else { "#5b8bb0" })
+    expect ground.shades(tile.kind).any(shade => page.color_at(bare) == rgb(shade))
+    checked += 1
+  }
+
+  expect checked > 30
+}
+
+test "each tile and its mark are at the pixels where the pentagrid puts them, before and after a pan" {
+  set_time_limit(120s)
+  center = each(vec(0.0, 0.0), vec(-398_765_432.0, 123_456_789.0))
+  tab = open_blank_tab()
+  tab.store(:local, "design", json.encode(Design.of([dash(:thick, :clay), dash(:thin, :slate)])))
+  tab.store(:local, "view", json.encode(Camera { center, zoom: 125.0 }))
+  tab.visit("/")
+  check_tiles_shown(tab, center, 125.0)
+  tab.click("Move")
+  drag(tab, (700.0, 600.0), (200.0, 350.0))
+  check_tiles_shown(tab, center + vec(4000.0, 2000.0), 125.0)
 }
