@@ -1,3 +1,5 @@
+import random
+import ./doodles { Doodle }
 import ./floor
 import ./grid { Point }
 import ./marks { Brush, End }
@@ -106,5 +108,37 @@ test "a creature is just the pieces whose ends touch" (
     found.pieces == expected
   } else {
     found.pieces.keys().all(piece => expected.has(piece))
+  }
+}
+
+test "a line is joined to a mark just when its round end touches that one's body" {
+  (brush, widest_gap) = each((Brush.line, 38), (Brush.lizard, 71))
+  bar = thick(inside(300, 400), inside(900, 400), brush: brush)
+  for gap in [widest_gap - 1, widest_gap + 1] {
+    stem = thick(inside(600, 100), inside(600, 400 - gap))
+    expect size_from_first([bar, stem]) == if gap < widest_gap { 2 } else { 1 }
+    expect size_from_first([stem, bar]) == size_from_first([bar, stem])
+  }
+}
+
+test "marks on different kinds of tile aren't joined for having the same coordinates" {
+  expect size_from_first([
+    thick(inside(100, 200), inside(300, 200)),
+    thin(inside(100, 200), inside(200, 400)),
+  ]) == 1
+}
+
+// The claims count a way from either piece to the other, but a creature is only followed forward.
+test "a piece that another runs into runs back into it" (doodle: Doodle, seed: u64) {
+  var dice = random.new(seed)
+  drawn = doodles.marks_of(doodle, edit dice)
+  joints = Joints.of(drawn)
+  for tile in floor.tiles_in(Area.around(doodles.somewhere(400_000_000, edit dice), 500)) {
+    for i, mark in drawn {
+      piece = Piece { tile, mark: i }
+      if mark.kind == tile.kind {
+        expect joints.joined_to(piece).all(next => joints.joined_to(next).has(piece))
+      }
+    }
   }
 }

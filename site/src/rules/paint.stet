@@ -100,7 +100,11 @@ pub fn trace_all(joints: Joints, touches: [Touch]) -> List<Traced> {
 }
 
 // The anchors of the tiles that may show in an area.
-pub fn surroundings(area: Area) -> Area { area.grown(2 * grid.side) }
+pub fn surroundings(area: Area) -> Area {
+  claim if floor.tiles_over(area) returns tiles { every tile in tiles { result.has(tile.anchor) } }
+
+  area.grown(2 * grid.side)
+}
 
 spec fn come_from(joints: Joints, traced: [Traced], colors: Colors) -> Bool {
   every piece, color in colors {

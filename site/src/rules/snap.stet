@@ -26,7 +26,11 @@ pub spec fn is_met(drawn: [Mark], gate: Gate) -> Bool {
   }
 }
 
-fn gap(one: Gate, other: Gate) -> Int { (one.along - other.along).abs() }
+fn gap(one: Gate, other: Gate) -> Int {
+  claim min(one.along, other.along) + result == max(one.along, other.along)
+
+  (one.along - other.along).abs()
+}
 
 // The end that a loose one is pulled to meet, if there's one within reach.
 pub fn pull(drawn: [Mark], loose: Gate, reach: Int) -> Gate? {

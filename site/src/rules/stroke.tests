@@ -112,3 +112,19 @@ test "the last mark that there's room for isn't pulled by the edge beyond it" {
   expect on_floor(path, line_pen, drawn)[0].finish
     == gate(:a, if with_room_for == 1 { 600 } else { 700 })
 }
+
+test "a crossing with nothing to meet is kept clear of the corners, by the brush's width" {
+  (brush, x, along) =
+    each((Brush.line, 10.0, 28), (Brush.lizard, 10.0, 78), (Brush.lizard, 990.0, 922))
+  made =
+    on_lone_tile(:thick, [vec(x + 200.0, 500.0), vec(x, 1.0), vec(x, -100.0)], Pen { brush }, [])
+  expect made[0].finish == gate(:a, along)
+}
+
+test "a line that stops within a quarter of its reach of a bare edge is put on it, and a lizard within a twelfth" {
+  (brush, nearest_left) = each((Brush.line, 38), (Brush.lizard, 13))
+  for depth in [nearest_left - 1, nearest_left] {
+    made = on_floor([vec(600.0, 600.0), vec(600.0, F64(depth))], Pen { brush }, [])
+    expect made[0].finish == if depth == nearest_left { inside(600, depth) } else { gate(:a, 600) }
+  }
+}
