@@ -1,7 +1,17 @@
-import test_tabs { css, open_tab }
+import json
+import test_tabs { BrowserTab, css, open_blank_tab, open_tab }
 import ./helpers {
-  begin_stroke, draw_stroke, line_ends, mark_counts, pixel, point_at_floor, the_floor, tap_floor,
+  begin_stroke, drag, draw_stroke, line_ends, mark_counts, pixel, point_at_floor, the_floor,
+  tap_floor,
 }
+import ./rules/camera { Camera }
+import ./rules/creatures { Piece }
+import ./rules/design { Design }
+import ./rules/grid { Point }
+import ./rules/marks { Gate, Mark }
+import ./rules/paint { Paint, Touch }
+import ./rules/plane { vec }
+import ./rules/tile { Tile }
 
 with test_tabs
 
@@ -81,4 +91,69 @@ test "when the tiles are full, the page keeps what fits and says so" {
   (thick, thin) = mark_counts(tab)
   expect thick + thin == 48
   expect tab.is_visible("The tiles are full. Erase some marks to make room for more.")
+}
+
+fn open_with(made: Design, camera: Camera = Camera {}) -> BrowserTab {
+  tab = open_blank_tab()
+  tab.store(:local, "design", json.encode(made))
+  tab.store(:local, "view", json.encode(camera))
+  tab.visit("/")
+  tab
+}
+
+fn saved_design(tab: BrowserTab) -> Design {
+  json.try_decode<Design>(tab.stored(:local, "design") else "") else panic("nothing is saved")
+}
+
+fn dash(y: Int) -> Mark {
+  Mark {
+    kind: :thick,
+    brush: :line,
+    start: :inside(Point { x: 400, y }),
+    finish: :inside(Point { x: 900, y }),
+  }
+}
+
+test "one rub erases the marks that it passes over, and the others keep their colors" {
+  var made = Design.of([dash(150), dash(700), dash(400), dash(850)])
+  for mark in 0..4 {
+    expect made.color(Touch {
+      piece: Piece { tile: Tile { kind: :thick }, mark },
+      paint: Paint.all[mark],
+    })
+  }
+
+  tab = open_with(made)
+  tab.click("Erase")
+  point_at_floor(tab, 650.0, 60.0)
+  tab.pointer_down()
+  point_at_floor(tab, 650.0, 520.0)
+  tab.pointer_up()
+  left = saved_design(tab)
+  expect left.marks == [dash(700), dash(850)]
+  expect left.touches.map(touch => (touch.piece.mark, touch.paint))
+    == [(0, Paint.coral), (1, Paint.violet)]
+  expect tab.count(css(".coats > path")) == 2
+  expect tab.count(css(".coats > .violet[marker-start$='-1)']")) == 1
+}
+
+test "however far in the view is zoomed, a lizard is pulled to an end that it would overlap" {
+  waiting = Mark {
+    kind: :thin,
+    start: :inside(Point { x: 0, y: 300 }),
+    finish: :at_gate(Gate { edge: :e, along: 700 }),
+  }
+
+  tab = open_with(Design.of([waiting]), camera: Camera { center: vec(600.0, 0.0), zoom: 480.0 })
+  stage = tab.bounding_box(the_floor)
+  drag(
+    tab,
+    (stage.width / 2.0, stage.height / 2.0 + 200.0),
+    (stage.width / 2.0, stage.height / 2.0 - 200.0),
+  )
+  expect saved_design(tab).marks.map(mark => mark.gates()) == [
+    [Gate { edge: :e, along: 700 }],
+    [Gate { edge: :a, along: 700 }],
+    [Gate { edge: :d, along: 700 }],
+  ]
 }
