@@ -24,15 +24,7 @@ pub fn Joints.of(drawn: [Mark]) -> Joints {
 
   var on_same_tile = List.filled(drawn.size, List<Size>())
   for i, mark in drawn {
-    invariant on_same_tile.size == drawn.size
-    invariant every k in 0..drawn.size {
-      every j: Size {
-        on_same_tile[k].has(j) == (k < i and join_within_tile(drawn, k, j))
-      }
-    }
-
     for j, other in drawn {
-      invariant on_same_tile.size == drawn.size
       invariant every k in 0..drawn.size {
         every l: Size {
           on_same_tile[k].has(l)

@@ -72,9 +72,7 @@ pub fn Edge.is_clockwise(self) -> Bool { @to == (@from + 1) % 4 }
 
 // Where the edge's arrow begins and ends on a tile.
 pub fn Edge.ends_on(self, tile: Tile) -> (Point, Point) {
-  claim if tile.kind == @kind { result.1 == result.0.step(turned(tile.turn, @heading)) } by {
-    cases self, tile.turn
-  }
+  claim if tile.kind == @kind { result.1 == result.0.step(turned(tile.turn, @heading)) }
 
   corners = tile.corners()
   (corners[@from], corners[@to])
@@ -90,15 +88,7 @@ pub fn laid_against(tile: Tile, edge: Edge, other: Edge) -> Tile {
   turn = turned(tile.turn, edge.heading - other.heading)
   (wanted, _) = edge.ends_on(tile)
   (offset, _) = other.ends_on(Tile { kind: other.kind, turn })
-  beside = Tile {
-    kind: other.kind,
-    anchor: Point { x: wanted.x - offset.x, y: wanted.y - offset.y },
-    turn,
-  }
-
-  prove if other.ends_on(beside) returns ends { ends.0 == wanted } by { cases other }
-  prove turned(turn, other.heading) == turned(tile.turn, edge.heading)
-  beside
+  Tile { kind: other.kind, anchor: Point { x: wanted.x - offset.x, y: wanted.y - offset.y }, turn }
 }
 
 pub spec fn edge_beside(tile: Tile, edge: Edge) -> Edge? {

@@ -37,6 +37,7 @@ spec fn is_around(joints: Joints, start: Piece, creature: Creature) -> Bool {
   joints.is_traced(creature, start, Area { left: x, top: y, right: x, bottom: y })
 }
 
+// Whether each touch comes with its own creature, as `trace_all` gives them.
 pub spec fn are_traced(joints: Joints, traced: [Traced]) -> Bool {
   every one in traced { is_around(joints, one.touch.piece, one.creature) }
 }
@@ -81,7 +82,6 @@ pub fn trace_all(joints: Joints, touches: [Touch]) -> List<Traced> {
       any i in at..touches.size { touches[i] == one.touch }
     }
 
-    invariant every one in found { identical(one.creature, around(joints, one.touch.piece)) }
     invariant every i in at..touches.size {
       if floor.whole_floor(0).has(touches[i].piece.tile) and is_latest(joints, touches, i) {
         any place in 0..found.size {
@@ -101,11 +101,14 @@ pub fn trace_all(joints: Joints, touches: [Touch]) -> List<Traced> {
 
 // The anchors of the tiles that may show in an area.
 pub fn surroundings(area: Area) -> Area {
-  claim if floor.tiles_over(area) returns tiles { every tile in tiles { result.has(tile.anchor) } }
+  claim if floor.tiles_over(area) returns tiles {
+    every tile in tiles { result.has(tile.anchor) }
+  }
 
   area.grown(2 * grid.side)
 }
 
+// Each color is that of a touch on the same creature.
 spec fn come_from(joints: Joints, traced: [Traced], colors: Colors) -> Bool {
   every piece, color in colors {
     any one in traced {
@@ -134,55 +137,47 @@ pub spec fn shows(touch: Touch, creature: Creature, near: Area, colors: Colors) 
   }
 }
 
+spec fn foremost_show(
+  joints: Joints,
+  traced: [Traced],
+  count: Int,
+  near: Area,
+  colors: Colors,
+) -> Bool {
+  every i, one in traced {
+    if i < count and is_foremost(joints, traced, i) { shows(one.touch, one.creature, near, colors) }
+  }
+}
+
 // The colors that touches give to the pieces in and around an area.
 pub fn by_touch(joints: Joints, traced: [Traced], area: Area) -> Colors {
-  claim if are_traced(joints, traced) { come_from(joints, traced, result) }
-  claim if are_traced(joints, traced) { is_seamless(joints, surroundings(area), result) }
-  claim if are_traced(joints, traced) {
-    every i, one in traced {
-      if is_foremost(joints, traced, i) {
-        shows(one.touch, one.creature, surroundings(area), result)
-      }
-    }
+  spec is_sound = are_traced(joints, traced)
+  claim if is_sound { come_from(joints, traced, result) }
+  claim if is_sound { is_seamless(joints, surroundings(area), result) }
+  claim if is_sound {
+    foremost_show(joints, traced, traced.size, surroundings(area), result)
   }
 
   near = surroundings(area)
   var colors = Colors(), atlas = Atlas()
   for at, one in traced {
-    invariant if are_traced(joints, traced) { come_from(joints, traced[..at], colors) }
-    invariant if are_traced(joints, traced) { is_seamless(joints, near, colors) }
-    invariant if are_traced(joints, traced) {
-      every i in 0..at {
-        if is_foremost(joints, traced, i) {
-          shows(traced[i].touch, traced[i].creature, near, colors)
-        }
-      }
-    }
+    invariant if is_sound { come_from(joints, traced[..at], colors) }
+    invariant if is_sound { is_seamless(joints, near, colors) }
+    invariant if is_sound { foremost_show(joints, traced, at, near, colors) }
 
-    proof {
-      if are_traced(joints, traced) and is_foremost(joints, traced, at) {
-        still_bare(joints, traced, at, colors)
-      }
-    }
-
+    proof if is_sound and is_foremost(joints, traced, at) { still_bare(joints, traced, at, colors) }
     if colors.has(one.touch.piece) { continue }
     spec before = colors
     if one.is_known_in(near) {
-      prove if are_traced(joints, traced) { fills(joints, one.creature, one.touch.piece, near) }
       spread(one.touch.paint, one.creature, near, edit colors)
-      proof {
-        if are_traced(joints, traced) {
-          spread_keeps(joints, traced, at, one.creature, near, before, colors)
-        }
+      proof if is_sound {
+        spread_keeps(joints, traced, at, one.creature, near, before, colors)
       }
     } else {
       creature = joints.trace(one.touch.piece, near, edit atlas)
-      prove fills(joints, creature, one.touch.piece, near)
       spread(one.touch.paint, creature, near, edit colors)
-      proof {
-        if are_traced(joints, traced) {
-          spread_keeps(joints, traced, at, creature, near, before, colors)
-        }
+      proof if is_sound {
+        spread_keeps(joints, traced, at, creature, near, before, colors)
       }
     }
   }
@@ -252,10 +247,7 @@ fn joined_up(
       all_joined_to(joints, start, shape) and are_connected(joints, parts)
     }
 
-    proof {
-      if is_sound { part_is_joined(joints, start, shape, parts[i]) }
-    }
-
+    proof if is_sound { part_is_joined(joints, start, shape, parts[i]) }
     shape.add_all(parts.swap_remove(i))
   }
 
@@ -320,8 +312,6 @@ pub fn fill_by_length(
   near = surroundings(area)
   var atlas = Atlas()
   for piece in pieces_on(drawn, tiles) {
-    invariant every kept, color in old colors { colors.get(kept) == color }
-
     if colors.has(piece) { continue }
     creature = joints.trace(piece, near, edit atlas, most_outside: longest_counted)
     spread(paint_for(creature), creature, near, edit colors)

@@ -80,8 +80,6 @@ pub fn over_floor(path: [Vec]) -> List<Run> {
 
     // One step past a corner can cross several of the seven tiles that may meet there.
     for _ in 0..7 {
-      invariant is_unbroken(done) and if done.last() is some(last) { leads_into(last, run) }
-
       (nearest, inside) = nearest_border(tile.kind, plane.to_tile(tile, spot))
       if inside > -slack { break }
       (beside, edge) = edges.neighbor(tile, nearest.edge) else break

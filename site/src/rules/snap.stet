@@ -108,10 +108,6 @@ pub fn open_gates(drawn: [Mark]) -> List<Gate> {
 
   var open = List<Gate>()
   for i, edge in Edge.all {
-    invariant every gate: Gate {
-      open.has(gate) == (Int(gate.edge) < i and is_open(drawn, gate))
-    }
-
     others = matches(drawn, edge)
     for j, other in others {
       invariant every gate in open { Int(gate.edge) <= i and is_open(drawn, gate) }

@@ -30,10 +30,7 @@ pub fn on_floor(path: [Vec], pen: Pen, drawn: [Mark]) -> List<Mark> {
   claim if runs.over_floor(path) returns crossed { pen.strands_none(crossed, drawn, result) }
 
   crossed = runs.over_floor(path)
-  if crossed.is_empty() {
-    prove pen.follows(crossed, 0, drawn, [])
-    return []
-  }
+  if crossed.is_empty() { return [] }
 
   (first, last) = (crossed[0], crossed[crossed.size - 1])
   begins_with_stub = crossed.size > 1 and pen.is_stub(first, pen.start(first, drawn), first.exit)
@@ -41,7 +38,6 @@ pub fn on_floor(path: [Vec], pen: Pen, drawn: [Mark]) -> List<Mark> {
   var made = pen.chain(crossed[from..], drawn)
   (entry, exit) = (made[made.size - 1].start.gate(), made[made.size - 1].finish.gate())
   if pen.is_stub(last, entry, exit) { made = pen.chain(crossed[from..crossed.size - 1], drawn) }
-  prove pen.follows(crossed, from, drawn, made)
   proof chain_strands_none(pen, crossed, from, drawn, made)
   made
 }
@@ -97,7 +93,6 @@ pub fn on_lone_tile(kind: Kind, path: [Vec], pen: Pen, drawn: [Mark]) -> List<Ma
   passed = runs.over_lone_tile(kind, path)
   for at, run in passed {
     invariant passed[..at].count(done => not pen.is_scrap(done)) <= all.size - drawn.size <= at
-    invariant all.size >= drawn.size and all[..drawn.size] == drawn
     invariant every i in drawn.size..all.size {
       any done in passed { pen.is_lone_mark(done, all[..i], all[i]) }
     }

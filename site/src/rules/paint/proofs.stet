@@ -26,6 +26,7 @@ proof fn still_bare(joints: Joints, traced: [Traced], at: Int, colors: Colors) {
   }
 }
 
+// Two pieces that meet are both in a creature or both outside it, so a new color makes no seam.
 proof fn spread_keeps(
   joints: Joints,
   traced: [Traced],
@@ -64,8 +65,5 @@ proof fn part_is_joined(joints: Joints, start: Piece, shape: Set<Piece>, part: S
   } by {
     creatures.joined_both_ways(joints, root, shared)
     creatures.joined_through(joints, start, shared, root)
-    prove every piece in part { joints.are_joined(start, piece) } by {
-      creatures.joined_through(joints, start, root, piece)
-    }
   }
 }

@@ -11,49 +11,27 @@ proof fn chain_strands_none(pen: Pen, crossed: [Run], from: Int, drawn: [Mark], 
     pen.is_sound(crossed, kept, made[i].start) and pen.is_sound(crossed, kept, made[i].finish)
   } by {
     spec earlier = drawn + made[..i]
-    prove every mark in earlier { kept.has(mark) }
+
+    // A mark starts where the one before it finished, unless it's the first.
     if i == 0 {
       loose_is_sound(pen, crossed, from + i, true, earlier, kept, made[i].start)
     } else {
-      prove pen.is_link(
-        crossed[from..from + made.size],
-        i - 1,
-        drawn + made[..i - 1],
-        made[i - 1],
-        made[i].start.gate(),
-      )
       prove runs.leads_into(crossed[from + i - 1], crossed[from + i])
-      prove kept.has(made[i - 1])
       if made[i - 1].finish is :at_gate(exit) and made[i].start is :at_gate(entry) {
         prove snap.is_match(kept, entry.edge, exit)
       }
-
-      prove pen.is_sound(crossed, kept, made[i].start)
     }
 
-    if i + 1 == made.size {
-      loose_is_sound(pen, crossed, from + i, false, earlier, kept, made[i].finish)
+    // It finishes where the next mark starts, unless it's the last that's kept.
+    if i + 1 < fitting.size {
+      prove kept.has(made[i + 1])
     } else {
-      prove pen.is_link(
-        crossed[from..from + made.size],
-        i,
-        earlier,
-        made[i],
-        made[i + 1].start.gate(),
-      )
-      prove runs.leads_into(crossed[from + i], crossed[from + i + 1])
-      if i + 1 < fitting.size {
-        prove kept.has(made[i + 1])
-        if made[i].finish is :at_gate(exit) and made[i + 1].start is :at_gate(entry) {
-          prove snap.is_match(kept, exit.edge, entry)
-        }
-      } else {
-        loose_is_sound(pen, crossed, from + i, false, earlier, kept, made[i].finish)
-      }
+      loose_is_sound(pen, crossed, from + i, false, earlier, kept, made[i].finish)
     }
   }
 }
 
+// A loose end is only pulled to an earlier mark, and those are all kept.
 proof fn loose_is_sound(
   pen: Pen,
   crossed: [Run],
