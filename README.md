@@ -38,26 +38,41 @@ puts them on every tile, turned to fit, is tested and not proved.
 **A loose end is snapped only to an edge that really occurs beside it.** Penrose's arrows allow eight
 pairs of edges, but only seven occur: E never meets H.
 
-- Proved: the table of edges that meet is exactly the pairs found on a patch of the real floor. The
-  end that a loose one is pulled toward is on such an edge, and is the nearest one within reach. If
-  there's one within reach, it is found.
-- Tested: no other pair occurs elsewhere on the floor. Cutting a stroke into marks, and moving their
-  ends to the points that were found, is only tested too.
+- Proved: the table of edges that meet is exactly the pairs found on a patch of the real floor.
+- Proved of the marks that a stroke makes, on the floor or on a large tile: an end on an edge is
+  level with the nearest match in reach, and if there's none, it's where the pen put it, clear of
+  the corners. A loose end heeds only the edges that meet its own. A line that crosses from tile to
+  tile heeds those that meet either side, and its two ends there meet each other. A pen that stops
+  inside a tile is pulled to its nearest edge if the matching point is within reach.
+- Proved: no end that's kept was moved to a point where nothing meets it, even if the tiles fill up
+  partway through the stroke. While there's room, a stroke on the floor loses nothing but a scrap at
+  either end. The points that get a
+  white ring are just those where a neighbor's line ends and nothing carries it on.
+- Tested: no other pair occurs elsewhere on the floor. The proofs start from where a stroke was
+  found to cross each edge. Finding that, measuring from the pen to an edge, the reach, the room
+  left at a corner, and the curve between a mark's ends are only tested.
 
 **Panning away and back shows the same floor.** Positions are whole numbers, so nothing drifts.
 
 - Proved: the tiles found for any area are exactly those of one fixed floor that are anchored there.
-- Tested: that floor has no gaps or overlaps, and no short slide takes it onto itself. The camera
-  and the drawing are only tested.
+- Tested: that floor has the same tiles as de Bruijn's pentagrid, which subdivides nothing, in
+  patches out to its far corners. It has no gaps or overlaps, and no short slide takes it onto
+  itself. The camera and the drawing are only tested, against the pentagrid too.
 
 **Touching a line colors its whole connected shape.** Marks are joined if they end at the same point
 of an edge, or if a plain line stops on another mark. Marks that only cross pass over and under.
 
-- Proved: when a creature is reported as whole, it has the piece that was touched and every piece
-  that's joined to any of its own. Every saved color names a mark that exists on its tile.
-- Tested: it has no other pieces, which is compared with a slow search by position. Which marks count
-  as joined, that a small creature is reported as whole, creatures that don't end, laying on the
-  color, and keeping it on the right marks after an erasure are only tested.
+- Proved: every piece of a creature that's found is joined to the touched one, by some way from
+  piece to piece. If it's reported as whole, it has every piece that any of its own runs into. If
+  not, that still holds of its pieces that are in view.
+- Proved: a color that a piece gets from touches is that of a touch on its own shape. It never stops
+  or changes where two pieces in view run into each other. The latest touch on a shape shows on the
+  touched piece, and on all of the shape if that was found whole. *Color all* changes none of these.
+- Proved: every saved color names a mark that exists on its tile. Erasing a mark drops just the
+  touches on that mark, and each other one stays on its own tile and mark.
+- Tested: when a line counts as stopping on a mark, that a piece runs back into any that runs into
+  it, and that a small creature is reported as whole. So are how far an endless one is followed,
+  which piece is under the pointer, the colors of *Color all*, and laying the colors on the page.
 
 **What the page shows decides what a touch does.** If the line shows the chosen color from an earlier
 touch, wherever that was made, its shape is washed throughout the view, at any zoom and after any
@@ -65,14 +80,23 @@ panning, and no older color comes back there. Otherwise its shape takes the chos
 comes only from *Color all* doesn't count. Either way it's one step to undo, and a shape that isn't
 joined to it never changes color.
 
-- Proved: of the pieces that were found to be the shape, a wash leaves none with a saved touch, and
-  coloring leaves none with a saved touch of another color. Saved touches on all other pieces stay as
-  they were.
-- Tested: finding those pieces, the colors that the view then shows, and Undo. Random touches on nets,
-  ribbons, rings and doodles are compared with what the view showed before.
+- Proved: a shape that isn't joined to the touched one keeps all of its saved touches, in order, and
+  gains none. Of the pieces that were found to be the shape, a wash leaves none with a saved touch,
+  and coloring leaves none with a saved touch of another color. A piece in view that's colored then
+  shows that color. Only a full design refuses a touch, and then nothing changes.
+- Tested: that a wash finds every touch whose color reaches the view, that an endless shape which
+  wasn't touched shows just what it did before, and Undo. After random touches on nets, ribbons,
+  rings and doodles, every piece in view is compared with a plain floor that has no limits on
+  following, and joins ends by where they are.
 
-The proofs cover calls that return. They don't show that no number overflows. Of a PNG file, the tests
-check only its size and that it changes with the colors.
+**Any view can be saved.** This is only tested. A PNG and an SVG file are each compared with the
+page's own elements at some 3,500 points, in the middle of the floor and far out. Points right on a
+border between two colors are left out.
+
+The proofs are about `site/src/rules/`, and cover calls that return. They don't show that no number
+overflows. That the page calls those rules in the right order, with the right values, is only tested.
+A design from a link or from storage is checked as it's read, and refused if it breaks a limit or
+names a missing mark.
 
 ## Limits
 
@@ -82,6 +106,10 @@ check only its size and that it changes with the colors.
   with forty of them far apart, a visit or a touch takes about ten seconds.
 - Some creatures never end. One is followed through all that's in view and through 4,000 pieces
   outside it, so a part that's joined on only by a longer way round isn't colored or washed with it.
+- Which parts are within that limit depends on where the touch was made. So when an endless shape is
+  colored again from another spot, a part that's joined on by a long way round can lose the color
+  that it had, and be left bare. In 2,400 random touches on doodles that happened three times, each
+  time to a few pieces just outside the view.
 - A touch's color reaches a view only if it gets there within those 4,000 pieces, which on a plain
   net is some hundreds of tiles. A touch that's too far off for that may be left as it is when its
   shape is colored or washed, so its color can still be there when you go back.
@@ -93,6 +121,8 @@ check only its size and that it changes with the colors.
   pulled to meet a mark that's beside that edge elsewhere on the floor, though not at this spot.
 - An end that stops right by an edge with nothing to meet is put on that edge, for a later mark to
   join.
+- A stroke that only just overshoots an edge ends on it, as a loose end of the tile that it came
+  from.
 - If creatures of two colors become joined, the later color covers both.
 - A saved picture leaves out the guides: the white rings, the lit edges and the larger diamonds.
 - A link asks before it replaces a drawing of your own.
@@ -100,7 +130,8 @@ check only its size and that it changes with the colors.
 ## The code
 
 - `site/src/rules/` has the floor, the edges, strokes, snapping and creatures, with no vars or views.
-  Begin with `floor.stet`, `edges.stet` and `snap.stet`.
+  Begin with `floor.stet`, `edges.stet` and `snap.stet`. The claims that span a whole stroke are in
+  `stroke.stet`, and those that span a whole touch are in `touching.stet`.
 - `site/src/picture/` turns marks into SVG paths, for both the page and the saved files.
 - The other files in `site/src/` are the page's state and views.
 

@@ -13,6 +13,7 @@ import ./viewport
 pub live colors_all = @saved_choice.value
 live saved_choice = storage.slot("colors_all", false, shows_notice: false)
 
+// These are the steps of rules/touching.stet, whose claims cover the page while the two agree.
 live traced = paint.trace_all(drawing.joints, drawing.current.touches)
 live by_touch = paint.by_touch(drawing.joints, @traced, viewport.sheet)
 
