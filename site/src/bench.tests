@@ -1,5 +1,5 @@
 import test_tabs { BrowserTab, css, open_tab, role }
-import ./helpers { line_ends, mark_counts }
+import ./helpers { line_ends, mark_counts, tap_floor }
 
 with test_tabs
 
@@ -38,6 +38,18 @@ test "an end on E opens a matching point on A, and a stroke near that is pulled 
   // This crosses A at about 270.
   stroke_on(tab, "The thick tile", (-450.0, 30.0), (-690.0, -300.0))
   expect line_ends(tab, 6).1 == "{along} 0"
+}
+
+test "a stroke from A to D closes into a ring, though the hand isn't quite level" {
+  tab = open_tab("/")
+  tab.click("Clear")
+  tab.click(each("Line", "Lizard"))
+
+  // This comes in about halfway along A, and goes out a little farther along D.
+  stroke_on(tab, "The thick tile", (-420.0, -450.0), (-390.0, 450.0))
+  expect rings_on(tab, "thick") == 0
+  tap_floor(tab, 350.0, 250.0)
+  expect tab.texts(css(".hint")) == ["A ring of 5 pieces."]
 }
 
 test "a touch with the eraser takes a mark off a large tile" {
