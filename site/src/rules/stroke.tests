@@ -1,3 +1,6 @@
+import random
+import ./design { Design }
+import ./doodles { somewhere }
 import ./edges { Edge }
 import ./grid { Point }
 import ./marks { End }
@@ -127,4 +130,33 @@ test "a line that stops within a quarter of its reach of a bare edge is put on i
     made = on_floor([vec(600.0, 600.0), vec(600.0, F64(depth))], Pen { brush }, [])
     expect made[0].finish == if depth == nearest_left { inside(600, depth) } else { gate(:a, 600) }
   }
+}
+
+// The ends that were left all but on one that they could meet, and not on any. `ends` are in the
+// order that they were drawn.
+fn near_misses(ends: [Gate], brush: Brush) -> List<Gate> {
+  var missed = List<Gate>()
+  for i, end in ends {
+    is_near = ends[..i].any(
+      other => edges.can_meet(end.edge, other.edge)
+        and F64((end.along - other.along).abs()) < brush.half_width
+    )
+    if is_near and not ends[..i].any(other => other.along == end.along) { missed.push(end) }
+  }
+
+  missed
+}
+
+test "no end is left all but touching one that it could meet" (seed: u64, brush: Brush) {
+  var dice = random.new(seed), drawn = List<Mark>()
+  for _ in 0..3 {
+    path = List.filled_by(3, _ => plane.of(somewhere(1200, edit dice)))
+    drawn += if dice.chance(0.5) {
+      on_floor(path, Pen { brush }, drawn)
+    } else {
+      on_lone_tile(Kind.all[dice.below(2)], path, Pen { brush }, drawn)
+    }
+  }
+
+  expect near_misses(Design.of(drawn).marks.flat_map(mark => mark.gates()), brush) == []
 }
