@@ -33,10 +33,11 @@ pub fn toggle_meeting(pair: (Edge, Edge)) {
 
 pub fn is_picked(edge: Edge) -> Bool { @meeting is some((one, other)) and [one, other].has(edge) }
 
-// The ends of the stroke that have been pulled to meet an earlier mark.
-live pulled = hand.draft_shown
-  .flat_map(mark => mark.gates())
-  .filter(gate => snap.pull(drawing.drawn, gate, 0) is not none)
+// The ends of the stroke that meet an earlier mark, or the other end of their own.
+live pulled = hand.draft_shown.flat_map(mark => {
+  ends = snap.ends_of(drawing.drawn) + mark.gates()
+  mark.gates().filter(gate => snap.pull(ends, gate, 0) is not none)
+})
 
 pub view Arrows(kind: Kind) {
   for edge in edges.edges_of(kind) {

@@ -1,28 +1,47 @@
 // Pulling a loose end to a point where it will meet another mark.
 import ./edges { Edge, can_meet }
-import ./marks { Along, Gate, Mark }
+import ./marks { Along, End, Gate, Mark }
 
-// The ends of marks that can come up against this edge from its other side.
-pub fn matches(drawn: [Mark], edge: Edge) -> List<Gate> {
-  claim every gate: Gate { result.has(gate) == is_match(drawn, edge, gate) }
-
-  var found = List<Gate>()
-  for mark in drawn {
-    if mark.start is :at_gate(gate) and can_meet(edge, gate.edge) { found.push(gate) }
-    if mark.finish is :at_gate(gate) and can_meet(edge, gate.edge) { found.push(gate) }
+// The ends that these marks have on edges.
+pub spec fn ends_in(drawn: [Mark]) -> [Gate] {
+  claim every gate: Gate {
+    result.has(gate) == any mark in drawn { mark.ends_at(gate) }
   }
 
-  found
+  drawn.flat_map(mark => on_edge(mark.start) + on_edge(mark.finish))
 }
 
-pub spec fn is_match(drawn: [Mark], edge: Edge, gate: Gate) -> Bool {
-  can_meet(edge, gate.edge) and any mark in drawn { mark.ends_at(gate) }
+pub spec fn on_edge(end: End) -> [Gate] {
+  if end is :at_gate(gate) { [gate] } else { [] }
 }
 
-// Whether one of these marks ends at the same point as a gate, on an edge that meets the gate's.
-pub spec fn is_met(drawn: [Mark], gate: Gate) -> Bool {
+pub fn ends_of(drawn: [Mark]) -> List<Gate> {
+  claim result == ends_in(drawn)
+
+  var ends = List<Gate>()
+  for mark in drawn {
+    if mark.start is :at_gate(gate) { ends.push(gate) }
+    if mark.finish is :at_gate(gate) { ends.push(gate) }
+  }
+
+  ends
+}
+
+// The ends that can come up against this edge from its other side.
+fn matches(ends: [Gate], edge: Edge) -> List<Gate> {
+  claim every gate: Gate { result.has(gate) == is_match(ends, edge, gate) }
+
+  ends.filter(gate => can_meet(edge, gate.edge))
+}
+
+pub spec fn is_match(ends: [Gate], edge: Edge, gate: Gate) -> Bool {
+  can_meet(edge, gate.edge) and ends.has(gate)
+}
+
+// Whether one of these ends is at the same point as a gate, on an edge that meets the gate's.
+pub spec fn is_met(ends: [Gate], gate: Gate) -> Bool {
   any other: Gate {
-    other.along == gate.along and is_match(drawn, gate.edge, other)
+    other.along == gate.along and is_match(ends, gate.edge, other)
   }
 }
 
@@ -33,13 +52,13 @@ fn gap(one: Gate, other: Gate) -> Int {
 }
 
 // The end that a loose one is pulled to meet, if there's one within reach.
-pub fn pull(drawn: [Mark], loose: Gate, reach: Int) -> Gate? {
+pub fn pull(ends: [Gate], loose: Gate, reach: Int) -> Gate? {
   claim if result is some(found) {
-    is_match(drawn, loose.edge, found) and gap(found, loose) <= reach
+    is_match(ends, loose.edge, found) and gap(found, loose) <= reach
   }
 
   claim every gate: Gate {
-    if is_match(drawn, loose.edge, gate) and gap(gate, loose) <= reach {
+    if is_match(ends, loose.edge, gate) and gap(gate, loose) <= reach {
       result is some(found) and gap(found, loose) <= gap(gate, loose)
     }
   }
@@ -49,36 +68,36 @@ pub fn pull(drawn: [Mark], loose: Gate, reach: Int) -> Gate? {
     (loose.edge, found.edge) != (:e, :h) and (loose.edge, found.edge) != (:h, :e)
   }
 
-  nearest = try matches(drawn, loose.edge).min_by(gate => gap(gate, loose))
+  nearest = try matches(ends, loose.edge).min_by(gate => gap(gate, loose))
   if gap(nearest, loose) <= reach { nearest } else { none }
 }
 
-spec fn suits_crossing(drawn: [Mark], exit: Gate, entry: Edge, gate: Gate) -> Bool {
-  is_match(drawn, exit.edge, gate) or is_match(drawn, entry, gate)
+spec fn suits_crossing(ends: [Gate], exit: Gate, entry: Edge, gate: Gate) -> Bool {
+  is_match(ends, exit.edge, gate) or is_match(ends, entry, gate)
 }
 
 // A line that crosses from one tile to the next makes an end on each, and they move together.
-pub fn pull_crossing(drawn: [Mark], exit: Gate, entry: Edge, reach: Int) -> Gate? {
+pub fn pull_crossing(ends: [Gate], exit: Gate, entry: Edge, reach: Int) -> Gate? {
   claim if result is some(found) {
-    suits_crossing(drawn, exit, entry, found) and gap(found, exit) <= reach
+    suits_crossing(ends, exit, entry, found) and gap(found, exit) <= reach
   }
 
   claim every gate: Gate {
-    if suits_crossing(drawn, exit, entry, gate) and gap(gate, exit) <= reach {
+    if suits_crossing(ends, exit, entry, gate) and gap(gate, exit) <= reach {
       result is some(found) and gap(found, exit) <= gap(gate, exit)
     }
   }
 
-  ahead = pull(drawn, exit, reach)
+  ahead = pull(ends, exit, reach)
   closer = if ahead is some(found) { gap(found, exit) - 1 } else { reach }
-  behind = pull(drawn, Gate { edge: entry, along: exit.along }, closer)
+  behind = pull(ends, Gate { edge: entry, along: exit.along }, closer)
   if behind is none { ahead } else { behind }
 }
 
 // Whether `along` is where an end that's aimed at a gate should go. That's level with the nearest
 // match in reach, for its own edge or the one `beyond` it. With no such match it's `unpulled`.
 pub spec fn is_snapped(
-  drawn: [Mark],
+  ends: [Gate],
   aimed: Gate,
   beyond: Edge,
   reach: Int,
@@ -86,11 +105,11 @@ pub spec fn is_snapped(
   along: Along,
 ) -> Bool {
   if any gate: Gate {
-    suits_crossing(drawn, aimed, beyond, gate) and gap(gate, aimed) <= reach
+    suits_crossing(ends, aimed, beyond, gate) and gap(gate, aimed) <= reach
   } {
     any found: Gate {
-      found.along == along and suits_crossing(drawn, aimed, beyond, found) and every gate: Gate {
-        if suits_crossing(drawn, aimed, beyond, gate) { gap(found, aimed) <= gap(gate, aimed) }
+      found.along == along and suits_crossing(ends, aimed, beyond, found) and every gate: Gate {
+        if suits_crossing(ends, aimed, beyond, gate) { gap(found, aimed) <= gap(gate, aimed) }
       }
     }
   } else {
@@ -99,16 +118,17 @@ pub spec fn is_snapped(
 }
 
 spec fn is_open(drawn: [Mark], gate: Gate) -> Bool {
-  is_met(drawn, gate) and every mark in drawn { not mark.ends_at(gate) }
+  is_met(ends_in(drawn), gate) and every mark in drawn { not mark.ends_at(gate) }
 }
 
 // The points where a mark on a neighboring tile ends, and nothing carries it on.
 pub fn open_gates(drawn: [Mark]) -> List<Gate> {
   claim every gate: Gate { result.has(gate) == is_open(drawn, gate) }
 
+  ends = ends_of(drawn)
   var open = List<Gate>()
   for i, edge in Edge.all {
-    others = matches(drawn, edge)
+    others = matches(ends, edge)
     for j, other in others {
       invariant every gate in open { Int(gate.edge) <= i and is_open(drawn, gate) }
       invariant every gate: Gate {
@@ -122,7 +142,7 @@ pub fn open_gates(drawn: [Mark]) -> List<Gate> {
       }
 
       gate = Gate { edge, along: other.along }
-      if not drawn.any(mark => mark.ends_at(gate)) { open.push_unique(gate) }
+      if not ends.has(gate) { open.push_unique(gate) }
     }
   }
 

@@ -33,7 +33,8 @@ pub fn on_floor(path: [Vec], pen: Pen, drawn: [Mark]) -> List<Mark> {
   if crossed.is_empty() { return [] }
 
   (first, last) = (crossed[0], crossed[crossed.size - 1])
-  begins_with_stub = crossed.size > 1 and pen.is_stub(first, pen.start(first, drawn), first.exit)
+  begins_with_stub =
+    crossed.size > 1 and pen.is_stub(first, pen.start(first, snap.ends_of(drawn)), first.exit)
   from = if begins_with_stub { 1 } else { 0 }
   var made = pen.chain(crossed[from..], drawn)
   (entry, exit) = (made[made.size - 1].start.gate(), made[made.size - 1].finish.gate())
@@ -61,14 +62,18 @@ fn Pen.chain(self, crossed: [Run], drawn: [Mark]) -> List<Mark> {
       )
     }
 
-    entry = if i == 0 { @start(run, all) } else { arrival }
+    entry = if i == 0 { @start(run, snap.ends_of(all)) } else { arrival }
+    ends = ends_ahead(all, entry)
     var exit: Gate? = none
     if run.exit is some(leaving) and crossed.get(i + 1)?.entry is some(entering) {
-      along = @cross(leaving, entering, all)
+      // If this mark is the last that a design has room for, the edge beyond it gets no mark, and
+      // no say.
+      beyond = if all.size + 1 == design.most_marks { leaving.edge } else { entering.edge }
+      along = @cross(leaving, beyond, ends)
       exit = Gate { ..leaving, along }
       arrival = Gate { ..entering, along }
     } else {
-      exit = @finish(run, all)
+      exit = @finish(run, ends)
     }
 
     all.push(@mark(run, entry, exit))
@@ -97,51 +102,61 @@ pub fn on_lone_tile(kind: Kind, path: [Vec], pen: Pen, drawn: [Mark]) -> List<Ma
       any done in passed { pen.is_lone_mark(done, all[..i], all[i]) }
     }
 
-    (entry, exit) = (pen.start(run, all), pen.finish(run, all))
+    entry = pen.start(run, snap.ends_of(all))
+    exit = pen.finish(run, ends_ahead(all, entry))
     if not pen.is_stub(run, entry, exit) { all.push(pen.mark(run, entry, exit)) }
   }
 
   all[drawn.size..]
 }
 
+// The ends that a mark's finish may be pulled to. Its own start is one, since the mark is on the
+// neighboring tiles too.
+fn ends_ahead(drawn: [Mark], entry: Gate?) -> List<Gate> {
+  claim result == ends_once_begun(drawn, entry)
+
+  var ends = snap.ends_of(drawn)
+  if entry is some(gate) { ends.push(gate) }
+  ends
+}
+
 // Where a run begins, when no mark of the stroke leads into it.
-fn Pen.start(self, run: Run, drawn: [Mark]) -> Gate? {
-  claim @leaves_loose(run.kind, run.entry, run.spots.first(), drawn, result)
+fn Pen.start(self, run: Run, ends: [Gate]) -> Gate? {
+  claim @leaves_loose(run.kind, run.entry, run.spots.first(), ends, result)
 
   if run.entry is some(gate) {
-    @settle(gate, drawn)
+    @settle(gate, ends)
   } else {
-    @land(run.kind, try run.spots.first(), drawn)
+    @land(run.kind, try run.spots.first(), ends)
   }
 }
 
 // Where a run ends, when no mark of the stroke carries it on.
-fn Pen.finish(self, run: Run, drawn: [Mark]) -> Gate? {
-  claim @leaves_loose(run.kind, run.exit, run.spots.last(), drawn, result)
+fn Pen.finish(self, run: Run, ends: [Gate]) -> Gate? {
+  claim @leaves_loose(run.kind, run.exit, run.spots.last(), ends, result)
 
   if run.exit is some(gate) {
-    @settle(gate, drawn)
+    @settle(gate, ends)
   } else {
-    @land(run.kind, try run.spots.last(), drawn)
+    @land(run.kind, try run.spots.last(), ends)
   }
 }
 
-// If this mark is the last that a design has room for, the edge beyond it gets no mark, and no say.
-fn Pen.cross(self, leaving: Gate, entering: Gate, drawn: [Mark]) -> Along {
-  claim @crosses(leaving, entering.edge, drawn, Gate { ..leaving, along: result })
+// Where a run goes over an edge, when the stroke's next mark carries it on.
+fn Pen.cross(self, leaving: Gate, beyond: Edge, ends: [Gate]) -> Along {
+  claim @snaps(leaving, beyond, ends, Gate { ..leaving, along: result })
 
-  beyond = if drawn.size + 1 == design.most_marks { leaving.edge } else { entering.edge }
-  snap.pull_crossing(drawn, leaving, beyond, @reach)?.along else @clear_of_corners(leaving)
+  snap.pull_crossing(ends, leaving, beyond, @reach)?.along else @clear_of_corners(leaving)
 }
 
 // Where a pen that's put down or lifted at a spot is pulled to. That's a matching point within
 // reach, or else an edge that the mark would all but touch.
-fn Pen.land(self, kind: Kind, spot: Vec, drawn: [Mark]) -> Gate? {
-  claim @lands(kind, spot, drawn, result)
+fn Pen.land(self, kind: Kind, spot: Vec, ends: [Gate]) -> Gate? {
+  claim @lands(kind, spot, ends, result)
 
   (nearest, depth) = runs.nearest_border(kind, spot)
-  gate = @settle(nearest, drawn)
-  is_pulled = snap.pull(drawn, nearest, @reach) is not none and @reaches(gate, spot)
+  gate = @settle(nearest, ends)
+  is_pulled = snap.pull(ends, nearest, @reach) is not none and @reaches(gate, spot)
   if is_pulled or @is_on_edge(depth) { gate } else { none }
 }
 
@@ -152,10 +167,10 @@ fn Pen.is_on_edge(self, depth: F64) -> Bool {
   depth <= F64(@reach) / (if @brush == :lizard { 12.0 } else { 4.0 })
 }
 
-fn Pen.settle(self, gate: Gate, drawn: [Mark]) -> Gate {
-  claim @snaps(gate, gate.edge, drawn, result)
+fn Pen.settle(self, gate: Gate, ends: [Gate]) -> Gate {
+  claim @snaps(gate, gate.edge, ends, result)
 
-  Gate { ..gate, along: snap.pull(drawn, gate, @reach)?.along else @clear_of_corners(gate) }
+  Gate { ..gate, along: snap.pull(ends, gate, @reach)?.along else @clear_of_corners(gate) }
 }
 
 // A mark that crossed any nearer to a corner would spill onto a third tile.

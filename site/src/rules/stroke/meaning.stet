@@ -1,19 +1,19 @@
 // What the claims about a stroke's marks mean.
 part of stroke
 
-spec fn Pen.snaps(self, aimed: Gate, beyond: Edge, drawn: [Mark], end: Gate) -> Bool {
+spec fn Pen.snaps(self, aimed: Gate, beyond: Edge, ends: [Gate], end: Gate) -> Bool {
   end.edge == aimed.edge
-    and snap.is_snapped(drawn, aimed, beyond, @reach, @clear_of_corners(aimed), end.along)
+    and snap.is_snapped(ends, aimed, beyond, @reach, @clear_of_corners(aimed), end.along)
 }
 
 // A pen that's put down or lifted inside a tile gets an end on the nearest edge if it's all but on
 // that edge, or if the matching point there is within reach.
-spec fn Pen.lands(self, kind: Kind, spot: Vec, drawn: [Mark], end: Gate?) -> Bool {
+spec fn Pen.lands(self, kind: Kind, spot: Vec, ends: [Gate], end: Gate?) -> Bool {
   (nearest, depth) = runs.nearest_border(kind, spot)
   any gate: Gate {
-    @snaps(nearest, nearest.edge, drawn, gate)
+    @snaps(nearest, nearest.edge, ends, gate)
       and end
-        == if @is_on_edge(depth) or (has_match(drawn, nearest, @reach) and @reaches(gate, spot)) {
+        == if @is_on_edge(depth) or (has_match(ends, nearest, @reach) and @reaches(gate, spot)) {
           some(gate)
         } else {
           none
@@ -21,9 +21,9 @@ spec fn Pen.lands(self, kind: Kind, spot: Vec, drawn: [Mark], end: Gate?) -> Boo
   }
 }
 
-spec fn has_match(drawn: [Mark], aimed: Gate, reach: Int) -> Bool {
+spec fn has_match(ends: [Gate], aimed: Gate, reach: Int) -> Bool {
   any gate: Gate {
-    snap.is_match(drawn, aimed.edge, gate) and (gate.along - aimed.along).abs() <= reach
+    snap.is_match(ends, aimed.edge, gate) and (gate.along - aimed.along).abs() <= reach
   }
 }
 
@@ -33,22 +33,33 @@ spec fn Pen.leaves_loose(
   kind: Kind,
   crossing: Gate?,
   spot: Vec?,
-  drawn: [Mark],
+  ends: [Gate],
   end: Gate?,
 ) -> Bool {
   if crossing is some(aimed) {
-    return end is some(gate) and @snaps(aimed, aimed.edge, drawn, gate)
+    return end is some(gate) and @snaps(aimed, aimed.edge, ends, gate)
   }
 
-  if spot is some(stop) { @lands(kind, stop, drawn, end) } else { end is none }
+  if spot is some(stop) { @lands(kind, stop, ends, end) } else { end is none }
+}
+
+// All the ends that there are when a mark has its start, and not yet its finish.
+spec fn ends_once_begun(drawn: [Mark], start: Gate?) -> [Gate] {
+  if start is some(gate) { snap.ends_in(drawn) + [gate] } else { snap.ends_in(drawn) }
 }
 
 spec fn Pen.starts_loose(self, run: Run, drawn: [Mark], mark: Mark) -> Bool {
-  @leaves_loose(run.kind, run.entry, run.spots.first(), drawn, mark.start.gate())
+  @leaves_loose(run.kind, run.entry, run.spots.first(), snap.ends_in(drawn), mark.start.gate())
 }
 
 spec fn Pen.finishes_loose(self, run: Run, drawn: [Mark], mark: Mark) -> Bool {
-  @leaves_loose(run.kind, run.exit, run.spots.last(), drawn, mark.finish.gate())
+  @leaves_loose(
+    run.kind,
+    run.exit,
+    run.spots.last(),
+    ends_once_begun(drawn, mark.start.gate()),
+    mark.finish.gate(),
+  )
 }
 
 spec fn Pen.made(self, run: Run, mark: Mark) -> Bool {
@@ -60,13 +71,14 @@ spec fn Pen.is_lone_mark(self, run: Run, drawn: [Mark], mark: Mark) -> Bool {
 }
 
 // A crossing heeds both of its edges, unless there's no room for the mark beyond it.
-spec fn Pen.crosses(self, leaving: Gate, beyond: Edge, drawn: [Mark], exit: Gate) -> Bool {
-  @snaps(
-    leaving,
-    if drawn.size + 1 == design.most_marks { leaving.edge } else { beyond },
-    drawn,
-    exit,
-  )
+spec fn Pen.crosses(self, leaving: Gate, beyond: Edge, drawn: [Mark], mark: Mark) -> Bool {
+  mark.finish is :at_gate(exit)
+    and @snaps(
+      leaving,
+      if drawn.size + 1 == design.most_marks { leaving.edge } else { beyond },
+      ends_once_begun(drawn, mark.start.gate()),
+      exit,
+    )
 }
 
 // A chain is loose at its two ends. Everywhere else, one mark ends just where the next starts.
@@ -84,11 +96,11 @@ spec fn Pen.is_link(
   run.exit is some(leaving)
     and crossed[i + 1].entry is some(entering)
     and mark.finish is :at_gate(exit)
-    and @crosses(leaving, entering.edge, drawn, exit)
+    and @crosses(leaving, entering.edge, drawn, mark)
     and next_start == Gate { edge: entering.edge, along: exit.along }
 }
 
-// Each end heeds the marks that were there, and those that the stroke has made before it.
+// Each end heeds the ends that were there, and all those that the stroke has made before it.
 spec fn Pen.is_chain(self, crossed: [Run], drawn: [Mark], made: [Mark]) -> Bool {
   made.size == crossed.size and every i, mark in made {
     @is_link(crossed, i, drawn + made[..i], mark, made.get(i + 1)?.start.gate())
@@ -127,7 +139,7 @@ spec fn Pen.is_at(self, aimed: Gate?, gate: Gate) -> Bool {
 // An end on an edge is either where the pen put it, or where a mark that's kept will meet it.
 spec fn Pen.is_sound(self, crossed: [Run], kept: [Mark], end: End) -> Bool {
   if end is :at_gate(gate) {
-    snap.is_met(kept, gate) or any run in crossed { @is_unmoved(run, gate) }
+    snap.is_met(snap.ends_in(kept), gate) or any run in crossed { @is_unmoved(run, gate) }
   }
 }
 

@@ -14,11 +14,11 @@ proof fn chain_strands_none(pen: Pen, crossed: [Run], from: Int, drawn: [Mark], 
 
     // A mark starts where the one before it finished, unless it's the first.
     if i == 0 {
-      loose_is_sound(pen, crossed, from + i, true, earlier, kept, made[i].start)
+      loose_is_sound(pen, crossed, from + i, true, snap.ends_in(earlier), kept, made[i].start)
     } else {
       prove runs.leads_into(crossed[from + i - 1], crossed[from + i])
       if made[i - 1].finish is :at_gate(exit) and made[i].start is :at_gate(entry) {
-        prove snap.is_match(kept, entry.edge, exit)
+        prove snap.is_match(snap.ends_in(kept), entry.edge, exit)
       }
     }
 
@@ -26,22 +26,30 @@ proof fn chain_strands_none(pen: Pen, crossed: [Run], from: Int, drawn: [Mark], 
     if i + 1 < fitting.size {
       prove kept.has(made[i + 1])
     } else {
-      loose_is_sound(pen, crossed, from + i, false, earlier, kept, made[i].finish)
+      loose_is_sound(
+        pen,
+        crossed,
+        from + i,
+        false,
+        ends_once_begun(earlier, made[i].start.gate()),
+        kept,
+        made[i].finish,
+      )
     }
   }
 }
 
-// A loose end is only pulled to an earlier mark, and those are all kept.
+// A loose end is only pulled to an earlier end, and those are all kept.
 proof fn loose_is_sound(
   pen: Pen,
   crossed: [Run],
   at: Int,
   is_start: Bool,
-  earlier: [Mark],
+  earlier: [Gate],
   kept: [Mark],
   end: End,
 ) {
-  require 0 <= at < crossed.size and every mark in earlier { kept.has(mark) }
+  require 0 <= at < crossed.size and every gate in earlier { snap.ends_in(kept).has(gate) }
 
   spec run = crossed[at]
 
@@ -55,9 +63,11 @@ proof fn loose_is_sound(
 
   prove every edge: Edge {
     every gate: Gate {
-      if snap.is_match(earlier, edge, gate) { snap.is_match(kept, edge, gate) }
+      if snap.is_match(earlier, edge, gate) { snap.is_match(snap.ends_in(kept), edge, gate) }
     }
   }
 
-  if end is :at_gate(gate) { prove snap.is_met(kept, gate) or pen.is_unmoved(run, gate) }
+  if end is :at_gate(gate) {
+    prove snap.is_met(snap.ends_in(kept), gate) or pen.is_unmoved(run, gate)
+  }
 }
