@@ -1,11 +1,11 @@
 import json
 import test_tabs { BrowserTab, css, open_blank_tab, open_tab, wait }
-import ./helpers { drag, draw_stroke, net, point_at_floor, tap_floor, the_floor }
+import ./helpers { drag, draw_stroke, net, pixel, point_at_floor, tap_floor, the_floor }
 import ./rules/camera { Camera, Frame }
 import ./rules/creatures { Joints, Piece }
 import ./rules/design { Design }
 import ./rules/floor
-import ./rules/grid { Area }
+import ./rules/grid { Area, Point }
 import ./rules/marks { Mark }
 import ./rules/patterns
 import ./rules/plane { Vec, vec }
@@ -51,6 +51,31 @@ test "another color replaces the first, and Undo brings that back" {
   expect (pieces_painted(tab, "lime"), pieces_painted(tab, "violet")) == (0, 5)
   tab.click("Undo")
   expect (pieces_painted(tab, "lime"), pieces_painted(tab, "violet")) == (5, 0)
+}
+
+test "where a colored lizard lies over another, a touch washes it and the eraser takes it" {
+  tab = open_tab("/")
+  tab.click("Clear")
+  drag(tab, pixel(tab, 350.0, 400.0), pixel(tab, 1000.0, 400.0))
+  drag(tab, pixel(tab, 650.0, 120.0), pixel(tab, 650.0, 760.0))
+  tab.click("Color")
+  tap_floor(tab, 900.0, 400.0)
+  expect pieces_painted(tab, "coral") == 1
+  tab.click(each("Color", "Erase"))
+  tap_floor(tab, 650.0, 400.0)
+  expect pieces_painted(tab, "coral") == 0
+}
+
+test "a touch on a lizard's foot colors that lizard, and not the one that it's reaching toward" {
+  tab = open_tab("/")
+  tab.click("Patterns")
+  tab.click("Lizards")
+  tap_floor(tab, 610.0, 1651.0)
+  by_foot = coats_drawn(tab)
+  tab.click("Undo")
+  tile = Tile { kind: :thick, anchor: Point { x: 309, y: 951 }, turn: 1 }
+  touch_piece(tab, patterns.marks_of(:lizards), Piece { tile, mark: 0 })
+  expect by_foot == coats_drawn(tab) and not by_foot.is_empty()
 }
 
 test "a touch on bare floor changes nothing" {
@@ -127,8 +152,8 @@ fn frame_of(tab: BrowserTab) -> Frame {
 fn touch_piece(tab: BrowserTab, drawn: [Mark], piece: Piece) {
   curve = spine.of(drawn[piece.mark])
   spot = plane.to_floor(piece.tile, curve[curve.size / 6])
-  pixel = camera_of(tab).pixel_of(spot, frame_of(tab))
-  tab.point_at(the_floor, pixel.x, pixel.y)
+  on_screen = camera_of(tab).pixel_of(spot, frame_of(tab))
+  tab.point_at(the_floor, on_screen.x, on_screen.y)
   tab.pointer_down()
   tab.pointer_up()
 }
