@@ -216,19 +216,40 @@ fn Path.laid_over(self, under: Rgb, spot: Vec, current: Str) -> Rgb {
   mixed
 }
 
+// A spot in the stamp's own coordinates, unless it's too far off for the stamp to reach.
+fn Stamp.own(self, spot: Vec) -> Vec? {
+  offset = spot - @place
+  if offset.length() > 2000.0 { return none }
+  angle = -@degrees.to_radians()
+  offset.rotate(vec(angle.cos(), angle.sin()))
+}
+
 pub fn Scene.color_at(self, pixel: Vec) -> Rgb {
   spot = @corner + pixel / @scale
   var color = [0, 0, 0]
   for slabs in @ground { color = slabs.laid_over(color, spot, "") }
   for stamp in @stamps {
-    offset = spot - stamp.place
-    if offset.length() > 2000.0 { continue }
-    angle = -stamp.degrees.to_radians()
-    own = offset.rotate(vec(angle.cos(), angle.sin()))
+    own = stamp.own(spot) else continue
     for path in @figures[stamp.figure].paths { color = path.laid_over(color, own, stamp.color) }
   }
 
   color
+}
+
+// The number, place and turn of the figure whose own color shows at a pixel. A rim isn't one's own.
+pub fn Scene.figure_at(self, pixel: Vec) -> (Text, Vec, F64)? {
+  for stamp in reverse @stamps {
+    own = stamp.own(@corner + pixel / @scale) else continue
+    figure = @figures[stamp.figure]
+    top = figure.paths.last_where(
+      path => (path.stroke != "none" and path.passes(own))
+        or (path.fill != "none" and path.surrounds(own))
+    ) else continue
+    if top.stroke != "currentColor" and top.fill != "currentColor" { return none }
+    return (figure.number, stamp.place, stamp.degrees)
+  }
+
+  none
 }
 
 // A browser blends the colors that are within a pixel, even a sliver that's a tenth of one wide.

@@ -1,5 +1,14 @@
+import random { Rng }
+import ../picture/snapshot { Snapshot }
+import ../scene
+import ./design { Design }
+import ./doodles { somewhere }
 import ./grid { Point }
+import ./marks { Brush }
+import ./paint { Colors }
+import ./patterns
 import ./plane { vec }
+import ./stroke { Pen }
 import ./tile { Kind }
 
 fn across(kind: Kind, y: Int) -> Mark {
@@ -22,4 +31,49 @@ test "the nearest mark of the tile's own kind is picked, or the top one of two" 
 test "a stroke passes over the marks that it crosses" {
   expect marks_under(drawn, runs.over_lone_tile(:thick, [vec(600.0, 250.0), vec(600.0, 800.0)]))
     == [1, 3]
+}
+
+// Lizards that join up, with a few strokes of either brush over them.
+fn crowded_tiles(edit dice: Rng) -> List<Mark> {
+  var made = Design.of(patterns.surprise(u64(dice.below(1000))))
+  for brush in Brush.all {
+    path = List.filled_by(2, _ => plane.of(somewhere(900, edit dice)))
+    _ = made.add(stroke.on_floor(path, Pen { brush }, made.marks))
+  }
+
+  made.marks
+}
+
+type Seed = u64 where it < 12
+
+test "wherever a piece shows in the picture, that's the one that's picked" (seed: Seed) {
+  set_time_limit(120s)
+  var dice = random.new(seed), colors = Colors()
+  crowd = crowded_tiles(edit dice)
+  area = Area { left: 0, top: 0, right: 2000, bottom: 2000 }
+  tiles = floor.tiles_over(area)
+  for tile in tiles {
+    for mark in 0..crowd.size {
+      if dice.chance(0.3) { colors[Piece { tile, mark }] = :sky }
+    }
+  }
+
+  painted = paint.in_order(crowd, tiles, colors)
+  picture =
+    scene.in_svg(Snapshot { area, width: 2000, height: 2000, tiles, drawn: crowd, painted }.svg())
+  var checked = 0
+  for _ in 0..200 {
+    spot = vec(dice.float(), dice.float()) * 2000.0
+    shown = picture.figure_at(spot) else continue
+
+    // The picture's paths are rounded to whole numbers, so a spot right by a border isn't judged.
+    nudges = [vec(-1.5, -1.5), vec(-1.5, 1.5), vec(1.5, -1.5), vec(1.5, 1.5)]
+    if nudges.any(nudge => picture.figure_at(spot + nudge) != shown) { continue }
+    picked = piece_on_floor(crowd, spot, 50.0)
+    expect picked.map(it => ("#mark-{it.mark}", plane.of(it.tile.anchor), F64(it.tile.turn * 36)))
+      == shown
+    checked += 1
+  }
+
+  expect checked > 20
 }
