@@ -132,7 +132,8 @@ names a missing mark.
 - `site/src/rules/` has the floor, the edges, strokes, snapping and creatures, with no vars or views.
   Begin with `floor.stet`, `edges.stet` and `snap.stet`. The claims that span a whole stroke are in
   `stroke.stet`, and those that span a whole touch are in `touching.stet`.
-- `site/src/picture/` turns marks into SVG paths, for both the page and the saved files.
+- `site/src/picture/` turns marks into SVG paths, for both the page and the saved files, and finds
+  which one shows under the pointer.
 - The other files in `site/src/` are the page's state and views.
 
 It uses Stet's look, icons, gestures, undo, menus, dialog, toasts, tooltips and shortcuts. It leaves

@@ -6,7 +6,7 @@ import ./picture/paths
 import ./remarks
 import ./rules/creatures { Piece }
 import ./rules/describe
-import ./rules/paint { Paint, Painted, Touch }
+import ./rules/paint { Colors, Paint, Touch }
 import ./viewport
 
 // Whether the creatures that haven't been touched are colored by their length.
@@ -17,15 +17,16 @@ live saved_choice = storage.slot("colors_all", false, shows_notice: false)
 live traced = paint.trace_all(drawing.joints, drawing.current.touches)
 live by_touch = paint.by_touch(drawing.joints, @traced, viewport.sheet)
 
-pub live painted = painted_pieces()
+pub live shown = colors_shown()
+pub live painted = paint.in_order(drawing.drawn, viewport.tiles, @shown)
 
-fn painted_pieces() -> List<Painted> {
+fn colors_shown() -> Colors {
   var colors = copy @by_touch
   if @colors_all {
     paint.fill_by_length(drawing.drawn, drawing.joints, viewport.tiles, viewport.sheet, edit colors)
   }
 
-  paint.in_order(drawing.drawn, viewport.tiles, colors)
+  colors
 }
 
 pub fn set_colors_all(is_on: Bool) { @saved_choice.set(is_on) }

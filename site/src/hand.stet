@@ -1,11 +1,11 @@
 // The tool that's in the person's hand, and the stroke that they're making with it.
 import ./coats
 import ./drawing
+import ./picture/picking
 import ./remarks
 import ./rules/design
 import ./rules/marks { Brush, Ink, Mark }
-import ./rules/paint { Paint }
-import ./rules/picking
+import ./rules/paint { Colors, Paint }
 import ./rules/plane { Vec }
 import ./rules/runs { Run }
 import ./rules/stroke { Pen }
@@ -108,7 +108,7 @@ pub fn abandon() { @sketch = none }
 
 // A touch erases a mark with the eraser, and colors its creature with any other tool.
 pub fn touch_floor(spot: Vec, scale: F64) {
-  piece = picking.piece_on_floor(drawing.drawn, spot, F64(reach_at(scale))) else return
+  piece = picking.piece_on_floor(drawing.drawn, coats.shown, spot, F64(reach_at(scale))) else return
   if @tool == :erase {
     drawing.erase([drawing.drawn[piece.mark]])
   } else {
@@ -119,6 +119,7 @@ pub fn touch_floor(spot: Vec, scale: F64) {
 // A tile by itself has no creatures to color, so only the eraser does anything.
 pub fn touch_lone_tile(kind: Kind, spot: Vec, scale: F64) {
   abandon()
-  piece = picking.piece_near(drawing.drawn, [Tile { kind }], spot, F64(reach_at(scale))) else return
+  piece = picking.piece_near(drawing.drawn, [Tile { kind }], Colors(), spot, F64(reach_at(scale)))
+    else return
   if @tool == :erase { drawing.erase([drawing.drawn[piece.mark]]) }
 }

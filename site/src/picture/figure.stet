@@ -4,6 +4,9 @@ import ../rules/spine
 import ./layer { Layer, rim, skin }
 import ./lizard
 import ./paths
+import ./silhouette { Limb, Silhouette }
+
+const line_width = (2.0 * Brush.line.half_width).to_int_clamped()
 
 // A line's rim stops this many points short of each end, or it would cut into whatever's joined
 // there.
@@ -16,16 +19,22 @@ pub fn layers(mark: Mark) -> List<Layer> {
   }
 }
 
+pub fn silhouette_of(mark: Mark) -> Silhouette {
+  match mark.brush {
+    :lizard => lizard.silhouette_of(mark)
+    :line => Silhouette { limbs: [Limb { spots: spine.of(mark), width: line_width }] }
+  }
+}
+
 fn line_layers(mark: Mark) -> List<Layer> {
   curve = spine.of(mark)
-  width = (2.0 * Brush.line.half_width).to_int_clamped()
-  line = Layer { path: paths.line(curve), stroke: skin, width }
+  line = Layer { path: paths.line(curve), stroke: skin, width: line_width }
   if curve.size < 2 * bare_points + 2 { return [line] }
   [
     Layer {
       path: paths.line(curve[bare_points..curve.size - bare_points]),
       stroke: rim,
-      width: width + 24,
+      width: line_width + 24,
     },
     line,
   ]

@@ -6,12 +6,15 @@ import ../rules/plane { Vec }
 import ../rules/spine
 import ./layer { Layer, rim, skin }
 import ./paths
+import ./silhouette { Limb, Silhouette }
 
 const girth = Brush.lizard.half_width
 const longest_head = 270.0
 const longest_tail = 620.0
 const between_legs = 520.0
 const between_spots = 95.0
+const leg_width = 34
+const toe_width = 16
 
 // The head's half-width in girths, at even steps from the shoulders to the snout.
 const head_shape = [1.0, 0.88, 0.84, 0.96, 1.24, 1.42, 1.45, 1.37, 1.22, 1.04, 0.84, 0.6, 0.2]
@@ -28,15 +31,30 @@ pub fn layers(mark: Mark) -> List<Layer> {
   legs = body.legs()
   all = [
     Layer { path: paths.line(left) + paths.line(right), stroke: rim, width: 26 },
-    Layer { path: legs.map(leg => paths.line(leg)).join(""), stroke: skin, width: 34 },
-    Layer { path: legs.map(leg => toes(leg)).join(""), stroke: skin, width: 16 },
-    Layer { path: paths.polygon(body.overlap(left) + body.overlap(right).reversed()), fill: skin },
+    Layer { path: legs.map(leg => paths.line(leg)).join(""), stroke: skin, width: leg_width },
+    Layer {
+      path: legs.flat_map(leg => toes(leg)).map(toe => paths.line(toe)).join(""),
+      stroke: skin,
+      width: toe_width,
+    },
+    Layer { path: paths.polygon(body.outline(left, right)), fill: skin },
     Layer { path: body.spots(), fill: rim, opacity: 0.45 },
     Layer { path: body.eyes(26.0), fill: "#fff6dc" },
     Layer { path: body.eyes(14.0), fill: rim },
   ]
 
   all.filter(it => not it.path.is_empty())
+}
+
+pub fn silhouette_of(mark: Mark) -> Silhouette {
+  body = Body.of(mark)
+  legs = body.legs()
+  outline = body.outline(body.flank(-1.0), body.flank(1.0))
+  Silhouette {
+    outline: outline + [outline[0]],
+    limbs: legs.map(leg => Limb { spots: leg.list(), width: leg_width })
+      + legs.flat_map(leg => toes(leg)).map(toe => Limb { spots: toe.list(), width: toe_width }),
+  }
 }
 
 fn Body.of(mark: Mark) -> Body {
@@ -93,6 +111,10 @@ fn Body.flank(self, side: F64) -> List<Vec> {
   distances.map(distance => @pose(distance).offset(0.0, side * @half_width(distance)))
 }
 
+fn Body.outline(self, left: [Vec], right: [Vec]) -> List<Vec> {
+  @overlap(left) + @overlap(right).reversed()
+}
+
 // The body reaches a little past each edge, so that no seam shows where two pieces join.
 fn Body.overlap(self, flank: [Vec]) -> List<Vec> {
   var longer = List<Vec>()
@@ -134,12 +156,10 @@ fn Body.legs(self) -> List<[Vec; 3]> {
   found
 }
 
-fn toes(leg: [Vec]) -> Text {
+fn toes(leg: [Vec]) -> List<[Vec; 2]> {
   (knee, foot) = (leg[1], leg[2])
   toe = (foot - knee).normalize_or_zero() * 54.0
-  [-72.0, -24.0, 24.0, 72.0]
-    .map(angle => paths.line([foot, foot + plane.rotated(toe, angle)]))
-    .join("")
+  [-72.0, -24.0, 24.0, 72.0].map(angle => [foot, foot + plane.rotated(toe, angle)])
 }
 
 fn Body.spots(self) -> Text {

@@ -329,7 +329,7 @@ spec fn is_on(drawn: [Mark], tiles: [Tile], piece: Piece) -> Bool {
   tiles.has(piece.tile) and drawn.get(piece.mark)?.kind == piece.tile.kind
 }
 
-fn pieces_on(drawn: [Mark], tiles: [Tile]) -> List<Piece> {
+pub fn pieces_on(drawn: [Mark], tiles: [Tile]) -> List<Piece> {
   claim every piece: Piece { result.has(piece) == is_on(drawn, tiles, piece) }
 
   var found = List<Piece>()

@@ -1,15 +1,14 @@
 import random { Rng }
-import ../picture/snapshot { Snapshot }
+import ../rules/design { Design }
+import ../rules/doodles { somewhere }
+import ../rules/grid { Point }
+import ../rules/marks { Brush }
+import ../rules/patterns
+import ../rules/plane { vec }
+import ../rules/stroke { Pen }
+import ../rules/tile { Kind }
 import ../scene
-import ./design { Design }
-import ./doodles { somewhere }
-import ./grid { Point }
-import ./marks { Brush }
-import ./paint { Colors }
-import ./patterns
-import ./plane { vec }
-import ./stroke { Pen }
-import ./tile { Kind }
+import ./snapshot { Snapshot }
 
 fn across(kind: Kind, y: Int) -> Mark {
   Mark {
@@ -23,9 +22,9 @@ fn across(kind: Kind, y: Int) -> Mark {
 const drawn = [across(:thick, 200), across(:thick, 400), across(:thin, 300), across(:thick, 410)]
 
 test "the nearest mark of the tile's own kind is picked, or the top one of two" {
-  expect piece_near(drawn, [Tile { kind: :thick }], vec(600.0, 290.0), 100.0)?.mark == 0
-  expect piece_near(drawn, [Tile { kind: :thick }], vec(600.0, 290.0), 50.0)?.mark is none
-  expect piece_near(drawn, [Tile { kind: :thick }], vec(600.0, 400.0), 50.0)?.mark == 3
+  expect piece_near(drawn, [Tile { kind: :thick }], Colors(), vec(600.0, 290.0), 100.0)?.mark == 0
+  expect piece_near(drawn, [Tile { kind: :thick }], Colors(), vec(600.0, 290.0), 50.0)?.mark is none
+  expect piece_near(drawn, [Tile { kind: :thick }], Colors(), vec(600.0, 400.0), 50.0)?.mark == 3
 }
 
 test "a stroke passes over the marks that it crosses" {
@@ -69,7 +68,7 @@ test "wherever a piece shows in the picture, that's the one that's picked" (seed
     // The picture's paths are rounded to whole numbers, so a spot right by a border isn't judged.
     nudges = [vec(-1.5, -1.5), vec(-1.5, 1.5), vec(1.5, -1.5), vec(1.5, 1.5)]
     if nudges.any(nudge => picture.figure_at(spot + nudge) != shown) { continue }
-    picked = piece_on_floor(crowd, spot, 50.0)
+    picked = piece_on_floor(crowd, colors, spot, 50.0)
     expect picked.map(it => ("#mark-{it.mark}", plane.of(it.tile.anchor), F64(it.tile.turn * 36)))
       == shown
     checked += 1
