@@ -78,6 +78,16 @@ test "a touch on a lizard's foot colors that lizard, and not the one that it's r
   expect by_foot == coats_drawn(tab) and not by_foot.is_empty()
 }
 
+test "a line that stops on another right by an edge is colored with it" {
+  tab = open_tab("/")
+  tab.click("Clear")
+  tab.click("Line")
+  drag(tab, pixel(tab, 300.0, 10.0), pixel(tab, 900.0, 120.0))
+  drag(tab, pixel(tab, 600.0, 600.0), pixel(tab, 420.0, 22.0))
+  tap_floor(tab, 570.0, 500.0)
+  expect pieces_painted(tab, "coral") == 2
+}
+
 test "a touch on bare floor changes nothing" {
   tab = open_tab("/")
   tap_floor(tab, 0.0, 0.0)
