@@ -4,6 +4,8 @@ import ./floor
 import ./grid { Point }
 import ./marks { Brush, End }
 import ./plane
+import ./stroke { Pen }
+import ./tile { Kind }
 
 const middle = Area.around(Point {}, 3000)
 const first_tile = Tile { kind: :thick }
@@ -119,6 +121,34 @@ test "a line is joined to a mark just when its round end touches that one's body
     expect size_from_first([bar, stem]) == if gap < widest_gap { 2 } else { 1 }
     expect size_from_first([stem, bar]) == size_from_first([bar, stem])
   }
+}
+
+test "a line is joined to the mark that its pen stops on, anywhere on a tile" (
+  kind: Kind,
+  brush: Brush,
+  seed: u64,
+) {
+  var dice = random.new(seed)
+  center = plane.middle_of(Tile { kind })
+  path = List.filled_by(2, _ => center + plane.of(doodles.somewhere(900, edit dice)))
+  bar = stroke.on_lone_tile(kind, path, Pen { brush }, []).first() else return
+  for stop in spine.of(bar) {
+    stem =
+      stroke.on_lone_tile(kind, [center, stop], Pen { brush: :line }, [bar]).first() else continue
+
+    // An end may be pulled off the mark, to meet one on the next tile or to keep clear of a corner.
+    if stem.finish is :at_gate(end) {
+      is_pulled = bar.gates().any(other => other.along == end.along and other.edge != end.edge)
+      if is_pulled or not 30 < end.along < 970 { continue }
+    }
+
+    expect Joints.of([bar, stem]).on_same_tile == [[1], [0]]
+  }
+}
+
+test "a line that goes on over an edge only crosses the mark that's there" {
+  (bar, stem) = (thick(inside(300, 20), inside(900, 20)), thick(inside(600, 500), gate(:a)))
+  expect size_from_first([bar, stem, thick(gate(:d), inside(600, 700))]) == 1
 }
 
 test "marks on different kinds of tile aren't joined for having the same coordinates" {
