@@ -2,7 +2,7 @@
 import ./atlas { Atlas }
 import ./edges { Edge }
 import ./grid { Area }
-import ./marks { Gate, Mark }
+import ./marks { Brush, End, Gate, Mark }
 import ./spine
 import ./tile { Tile }
 
@@ -32,7 +32,9 @@ pub fn Joints.of(drawn: [Mark]) -> Joints {
         }
       }
 
-      if i != j and (rests_on(mark, other) or rests_on(other, mark)) { on_same_tile[i].push(j) }
+      if i != j and (rests_on(mark, other, drawn) or rests_on(other, mark, drawn)) {
+        on_same_tile[i].push(j)
+      }
     }
   }
 
@@ -43,17 +45,28 @@ spec fn join_within_tile(drawn: [Mark], i: Int, j: Int) -> Bool {
   i != j
     and drawn.get(i) is some(mark)
     and drawn.get(j) is some(other)
-    and (rests_on(mark, other) or rests_on(other, mark))
+    and (rests_on(mark, other, drawn) or rests_on(other, mark, drawn))
 }
 
 // Marks that only cross pass over and under each other, and so does a lizard's head or tail.
-fn rests_on(mark: Mark, other: Mark) -> Bool {
-  mark.kind == other.kind and [mark.start, mark.finish].any(end => match end {
-    :at_gate(gate) => other.ends_at(gate)
-    :inside(_) => mark.brush == :line
-      and spine.distance_to(spine.of(other), end.spot())
-        <= mark.brush.half_width + other.brush.half_width
-  })
+fn rests_on(mark: Mark, other: Mark, drawn: [Mark]) -> Bool {
+  mark.kind == other.kind
+    and [mark.start, mark.finish].any(
+      end => (end is :at_gate(gate) and other.ends_at(gate))
+        or (mark.brush == :line and is_stop(end, drawn) and touches(end, other))
+    )
+}
+
+// A line stops at an edge too, if no mark carries it on.
+fn is_stop(end: End, drawn: [Mark]) -> Bool {
+  gate = end.gate() else return true
+  not edges.partners(gate.edge)
+    .any(edge => drawn.any(mark => mark.ends_at(Gate { edge, along: gate.along })))
+}
+
+fn touches(line_end: End, mark: Mark) -> Bool {
+  spine.distance_to(spine.of(mark), line_end.spot())
+    <= Brush.line.half_width + mark.brush.half_width
 }
 
 spec fn Joints.ends_at(self, mark: Size, gate: Gate) -> Bool {

@@ -2,8 +2,8 @@ import random
 import ./doodles { Doodle }
 import ./floor
 import ./grid { Point }
-import ./marks { Brush, End }
 import ./plane
+import ./runs
 import ./stroke { Pen }
 import ./tile { Kind }
 
@@ -132,7 +132,9 @@ test "a line is joined to the mark that its pen stops on, anywhere on a tile" (
   center = plane.middle_of(Tile { kind })
   path = List.filled_by(2, _ => center + plane.of(doodles.somewhere(900, edit dice)))
   bar = stroke.on_lone_tile(kind, path, Pen { brush }, []).first() else return
-  for stop in spine.of(bar) {
+
+  // A tail that's stretched by a sharp corner may hang over the edge, where a pen is off the tile.
+  for stop in spine.of(bar).filter(spot => runs.nearest_border(kind, spot).1 >= 0.0) {
     stem =
       stroke.on_lone_tile(kind, [center, stop], Pen { brush: :line }, [bar]).first() else continue
 
