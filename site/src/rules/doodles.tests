@@ -22,13 +22,21 @@ pub fn marks_of(doodle: Doodle, edit dice: Rng) -> List<Mark> {
 
 fn ten_strokes(edit dice: Rng) -> List<Mark> {
   var made = Design()
-  for _ in 0..10 {
-    from = plane.of(somewhere(3000, edit dice))
-    to = from + plane.of(somewhere(1000, edit dice))
-    _ = made.add(stroke.on_floor([from, to], Pen { brush: :line }, made.marks))
-  }
-
+  for _ in 0..10 { _ = made.add(any_stroke(made.marks, edit dice)) }
   made.marks
+}
+
+// Strokes until there's no room for more. So many lines mostly join into one tangle.
+pub fn full_tiles(edit dice: Rng) -> List<Mark> {
+  var made = Design()
+  while made.add(any_stroke(made.marks, edit dice)) {}
+  made.marks
+}
+
+fn any_stroke(drawn: [Mark], edit dice: Rng) -> List<Mark> {
+  from = plane.of(somewhere(3000, edit dice))
+  to = from + plane.of(somewhere(1000, edit dice))
+  stroke.on_floor([from, to], Pen { brush: :line }, drawn)
 }
 
 pub fn somewhere(most: Int, edit dice: Rng) -> Point {

@@ -1,3 +1,5 @@
+import random
+import ./doodles
 import ./grid { Point }
 import ./patterns { Pattern }
 
@@ -13,6 +15,16 @@ test "a creature's color by length is the same all along it, and from any view" 
   wide = colors_in(drawn, Area.around(Point {}, 14_000))
   for piece, color in colors_in(drawn, Area.around(Point { x: 6000, y: -3000 }, 2000)) {
     expect wide[piece] == color and joints.joined_to(piece).all(next => wide[next] == color)
+  }
+}
+
+// This takes a few seconds. It has no limit of its own, since the usual one is what it checks.
+test "Color all keeps up with panning over a tangle, with the view far out" {
+  var dice = random.new(1)
+  drawn = doodles.full_tiles(edit dice)
+  for step in 0..10 {
+    area = Area.around(Point { x: step * 6000 }, 24_000)
+    expect colors_in(drawn, area).size == pieces_on(drawn, floor.tiles_over(area)).size
   }
 }
 
