@@ -1,5 +1,5 @@
 import random
-import ./doodles
+import ./doodles { Doodle }
 import ./grid { Point }
 import ./patterns { Pattern }
 
@@ -26,6 +26,25 @@ test "Color all keeps up with panning over a tangle, with the view far out" {
     area = Area.around(Point { x: step * 6000 }, 24_000)
     expect colors_in(drawn, area).size == pieces_on(drawn, floor.tiles_over(area)).size
   }
+}
+
+type Seed = u64 where it < 3
+
+// The view has several times the tiles that a page ever shows. Work that's in step with them takes
+// a few seconds, and work that grows any faster runs into the usual limit.
+test "Color all's work grows no faster than the view, whatever is drawn" (
+  doodle: Doodle?,
+  seed: Seed,
+) {
+  var dice = random.new(seed)
+  drawn = if doodle is some(kind) {
+    doodles.marks_of(kind, edit dice)
+  } else {
+    doodles.full_tiles(edit dice)
+  }
+
+  area = Area.around(doodles.somewhere(400_000_000, edit dice), 60_000)
+  expect colors_in(drawn, area).size == pieces_on(drawn, floor.tiles_over(area)).size
 }
 
 test "an endless ribbon is colored far from where it was touched" {
