@@ -313,8 +313,17 @@ pub fn fill_by_length(
   var atlas = Atlas()
   for piece in pieces_on(drawn, tiles) {
     if colors.has(piece) { continue }
-    creature = joints.trace(piece, near, edit atlas, most_outside: longest_counted)
-    spread(paint_for(creature), creature, near, edit colors)
+    home = Area.around(piece.tile.anchor, 0)
+    var creature = joints.trace(piece, home, edit atlas, most_outside: longest_counted)
+    color = paint_for(creature)
+
+    // A long creature may leave the area at hundreds of places. It's filled a part at a time, since
+    // following each part out and back in would go over all the others again.
+    if not creature.is_whole {
+      creature = joints.trace(piece, near, edit atlas, most_outside: 0)
+    }
+
+    spread(color, creature, near, edit colors)
   }
 }
 
