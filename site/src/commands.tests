@@ -25,6 +25,23 @@ test "Escape drops a stroke, and the rest of the drag does nothing" {
   expect tab.attribute(css(".sheet:first-child"), "style") == before
 }
 
+test "Escape drops a press that hasn't moved yet, so letting go erases and colors nothing" {
+  tab = open_tab("/")
+  tab.click(each("Erase", "Lizard", "Line"))
+
+  // These are on the gold ring, and on the large tile's piece of it.
+  if each(true, false) {
+    point_at_floor(tab, 590.0, 0.0)
+  } else {
+    tab.point_at(role(:img, "The thick tile"), -220.0, 0.0)
+  }
+
+  tab.pointer_down()
+  tab.press("escape")
+  tab.pointer_up()
+  expect tab.is_disabled("Undo")
+}
+
 test "the keyboard alone can move the floor and color a creature" {
   tab = open_tab("/")
   tab.click("Patterns")
