@@ -38,7 +38,8 @@ fn move(event: PointerEvent) {
 }
 
 fn lift(event: PointerEvent) {
-  if @pointers.lift(event) and event.button == 0 {
+  was_dropped = not @is_panning and not hand.is_sketching_on(:floor)
+  if @pointers.lift(event) and event.button == 0 and not was_dropped {
     hand.abandon()
     hand.touch_floor(viewport.spot_under(event), viewport.eye.scale())
   } else if hand.is_sketching_on(:floor) {
