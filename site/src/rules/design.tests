@@ -109,7 +109,7 @@ test "what a line shows decides what a touch does to its shape, and no other sha
 
 test "a dense doodle is colored again from another spot, in a view that's far out" {
   set_time_limit(120s)
-  touch_at_random(:freehand, each(64, 85), 8)
+  touch_at_random(:freehand, each(64, 82, 85), 8)
 }
 
 fn view_at(tiles_right: Int) -> Area { Area.around(Point { x: tiles_right * grid.side }, 3000) }
