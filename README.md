@@ -6,6 +6,20 @@ repeat. Fragments of lizard join into hatchlings, rings and long wandering creat
 It's a web page of HTML and SVG, written in Stet, with no server. Stet's pages are experimental, and
 this one has been tried only in Chromium.
 
+## Questions for the owner
+
+1. **Does "occurs beside it" mean at this very spot?** It's taken to be about kinds of edge. Since a
+   mark is on every tile of its kind, an end on A may be pulled toward a mark on E, though the tile
+   beside it here is a thick one. Heeding just the neighbor here would leave near misses elsewhere.
+2. **May a touch leave part of a very long shape bare?** It can, where the part is joined on only by
+   a long way round (see Limits). Following farther would make each touch slower.
+3. **Should Clear and Patterns ask first, as a link does?** They replace a drawing at once. Undo
+   brings it back, but not after a reload, or once another tab has changed the design.
+4. **Should a line join whatever it seems to stop on?** It joins only marks of its own tile, and
+   takes a lizard for a body of even width with no legs. And a line that stops on a mark at an edge
+   only crosses it once something carries the line on, as *Join them up* does. Joining in those
+   cases too would change the shapes in saved designs.
+
 ## Using it
 
 - **Draw** with Lizard or Line, on the floor or on the two large tiles. A stroke is cut at each edge
@@ -43,11 +57,12 @@ pairs of edges, but only seven occur: E never meets H.
   level with the nearest match in reach, and if there's none, it's where the pen put it, clear of
   the corners. A loose end heeds only the edges that meet its own. A line that crosses from tile to
   tile heeds those that meet either side, and its two ends there meet each other. A pen that stops
-  inside a tile is pulled to its nearest edge if the matching point is within reach.
+  inside a tile is pulled to its nearest edge if the matching point is within reach. The stroke's
+  own earlier ends count as matches, so one stroke from A to D closes into a ring.
 - Proved: no end that's kept was moved to a point where nothing meets it, even if the tiles fill up
   partway through the stroke. While there's room, a stroke on the floor loses nothing but a scrap at
-  either end. The points that get a
-  white ring are just those where a neighbor's line ends and nothing carries it on.
+  either end. The points that get a white ring are just those where a neighbor's line ends and
+  nothing carries it on.
 - Tested: no other pair occurs elsewhere on the floor. The proofs start from where a stroke was
   found to cross each edge. Finding that, measuring from the pen to an edge, the reach, the room
   left at a corner, and the curve between a mark's ends are only tested.
@@ -60,7 +75,8 @@ pairs of edges, but only seven occur: E never meets H.
   itself. The camera and the drawing are only tested, against the pentagrid too.
 
 **Touching a line colors its whole connected shape.** Marks are joined if they end at the same point
-of an edge, or if a plain line stops on another mark. Marks that only cross pass over and under.
+of an edge, or if a plain line stops on another mark of its tile. Marks that only cross pass over and
+under. A touch takes the piece that shows under the pointer, legs and all, or else the nearest one.
 
 - Proved: every piece of a creature that's found is joined to the touched one, by some way from
   piece to piece. If it's reported as whole, it has every piece that any of its own runs into. If
@@ -102,13 +118,15 @@ names a missing mark.
 
 - The floor isn't truly endless. You can travel 400,000 tiles each way from the middle.
 - A design holds 48 marks and 300 touches. With most of those marks, or with *Color all* and the view
-  far out, a repaint can take a second or more. Each touch on a shape that never ends adds to that:
-  with forty of them far apart, a visit or a touch takes about ten seconds.
-- Some creatures never end. One is followed through all that's in view and through 4,000 pieces
-  outside it, so a part that's joined on only by a longer way round isn't colored or washed with it.
+  far out, a repaint can take a second or two. Each touch on a shape that never ends adds to that:
+  with forty of them far apart, a visit or a touch takes from two to ten seconds.
+- Some creatures never end, and some rings have many thousands of pieces. One is followed through
+  all that's in view and through 4,000 pieces outside it, so a part that's joined on only by a longer
+  way round isn't colored or washed with it. That left part of the view bare in 5 of 500 random
+  doodles, and in none of the ready-made patterns.
 - Which parts are within that limit depends on where the touch was made. So when an endless shape is
   colored again from another spot, a part that's joined on by a long way round can lose the color
-  that it had, and be left bare. In 2,400 random touches on doodles that happened three times, each
+  that it had, and be left bare. In 9,600 random touches on doodles that happened four times, each
   time to a few pieces just outside the view.
 - A touch's color reaches a view only if it gets there within those 4,000 pieces, which on a plain
   net is some hundreds of tiles. A touch that's too far off for that may be left as it is when its
@@ -117,12 +135,13 @@ names a missing mark.
 
 ## Where the brief was silent
 
-- "Occurs beside it" is about kinds of edge. Since a mark is on every tile of its kind, an end may be
-  pulled to meet a mark that's beside that edge elsewhere on the floor, though not at this spot.
 - An end that stops right by an edge with nothing to meet is put on that edge, for a later mark to
   join.
 - A stroke that only just overshoots an edge ends on it, as a loose end of the tile that it came
   from.
+- A colored creature is drawn over the bare ones that it crosses.
+- Pressing on a large tile with Color or Move picks up Lizard.
+- Rubbing erases a lizard only where the eraser passes over its body.
 - If creatures of two colors become joined, the later color covers both.
 - A saved picture leaves out the guides: the white rings, the lit edges and the larger diamonds.
 - A link asks before it replaces a drawing of your own.
