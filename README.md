@@ -118,7 +118,7 @@ names a missing mark.
 
 - The floor isn't truly endless. You can travel 400,000 tiles each way from the middle.
 - A design holds 48 marks and 300 touches. With most of those marks, or with *Color all* and the view
-  far out, a repaint can take a second or two. Each touch on a shape that never ends adds to that:
+  far out, a repaint can take a few seconds. Each touch on a shape that never ends adds to that:
   with forty of them far apart, a visit or a touch takes from two to ten seconds.
 - Some creatures never end, and some rings have many thousands of pieces. One is followed through
   all that's in view and through 4,000 pieces outside it, so a part that's joined on only by a longer
