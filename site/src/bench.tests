@@ -61,6 +61,25 @@ test "a touch with the eraser takes a mark off a large tile" {
   expect mark_counts(tab) == (3, 2)
 }
 
+test "only the eraser removes a mark that's tapped on a large tile" {
+  tab = open_tab("/")
+  tab.click("Clear")
+  tab.click("Line")
+
+  // This runs from A to C, through the tile's middle.
+  stroke_on(tab, "The thick tile", (-500.0, -363.0), (500.0, 363.0))
+  expect mark_counts(tab) == (1, 0)
+  for tool in ["Line", "Lizard", "Color", "Move"] {
+    tab.click(tool)
+    stroke_on(tab, "The thick tile", (0.0, 0.0), (0.0, 0.0))
+    expect mark_counts(tab) == (1, 0)
+  }
+
+  tab.click("Erase")
+  stroke_on(tab, "The thick tile", (0.0, 0.0), (0.0, 0.0))
+  expect mark_counts(tab) == (0, 0)
+}
+
 test "a stroke that misses the tile makes no mark and no step" {
   tab = open_tab("/")
   stroke_on(tab, "The thin tile", (-1000.0, 300.0), (-700.0, 400.0))
