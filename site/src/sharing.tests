@@ -1,5 +1,5 @@
 import test_tabs { BrowserTab, css, open_tab }
-import ./helpers { drag, draw_stroke, ground_drawn, mark_counts }
+import ./helpers { drag, draw_stroke, ground_drawn, mark_counts, pixel }
 
 with test_tabs
 
@@ -39,6 +39,16 @@ test "a link asks before it replaces someone's own drawing" {
   expect mark_counts(theirs) == (4, 4)
   theirs.click("Undo")
   expect mark_counts(theirs) == (5, 2)
+}
+
+test "a link asks before it replaces a drawing of just one mark" {
+  address = link_to_lace(open_tab("/"))
+  theirs = open_tab("/", browser: "friend")
+  theirs.click("Clear")
+  drag(theirs, pixel(theirs, 350.0, 400.0), pixel(theirs, 1000.0, 400.0))
+  theirs.visit(address)
+  theirs.click("Keep mine")
+  expect mark_counts(theirs) == (1, 0)
 }
 
 test "a damaged link says so, and changes nothing" {
