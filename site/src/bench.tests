@@ -1,15 +1,7 @@
 import test_tabs { BrowserTab, css, open_tab, role }
-import ./helpers { line_ends, mark_counts, tap_floor }
+import ./helpers { line_ends, mark_counts, stroke_on, tap_floor }
 
 with test_tabs
-
-// These points are in the picture, whose origin is the tile's middle.
-fn stroke_on(tab: BrowserTab, target: Str, from: (F64, F64), to: (F64, F64)) {
-  tab.point_at(role(:img, target), from.0, from.1)
-  tab.pointer_down()
-  tab.point_at(role(:img, target), to.0, to.1)
-  tab.pointer_up()
-}
 
 fn rings_on(tab: BrowserTab, kind: Str) -> Int {
   tab.count(css("[aria-label='The {kind} tile'] .open-gate"))

@@ -1,5 +1,5 @@
 // Steps and questions that the page tests share.
-import test_tabs { BrowserTab, css }
+import test_tabs { BrowserTab, css, role }
 import ./rules/edges { Edge }
 import ./rules/marks { Gate, Mark }
 
@@ -56,6 +56,14 @@ pub fn begin_stroke(tab: BrowserTab, x: F64 = 750.0) {
 
 pub fn draw_stroke(tab: BrowserTab, x: F64 = 750.0) {
   begin_stroke(tab, x: x)
+  tab.pointer_up()
+}
+
+// Draws on a large tile. These points are in its picture, whose origin is the tile's middle.
+pub fn stroke_on(tab: BrowserTab, target: Str, from: (F64, F64), to: (F64, F64)) {
+  tab.point_at(role(:img, target), from.0, from.1)
+  tab.pointer_down()
+  tab.point_at(role(:img, target), to.0, to.1)
   tab.pointer_up()
 }
 
