@@ -3,16 +3,22 @@ import widgets/dialog
 import widgets/toasts
 import widgets/tooltips
 import ./artwork { Artwork }
+import ./coats
 import ./commands
 import ./compass { Compass }
 import ./drawing
 import ./hand
 import ./panel { Panel }
+import ./sharing
 import ./stage { Stage }
 import ./toolbar { Toolbar }
 import ./top_bar { TopBar }
 
 const config = site.Config { base: "./" }
+
+// A stroke, the eraser and a touch each change a part of the design. Whatever else changes it has to
+// ask first, if it's the person's own work.
+claim never uses drawing.change_to except [drawing.add, drawing.erase, coats.touch, sharing.open_link]
 
 view Page() {
   <main class="app dark" on.keydown={commands.press(event)}>
