@@ -105,6 +105,18 @@ joined to it never changes color.
   rings and doodles, every piece in view is compared with a plain floor that has no limits on
   following, and joins ends by where they are.
 
+**Nothing replaces your own work until you say yes.** Clear, each pattern, *Surprise me* and a link
+all ask first. Declining, or Escape, changes nothing, and accepting is one step to undo, until you
+leave the page. Your own work is any design with a mark, unless its marks and touches are exactly
+those of the opening floor, of a ready-made pattern, or of the latest *Surprise me* in this visit.
+*Color all* and the view don't count, and a link that holds the present design doesn't ask.
+
+- Proved: apart from strokes, erasing, touches, Undo, Redo and another tab, the page changes the
+  design only after the rule has said that one isn't your own, or after a yes. The rule counts a
+  design as yours if it has touches and isn't the opening floor, or has a mark that none of those
+  designs has.
+- Tested: the rest of the rule, that it's asked about the present design, and what each answer does.
+
 **Any view can be saved.** This is only tested. A PNG and an SVG file are each compared with the
 page's own elements at some 3,500 points, in the middle of the floor and far out. Points right on a
 border between two colors are left out.
@@ -144,7 +156,6 @@ names a missing mark.
 - Rubbing erases a lizard only where the eraser passes over its body.
 - If creatures of two colors become joined, the later color covers both.
 - A saved picture leaves out the guides: the white rings, the lit edges and the larger diamonds.
-- A link asks before it replaces a drawing of your own.
 
 ## The code
 

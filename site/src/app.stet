@@ -9,16 +9,26 @@ import ./compass { Compass }
 import ./drawing
 import ./hand
 import ./panel { Panel }
-import ./sharing
+import ./replacing
+import ./rules/patterns
 import ./stage { Stage }
 import ./toolbar { Toolbar }
 import ./top_bar { TopBar }
 
 const config = site.Config { base: "./" }
 
-// A stroke, the eraser and a touch each change a part of the design. Whatever else changes it has to
-// ask first, if it's the person's own work.
-claim never uses drawing.change_to except [drawing.add, drawing.erase, coats.touch, sharing.open_link]
+// A stroke, the eraser and a touch each change a part of the design. Whatever else changes it has
+// to ask first, if it's the person's own work.
+claim never uses drawing.change_to except [
+  drawing.add,
+  drawing.erase,
+  coats.touch,
+  replacing.overwrite,
+]
+
+claim before replacing.overwrite(_) {
+  patterns.is_own_work returned false or dialog.confirm returned true
+}
 
 view Page() {
   <main class="app dark" on.keydown={commands.press(event)}>

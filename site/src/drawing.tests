@@ -40,6 +40,7 @@ test "Clear and the patterns replace the design, and Undo brings it back" {
   tab = open_tab("/")
   draw_stroke(tab)
   tab.click("Clear")
+  tab.click("Clear it")
   expect mark_counts(tab) == (0, 0)
     and tab.is_disabled("Clear")
     and tab.is_visible("The tiles are bare.")

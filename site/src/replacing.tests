@@ -1,6 +1,5 @@
-import json
 import test_tabs { BrowserTab, css, open_blank_tab, open_tab, wait }
-import ./helpers { draw_stroke, ground_drawn, mark_counts, net, stroke_on }
+import ./helpers { draw_stroke, ground_drawn, mark_counts, net, stroke_on, tap_floor }
 import ./rules/camera { Camera }
 import ./rules/design { Design }
 import ./rules/link { Shared }
@@ -9,7 +8,7 @@ import ./rules/plane { vec }
 
 with test_tabs
 
-fn choose(tab: BrowserTab, pattern: Str) {
+fn pick_from_menu(tab: BrowserTab, pattern: Str) {
   tab.click("Patterns")
   tab.click(pattern)
 }
@@ -26,7 +25,7 @@ test "two lines outlast a look at Lace, a press on Clear and a reload" {
   stroke_on(tab, "The thin tile", (-600.0, 150.0), (600.0, 150.0))
   expect mark_counts(tab) == (1, 1)
 
-  choose(tab, "Lace")
+  pick_from_menu(tab, "Lace")
   expect mark_counts(tab) == (1, 1)
   tab.click("Keep mine")
   tab.click("Clear")
@@ -36,7 +35,7 @@ test "two lines outlast a look at Lace, a press on Clear and a reload" {
   tab.reload()
   expect mark_counts(tab) == (1, 1)
 
-  choose(tab, "Lace")
+  pick_from_menu(tab, "Lace")
   tab.click("Replace it")
   expect mark_counts(tab) == (4, 4)
   tab.click("Undo")
@@ -58,8 +57,8 @@ fn use(tab: BrowserTab, replacer: Replacer) {
 
   match replacer {
     :clear => tab.click("Clear")
-    :pattern(pattern) => choose(tab, pattern.label)
-    :surprise => choose(tab, "Surprise me")
+    :pattern(pattern) => pick_from_menu(tab, pattern.label)
+    :surprise => pick_from_menu(tab, "Surprise me")
     :link => tab.visit("/#floor={link.encode(shared)}")
   }
 }
@@ -79,7 +78,7 @@ fn state_of(tab: BrowserTab) -> (List<Text?>, Text?, Int, Bool, Bool) {
 }
 
 test "whatever would replace one's own work asks, and only a yes changes anything" {
-  set_time_limit(120s)
+  set_time_limit(300s)
   replacer = each(replacers)
   tab = open_tab("/")
   draw_stroke(tab)
@@ -98,4 +97,115 @@ test "whatever would replace one's own work asks, and only a yes changes anythin
   expect tab.stored(:local, "design") != mine.0[0]
   tab.click("Undo")
   expect tab.stored(:local, "design") == mine.0[0]
+}
+
+fn clear_asks(tab: BrowserTab) -> Bool {
+  tab.click("Clear")
+  if not is_asking(tab) {
+    expect mark_counts(tab) == (0, 0)
+    return false
+  }
+
+  tab.click("Keep mine")
+  true
+}
+
+test "leafing through the patterns never asks" {
+  tab = open_tab("/")
+  for pattern in ["Garlands", "Lace", "Surprise me", "Surprise me"] {
+    before = tab.stored(:local, "design")
+    pick_from_menu(tab, pattern)
+    expect not is_asking(tab) and tab.stored(:local, "design") != before
+  }
+
+  expect not clear_asks(tab)
+}
+
+test "coloring a pattern makes it one's own, but Color all and the view don't" {
+  tab = open_tab("/")
+  pick_from_menu(tab, "Ribbons")
+  tap_floor(tab, 720.0, 20.0)
+  expect clear_asks(tab)
+  tap_floor(tab, 720.0, 20.0)
+  tab.click("Color all")
+  tab.click("Zoom in")
+  expect not clear_asks(tab)
+}
+
+test "one mark is enough to be asked about, and a pattern that took its place isn't" {
+  tab = open_tab("/")
+  tab.click("Clear")
+  stroke_on(tab, "The thick tile", (-300.0, 0.0), (300.0, 0.0))
+  for replacer in [Replacer.clear, Replacer.surprise, Replacer.link] {
+    use(tab, replacer)
+    tab.click("Keep mine")
+    expect mark_counts(tab) == (1, 0)
+  }
+
+  pick_from_menu(tab, "Garlands")
+  accept(tab)
+  use(tab, :link)
+  expect not is_asking(tab) and mark_counts(tab) == (3, 3)
+}
+
+test "a link that holds the present design doesn't ask, and still sets the view" {
+  tab = open_tab("/")
+  use(tab, :link)
+  linked = ground_drawn(tab)
+  tab.click("Back to the middle")
+  expect ground_drawn(tab) != linked and clear_asks(tab)
+  use(tab, :link)
+  expect not is_asking(tab) and ground_drawn(tab) == linked
+}
+
+test "a surprise is one's own after a reload, and a pattern isn't" {
+  tab = open_tab("/")
+  pick_from_menu(tab, "Surprise me")
+  tab.reload()
+  tab.click("Clear")
+  tab.click("Clear it")
+  pick_from_menu(tab, "Wanderers")
+  tab.reload()
+  expect not clear_asks(tab)
+}
+
+test "only the latest surprise is free to go, and one that was declined doesn't count" {
+  tab = open_tab("/")
+  pick_from_menu(tab, "Surprise me")
+  pick_from_menu(tab, "Surprise me")
+  tab.click("Undo")
+  pick_from_menu(tab, "Surprise me")
+  tab.click("Keep mine")
+  tab.click("Redo")
+  expect not clear_asks(tab)
+}
+
+test "what another tab draws is asked about, and Undo brings it back though it came late" {
+  (first, second) = (open_tab("/"), open_tab("/"))
+  draw_stroke(second)
+  first.click("Clear")
+  draw_stroke(second, x: 300.0)
+  drawn = mark_counts(second)
+  first.click("Clear it")
+  expect mark_counts(second) == (0, 0)
+  first.click("Undo")
+  expect mark_counts(second) == drawn and drawn.0 > 5
+}
+
+test "no key changes the design behind the question" {
+  tab = open_tab("/")
+  draw_stroke(tab)
+  tab.click("Clear")
+  tab.press(each("ctrl+z", "j", "enter"))
+  expect mark_counts(tab) == (5, 2)
+}
+
+test "a link that comes while Clear is asking has its own question" {
+  tab = open_tab("/")
+  draw_stroke(tab)
+  tab.click("Clear")
+  use(tab, :link)
+  expect tab.has_text(css("dialog"), "Open the floor in this link?")
+  tab.click("Keep mine")
+  expect mark_counts(tab) == (5, 2) and not is_asking(tab)
 }

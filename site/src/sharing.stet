@@ -1,12 +1,11 @@
 // Links that open on a view of a design. The whole design is in the link, so there's no server.
 import browser
 import router
-import widgets/dialog
 import widgets/toasts
 import ./coats
 import ./drawing
+import ./replacing
 import ./rules/link { Shared }
-import ./rules/patterns
 import ./viewport
 
 const prefix = "floor="
@@ -34,8 +33,10 @@ task open_link {
   restart on @code_in_address
 
   if link.decode(@code_in_address else return) is some(shared) {
-    if await may_replace(shared) {
-      drawing.change_to(shared.design)
+    // A question that's still open would be declined by the change of address, and this one with
+    // it.
+    replacing.start_over.stop()
+    if await replacing.replace_with(shared.design, "Open the floor in this link?", "Open it") {
       coats.set_colors_all(shared.colors_all)
       viewport.look(shared.camera)
     }
@@ -45,17 +46,4 @@ task open_link {
 
   // Otherwise a reload would open the link again, over whatever has been drawn since.
   router.replace("#")
-}
-
-fn may_replace(shared: Shared) -> Bool {
-  if drawing.drawn.is_empty() or [patterns.opening, shared.design].has(drawing.current) {
-    return true
-  }
-
-  await dialog.confirm(
-    "Open the floor in this link?",
-    detail: "It takes the place of your own drawing. Undo brings yours back, until you leave the page.",
-    accept: "Open it",
-    decline: "Keep mine",
-  )
 }

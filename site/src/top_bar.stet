@@ -5,7 +5,7 @@ import ./buttons { IconButton }
 import ./coats
 import ./commands
 import ./drawing
-import ./rules/design { Design }
+import ./replacing
 import ./rules/patterns { Pattern }
 import ./saving
 import ./sharing
@@ -18,7 +18,7 @@ pub view TopBar() {
         class="ghost"
         aria-label="Clear"
         disabled={drawing.drawn.is_empty()}
-        on.click={drawing.change_to(Design())}
+        on.click={replacing.start_over(:bare)}
       >
         <Icon name={icons.trash_2}/>
         <span>"Clear"</span>
@@ -51,17 +51,11 @@ view PatternMenu() {
     }
 
     for pattern in Pattern.all {
-      <MenuItem
-        aria-label={pattern.label}
-        on.click={drawing.change_to(Design.of(patterns.marks_of(pattern)))}
-      >
+      <MenuItem aria-label={pattern.label} on.click={replacing.start_over(:pattern(pattern))}>
         <Choice label={pattern.label} about={pattern.about}/>
       </MenuItem>
     }
-    <MenuItem
-      aria-label="Surprise me"
-      on.click={drawing.change_to(Design.of(patterns.surprise(u64(Random.below(1_000_000_000)))))}
-    >
+    <MenuItem aria-label="Surprise me" on.click={replacing.start_over(:surprise)}>
       <Choice label="Surprise me" about="New lizards each time"/>
     </MenuItem>
   </Menu>

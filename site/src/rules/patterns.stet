@@ -82,6 +82,23 @@ fn colored_lizards() -> Design {
   made
 }
 
+// Whether a design has anything of the person's in it, so that it mustn't be replaced unasked.
+pub fn is_own_work(made: Design, latest_surprise: [Mark]) -> Bool {
+  // Nobody loses a color that they've put on, or a mark that they've drawn.
+  claim if not made.touches.is_empty() and made != opening { result }
+  claim every mark in made.marks {
+    result
+      or opening.marks.has(mark)
+      or latest_surprise.has(mark)
+      or any pattern: Pattern { marks_of(pattern).has(mark) }
+  }
+
+  if made.marks.is_empty() or made == opening { return false }
+  is_ready_made =
+    made.marks == latest_surprise or Pattern.all.any(pattern => made.marks == marks_of(pattern))
+  not is_ready_made or not made.touches.is_empty()
+}
+
 // Tries a few designs at random, and keeps the one whose heads and tails have the most room.
 pub fn surprise(seed: u64) -> List<Mark> {
   var dice = random.new(seed)
