@@ -1,12 +1,15 @@
 // Designs for the tests of random touches.
 import random { Rng }
 import ../helpers { net }
+import ./creatures { Joints, Piece }
 import ./design { Design }
 import ./grid { Point }
 import ./marks { Mark }
+import ./paint { Paint, Touch }
 import ./patterns
 import ./plane
 import ./stroke { Pen }
+import ./tile { Tile }
 
 pub type Doodle = one_net | ribbons | garlands | lace | freehand
 
@@ -41,4 +44,19 @@ fn any_stroke(drawn: [Mark], edit dice: Rng) -> List<Mark> {
 
 pub fn somewhere(most: Int, edit dice: Rng) -> Point {
   Point { x: dice.between(-most, most), y: dice.between(-most, most) }
+}
+
+// Colors ribbons that cross the one from A to C on the middle tile, which stays bare. They're
+// touched `spacing` pieces apart along it. Two ribbons cross only once, so they're all different.
+pub fn colored_ribbons(count: Int, spacing: Int = 1) -> Design {
+  var made = Design.of(patterns.marks_of(:ribbons))
+  bare = paint.around(Joints.of(made.marks), Piece { tile: Tile { kind: :thick }, mark: 0 })
+  pieces = bare.pieces.keys()
+  for i in 0..count {
+    crossed = pieces[i * spacing]
+    piece = Piece { ..crossed, mark: crossed.mark ^ 1 }
+    expect made.color(Touch { piece, paint: Paint.all[i % Paint.all.size] })
+  }
+
+  made
 }

@@ -1,0 +1,64 @@
+#!/usr/bin/env node
+// However many ribbons are colored, a touch and its Undo and Redo take at most a second longer than
+// with none. It prints the times that README.md gives.
+import assert from "node:assert";
+import { execFileSync } from "node:child_process";
+import { withTab } from "./support/chromium.mjs";
+
+function coloredRibbons(count, spacing) {
+  const line = `codec.hex(json.encode(colored_ribbons(${count}, spacing: ${spacing})))`;
+  const printed = execFileSync("stet", ["eval", "--json", "site/src/rules/doodles.tests", line], { stdio: "pipe" });
+  const [quoted] = JSON.parse(printed).lines[0].cases[0].results;
+  return Buffer.from(JSON.parse(quoted), "hex").toString();
+}
+
+const tool = (place) => `.tools button:nth-child(${place})`;
+const [colorTool, eraseTool] = [tool(3), tool(4)];
+const [undo, redo] = ["[aria-label=Undo]", "[aria-label=Redo]"];
+
+async function timeSteps(tab, design) {
+  await tab.visit("/licenses.txt", "true");
+  await tab.evaluate(`localStorage.setItem("design", ${JSON.stringify(design)})`);
+  await tab.visit("/", `document.querySelectorAll(".stage .stamps.marks > path").length > 150`);
+  const seconds = { visit: await tab.secondsWorked() };
+
+  // A step that missed would be quick too, so each has to change the design.
+  const saved = () => tab.evaluate("localStorage.design");
+  async function time(name, step) {
+    const [before, start] = [await saved(), await tab.secondsWorked()];
+    await step();
+    seconds[name] = await tab.secondsWorked() - start;
+    assert.notEqual(await saved(), before, `${name} changed nothing`);
+  }
+
+  // This is where the bare ribbon crosses the middle tile's edge A.
+  const [x, y] = await tab.middleOf(".stage");
+  const bare = [x + 60, y + 2];
+  await tab.click(colorTool);
+  await time("color", () => tab.tap(bare));
+  await time("undo", () => tab.click(undo));
+  await time("redo", () => tab.click(redo));
+  await time("wash", () => tab.tap(bare));
+  await tab.click(eraseTool);
+  await time("erase", () => tab.tap(bare));
+  await time("undo erase", () => tab.click(undo));
+  return seconds;
+}
+
+const designs = {
+  "none": coloredRibbons(0, 1),
+  "299 nearby": coloredRibbons(299, 1),
+};
+
+const times = {};
+for (const [name, design] of Object.entries(designs)) {
+  times[name] = await withTab(process.env.SITE, (tab) => timeSteps(tab, design));
+  console.log(`${name}:`, Object.entries(times[name]).map(([step, took]) => `${step} ${took.toFixed(2)}`).join(", "));
+}
+
+for (const name in times) {
+  for (const step of ["color", "undo", "redo", "wash"]) {
+    const longer = times[name][step] - times.none[step];
+    assert(longer <= 1, `with ${name} ribbons colored, ${step} took ${longer.toFixed(1)} s longer than with none`);
+  }
+}
