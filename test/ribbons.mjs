@@ -22,13 +22,13 @@ async function timeSteps(tab, design) {
   await tab.visit("/", `document.querySelectorAll(".stage .stamps.marks > path").length > 150`);
   const seconds = { visit: await tab.secondsWorked() };
 
-  // A step that missed would be quick too, so each has to change the design.
+  // A step that missed would be quick too, so it checks whether the design changed.
   const saved = () => tab.evaluate("localStorage.design");
-  async function time(name, step) {
+  async function time(name, step, { changesDesign = true } = {}) {
     const [before, start] = [await saved(), await tab.secondsWorked()];
     await step();
     seconds[name] = await tab.secondsWorked() - start;
-    assert.notEqual(await saved(), before, `${name} changed nothing`);
+    assert.equal(await saved() !== before, changesDesign, `${name} missed`);
   }
 
   // This is where the bare ribbon crosses the middle tile's edge A.
@@ -42,12 +42,19 @@ async function timeSteps(tab, design) {
   await tab.click(eraseTool);
   await time("erase", () => tab.tap(bare));
   await time("undo erase", () => tab.click(undo));
+  await tab.click(colorTool);
+  await time("color after that", () => tab.tap(bare));
+  await time("pan", () => tab.drag([x, y], [x - 300, y]), { changesDesign: false });
+  await time("wash after that", () => tab.tap([bare[0] - 300, bare[1]]));
   return seconds;
 }
 
+// A touch that's far from the view is followed twice: round itself, and toward the view.
 const designs = {
   "none": coloredRibbons(0, 1),
+  "27 nearby": coloredRibbons(27, 1),
   "299 nearby": coloredRibbons(299, 1),
+  "299 far apart": coloredRibbons(299, 13),
 };
 
 const times = {};
@@ -57,7 +64,7 @@ for (const [name, design] of Object.entries(designs)) {
 }
 
 for (const name in times) {
-  for (const step of ["color", "undo", "redo", "wash"]) {
+  for (const step of ["color", "undo", "redo", "wash", "color after that", "wash after that"]) {
     const longer = times[name][step] - times.none[step];
     assert(longer <= 1, `with ${name} ribbons colored, ${step} took ${longer.toFixed(1)} s longer than with none`);
   }

@@ -1,9 +1,12 @@
 import json
 import test_tabs { BrowserTab, css, open_blank_tab, open_tab, wait }
-import ./helpers { drag, draw_stroke, net, pixel, point_at_floor, tap_floor, the_floor }
+import ./helpers {
+  drag, draw_stroke, mark_counts, net, pixel, point_at_floor, tap_floor, the_floor,
+}
 import ./rules/camera { Camera, Frame }
 import ./rules/creatures { Joints, Piece }
 import ./rules/design { Design }
+import ./rules/doodles
 import ./rules/floor
 import ./rules/grid { Area, Point }
 import ./rules/marks { Mark }
@@ -296,4 +299,36 @@ test "a color that comes only from Color all doesn't make a touch wash" {
   touch_net(tab, center)
   tab.click("Color all")
   expect is_whole_net(tab, "gold")
+}
+
+fn coats_on_fresh_visit(tab: BrowserTab) -> List<(Text?, Text?)> {
+  fresh = open_blank_tab(browser: "fresh")
+  fresh.store(:local, "design", tab.stored(:local, "design") else "")
+  fresh.visit("/")
+  coats_drawn(fresh)
+}
+
+test "with 299 ribbons colored, a touch changes no other, and erasing shows what a visit would" {
+  set_time_limit(300s)
+  tab = open_blank_tab()
+  tab.store(:local, "design", json.encode(doodles.colored_ribbons(299)))
+  tab.visit("/")
+  tab.click("Color")
+  others = coats_drawn(tab)
+  tap_floor(tab, 720.0, 20.0)
+  one_more = coats_drawn(tab)
+  expect others.size > 100 and one_more.size > others.size + 10
+  expect others.all(coat => one_more.has(coat))
+  tab.click("Undo")
+  expect coats_drawn(tab) == others
+  tab.click("Redo")
+  expect coats_drawn(tab) == one_more
+  tap_floor(tab, 720.0, 20.0)
+  expect coats_drawn(tab) == others
+
+  tab.click("Erase")
+  tap_floor(tab, 720.0, 20.0)
+  expect mark_counts(tab) == (1, 2) and coats_drawn(tab) == coats_on_fresh_visit(tab)
+  tab.click("Undo")
+  expect coats_drawn(tab) == others
 }
