@@ -7,15 +7,25 @@ import ./remarks
 import ./rules/creatures { Piece }
 import ./rules/describe
 import ./rules/paint { Colors, Paint, Touch }
+import ./rules/touching
+import ./rules/trails { Trails }
 import ./viewport
 
 // Whether the creatures that haven't been touched are colored by their length.
 pub live colors_all = @saved_choice.value
 live saved_choice = storage.slot("colors_all", false, shows_notice: false)
 
-// These are the steps of rules/touching.stet, whose claims cover the page while the two agree.
-live traced = paint.trace_all(drawing.joints, drawing.current.touches)
-live by_touch = paint.by_touch(drawing.joints, @traced, viewport.sheet)
+var trails = Trails()
+var by_touch = Colors()
+
+// A live value couldn't keep the trails for next time. This runs before the page is drawn, so the
+// colors are never behind the design or the view.
+task follow_touches {
+  restart on drawing.joints, drawing.current.touches, viewport.sheet
+
+  @by_touch =
+    touching.colors_in(drawing.joints, drawing.current.touches, viewport.sheet, edit @trails)
+}
 
 pub live shown = colors_shown()
 pub live painted = paint.in_order(drawing.drawn, viewport.tiles, @shown)
@@ -33,14 +43,19 @@ pub fn set_colors_all(is_on: Bool) { @saved_choice.set(is_on) }
 
 // Colors a piece's shape, or washes it if the piece shows that color from an earlier touch.
 pub fn touch(piece: Piece, chosen: Paint) {
-  shape = paint.shape_in(drawing.joints, @traced, viewport.sheet, piece)
   var next = copy drawing.current
-  if not next.touch(Touch { piece, paint: chosen }, shape, @by_touch) {
+  if not touching.touch_in(
+    edit next,
+    drawing.joints,
+    Touch { piece, paint: chosen },
+    viewport.sheet,
+    edit @trails,
+  ) {
     toasts.show("The floor can't hold more colors. Wash a creature first.", kind: :warning)
   }
 
   drawing.change_to(next)
-  remarks.say(describe.creature(shape.nearby, drawing.drawn, drawing.joints))
+  remarks.say(describe.creature(paint.around(drawing.joints, piece), drawing.drawn, drawing.joints))
 }
 
 pub view Coats() {

@@ -7,6 +7,7 @@ import ./floor
 import ./grid { Area, Point }
 import ./plain_floor
 import ./touching
+import ./trails { Trails }
 
 fn dash(y: Int) -> Mark {
   Mark { kind: :thick, start: :inside(Point { x: 300, y }), finish: :inside(Point { x: 900, y }) }
@@ -32,11 +33,12 @@ test "there's a limit to the touches, and none can be on a missing mark" {
 }
 
 fn colors_in(made: Design, area: Area) -> Colors {
-  touching.colors_in(Joints.of(made.marks), made.touches, area)
+  touching.colors_with(Joints.of(made.marks), made.touches, area, Trails())
 }
 
 fn touch_in(edit made: Design, touch: Touch, area: Area) -> Bool {
-  touching.touch_in(edit made, Joints.of(made.marks), touch, area)
+  var trails = Trails()
+  touching.touch_in(edit made, Joints.of(made.marks), touch, area, edit trails)
 }
 
 fn joined_in(made: Design, piece: Piece, area: Area, most_outside: Int) -> Set<Piece> {

@@ -36,7 +36,7 @@ pub fn full_tiles(edit dice: Rng) -> List<Mark> {
   made.marks
 }
 
-fn any_stroke(drawn: [Mark], edit dice: Rng) -> List<Mark> {
+pub fn any_stroke(drawn: [Mark], edit dice: Rng) -> List<Mark> {
   from = plane.of(somewhere(3000, edit dice))
   to = from + plane.of(somewhere(1000, edit dice))
   stroke.on_floor([from, to], Pen { brush: :line }, drawn)

@@ -5,6 +5,7 @@ import ./floor
 import ./grid { Area, Point }
 import ./marks { Mark }
 import ./tile { Tile }
+import ./trails { Trails, follow_afresh, home_of }
 
 part paint/proofs
 
@@ -23,7 +24,7 @@ pub data Touch { piece: Piece, paint: Paint }
 
 // A touch, and as much of its creature as can be followed from there. It doesn't depend on the
 // view.
-pub data Traced { touch: Touch, creature: Creature }
+pub data Traced { touch: Touch, creature: Frozen<Creature> }
 
 pub data Painted { key piece: Piece, paint: Paint }
 
@@ -39,7 +40,7 @@ spec fn is_around(joints: Joints, start: Piece, creature: Creature) -> Bool {
 
 // Whether each touch comes with its own creature, as `trace_all` gives them.
 pub spec fn are_traced(joints: Joints, traced: [Traced]) -> Bool {
-  every one in traced { is_around(joints, one.touch.piece, one.creature) }
+  every one in traced { is_around(joints, one.touch.piece, one.creature.value) }
 }
 
 // Whether none of the traced touches ahead of this one is on its creature.
@@ -59,15 +60,17 @@ pub spec fn is_latest(joints: Joints, touches: [Touch], at: Int) -> Bool {
 pub fn around(joints: Joints, start: Piece) -> Creature {
   claim is_around(joints, start, result)
 
-  var atlas = Atlas()
-  joints.trace(start, Area.around(start.tile.anchor, 0), edit atlas)
+  follow_afresh(joints, start, home_of(start))
 }
 
 // The latest touch comes first. If creatures have since been joined, the earlier touches are left
 // out.
-pub fn trace_all(joints: Joints, touches: [Touch]) -> List<Traced> {
+pub fn trace_all(joints: Joints, touches: [Touch], edit trails: Trails) -> List<Traced> {
   claim are_traced(joints, result) and every one in result { touches.has(one.touch) }
-  claim every one in result { identical(one.creature, around(joints, one.touch.piece)) }
+  claim every one in result {
+    identical(one.creature.value, around(joints, one.touch.piece))
+  }
+
   claim every i, touch in touches {
     if floor.whole_floor(0).has(touch.piece.tile) and is_latest(joints, touches, i) {
       any at in 0..result.size {
@@ -93,7 +96,7 @@ pub fn trace_all(joints: Joints, touches: [Touch]) -> List<Traced> {
     // A design that was written by hand could name a tile that isn't there.
     if not floor.has(touch.piece.tile) { continue }
     if found.any(later => later.creature.pieces.has(touch.piece)) { continue }
-    found.push(Traced { touch, creature: around(joints, touch.piece) })
+    found.push(Traced { touch, creature: trails.follow(joints, touch.piece, home_of(touch.piece)) })
   }
 
   found
@@ -145,12 +148,14 @@ spec fn foremost_show(
   colors: Colors,
 ) -> Bool {
   every i, one in traced {
-    if i < count and is_foremost(joints, traced, i) { shows(one.touch, one.creature, near, colors) }
+    if i < count and is_foremost(joints, traced, i) {
+      shows(one.touch, one.creature.value, near, colors)
+    }
   }
 }
 
 // The colors that touches give to the pieces in and around an area.
-pub fn by_touch(joints: Joints, traced: [Traced], area: Area) -> Colors {
+pub fn by_touch(joints: Joints, traced: [Traced], area: Area, edit trails: Trails) -> Colors {
   spec is_sound = are_traced(joints, traced)
   claim if is_sound { come_from(joints, traced, result) }
   claim if is_sound { is_seamless(joints, surroundings(area), result) }
@@ -159,7 +164,7 @@ pub fn by_touch(joints: Joints, traced: [Traced], area: Area) -> Colors {
   }
 
   near = surroundings(area)
-  var colors = Colors(), atlas = Atlas()
+  var colors = Colors()
   for at, one in traced {
     invariant if is_sound { come_from(joints, traced[..at], colors) }
     invariant if is_sound { is_seamless(joints, near, colors) }
@@ -169,15 +174,15 @@ pub fn by_touch(joints: Joints, traced: [Traced], area: Area) -> Colors {
     if colors.has(one.touch.piece) { continue }
     spec before = colors
     if one.is_known_in(near) {
-      spread(one.touch.paint, one.creature, near, edit colors)
+      spread(one.touch.paint, one.creature.value, near, edit colors)
       proof if is_sound {
-        spread_keeps(joints, traced, at, one.creature, near, before, colors)
+        spread_keeps(joints, traced, at, one.creature.value, near, before, colors)
       }
     } else {
-      creature = joints.trace(one.touch.piece, near, edit atlas)
-      spread(one.touch.paint, creature, near, edit colors)
+      creature = trails.follow(joints, one.touch.piece, near)
+      spread(one.touch.paint, creature.value, near, edit colors)
       proof if is_sound {
-        spread_keeps(joints, traced, at, creature, near, before, colors)
+        spread_keeps(joints, traced, at, creature.value, near, before, colors)
       }
     }
   }
@@ -196,28 +201,32 @@ pub spec fn all_joined_to(joints: Joints, start: Piece, pieces: Set<Piece>) -> B
 
 // Color comes into a view from touches that are much farther off than `around` looks. So each touch
 // is followed as `by_touch` follows it, and those that run into the shape are part of it.
-pub fn shape_in(joints: Joints, traced: [Traced], area: Area, piece: Piece) -> Shape {
+pub fn shape_in(
+  joints: Joints,
+  traced: [Traced],
+  area: Area,
+  piece: Piece,
+  edit trails: Trails,
+) -> Shape {
   claim result.all.has(piece) and identical(result.nearby, around(joints, piece))
   claim if are_traced(joints, traced) { all_joined_to(joints, piece, result.all) }
   claim if result.nearby.is_whole {
     every found in result.all { joints.is_followed(found, result.all) }
   }
 
-  nearby = around(joints, piece)
+  nearby = trails.follow(joints, piece, home_of(piece)).value
   if nearby.is_whole { return Shape { nearby, all: nearby.pieces } }
 
   near = surroundings(area)
-  var atlas = Atlas(), parts = List<Set<Piece>>()
+  var parts = List<Frozen<Creature>>()
   for one in traced {
     invariant if are_traced(joints, traced) { are_connected(joints, parts) }
 
-    parts.push(one.creature.pieces)
-    if not one.is_known_in(near) {
-      parts.push(joints.trace(one.touch.piece, near, edit atlas).pieces)
-    }
+    parts.push(one.creature)
+    if not one.is_known_in(near) { parts.push(trails.follow(joints, one.touch.piece, near)) }
   }
 
-  in_view = joints.trace(piece, near, edit atlas)
+  in_view = trails.follow(joints, piece, near)
   Shape {
     nearby,
     all: joined_up(
@@ -232,23 +241,25 @@ pub fn shape_in(joints: Joints, traced: [Traced], area: Area, piece: Piece) -> S
 // Adds each part that shares a piece with the shape, or with a part that's been added.
 fn joined_up(
   take shape: Set<Piece>,
-  take parts: List<Set<Piece>>,
+  take parts: List<Frozen<Creature>>,
   joints: ProofOnly<Joints>,
   start: ProofOnly<Piece>,
 ) -> Set<Piece> {
   spec is_sound = all_joined_to(joints, start, old shape) and are_connected(joints, old parts)
   claim if is_sound { all_joined_to(joints, start, result) }
   claim result.has_all(old shape)
-  claim every part in old parts { result.has_all(part) or not result.has_any(part) }
+  claim every part in old parts {
+    result.has_all(part.pieces) or not result.has_any(part.pieces)
+  }
 
-  while parts.find_where(part => shape.has_any(part)) is some(i) {
-    invariant every part in old parts { parts.has(part) or shape.has_all(part) }
+  while parts.find_where(part => shape.has_any(part.pieces)) is some(i) {
+    invariant every part in old parts { parts.has(part) or shape.has_all(part.pieces) }
     invariant if is_sound {
       all_joined_to(joints, start, shape) and are_connected(joints, parts)
     }
 
-    proof if is_sound { part_is_joined(joints, start, shape, parts[i]) }
-    shape.add_all(parts.swap_remove(i))
+    proof if is_sound { part_is_joined(joints, start, shape, parts[i].pieces) }
+    shape.add_all(parts.swap_remove(i).pieces)
   }
 
   shape
@@ -313,8 +324,7 @@ pub fn fill_by_length(
   var atlas = Atlas()
   for piece in pieces_on(drawn, tiles) {
     if colors.has(piece) { continue }
-    home = Area.around(piece.tile.anchor, 0)
-    var creature = joints.trace(piece, home, edit atlas, most_outside: longest_counted)
+    var creature = joints.trace(piece, home_of(piece), edit atlas, most_outside: longest_counted)
     color = paint_for(creature)
 
     // A long creature may leave the area at hundreds of places. It's filled a part at a time, since

@@ -1,12 +1,13 @@
 // All the steps from a touch to the colors in view, so that claims and tests can span them. The
-// page takes the same steps in coats.stet, where it keeps each result until that's out of date.
+// page calls these, with the trails that it has kept. The claims hold whatever those are.
 import ./creatures { Joints, Piece }
 import ./design { Design }
 import ./floor
 import ./grid { Area }
 import ./paint { Colors, Touch }
+import ./trails { Trails }
 
-pub fn colors_in(joints: Joints, touches: [Touch], area: Area) -> Colors {
+pub fn colors_in(joints: Joints, touches: [Touch], area: Area, edit trails: Trails) -> Colors {
   // A piece never shows the color of a touch on another shape.
   claim every piece, color in result {
     any touch in touches {
@@ -29,7 +30,15 @@ pub fn colors_in(joints: Joints, touches: [Touch], area: Area) -> Colors {
   }
 
   prove touches.is_empty() or paint.is_latest(joints, touches, touches.size - 1)
-  paint.by_touch(joints, paint.trace_all(joints, touches), area)
+  trails.keep_only(touches.map(touch => touch.piece), paint.surroundings(area))
+  traced = paint.trace_all(joints, touches, edit trails)
+  paint.by_touch(joints, traced, area, edit trails)
+}
+
+// This is for claims and tests, which leave the trails as they are.
+pub fn colors_with(joints: Joints, touches: [Touch], area: Area, trails: Trails) -> Colors {
+  var scratch = copy trails
+  colors_in(joints, touches, area, edit scratch)
 }
 
 spec fn elsewhere(joints: Joints, touch: Touch, touches: [Touch]) -> [Touch] {
@@ -41,7 +50,13 @@ spec fn is_in_view(piece: Piece, area: Area) -> Bool {
 }
 
 // Returns false if there's no room for the touch.
-pub fn touch_in(edit made: Design, joints: Joints, touch: Touch, area: Area) -> Bool {
+pub fn touch_in(
+  edit made: Design,
+  joints: Joints,
+  touch: Touch,
+  area: Area,
+  edit trails: Trails,
+) -> Bool {
   claim made.marks == old made.marks
 
   // A shape that isn't joined to the touched one keeps its touches, in their order, and gains none.
@@ -49,7 +64,8 @@ pub fn touch_in(edit made: Design, joints: Joints, touch: Touch, area: Area) -> 
 
   // If the piece showed the chosen color, no touch is left on its creature. Otherwise it shows
   // that.
-  spec showed_it = colors_in(joints, old made.touches, area).get(touch.piece) == touch.paint
+  spec showed_it =
+    colors_with(joints, old made.touches, area, old trails).get(touch.piece) == touch.paint
   claim every left in made.touches {
     if paint.around(joints, touch.piece).pieces.has(left.piece) {
       not showed_it and left.paint == touch.paint
@@ -57,15 +73,18 @@ pub fn touch_in(edit made: Design, joints: Joints, touch: Touch, area: Area) -> 
   }
 
   claim if result and not showed_it and is_in_view(touch.piece, area) {
-    if colors_in(joints, made.touches, area) returns colors {
-      colors.get(touch.piece) == touch.paint
+    every later: Trails {
+      if colors_with(joints, made.touches, area, later) returns colors {
+        colors.get(touch.piece) == touch.paint
+      }
     }
   }
 
-  traced = paint.trace_all(joints, made.touches)
-  shape = paint.shape_in(joints, traced, area, touch.piece)
+  shown = colors_in(joints, made.touches, area, edit trails)
+  traced = paint.trace_all(joints, made.touches, edit trails)
+  shape = paint.shape_in(joints, traced, area, touch.piece, edit trails)
   spec before = made.touches
-  has_room = made.touch(touch, shape, paint.by_touch(joints, traced, area))
+  has_room = made.touch(touch, shape, shown)
   proof {
     none_outside(joints, touch, shape.all, before)
     none_outside(joints, touch, shape.all, made.touches)

@@ -47,8 +47,8 @@ spec fn is_connected(joints: Joints, part: Set<Piece>) -> Bool {
   any start: Piece { all_joined_to(joints, start, part) }
 }
 
-spec fn are_connected(joints: Joints, parts: [Set<Piece>]) -> Bool {
-  every part in parts { is_connected(joints, part) }
+spec fn are_connected(joints: Joints, parts: [Frozen<Creature>]) -> Bool {
+  every part in parts { is_connected(joints, part.pieces) }
 }
 
 // A part that shares one piece with a shape is joined to it throughout.
