@@ -111,11 +111,12 @@ leave the page. Your own work is any design with a mark, unless its marks and to
 those of the opening floor, of a ready-made pattern, or of the latest *Surprise me* in this visit.
 *Color all* and the view don't count, and a link that holds the present design doesn't ask.
 
-- Proved: apart from strokes, erasing, touches, Undo, Redo and another tab, the page changes the
-  design only after the rule has said that one isn't your own, or after a yes. The rule counts a
-  design as yours if it has touches and isn't the opening floor, or has a mark that none of those
-  designs has.
-- Tested: the rest of the rule, that it's asked about the present design, and what each answer does.
+- Proved: only adding marks, erasing, a touch and the one function that asks can make a new step.
+  Leave to replace a design is given only after a yes, or if the rule has said that it isn't your
+  own. The rule counts a design as yours if it has touches and isn't the opening floor, or has a
+  mark that none of those designs has.
+- Tested: the rest of the rule, that it's asked about the present design, that the design is
+  replaced only with that leave, and that declining changes nothing.
 
 **Any view can be saved.** This is only tested. A PNG and an SVG file are each compared with the
 page's own elements at some 3,500 points, in the middle of the floor and far out. Points right on a

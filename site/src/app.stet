@@ -10,12 +10,11 @@ import ./drawing
 import ./hand
 import ./panel { Panel }
 import ./replacing
-import ./rules/patterns
 import ./stage { Stage }
 import ./toolbar { Toolbar }
 import ./top_bar { TopBar }
 
-const config = site.Config { base: "./" }
+const config = site.Config { base: "./", wasm: ["site/src/rules/trails"] }
 
 // A stroke, the eraser and a touch each change a part of the design. Whatever else changes it has
 // to ask first, if it's the person's own work.
@@ -23,12 +22,8 @@ claim never uses drawing.change_to except [
   drawing.add,
   drawing.erase,
   coats.touch,
-  replacing.overwrite,
+  replacing.replace_with,
 ]
-
-claim before replacing.overwrite(_) {
-  patterns.is_own_work returned false or dialog.confirm returned true
-}
 
 view Page() {
   <main class="app dark" on.keydown={commands.press(event)}>

@@ -14,14 +14,13 @@ var latest_surprise: List<Mark> = []
 pub fn replace_with(next: Design, question: Str, accept: Str) -> Bool {
   if next == drawing.current { return true }
   if not await may_replace(question, accept) { return false }
-  overwrite(next)
+  drawing.change_to(next)
   true
 }
 
-// The claims in app.stet say when this may be called.
-fn overwrite(next: Design) { drawing.change_to(next) }
-
 fn may_replace(question: Str, accept: Str) -> Bool {
+  claim not result or patterns.is_own_work returned false or dialog.confirm returned true
+
   if not patterns.is_own_work(drawing.current, @latest_surprise) { return true }
   await dialog.confirm(
     question,

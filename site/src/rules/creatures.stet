@@ -12,7 +12,8 @@ part creatures/proofs
 pub data Piece { tile: Tile, mark: Size }
 
 // For each mark, the gates where it leaves its tile, and the other marks that it joins within it.
-pub type Joints { gates: List<(Gate?, Gate?)>, on_same_tile: List<List<Size>> }
+// Its fields are public only so that it can be passed to Wasm.
+pub data Joints { gates: List<(Gate?, Gate?)>, on_same_tile: List<List<Size>> }
 
 pub fn Joints.of(drawn: [Mark]) -> Joints {
   claim result.gates.size == drawn.size and result.on_same_tile.size == drawn.size

@@ -12,7 +12,8 @@ pub type Trails { joints: Joints? = none, found: Map<(Piece, Area), Frozen<Creat
 
 pub fn Trails.new() -> Trails { Trails {} }
 
-pub fn follow_afresh(joints: Joints, start: Piece, toward: Area) -> Creature {
+// The page runs this as Wasm, which is about three times as fast.
+export fn follow_afresh(joints: Joints, start: Piece, toward: Area) -> Creature {
   claim joints.is_traced(result, start, toward)
 
   var atlas = Atlas()
