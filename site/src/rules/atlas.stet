@@ -1,15 +1,17 @@
 // Remembers the squares of floor that have been worked out. Finding one tile means cutting all the
-// way down from the star, and finding the forty round it costs little more.
+// way down from the star, and finding the wedges round it costs little more.
 import ./edges { Edge }
-import ./floor
+import ./floor { Stencils, Wedge }
 import ./grid { Area, Point }
 import ./tile { Tile }
 
-const square_size = 6 * grid.side
+const square_size = 24 * grid.side
 
-pub type Atlas { squares: Map<Area, List<Tile>> = Map() }
-  claim every square, tiles in @squares {
-    tiles == floor.whole_floor(0).filter(tile => square.has(tile.anchor))
+pub type Atlas { squares: Map<Area, List<Wedge>> = Map(), stencils: Stencils = Stencils() }
+  claim every square, wedges in @squares {
+    every tile: Tile {
+      floor.any_holds(wedges, tile) == (square.has(tile.anchor) and floor.whole_floor(0).has(tile))
+    }
   }
 
 pub fn Atlas.new() -> Atlas { Atlas {} }
@@ -25,8 +27,8 @@ fn Atlas.has(edit self, tile: Tile) -> Bool {
   claim result == floor.whole_floor(0).has(tile)
 
   square = square_with(tile.anchor)
-  if not @squares.has(square) { @squares[square] = floor.tiles_in(square) }
-  @squares[square].has(tile)
+  if not @squares.has(square) { @squares[square] = floor.wedges_in(square) }
+  @stencils.is_on_any(@squares[square], tile)
 }
 
 pub fn Atlas.neighbor(edit self, tile: Tile, edge: Edge) -> (Tile, Edge)? {

@@ -4,6 +4,8 @@
 import ./grid { Area, Level, Point, Turn, top_level, turned }
 import ./tile { Kind, Tile }
 
+part floor/wedges
+
 // There's floor at least this far from the middle, both across and down.
 pub const extent = 480_000 * grid.side
 
