@@ -21,6 +21,7 @@ var by_touch = Colors()
 // A live value couldn't keep the trails for next time. This runs before the page is drawn, so the
 // colors are never behind the design or the view.
 task follow_touches {
+  run while viewport.is_measured
   restart on drawing.joints, drawing.current.touches, viewport.sheet
 
   @by_touch =

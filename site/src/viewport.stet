@@ -10,6 +10,7 @@ import ./rules/plane { Vec, vec }
 live last_view = storage.slot("view", Camera {}, shows_notice: false)
 
 pub var frame = Frame { width: 1.0, height: 1.0 }
+pub var is_measured = false
 pub var eye = @last_view.value.within_limits(@frame)
 
 // Whether a view has been chosen, by an earlier visit or a link. If not, it's fitted to the frame.
@@ -28,6 +29,7 @@ task remember_view {
 
 pub fn resize(width: F64, height: F64) {
   @frame = Frame { width, height }
+  @is_measured = true
   if @has_looked { look(@eye) } else { go_home() }
 }
 
