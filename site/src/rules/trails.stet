@@ -4,13 +4,24 @@ import ./atlas { Atlas }
 import ./creatures { Creature, Joints, Piece }
 import ./grid { Area }
 
+// This is room for two trails of every touch on ribbons. A trail over a tangle has all of the view
+// in it, and hundreds of those wouldn't fit in a browser's memory.
+const usual_room = 3_000_000
+
 // What's remembered is never out of date: it's just what following the creature again would find.
-pub type Trails { joints: Joints? = none, found: Map<(Piece, Area), Frozen<Creature>> = Map() }
+pub type Trails {
+  room: Int,
+  joints: Joints? = none,
+  found: Map<(Piece, Area), Frozen<Creature>> = Map(),
+}
   claim every asked, creature in @found {
     @joints is some(joints) and is_fresh(creature.value, joints, asked.0, asked.1)
   }
 
-pub fn Trails.new() -> Trails { Trails {} }
+// `room` is the most pieces to remember. A trail that doesn't fit is followed again each time.
+pub fn Trails.new(room: Int = usual_room) -> Trails { Trails { room } }
+
+fn Trails.pieces_held(self) -> Int { @found.values().sum(creature => creature.pieces.size) }
 
 // The page runs this as Wasm, which is about three times as fast.
 export fn follow_afresh(joints: Joints, start: Piece, toward: Area) -> Creature {
@@ -33,10 +44,10 @@ pub fn Trails.follow(edit self, joints: Joints, start: Piece, toward: Area) -> F
   claim is_fresh(result.value, joints, start, toward)
   claim joints.is_traced(result.value, start, toward)
 
-  if @joints != joints { self = Trails { joints } }
+  if @joints != joints { self = Trails { room: @room, joints } }
   if @found.get((start, toward)) is some(creature) { return creature }
   creature = Frozen.of(follow_afresh(joints, start, toward))
-  @found[(start, toward)] = creature
+  if @pieces_held() + creature.pieces.size <= @room { @found[(start, toward)] = creature }
   creature
 }
 

@@ -58,3 +58,14 @@ test "a touch has two trails at most, however far the view moves, and none once 
     expect kept.found.size == 2 * (4 - step)
   }
 }
+
+test "trails that don't fit aren't kept, and give the same colors" {
+  made = doodles.colored_ribbons(5)
+  (joints, view) = (Joints.of(made.marks), Area.around(Point {}, 3000))
+  var kept = Trails(room: 10_000)
+  for _ in 0..2 {
+    expect touching.colors_in(joints, made.touches, view, edit kept)
+      == touching.colors_with(joints, made.touches, view, Trails())
+    expect kept.found.size == 2
+  }
+}
