@@ -7,6 +7,13 @@ const wedge_level = 5
 
 // A large half, and the area in which its tiles count.
 pub type Wedge { half: Half, within: Area }
+  claim fits(@half, wedge_level)
+
+// Whether a half can be cut all the way down with no number overflowing.
+spec fn fits(half: Half, level: Int) -> Bool {
+  most = (1 << 40) - level * (1 << 32)
+  -most <= half.anchor.x <= most and -most <= half.anchor.y <= most
+}
 
 spec fn Wedge.holds(self, tile: Tile) -> Bool {
   @within.has(tile.anchor) and all_within(@half, wedge_level, 0).has(tile)
@@ -22,6 +29,7 @@ spec fn comes_from(halves: [Half], level: Level, tile: Tile) -> Bool {
 
 fn gather(halves: [Half], level: Level, area: Area, edit found: List<Wedge>) {
   require level >= wedge_level
+  proved require every half in halves { fits(half, level) }
   claim every tile: Tile {
     any_holds(found, tile)
       == (any_holds(old found, tile) or (area.has(tile.anchor) and comes_from(halves, level, tile)))
@@ -34,6 +42,19 @@ fn gather(halves: [Half], level: Level, area: Area, edit found: List<Wedge>) {
           or (area.has(tile.anchor) and comes_from(halves[..i], level, tile)))
     }
 
+    prove every tile: Tile {
+      all_within(half, level, 0).has(tile)
+        == (half.bounds(level).has(tile.anchor) and comes_from(half.parts(level), level - 1, tile))
+    } by {
+      one_cut(half, level, tile)
+    }
+
+    prove every tile: Tile {
+      comes_from(halves[..i + 1], level, tile)
+        == (comes_from(halves[..i], level, tile) or all_within(half, level, 0).has(tile))
+    }
+
+    proof parts_fit(half, level)
     within = half.bounds(level).shared_with(area)
     if within.is_empty() { continue }
     if level == wedge_level {
@@ -65,6 +86,7 @@ pub type Stencils { tiles_of: Map<Half, Set<Tile>> = Map() }
 pub fn Stencils.new() -> Stencils { Stencils {} }
 
 fn Stencils.has(edit self, half: Half, tile: Tile) -> Bool {
+  proved require fits(half, wedge_level)
   claim result == all_within(half, wedge_level, 0).has(tile)
 
   offset = Point { x: tile.anchor.x - half.anchor.x, y: tile.anchor.y - half.anchor.y }
@@ -74,6 +96,12 @@ fn Stencils.has(edit self, half: Half, tile: Tile) -> Bool {
 
   var found = List<Tile>()
   centered.collect(wedge_level, 0, centered.bounds(wedge_level), edit found)
+  prove every one: Tile {
+    found.has(one) == all_within(centered, wedge_level, 0).has(one)
+  } by {
+    one_cut(centered, wedge_level, one)
+  }
+
   @tiles_of[centered] = Set.of(found)
   found.has(moved)
 }
@@ -90,8 +118,33 @@ pub fn Stencils.is_on_any(edit self, wedges: [Wedge], tile: Tile) -> Bool {
   false
 }
 
+proof fn parts_fit(half: Half, level: Level) {
+  require level > 0 and fits(half, level)
+  claim half.bounds(level) returns _ and half.parts(level) returns _
+  claim every part in half.parts(level) { fits(part, level - 1) }
+}
+
+proof fn one_cut(half: Half, level: Level, tile: Tile) {
+  require level > 0 and fits(half, level)
+  claim all_within(half, level, 0).has(tile)
+    == (half.bounds(level).has(tile.anchor) and comes_from(half.parts(level), level - 1, tile))
+
+  parts_fit(half, level)
+  spec bounds = half.bounds(level)
+  spec inside = half.parts(level).flat_map(part => all_within(part, level - 1, 0))
+  prove all_within(half, level, 0) == inside.filter(one => bounds.has(one.anchor))
+  prove inside.has(tile) == comes_from(half.parts(level), level - 1, tile)
+  clipping_keeps(inside, bounds, tile)
+}
+
+proof fn clipping_keeps(tiles: [Tile], area: Area, tile: Tile) {
+  claim tiles.filter(one => area.has(one.anchor)).has(tile)
+    == (area.has(tile.anchor) and tiles.has(tile))
+}
+
 // Moving a half moves its tiles along with it.
 proof fn cut_alike(half: Half, tile: Tile, other: Half, its_tile: Tile, level: Level) {
+  require fits(half, level) and fits(other, level)
   require other == Half { ..half, anchor: other.anchor }
   require its_tile == Tile { ..tile, anchor: its_tile.anchor }
   require tile.anchor.x - half.anchor.x == its_tile.anchor.x - other.anchor.x
@@ -99,6 +152,12 @@ proof fn cut_alike(half: Half, tile: Tile, other: Half, its_tile: Tile, level: L
   claim all_within(half, level, 0).has(tile) == all_within(other, level, 0).has(its_tile)
 
   if level > 0 {
+    parts_fit(half, level)
+    parts_fit(other, level)
+    one_cut(half, level, tile)
+    one_cut(other, level, its_tile)
+    prove half.bounds(level).has(tile.anchor) == other.bounds(level).has(its_tile.anchor)
+    prove half.parts(level).size == other.parts(level).size
     prove every i, part in half.parts(level) {
       all_within(part, level - 1, 0).has(tile)
         == all_within(other.parts(level)[i], level - 1, 0).has(its_tile)
