@@ -4,6 +4,7 @@
 import ./grid { Area, Level, Point, Turn, top_level, turned }
 import ./tile { Kind, Tile }
 
+part floor/proofs
 part floor/wedges
 
 // There's floor at least this far from the middle, both across and down.
