@@ -13,14 +13,15 @@ function coloredRibbons(count, spacing) {
 }
 
 const tool = (place) => `.tools button:nth-child(${place})`;
-const [colorTool, eraseTool] = [tool(3), tool(4)];
+const [lineTool, colorTool, eraseTool] = [tool(2), tool(3), tool(4)];
 const [undo, redo] = ["[aria-label=Undo]", "[aria-label=Redo]"];
 
 async function timeSteps(tab, design) {
   await tab.visit("/licenses.txt", "true");
   await tab.evaluate(`localStorage.setItem("design", ${JSON.stringify(design)})`);
-  await tab.visit("/", `document.querySelectorAll(".stage .stamps.marks > path").length > 150`);
-  const seconds = { visit: await tab.secondsWorked() };
+  const visit = () => tab.visit("/", `document.querySelectorAll(".stage .stamps.marks > path").length > 150`);
+  await visit();
+  const seconds = {};
 
   // A step that missed would be quick too, so it checks whether the design changed.
   const saved = () => tab.evaluate("localStorage.design");
@@ -39,13 +40,21 @@ async function timeSteps(tab, design) {
   await time("undo", () => tab.click(undo));
   await time("redo", () => tab.click(redo));
   await time("wash", () => tab.tap(bare));
-  await tab.click(eraseTool);
-  await time("erase", () => tab.tap(bare));
-  await time("undo erase", () => tab.click(undo));
-  await tab.click(colorTool);
-  await time("color after that", () => tab.tap(bare));
   await time("pan", () => tab.drag([x, y], [x - 300, y]), { changesDesign: false });
-  await time("wash after that", () => tab.tap([bare[0] - 300, bare[1]]));
+  const moved = [bare[0] - 300, bare[1]];
+  await time("color after a pan", () => tab.tap(moved));
+
+  // From here on, 299 ribbons have become 300.
+  await tab.click(eraseTool);
+  await time("erase", () => tab.tap(moved));
+  await time("undo erase", () => tab.click(undo));
+  await tab.click(lineTool);
+  await time("stroke", () => tab.drag([x - 265, y + 30], [x - 245, y + 30]));
+  await time("undo stroke", () => tab.click(undo));
+  await time("wash after that", () => tab.tap(moved));
+  await tab.click(undo);
+  await visit();
+  seconds.visit = await tab.secondsWorked();
   return seconds;
 }
 
@@ -64,7 +73,7 @@ for (const [name, design] of Object.entries(designs)) {
 }
 
 for (const name in times) {
-  for (const step of ["color", "undo", "redo", "wash", "color after that", "wash after that"]) {
+  for (const step of ["color", "undo", "redo", "wash", "color after a pan", "wash after that"]) {
     const longer = times[name][step] - times.none[step];
     assert(longer <= 1, `with ${name} ribbons colored, ${step} took ${longer.toFixed(1)} s longer than with none`);
   }
