@@ -5,6 +5,8 @@ import assert from "node:assert";
 import { execFileSync } from "node:child_process";
 import { withTab } from "./support/chromium.mjs";
 
+setTimeout(() => assert.fail("the page has hung"), 600_000).unref();
+
 function coloredRibbons(count, spacing) {
   const line = `codec.hex(json.encode(colored_ribbons(${count}, spacing: ${spacing})))`;
   const printed = execFileSync("stet", ["eval", "--json", "site/src/rules/doodles.tests", line], { stdio: "pipe" });

@@ -35,7 +35,9 @@ export async function withTab(site, work) {
   browser.stdio[4].on("data", (chunk) => {
     const messages = (unread + chunk).split("\0");
     unread = messages.pop();
-    for (const message of messages.map((text) => JSON.parse(text))) waiting.get(message.id)?.(message);
+    for (const message of messages.map((text) => JSON.parse(text))) {
+      waiting.get(message.id ?? message.method)?.(message);
+    }
   });
 
   const send = (method, params = {}) => new Promise((resolve, reject) => {
@@ -43,12 +45,15 @@ export async function withTab(site, work) {
     browser.stdio[3].write(JSON.stringify({ id: lastId, method, params, sessionId }) + "\0");
   });
 
+  const next = (event) => new Promise((resolve) => waiting.set(event, resolve));
+
   try {
     const { targetId } = await send("Target.createTarget", { url: "about:blank" });
     ({ sessionId } = await send("Target.attachToTarget", { targetId, flatten: true }));
     await send("Emulation.setDeviceMetricsOverride", { width: 1280, height: 800, deviceScaleFactor: 1, mobile: false });
+    await send("Page.enable");
     await send("Performance.enable", { timeDomain: "threadTicks" });
-    return await work(new Tab(send, `http://127.0.0.1:${server.address().port}`));
+    return await work(new Tab(send, next, `http://127.0.0.1:${server.address().port}`));
   } finally {
     sessionId = undefined;
     send("Browser.close");
@@ -60,7 +65,7 @@ export async function withTab(site, work) {
 }
 
 class Tab {
-  constructor(send, origin) { Object.assign(this, { send, origin }); }
+  constructor(send, next, origin) { Object.assign(this, { send, next, origin }); }
 
   async evaluate(expression) {
     const reply = await this.send("Runtime.evaluate", { expression, awaitPromise: true, returnByValue: true });
@@ -73,7 +78,9 @@ class Tab {
   }
 
   async visit(address, isReady) {
+    const loaded = this.next("Page.loadEventFired");
     await this.send("Page.navigate", { url: this.origin + address });
+    await loaded;
     await this.evaluate(`new Promise(function look(done) { ${isReady} ? done() : setTimeout(look, 20, done) })`);
     await this.drawn();
   }
