@@ -6,20 +6,6 @@ repeat. Fragments of lizard join into hatchlings, rings and long wandering creat
 It's a web page of HTML and SVG, written in Stet, with no server. Stet's pages are experimental, and
 this one has been tried only in Chromium.
 
-## Questions for the owner
-
-1. **Does "occurs beside it" mean at this very spot?** It's taken to be about kinds of edge. Since a
-   mark is on every tile of its kind, an end on A may be pulled toward a mark on E, though the tile
-   beside it here is a thick one. Heeding just the neighbor here would leave near misses elsewhere.
-2. **May a touch leave part of a very long shape bare?** It can, where the part is joined on only by
-   a long way round (see Limits). Following farther would make each touch slower.
-3. **Should Clear and Patterns ask first, as a link does?** They replace a drawing at once. Undo
-   brings it back, but not after a reload, or once another tab has changed the design.
-4. **Should a line join whatever it seems to stop on?** It joins only marks of its own tile, and
-   takes a lizard for a body of even width with no legs. And a line that stops on a mark at an edge
-   only crosses it once something carries the line on, as *Join them up* does. Joining in those
-   cases too would change the shapes in saved designs.
-
 ## Using it
 
 - **Draw** with Lizard or Line, on the floor or on the two large tiles. A stroke is cut at each edge
@@ -38,7 +24,7 @@ this one has been tried only in Chromium.
 ```sh
 stet run --watch                  # serves it at http://127.0.0.1:8080
 stet prove --thorough
-stet test --thorough --scripts    # needs Chromium
+stet test --thorough --scripts    # needs Chromium and node
 stet release                      # writes the site to site/dist
 ```
 
@@ -50,7 +36,9 @@ Heads, tails and legs depend on the mark alone. Only color differs from tile to 
 puts them on every tile, turned to fit, is tested and not proved.
 
 **A loose end is snapped only to an edge that really occurs beside it.** Penrose's arrows allow eight
-pairs of edges, but only seven occur: E never meets H.
+pairs of edges, but only seven occur: E never meets H. The rule is about kinds of edge. A mark is on
+every tile of its kind, so an end on A may be pulled toward a mark on E, though the tile beside it
+here is a thick one.
 
 - Proved: the table of edges that meet is exactly the pairs found on a patch of the real floor.
 - Proved of the marks that a stroke makes, on the floor or on a large tile: an end on an edge is
@@ -77,6 +65,10 @@ pairs of edges, but only seven occur: E never meets H.
 **Touching a line colors its whole connected shape.** Marks are joined if they end at the same point
 of an edge, or if a plain line stops on another mark of its tile. Marks that only cross pass over and
 under. A touch takes the piece that shows under the pointer, legs and all, or else the nearest one.
+
+A line doesn't join a mark of the next tile, or a lizard's leg. One that stops on a mark at an edge
+only crosses it once something carries the line on, as *Join them up* does. This stays as it is, so
+that saved designs keep their shapes.
 
 - Proved: every piece of a creature that's found is joined to the touched one, by some way from
   piece to piece. If it's reported as whole, it has every piece that any of its own runs into. If
@@ -105,6 +97,30 @@ joined to it never changes color.
   rings and doodles, every piece in view is compared with a plain floor that has no limits on
   following, and joins ends by where they are.
 
+**Coloring stays quick, and a reload shows the same colors.** The page remembers the trail of each
+touch until the marks change, so a touch follows only its own shape.
+
+- Proved: a remembered trail is just what following it again would find, and all that's proved
+  above about touches holds whichever trails are remembered. The page calls the very functions that
+  those claims are about.
+- Tested: after random touches, strokes, erasing, Undo and panning, the colors and what a touch does
+  are the same as with nothing remembered. With up to 300 ribbons colored, a touch and its Undo and
+  Redo take at most a second longer than with none.
+
+These are the seconds that the page worked, in headless Chromium at 1280 by 800 on a four-core
+machine. `test/ribbons.mjs` measures them. Ribbons that are far apart were touched up to some 1,500
+tiles from the view.
+
+| With Ribbons | None colored | 300 nearby | 300 far apart |
+|-|-:|-:|-:|
+| Coloring or washing one | 0.05 | 0.2 | 0.3 |
+| Undo or Redo of that | 0.02 | 0.04 | 0.04 |
+| A visit | 0.07 | 1.3 | 2.1 |
+| A stroke, or its Undo | 0.03 | 1.3 | 2.0 |
+| Erasing a mark, which cuts the ribbons short | 0.01 | 0.03 | 0.06 |
+| Undo of that | 0.02 | 1.3 | 2.0 |
+| A drag of 300 pixels | 0.02 | 0.04 | 0.8 |
+
 **Nothing replaces your own work until you say yes.** Clear, each pattern, *Surprise me* and a link
 all ask first. Declining, or Escape, changes nothing, and accepting is one step to undo, until you
 leave the page. Your own work is any design with a mark, unless its marks and touches are exactly
@@ -112,27 +128,29 @@ those of the opening floor, of a ready-made pattern, or of the latest *Surprise 
 *Color all* and the view don't count, and a link that holds the present design doesn't ask.
 
 - Proved: only adding marks, erasing, a touch and the one function that asks can make a new step.
-  Leave to replace a design is given only after a yes, or if the rule has said that it isn't your
+  That function's check passes only after a yes, or if the rule has said that a design isn't your
   own. The rule counts a design as yours if it has touches and isn't the opening floor, or has a
   mark that none of those designs has.
 - Tested: the rest of the rule, that it's asked about the present design, that the design is
-  replaced only with that leave, and that declining changes nothing.
+  replaced only if the check passed, and that declining changes nothing.
 
 **Any view can be saved.** This is only tested. A PNG and an SVG file are each compared with the
 page's own elements at some 3,500 points, in the middle of the floor and far out. Points right on a
 border between two colors are left out.
 
-The proofs are about `site/src/rules/`, and cover calls that return. They don't show that no number
-overflows. That the page calls those rules in the right order, with the right values, is only tested.
-A design from a link or from storage is checked as it's read, and refused if it breaks a limit or
-names a missing mark.
+Apart from those on asking, the proofs are about `site/src/rules/`. They cover calls that return.
+They don't show that no number overflows. That the page calls those rules in the right order, with
+the right values, is only tested. A design from a link or from storage is checked as it's read, and
+refused if it breaks a limit or names a missing mark.
 
 ## Limits
 
 - The floor isn't truly endless. You can travel 400,000 tiles each way from the middle.
 - A design holds 48 marks and 300 touches. With most of those marks, or with *Color all* and the view
-  far out, a repaint can take a few seconds. Each touch on a shape that never ends adds to that:
-  with forty of them far apart, a visit or a touch takes from two to ten seconds.
+  far out, a repaint can take a few seconds.
+- The page remembers trails of 3 million pieces in all, in about 400 MB, and follows any others again
+  each time. Ribbons always fit. With hundreds of touches far apart on one net or tangle, a touch on
+  it can take from two to ten seconds.
 - Some creatures never end, and some rings have many thousands of pieces. One is followed through
   all that's in view and through 4,000 pieces outside it, so a part that's joined on only by a longer
   way round isn't colored or washed with it. That left part of the view bare in 5 of 500 random
@@ -162,7 +180,8 @@ names a missing mark.
 
 - `site/src/rules/` has the floor, the edges, strokes, snapping and creatures, with no vars or views.
   Begin with `floor.stet`, `edges.stet` and `snap.stet`. The claims that span a whole stroke are in
-  `stroke.stet`, and those that span a whole touch are in `touching.stet`.
+  `stroke.stet`, and those that span a whole touch are in `touching.stet`. `trails.stet` follows
+  creatures in Wasm, and remembers them.
 - `site/src/picture/` turns marks into SVG paths, for both the page and the saved files, and finds
   which one shows under the pointer.
 - The other files in `site/src/` are the page's state and views.
