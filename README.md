@@ -16,6 +16,10 @@ this one has been tried only in Chromium.
   *Join them up* adds whatever marks are missing.
 - **Touch** a line to color its whole shape, and touch it again to wash it. *Color all* colors the
   rest by their length.
+- **Reshape** (R) changes a mark that's already drawn, on the floor or on a large tile. Touch a mark
+  to choose it, and drag its body to bend it, or an end to move that. A joined end slides along its
+  edge, and takes the ends that it's joined to. Any other end goes anywhere in its tile, and settles
+  as a stroke's does. Pick an ink for the chosen mark, or press *Turn round* to reverse a lizard.
 - **Move** with the Move tool, the right button or two fingers, and scroll or pinch to zoom. You can
   jump far away, or see the larger diamonds that the floor was cut from.
 - **Save view** gives a PNG, an SVG, or a link that holds the whole design. The browser also keeps
@@ -121,6 +125,14 @@ tiles from the view.
 | Undo of that | 0.02 | 1.3 | 2.0 |
 | A drag of 300 pixels | 0.02 | 0.04 | 0.8 |
 
+**Reshaping never parts two ends that are joined at an edge.** An end is joined if another is at the
+same point of its edge, or of an edge that meets it. Only the chosen mark changes, and those whose
+ends slide with it. Marks keep their number and order, and every touch stays on its tile and mark. A
+dragged end is pulled only toward an edge that meets its own, or that of an end that moves with it,
+and never toward where one of those used to be. A mark stays within its tile, and stops short of
+becoming too small. A drag, an ink or a turn is one step to undo, unless it changes nothing. Escape,
+a second finger or any other change to the design drops a drag.
+
 **Nothing replaces your own work until you say yes.** Clear, each pattern, *Surprise me* and a link
 all ask first. Declining, or Escape, changes nothing, and accepting is one step to undo, until you
 leave the page. Your own work is any design with a mark, unless its marks and touches are exactly
@@ -174,7 +186,15 @@ refused if it breaks a limit or names a missing mark.
 - Pressing on a large tile with Color or Move picks up Lizard.
 - Rubbing erases a lizard only where the eraser passes over its body.
 - If creatures of two colors become joined, the later color covers both.
-- A saved picture leaves out the guides: the white rings, the lit edges and the larger diamonds.
+- A saved picture leaves out the guides: the white rings, the lit edges, the larger diamonds, and a
+  chosen mark's highlight and handles.
+- With Reshape, a drag that begins on bare ground moves the floor, and keeps the chosen mark. Escape
+  during a drag drops it and lets the mark go too.
+- A chosen mark stays chosen through Undo and Redo, for as long as it's in the design. Inking it
+  doesn't change the pen's ink. With none chosen the paints show, and picking one takes up Color.
+- A mark is too small if it reaches less than 0.12 of a tile's side from its ends, or 0.2 if it has
+  a head or a tail. One that was drawn smaller can't shrink further. This outranks a pull, so ends
+  aren't joined if that would leave any of their marks too small.
 
 ## The code
 
