@@ -27,7 +27,7 @@ pub fn nearest_border(kind: Kind, spot: Vec) -> (Gate, F64) {
   (gate_nearest(edge, spot), depth(edge, spot))
 }
 
-fn gate_nearest(edge: Edge, spot: Vec) -> Gate {
+pub fn gate_nearest(edge: Edge, spot: Vec) -> Gate {
   along = (spot - Gate { edge, along: 0 }.spot()).dot(marks.heading(edge))
   Gate { edge, along: along.round().to_int_clamped(low: 0, high: grid.side) }
 }

@@ -78,7 +78,7 @@ fn lizard_bends(path: [Vec]) -> List<Vec> {
 }
 
 // A straight line gets one bend too, since a mark with none curves to cross its edges squarely.
-fn line_bends(path: [Vec], tolerance: F64) -> List<Vec> {
+pub fn line_bends(path: [Vec], tolerance: F64) -> List<Vec> {
   bends = few_bends(path, tolerance)
   if bends.is_empty() { [path[0].mix(path[path.size - 1], 0.5)] } else { bends }
 }

@@ -63,7 +63,7 @@ fn direction(mark: Mark, knots: [Vec], index: Int) -> Vec {
   (before + after).normalize_or_zero()
 }
 
-fn bezier(from: Vec, leave: Vec, arrive: Vec, to: Vec, t: F64) -> Vec {
+pub fn bezier(from: Vec, leave: Vec, arrive: Vec, to: Vec, t: F64) -> Vec {
   middle = leave.mix(arrive, t)
   from.mix(leave, t).mix(middle, t).mix(middle.mix(arrive.mix(to, t), t), t)
 }
@@ -91,6 +91,16 @@ pub fn distance_to(curve: [Vec], spot: Vec) -> F64 {
   var nearest = F64.infinity()
   for i in 1..curve.size {
     nearest = min(nearest, plane.distance_to_segment(spot, curve[i - 1], curve[i]))
+  }
+
+  nearest
+}
+
+// The position of the curve's point that's nearest to a spot.
+pub fn place_nearest(curve: [Vec], spot: Vec) -> Int {
+  var nearest = 0
+  for i, point in curve {
+    if (point - spot).length() < (curve[nearest] - spot).length() { nearest = i }
   }
 
   nearest
