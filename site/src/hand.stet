@@ -65,11 +65,7 @@ pub fn load(chosen: Paint) {
 // How far the pen is pulled, which is about a fingertip at this many pixels for each unit.
 fn reach_at(scale: F64) -> Int { (18.0 / scale).to_int_clamped(low: 50, high: 160) }
 
-// Ends that were left any closer than a mark is wide would look joined when they aren't.
-fn pen_at(scale: F64) -> Pen {
-  brush = @tool.brush else :lizard
-  Pen { brush, ink: @ink, reach: max(reach_at(scale), (2.2 * brush.half_width).to_int_clamped()) }
-}
+fn pen_at(scale: F64) -> Pen { Pen.of(@tool.brush else :lizard, @ink, reach_at(scale)) }
 
 pub fn begin(surface: Surface, spot: Vec, scale: F64) {
   made: Stroke = if @tool == :erase { :rubbing([]) } else { :drawing(pen_at(scale)) }

@@ -28,6 +28,8 @@ pub data Gate { edge: Edge, along: Along }
 
 pub type End = inside(Point) | at_gate(Gate)
 
+pub type Side = start | finish
+
 pub const most_bends = 120
 
 // A lizard runs from its `start` to its `finish`. If those are inside, they're its tail and head.
@@ -63,6 +65,8 @@ pub fn End.spot(self) -> Vec {
     :at_gate(gate) => gate.spot()
   }
 }
+
+pub fn Mark.end(self, side: Side) -> End { if side == :start { @start } else { @finish } }
 
 pub fn Mark.gates(self) -> List<Gate> { [@start, @finish].filter_map(end => end.gate()) }
 

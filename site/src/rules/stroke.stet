@@ -15,6 +15,11 @@ part stroke/meaning, stroke/proofs
 // `reach` is how far an end may be pulled, in the floor's units.
 pub data Pen { brush: Brush = :lizard, ink: Ink = :jade, reach: Int = 150 }
 
+// Ends that were left any closer than a mark is wide would look joined when they aren't.
+pub fn Pen.of(brush: Brush, ink: Ink, fingertip: Int) -> Pen {
+  Pen { brush, ink, reach: max(fingertip, (2.2 * brush.half_width).to_int_clamped()) }
+}
+
 // A stroke that's shorter than this was a slip of the hand.
 const shortest_stroke = 40.0
 
@@ -174,7 +179,7 @@ fn Pen.settle(self, gate: Gate, ends: [Gate]) -> Gate {
 }
 
 // A mark that crossed any nearer to a corner would spill onto a third tile.
-fn Pen.clear_of_corners(self, gate: Gate) -> Along {
+pub fn Pen.clear_of_corners(self, gate: Gate) -> Along {
   margin = (1.5 * @brush.half_width).to_int_clamped(low: 0, high: grid.side / 2)
   gate.along.clamp(margin, grid.side - margin)
 }
