@@ -3,6 +3,7 @@ import json { Json }
 import ./creatures { Piece }
 import ./marks { Mark }
 import ./paint { Colors, Paint, Shape, Touch }
+import ./reshaping { Change }
 import ./tile { Tile }
 
 // Each mark is drawn hundreds of times, so a browser can't keep up with many more than this.
@@ -79,6 +80,14 @@ pub fn Design.erase(edit self, index: Int) {
 
   @touches = kept
   @marks.remove(index)
+}
+
+pub fn Design.reshape(edit self, index: Int, change: Change) {
+  require 0 <= index < @marks.size
+  claim @marks == reshaping.reshaped(old @marks, index, change)
+  claim @touches == old @touches
+
+  @marks = reshaping.reshaped(@marks, index, change)
 }
 
 pub spec fn outside(pieces: Set<Piece>, touches: [Touch]) -> [Touch] {

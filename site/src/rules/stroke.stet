@@ -156,7 +156,7 @@ fn Pen.cross(self, leaving: Gate, beyond: Edge, ends: [Gate]) -> Along {
 
 // Where a pen that's put down or lifted at a spot is pulled to. That's a matching point within
 // reach, or else an edge that the mark would all but touch.
-fn Pen.land(self, kind: Kind, spot: Vec, ends: [Gate]) -> Gate? {
+pub fn Pen.land(self, kind: Kind, spot: Vec, ends: [Gate]) -> Gate? {
   claim @lands(kind, spot, ends, result)
 
   (nearest, depth) = runs.nearest_border(kind, spot)
