@@ -56,6 +56,12 @@ body { margin: 0; background: var(--deep) }
 marker { stroke-linecap: round; stroke-linejoin: round }
 .fading { opacity: 0.25 }
 
+.highlight { fill: none; stroke: #fff6dc; stroke-linecap: round; stroke-linejoin: round }
+.highlight .glow { stroke-opacity: 0.3 }
+.highlight .spine { stroke-width: 1.5px }
+.highlight .spine, .handle path { vector-effect: non-scaling-stroke }
+.handle :first-child { stroke: var(--deep) }
+
 /* The tools, which float over the floor */
 
 .dock {
@@ -77,6 +83,14 @@ marker { stroke-linecap: round; stroke-linejoin: round }
 }
 .hint { margin: 0; padding: 4px 14px; border-radius: 14px; font-size: 0.875rem; text-align: center }
 .hint.remark { color: var(--gold) }
+.above-tools { display: flex; align-items: end; gap: 6px }
+.turn-round {
+  flex: none;
+  background: var(--panel);
+  border: 1px solid var(--gold);
+  border-radius: 14px;
+  pointer-events: auto;
+}
 
 .tools, .steps, .swatches { display: flex; align-items: center; gap: 2px }
 .tools button {
@@ -220,9 +234,10 @@ dialog.help { width: min(46rem, 100% - 2rem); max-width: none }
 
 /* Where the floor is narrow, the tools take two rows and the menus lose their words. */
 
-@container (max-width: 640px) {
+@container (max-width: 700px) {
   .dock { inset: auto 8px 8px; gap: 6px }
-  .dock .tray { flex-wrap: wrap; justify-content: center; max-width: 330px }
+  .dock .tray { flex-wrap: wrap; justify-content: center; max-width: 344px }
+  .tools button { width: min(53px, 14.75cqw) }
   .hint { font-size: 0.75rem }
   .top-bar { inset: 8px 8px auto }
   .compass { top: 66px; right: 8px }

@@ -16,11 +16,12 @@ import ./top_bar { TopBar }
 
 const config = site.Config { base: "./", wasm: ["site/src/rules/trails"] }
 
-// A stroke, the eraser and a touch each change a part of the design. Whatever else changes it has
-// to ask first, if it's the person's own work.
+// A stroke, the eraser, Reshape and a touch each change a part of the design. Whatever else changes
+// it has to ask first, if it's the person's own work.
 claim never uses drawing.change_to except [
   drawing.add,
   drawing.erase,
+  drawing.reshape,
   coats.touch,
   replacing.replace_with,
 ]

@@ -1,6 +1,7 @@
 // The two tiles by themselves, large enough to draw on with care.
 import extra/gestures
 import ./artwork { Stamps }
+import ./choosing { Highlight }
 import ./guides { Arrows, MatchingPoints }
 import ./hand { Surface }
 import ./picture/ground
@@ -44,7 +45,8 @@ pub view LargeTile(kind: Kind) {
     is_tap = @pointers.lift(event)
     if not hand.is_sketching_on(@surface) { return }
     if is_tap {
-      hand.touch_lone_tile(kind, spot_under(event, kind), event.width / width)
+      hand.abandon()
+      hand.touch(@surface, spot_under(event, kind), event.width / width)
     } else {
       hand.finish()
     }
@@ -75,6 +77,9 @@ pub view LargeTile(kind: Kind) {
       <Stamps name="marks" tiles={[Tile { kind }]}/>
       <Stamps name="draft" tiles={[Tile { kind }]}/>
       <MatchingPoints kind={kind}/>
+      if choosing.chosen is some(choice) and choice.mark.kind == kind {
+        <Highlight mark={choice.mark}/>
+      }
     </g>
     for edge in edges.edges_of(kind) { <EdgeLabel edge={edge}/> }
   </svg>

@@ -1,6 +1,7 @@
 // The keyboard's shortcuts, and the page's help.
 import widgets/dialog
 import widgets/shortcuts { Command }
+import ./choosing
 import ./drawing
 import ./hand { Tool }
 
@@ -15,7 +16,7 @@ live commands: List<Command<Job>> = Tool.all.map(tool => Command {
     Command { id: Job.step_back, label: "Undo", keys: "mod+z" },
     Command { id: Job.step_forward, label: "Redo", keys: "mod+shift+z" },
     Command { id: Job.join, label: "Join up the loose ends", keys: "j" },
-    Command { id: Job.abandon, label: "Drop the stroke", keys: "escape" },
+    Command { id: Job.abandon, label: "Drop the stroke, or let a mark go", keys: "escape" },
     Command { id: Job.help, label: "Help", keys: "?" },
   ]
 
@@ -29,7 +30,10 @@ pub fn press(event: KeyEvent) {
     :step_back => drawing.step_back()
     :step_forward => drawing.step_forward()
     :join => drawing.join_loose_ends()
-    :abandon => hand.abandon()
+    :abandon => {
+      hand.abandon()
+      choosing.let_go()
+    }
     :help => open_help()
   }
 }

@@ -2,18 +2,24 @@
 import storage
 import extra/undo { History }
 import widgets/toasts
+import ./choosing
 import ./remarks
 import ./rules/creatures { Joints }
 import ./rules/design { Design }
 import ./rules/joining
 import ./rules/marks { Mark }
 import ./rules/patterns
+import ./rules/reshaping { Change }
 import ./rules/snap
 
 // Undo would wipe out what another tab has drawn, so a change from there ends the history.
 live saved = storage.slot("design", patterns.opening, on.outside_change: forget_steps())
 
-pub var history = History<Design>.new(max_steps: 200)
+// Two designs that are a step apart have the same `lineup` only if that step was a reshaping.
+pub data Version { design: Design, lineup: Int }
+
+pub var history = History<Version>.new(max_steps: 200)
+var lineup = 0
 
 pub live current = @saved.value
 pub live drawn = @current.marks
@@ -21,11 +27,20 @@ pub live joints = Joints.of(@drawn)
 pub live open_gates = snap.open_gates(@drawn)
 
 // Every change goes through here, as one step that can be undone.
-pub fn change_to(next: Design) {
+pub fn change_to(next: Design, is_reshaping: Bool = false) {
   if next == @current { return }
-  @history.record(@current)
-  @saved.set(next)
+  @history.record(present())
+  show(Version { design: next, lineup: if is_reshaping { @lineup } else { @lineup + 1 } })
   remarks.dismiss()
+}
+
+fn present() -> Version { Version { design: @current, lineup: @lineup } }
+
+fn show(version: Version) {
+  was_reshaped = version.lineup == @lineup
+  @lineup = version.lineup
+  @saved.set(version.design)
+  choosing.find_again(was_reshaped)
 }
 
 pub fn add(more: [Mark]) {
@@ -49,19 +64,26 @@ pub fn erase(unwanted: [Mark]) {
   change_to(next)
 }
 
+pub fn reshape(index: Int, change: Change) {
+  var next = copy @current
+  next.reshape(index, change)
+  change_to(next, is_reshaping: true)
+}
+
 pub fn step_back() {
-  var earlier = copy @current
-  if @history.undo(edit earlier) { @saved.set(earlier) }
+  var earlier = present()
+  if @history.undo(edit earlier) { show(earlier) }
   remarks.dismiss()
 }
 
 pub fn step_forward() {
-  var later = copy @current
-  if @history.redo(edit later) { @saved.set(later) }
+  var later = present()
+  if @history.redo(edit later) { show(later) }
   remarks.dismiss()
 }
 
 fn forget_steps() {
   @history.clear()
+  choosing.find_again(false)
   remarks.dismiss()
 }

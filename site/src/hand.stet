@@ -1,8 +1,10 @@
 // The tool that's in the person's hand, and the stroke that they're making with it.
+import ./choosing
 import ./coats
 import ./drawing
 import ./picture/picking
 import ./remarks
+import ./rules/creatures { Piece }
 import ./rules/design
 import ./rules/marks { Brush, Ink, Mark }
 import ./rules/paint { Colors, Paint }
@@ -17,12 +19,13 @@ pub table Tool | label: Str | key: Str | brush: Brush? | hint: Str {
   color        | "Color"    | "c"      | none          | "Touch a line to color its whole shape. Touch it again to wash it."
   erase        | "Erase"    | "e"      | none          | "Touch a mark or rub over it, and it leaves every tile."
   move         | "Move"     | "m"      | none          | "Drag to cross the floor. Scroll or pinch to zoom."
+  reshape      | "Reshape"  | "r"      | none          | "Touch a mark to choose it. Drag its body to bend it, or an end to move that."
 }
 
 // On the floor, spots are in its coordinates. On one of the two large tiles, they're in the tile's.
 pub type Surface = floor | lone_tile(Kind)
 
-type Stroke = drawing(Pen) | rubbing(List<Mark>)
+type Stroke = drawing(Pen) | rubbing(List<Mark>) | reshaping
 
 data Sketch { surface: Surface, path: List<Vec>, stroke: Stroke }
 
@@ -50,16 +53,20 @@ pub live rubbed = if @sketch?.stroke is some(:rubbing(found)) { found } else { L
 
 pub fn pick(chosen: Tool) {
   @tool = chosen
+  if chosen != :reshape { choosing.let_go() }
   remarks.dismiss()
 }
 
-pub live makes_strokes = @tool.brush is not none or @tool == :erase
+pub live makes_strokes = @tool is not :color | :move
 
-pub fn dip(chosen: Ink) { @ink = chosen }
+// The ink goes on the chosen mark if there is one, and otherwise on the pen.
+pub fn dip(chosen: Ink) {
+  if choosing.chosen is none { @ink = chosen } else { choosing.reshape(:ink(chosen)) }
+}
 
 pub fn load(chosen: Paint) {
   @pot = chosen
-  if @tool == :erase { pick(:color) }
+  if @tool is :erase | :reshape { pick(:color) }
 }
 
 // How far the pen is pulled, which is about a fingertip at this many pixels for each unit.
@@ -68,7 +75,12 @@ fn reach_at(scale: F64) -> Int { (18.0 / scale).to_int_clamped(low: 50, high: 16
 fn pen_at(scale: F64) -> Pen { Pen.of(@tool.brush else :lizard, @ink, reach_at(scale)) }
 
 pub fn begin(surface: Surface, spot: Vec, scale: F64) {
-  made: Stroke = if @tool == :erase { :rubbing([]) } else { :drawing(pen_at(scale)) }
+  made: Stroke = match @tool {
+    :erase => :rubbing([])
+    :reshape => :reshaping
+    else => :drawing(pen_at(scale))
+  }
+
   @sketch = Sketch { surface, path: [spot], stroke: made }
 }
 
@@ -102,20 +114,41 @@ pub fn finish() {
 
 pub fn abandon() { @sketch = none }
 
-// A touch erases a mark with the eraser, and colors its creature with any other tool.
-pub fn touch_floor(spot: Vec, scale: F64) {
-  piece = picking.piece_on_floor(drawing.drawn, coats.shown, spot, F64(reach_at(scale))) else return
-  if @tool == :erase {
-    drawing.erase([drawing.drawn[piece.mark]])
-  } else {
-    coats.touch(piece, @pot)
+// A touch erases a mark with the eraser, and chooses it with Reshape. With any other tool it colors
+// the mark's creature, which a tile by itself doesn't have.
+pub fn touch(surface: Surface, spot: Vec, scale: F64) {
+  piece = piece_under(surface, spot, scale) else return choosing.let_go()
+  match @tool {
+    :erase => drawing.erase([drawing.drawn[piece.mark]])
+    :reshape => choose(surface, piece)
+    else => if surface == :floor { coats.touch(piece, @pot) }
   }
 }
 
-// A tile by itself has no creatures to color, so only the eraser does anything.
-pub fn touch_lone_tile(kind: Kind, spot: Vec, scale: F64) {
-  abandon()
-  piece = picking.piece_near(drawing.drawn, [Tile { kind }], Colors(), spot, F64(reach_at(scale)))
-    else return
-  if @tool == :erase { drawing.erase([drawing.drawn[piece.mark]]) }
+fn choose(surface: Surface, piece: Piece) {
+  choosing.choose(piece.mark, if surface == :floor { piece.tile } else { none })
+}
+
+fn piece_under(surface: Surface, spot: Vec, scale: F64) -> Piece? {
+  if piece_by_handle(surface, spot, scale) is some(piece) { return piece }
+  reach = F64(reach_at(scale))
+  match surface {
+    :floor => picking.piece_on_floor(drawing.drawn, coats.shown, spot, reach)
+    :lone_tile(kind) => picking.piece_near(drawing.drawn, [Tile { kind }], Colors(), spot, reach)
+  }
+}
+
+// The chosen mark's handles are drawn over everything else.
+fn piece_by_handle(surface: Surface, spot: Vec, scale: F64) -> Piece? {
+  choice = try choosing.chosen
+  tile = match surface {
+    :floor => try choice.tile
+    :lone_tile(kind) => Tile { kind }
+  }
+
+  is_hit = tile.kind == choice.mark.kind
+    and [choice.mark.start, choice.mark.finish].any(
+      end => (plane.to_floor(tile, end.spot()) - spot).length() * scale <= choosing.handle_radius
+    )
+  if is_hit { Piece { tile, mark: choice.index } } else { none }
 }

@@ -1,8 +1,7 @@
-import json
-import test_tabs { BrowserTab, css, open_blank_tab, open_tab }
+import test_tabs { css, open_tab }
 import ./helpers {
-  begin_stroke, drag, draw_stroke, line_ends, mark_counts, pixel, point_at_floor, the_floor,
-  tap_floor,
+  begin_stroke, drag, draw_stroke, line_ends, mark_counts, open_with, pixel, point_at_floor,
+  saved_design, the_floor, tap_floor,
 }
 import ./rules/camera { Camera }
 import ./rules/creatures { Piece }
@@ -91,18 +90,6 @@ test "when the tiles are full, the page keeps what fits and says so" {
   (thick, thin) = mark_counts(tab)
   expect thick + thin == 48
   expect tab.is_visible("The tiles are full. Erase some marks to make room for more.")
-}
-
-fn open_with(made: Design, camera: Camera = Camera {}) -> BrowserTab {
-  tab = open_blank_tab()
-  tab.store(:local, "design", json.encode(made))
-  tab.store(:local, "view", json.encode(camera))
-  tab.visit("/")
-  tab
-}
-
-fn saved_design(tab: BrowserTab) -> Design {
-  json.try_decode<Design>(tab.stored(:local, "design") else "") else panic("nothing is saved")
 }
 
 fn dash(y: Int) -> Mark {

@@ -1,7 +1,12 @@
 // Steps and questions that the page tests share.
-import test_tabs { BrowserTab, css, role }
+import json
+import test_tabs { BrowserTab, css, open_blank_tab, role }
+import ./rules/camera { Camera }
+import ./rules/design { Design }
 import ./rules/edges { Edge }
 import ./rules/marks { Gate, Mark }
+import ./rules/plane { Vec }
+import ./rules/tile { Kind, Tile }
 
 pub const the_floor = "The floor"
 
@@ -17,6 +22,18 @@ fn line(from: Edge, to: Edge) -> Mark {
     start: :at_gate(Gate { edge: from, along: 500 }),
     finish: :at_gate(Gate { edge: to, along: 500 }),
   }
+}
+
+pub fn open_with(made: Design, camera: Camera = Camera {}) -> BrowserTab {
+  tab = open_blank_tab()
+  tab.store(:local, "design", json.encode(made))
+  tab.store(:local, "view", json.encode(camera))
+  tab.visit("/")
+  tab
+}
+
+pub fn saved_design(tab: BrowserTab) -> Design {
+  json.try_decode<Design>(tab.stored(:local, "design") else "") else panic("nothing is saved")
 }
 
 pub fn drag(tab: BrowserTab, from: (F64, F64), to: (F64, F64)) {
@@ -65,6 +82,30 @@ pub fn stroke_on(tab: BrowserTab, target: Str, from: (F64, F64), to: (F64, F64))
   tab.pointer_down()
   tab.point_at(role(:img, target), to.0, to.1)
   tab.pointer_up()
+}
+
+// Where a large tile's picture shows a point of the tile.
+pub fn on_bench(kind: Kind, spot: Vec) -> Vec {
+  plane.rotated(spot - plane.middle_of(Tile { kind }), if kind == :thick { -36.0 } else { 18.0 })
+}
+
+pub fn point_at_tile(tab: BrowserTab, kind: Kind, spot: Vec) {
+  shown = on_bench(kind, spot)
+  tab.point_at(role(:img, "The {kind.name} tile"), shown.x, shown.y)
+}
+
+pub fn tap_tile(tab: BrowserTab, kind: Kind, spot: Vec) {
+  point_at_tile(tab, kind, spot)
+  tab.pointer_down()
+  tab.pointer_up()
+}
+
+// Each colored piece in view: its paint, its mark and its tile.
+pub fn pieces_colored(tab: BrowserTab) -> List<Text> {
+  List.filled_by(tab.count(css(".coats > path")), i => {
+    piece = css(".coats > path:nth-child({i + 1})")
+    "{tab.attribute(piece, "marker-start") else ""} {tab.attribute(piece, "transform") else ""}"
+  })
 }
 
 // How many marks the thick tile and the thin one have.

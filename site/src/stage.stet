@@ -2,6 +2,7 @@
 import browser
 import extra/gestures
 import ./artwork { Stamps }
+import ./choosing { Highlight }
 import ./coats { Coats }
 import ./guides { GuideMarkers, MeetingsOnFloor, ParentDiamonds }
 import ./hand
@@ -41,7 +42,7 @@ fn lift(event: PointerEvent) {
   was_dropped = not @is_panning and not hand.is_sketching_on(:floor)
   if @pointers.lift(event) and event.button == 0 and not was_dropped {
     hand.abandon()
-    hand.touch_floor(viewport.spot_under(event), viewport.eye.scale())
+    hand.touch(:floor, viewport.spot_under(event), viewport.eye.scale())
   } else if hand.is_sketching_on(:floor) {
     hand.finish()
   }
@@ -70,7 +71,7 @@ pub view Stage() {
     on.contextmenu.prevent={}
     on.wheel.prevent={viewport.follow(gestures.wheel(event, always_zooms: true))}
     on.keydown={steer(event)}
-    on.keydown.enter={hand.touch_floor(viewport.eye.center, viewport.eye.scale())}
+    on.keydown.enter={hand.touch(:floor, viewport.eye.center, viewport.eye.scale())}
   >
     <Sheet>
       <Ground/>
@@ -86,6 +87,9 @@ pub view Stage() {
       <Stamps name="draft" tiles={viewport.tiles} origin={viewport.origin}/>
       <Stamps name="guides" tiles={viewport.tiles} origin={viewport.origin}/>
       <g class="meetings-on-floor"><MeetingsOnFloor/></g>
+      if choosing.chosen is some(choice) and choice.tile is some(tile) {
+        <g transform={paths.placement(tile, viewport.origin)}><Highlight mark={choice.mark}/></g>
+      }
     </Sheet>
   </div>
 }

@@ -1,6 +1,7 @@
 // The tools, along the bottom of the floor.
 import icons { Icon }
 import ./buttons { IconButton }
+import ./choosing
 import ./drawing
 import ./hand { Tool }
 import ./remarks
@@ -9,9 +10,17 @@ import ./rules/paint { Paint }
 
 pub view Toolbar() {
   <div class="dock">
-    <p class="hint" class.remark={remarks.latest is not none} role="status">
-      {remarks.latest else hand.tool.hint}
-    </p>
+    <div class="above-tools">
+      <p class="hint" class.remark={remarks.latest is not none} role="status">
+        {remarks.latest else hand.tool.hint}
+      </p>
+      if choosing.chosen?.mark.brush == :lizard {
+        <button class="small turn-round" on.click={choosing.reshape(:turn_round)}>
+          <Icon name={icons.arrow_left_right}/>
+          "Turn round"
+        </button>
+      }
+    </div>
     <div class="tray">
       <div class="tools" role="group" aria-label="Tools">
         for tool in Tool.all {
@@ -21,7 +30,7 @@ pub view Toolbar() {
           </button>
         }
       </div>
-      if hand.tool.brush is not none { <Inks/> } else { <Paints/> }
+      if hand.tool.brush is not none or choosing.chosen is not none { <Inks/> } else { <Paints/> }
       <div class="steps">
         <IconButton
           label="Undo"
@@ -48,7 +57,7 @@ view Inks() {
       <Swatch
         label={ink.label}
         color={ink.color}
-        is_chosen={hand.ink == ink}
+        is_chosen={(choosing.chosen?.mark.ink else hand.ink) == ink}
         on.click={hand.dip(ink)}
       />
     }
@@ -75,6 +84,7 @@ view ToolIcon(tool: Tool) {
     :color => <Icon name={icons.paint_bucket}/>
     :erase => <Icon name={icons.eraser}/>
     :move => <Icon name={icons.hand}/>
+    :reshape => <Icon name={icons.spline}/>
   }
 }
 
