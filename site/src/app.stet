@@ -27,8 +27,14 @@ claim never uses drawing.change_to except [
 ]
 
 view Page() {
-  <main class="app dark" on.keydown={commands.press(event)}>
-    <Artwork name="marks" drawn={drawing.drawn} fading={hand.rubbed}/>
+  <main
+    class="app dark"
+    on.keydown={commands.press(event)}
+    on.pointerdown={hand.notice_press(event.id)}
+    on.pointerup={hand.notice_lift(event.id)}
+    on.pointercancel={hand.notice_lift(event.id)}
+  >
+    <Artwork name="marks" drawn={hand.marks_shown} fading={hand.rubbed}/>
     <Artwork name="draft" drawn={hand.draft_shown}/>
     <Panel/>
     <section class="workspace" aria-label="Floor and tools">

@@ -78,7 +78,7 @@ pub view LargeTile(kind: Kind) {
       <Stamps name="draft" tiles={[Tile { kind }]}/>
       <MatchingPoints kind={kind}/>
       if choosing.chosen is some(choice) and choice.mark.kind == kind {
-        <Highlight mark={choice.mark}/>
+        <Highlight mark={hand.marks_shown[choice.index]}/>
       }
     </g>
     for edge in edges.edges_of(kind) { <EdgeLabel edge={edge}/> }

@@ -16,7 +16,7 @@ live commands: List<Command<Job>> = Tool.all.map(tool => Command {
     Command { id: Job.step_back, label: "Undo", keys: "mod+z" },
     Command { id: Job.step_forward, label: "Redo", keys: "mod+shift+z" },
     Command { id: Job.join, label: "Join up the loose ends", keys: "j" },
-    Command { id: Job.abandon, label: "Drop the stroke, or let a mark go", keys: "escape" },
+    Command { id: Job.abandon, label: "Drop the stroke, or let the mark go", keys: "escape" },
     Command { id: Job.help, label: "Help", keys: "?" },
   ]
 
@@ -60,6 +60,10 @@ pub view Help() {
         <p>
           <strong>"Touch"</strong>
           " a line to color all that it's joined to. Lines that only cross pass over and under."
+        </p>
+        <p>
+          <strong>"Reshape"</strong>
+          " a mark by dragging its body or an end. A joined end slides along its edge with all that's joined to it, and any other end goes anywhere in its tile. Touch a mark to choose it, and you can pick its ink or turn a lizard round."
         </p>
         <p>
           <strong>"Move"</strong>

@@ -3,6 +3,7 @@ import storage
 import extra/undo { History }
 import widgets/toasts
 import ./choosing
+import ./hand
 import ./remarks
 import ./rules/creatures { Joints }
 import ./rules/design { Design }
@@ -39,6 +40,7 @@ fn present() -> Version { Version { design: @current, lineup: @lineup } }
 fn show(version: Version) {
   was_reshaped = version.lineup == @lineup
   @lineup = version.lineup
+  hand.drop_drag()
   @saved.set(version.design)
   choosing.find_again(was_reshaped)
 }
@@ -84,6 +86,7 @@ pub fn step_forward() {
 
 fn forget_steps() {
   @history.clear()
+  hand.drop_drag()
   choosing.find_again(false)
   remarks.dismiss()
 }

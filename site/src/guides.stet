@@ -39,6 +39,9 @@ live pulled = hand.draft_shown.flat_map(mark => {
   mark.gates().filter(gate => snap.pull(ends, gate, 0) is not none)
 })
 
+// These follow a drag, so there's no white ring left where an end used to be.
+live open_gates = snap.open_gates(hand.marks_shown)
+
 pub view Arrows(kind: Kind) {
   for edge in edges.edges_of(kind) {
     <path class="edge {edge.arrow.name}" class.picked={is_picked(edge)} d={arrows.path(edge)}/>
@@ -46,7 +49,7 @@ pub view Arrows(kind: Kind) {
 }
 
 pub view MatchingPoints(kind: Kind) {
-  for gate in drawing.open_gates key gate {
+  for gate in @open_gates key gate {
     if gate.edge.kind != kind { continue }
     <circle class="open-gate" cx={gate.spot().x} cy={gate.spot().y} r="46"/>
   }
@@ -61,7 +64,7 @@ pub view GuideMarkers() {
   <defs>
     for kind in Kind.all {
       <marker id="guides-{kind.id}" markerUnits="userSpaceOnUse" overflow="visible">
-        if hand.tool.brush is not none { <MatchingPoints kind={kind}/> }
+        if hand.tool.brush is not none or hand.tool == :reshape { <MatchingPoints kind={kind}/> }
       </marker>
     }
   </defs>

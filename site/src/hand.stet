@@ -9,6 +9,7 @@ import ./rules/design
 import ./rules/marks { Brush, Ink, Mark }
 import ./rules/paint { Colors, Paint }
 import ./rules/plane { Vec }
+import ./rules/reshaping { Drag, Grip }
 import ./rules/runs { Run }
 import ./rules/stroke { Pen }
 import ./rules/tile { Kind, Tile }
@@ -25,7 +26,10 @@ pub table Tool | label: Str | key: Str | brush: Brush? | hint: Str {
 // On the floor, spots are in its coordinates. On one of the two large tiles, they're in the tile's.
 pub type Surface = floor | lone_tile(Kind)
 
-type Stroke = drawing(Pen) | rubbing(List<Mark>) | reshaping
+type Stroke = drawing(Pen) | rubbing(List<Mark>) | reshaping(Hold?)
+
+// What Reshape has taken hold of. A press on bare ground has nothing.
+data Hold { piece: Piece, grip: Grip, fingertip: Int }
 
 data Sketch { surface: Surface, path: List<Vec>, stroke: Stroke }
 
@@ -51,9 +55,38 @@ pub live draft_shown = @draft[..min(@draft.size, design.most_marks - drawing.dra
 // The marks that it would erase.
 pub live rubbed = if @sketch?.stroke is some(:rubbing(found)) { found } else { List<Mark>() }
 
+// The position of the mark that Reshape is dragging, and the drag so far.
+live dragging: (Size, Drag)? = if @sketch is some(sketch) and sketch.stroke is :reshaping(some(hold)) {
+  (
+    hold.piece.mark,
+    Drag {
+      grip: hold.grip,
+      from: plane.to_tile(hold.piece.tile, sketch.path[0]),
+      to: plane.to_tile(hold.piece.tile, sketch.path[sketch.path.size - 1]),
+      fingertip: hold.fingertip,
+    },
+  )
+} else {
+  none
+}
+
+// The marks as they would be if that drag ended now. The design and its colors wait until it does.
+pub live marks_shown = if @dragging is some((index, drag)) {
+  reshaping.reshaped(drawing.drawn, index, :drag(drag))
+} else {
+  drawing.drawn
+}
+
+live is_reshaping = @sketch?.stroke is some(:reshaping(_))
+pub live has_missed = @sketch?.stroke is some(:reshaping(none))
+
 pub fn pick(chosen: Tool) {
   @tool = chosen
-  if chosen != :reshape { choosing.let_go() }
+  if chosen != :reshape {
+    drop_drag()
+    choosing.let_go()
+  }
+
   remarks.dismiss()
 }
 
@@ -77,24 +110,37 @@ fn pen_at(scale: F64) -> Pen { Pen.of(@tool.brush else :lizard, @ink, reach_at(s
 pub fn begin(surface: Surface, spot: Vec, scale: F64) {
   made: Stroke = match @tool {
     :erase => :rubbing([])
-    :reshape => :reshaping
+    :reshape => :reshaping(hold_at(surface, spot, scale))
     else => :drawing(pen_at(scale))
   }
 
   @sketch = Sketch { surface, path: [spot], stroke: made }
 }
 
+fn hold_at(surface: Surface, spot: Vec, scale: F64) -> Hold? {
+  piece = try piece_under(surface, spot, scale)
+  fingertip = reach_at(scale)
+  radius = max(F64(fingertip), choosing.handle_radius / scale)
+  grip = reshaping.grip_at(drawing.drawn[piece.mark], plane.to_tile(piece.tile, spot), radius)
+  Hold { piece, grip, fingertip }
+}
+
 pub fn is_sketching_on(surface: Surface) -> Bool { @sketch?.surface == surface }
 
 pub fn extend(spot: Vec) {
+  drawn = drawing.drawn
   if edit @sketch is some(sketch) {
     step = [sketch.path[sketch.path.size - 1], spot]
     sketch.path.push(spot)
     if edit sketch.stroke is :rubbing(found) {
-      for i in picking.marks_under(drawing.drawn, runs_over(sketch.surface, step)) {
-        found.push_unique(drawing.drawn[i])
+      for i in picking.marks_under(drawn, runs_over(sketch.surface, step)) {
+        found.push_unique(drawn[i])
       }
     }
+  }
+
+  if @sketch is some(sketch) and sketch.stroke is :reshaping(some(hold)) {
+    choose(sketch.surface, hold.piece)
   }
 }
 
@@ -106,13 +152,33 @@ fn runs_over(surface: Surface, path: [Vec]) -> List<Run> {
 }
 
 pub fn finish() {
-  (made, unwanted) = (copy @draft, copy @rubbed)
+  (made, unwanted, dragged) = (copy @draft, copy @rubbed, copy @dragging)
   abandon()
   drawing.add(made)
   drawing.erase(unwanted)
+  if dragged is some((index, drag)) { drawing.reshape(index, :drag(drag)) }
 }
 
 pub fn abandon() { @sketch = none }
+
+// A stroke or a rub can go on after the design has changed under it, but a drag can't.
+pub fn drop_drag() {
+  if @is_reshaping { abandon() }
+}
+
+// The pointer that began a drag, for as long as it's down.
+var first_pointer: Int? = none
+
+// A second finger drops a drag wherever on the page it lands, and can't make one of its own. The
+// page calls this after the floor or a large tile has heard the press.
+pub fn notice_press(pointer: Int) {
+  if @first_pointer is some(first) and first != pointer { return drop_drag() }
+  @first_pointer = if @is_reshaping { pointer } else { none }
+}
+
+pub fn notice_lift(pointer: Int) {
+  if @first_pointer == pointer { @first_pointer = none }
+}
 
 // A touch erases a mark with the eraser, and chooses it with Reshape. With any other tool it colors
 // the mark's creature, which a tile by itself doesn't have.

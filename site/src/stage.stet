@@ -19,13 +19,15 @@ fn measure(element: HTMLElement) {
 var pointers = gestures.Pointers.new()
 var is_panning = false
 
-// One pointer uses the tool. A second finger or another button always moves the floor.
+// One pointer uses the tool. A second finger or another button always moves the floor, and so does
+// Reshape on bare ground.
 fn press(event: PointerEvent) {
   @pointers.press(event)
   hand.abandon()
   @is_panning = @pointers.count() > 1 or event.button != 0 or not hand.makes_strokes
   if not @is_panning {
     hand.begin(:floor, viewport.spot_under(event), viewport.eye.scale())
+    @is_panning = hand.has_missed
   }
 }
 
@@ -88,7 +90,7 @@ pub view Stage() {
       <Stamps name="guides" tiles={viewport.tiles} origin={viewport.origin}/>
       <g class="meetings-on-floor"><MeetingsOnFloor/></g>
       if choosing.chosen is some(choice) and choice.tile is some(tile) {
-        <g transform={paths.placement(tile, viewport.origin)}><Highlight mark={choice.mark}/></g>
+        <g transform={paths.placement(tile, viewport.origin)}><Highlight mark={hand.marks_shown[choice.index]}/></g>
       }
     </Sheet>
   </div>
