@@ -237,7 +237,7 @@ dialog.help { width: min(46rem, 100% - 2rem); max-width: none }
 @container (max-width: 700px) {
   .dock { inset: auto 8px 8px; gap: 6px }
   .dock .tray { flex-wrap: wrap; justify-content: center; max-width: 344px }
-  .tools button { width: min(53px, 14.75cqw) }
+  .tools button { width: min(53px, 14.75cqw); font-size: 0.6875rem }
   .hint { font-size: 0.75rem }
   .top-bar { inset: 8px 8px auto }
   .compass { top: 66px; right: 8px }
@@ -264,9 +264,9 @@ dialog.help { width: min(46rem, 100% - 2rem); max-width: none }
 @media (max-width: 700px) and (orientation: portrait) {
   .app { grid-template: auto 1fr / 100% }
   .panel {
-    gap: 4px;
-    max-height: 220px;
-    padding: 10px 12px;
+    gap: 2px;
+    max-height: 40vh;
+    padding: 6px 12px;
     border-right: 0;
     border-bottom: 1px solid var(--edge);
   }
@@ -276,4 +276,12 @@ dialog.help { width: min(46rem, 100% - 2rem); max-width: none }
   .edge-label { font-size: 0 }
   .edge-label .letter { font-size: 170px }
   .loose-ends { grid-column: 1 / -1; margin: 0 }
+
+  /* The pairs make one row, with no room for their pictures. */
+  .edges-that-meet { position: relative }
+  .panel h2 { margin: 0 0 3px; font-size: 0.875rem; line-height: 18px }
+  .meetings { grid-template-columns: repeat(7, 1fr); gap: 3px }
+  .meeting { min-height: 32px; padding: 0; align-content: center; white-space: nowrap }
+  .meeting svg { display: none }
+  .panel .never { position: absolute; top: 0; right: 0; font-size: 0.6875rem }
 }

@@ -1,5 +1,11 @@
-import test_tabs { css, open_blank_tab, open_tab, role }
-import ./helpers { mark_counts, the_floor }
+import json
+import random
+import test_tabs { BrowserTab, css, open_blank_tab, open_tab, role }
+import ./helpers { mark_counts, on_bench, saved_design, the_floor }
+import ./rules/design { Design }
+import ./rules/doodles
+import ./rules/marks { Gate, Mark }
+import ./rules/plane { vec }
 
 with test_tabs
 
@@ -22,6 +28,70 @@ test "on a phone, the tiles, the floor and the tools all fit, and a finger draws
   tab.finger_move(thick, -200.0, 0.0)
   tab.finger_up()
   expect mark_counts(tab) == (4, 2)
+}
+
+fn open_on_phone(made: Design) -> BrowserTab {
+  tab = open_blank_tab()
+  tab.add_touch_screen()
+  tab.resize(360, 740)
+  tab.store(:local, "design", json.encode(made))
+  tab.visit("/")
+  tab.click("Reshape")
+  tab
+}
+
+// This crosses the thick tile's middle.
+const across = Mark {
+  kind: :thick,
+  start: :at_gate(Gate { edge: :a, along: 500 }),
+  finish: :at_gate(Gate { edge: :c, along: 500 }),
+}
+
+test "on a phone, all six tools and the edges that meet show without scrolling" {
+  tab = open_on_phone(Design.of([across]))
+  tab.finger_down(role(:img, "The thick tile"), 0.0, 0.0)
+  tab.finger_up()
+  floor_top = tab.bounding_box(the_floor).y
+  pairs = tab.bounding_boxes(css(".meeting, .never"))
+  buttons = tab.bounding_boxes(css(".tools button, .turn-round, .swatch, .steps button"))
+  expect (pairs.size, buttons.size) == (8, 15)
+  expect pairs.all(box => box.height > 0.0 and box.y + box.height <= floor_top)
+  all = pairs + buttons
+  for i, box in all {
+    expect box.x >= 0.0 and box.x + box.width <= 360.0 and box.y + box.height <= 740.0
+    expect not all[..i].any(other => other.overlaps(box))
+  }
+
+  expect tab.texts(css(".meeting"))
+    == ["A + D", "A + E", "B + C", "B + G", "C + F", "D + H", "F + G"]
+  expect not tab.overflows_horizontally(css("html, .panel, .meeting, .tools button"))
+}
+
+test "a finger bends a mark on full tiles, and a second finger anywhere drops a drag" {
+  set_time_limit(120s)
+  var dice = random.new(1)
+  full = Design.of(doodles.full_tiles(edit dice)[1..] + [across])
+  tab = open_on_phone(full)
+  (thick, bulge) = (role(:img, "The thick tile"), on_bench(:thick, vec(954.0, 475.0)))
+  tab.finger_down(thick, 0.0, 0.0)
+  tab.finger_move(thick, bulge.x, bulge.y)
+  tab.finger_up()
+  bent = saved_design(tab)
+  expect bent.marks.size == 48 and bent.marks[..47] == full.marks[..47] and bent != full
+  expect tab.count(css(".toast")) == 0
+
+  shown = tab.attribute(css("#marks-47 path:first-child"), "d")
+  tab.finger_down(thick, bulge.x, bulge.y)
+  tab.finger_move(thick, -200.0, 0.0)
+  expect tab.attribute(css("#marks-47 path:first-child"), "d") != shown
+  second = each(thick, role(:img, "The thin tile"), css(".stage"), css("h1"))
+  tab.finger_down(second, 200.0, 10.0, finger: 2)
+  tab.finger_move(second, 300.0, 10.0, finger: 2)
+  tab.finger_move(thick, -300.0, 0.0)
+  expect tab.attribute(css("#marks-47 path:first-child"), "d") == shown
+  tab.finger_up(finger: 2)
+  tab.finger_up()
+  expect saved_design(tab) == bent
 }
 
 test "pressing things at random breaks nothing" {

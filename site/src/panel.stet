@@ -16,7 +16,7 @@ pub view Panel() {
       <LargeTile kind={:thin}/>
       <LooseEnds/>
     </section>
-    <section>
+    <section class="edges-that-meet">
       <h2>"Edges that meet"</h2>
       <Meetings/>
     </section>

@@ -7,7 +7,6 @@ import ./marks { Along, Brush }
 import ./patterns
 import ./plain_floor
 import ./plane { vec }
-import ./snap
 
 fn at(edge: Edge, along: Along) -> End { :at_gate(Gate { edge, along }) }
 
