@@ -1,6 +1,7 @@
 #!/usr/bin/env node
 // However many ribbons are colored, a touch and its Undo and Redo take at most a second longer than
-// with none. It prints the times that README.md gives.
+// with none, and each move of a drag with Reshape at most a tenth of one. It prints the times that
+// README.md gives.
 import assert from "node:assert";
 import { execFileSync } from "node:child_process";
 import { withTab } from "./support/chromium.mjs";
@@ -15,7 +16,7 @@ function coloredRibbons(count, spacing) {
 }
 
 const tool = (place) => `.tools button:nth-child(${place})`;
-const [lineTool, colorTool, eraseTool] = [tool(2), tool(3), tool(4)];
+const [lineTool, colorTool, eraseTool, reshapeTool] = [tool(2), tool(3), tool(4), tool(6)];
 const [undo, redo] = ["[aria-label=Undo]", "[aria-label=Redo]"];
 
 async function timeSteps(tab, design) {
@@ -55,6 +56,20 @@ async function timeSteps(tab, design) {
   await time("undo stroke", () => tab.click(undo));
   await time("wash after that", () => tab.tap(moved));
   await tab.click(undo);
+
+  // This slides the end on A from 0.72 to 0.5, in nine moves.
+  await tab.click(reshapeTool);
+  await tab.mouse("mousePressed", moved);
+  const slid = (pixels) => [moved[0] - pixels, moved[1]];
+  await time("slide", async () => {
+    for (let pixels = 10; pixels <= 18; pixels++) {
+      await tab.mouse("mouseMoved", slid(pixels));
+      await tab.drawn();
+    }
+  }, { changesDesign: false });
+  seconds.slide /= 9;
+  assert.match(await tab.evaluate(`document.querySelector("#marks-0 :last-child").getAttribute("d")`), /^M50\d 0L/);
+  await time("drop", () => tab.mouse("mouseReleased", slid(18)).then(() => tab.drawn()));
   await visit();
   seconds.visit = await tab.secondsWorked();
   return seconds;
@@ -79,4 +94,7 @@ for (const name in times) {
     const longer = times[name][step] - times.none[step];
     assert(longer <= 1, `with ${name} ribbons colored, ${step} took ${longer.toFixed(1)} s longer than with none`);
   }
+
+  const lag = times[name].slide - times.none.slide;
+  assert(lag <= 0.1, `with ${name} ribbons colored, a move of a slide took ${lag.toFixed(2)} s longer than with none`);
 }

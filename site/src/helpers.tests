@@ -1,6 +1,6 @@
 // Steps and questions that the page tests share.
 import json
-import test_tabs { BrowserTab, css, open_blank_tab, role }
+import test_tabs { BrowserTab, TestFile, becomes_true, css, open_blank_tab, role }
 import ./rules/camera { Camera }
 import ./rules/design { Design }
 import ./rules/edges { Edge }
@@ -41,6 +41,14 @@ pub fn drag(tab: BrowserTab, from: (F64, F64), to: (F64, F64)) {
   tab.pointer_down()
   tab.point_at(the_floor, to.0, to.1)
   tab.pointer_up()
+}
+
+pub fn download(tab: BrowserTab, choice: Str) -> TestFile {
+  before = tab.downloads().size
+  tab.click("Save view")
+  tab.click(choice)
+  expect becomes_true(10s, () => tab.downloads().size > before)
+  tab.downloads()[before]
 }
 
 pub fn ground_drawn(tab: BrowserTab) -> Text? {

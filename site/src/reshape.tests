@@ -2,11 +2,12 @@
 import json
 import test_tabs { BrowserTab, css, open_blank_tab, open_tab, role }
 import ./helpers {
-  drag, ground_drawn, line_ends, mark_counts, on_bench, open_with, pieces_colored, pixel,
+  download, drag, ground_drawn, line_ends, mark_counts, on_bench, open_with, pieces_colored, pixel,
   point_at_floor, point_at_tile, saved_design, tap_floor, tap_tile, the_floor,
 }
 import ./rules/camera { Camera }
 import ./rules/design { Design }
+import ./rules/doodles
 import ./rules/edges { Edge }
 import ./rules/floor
 import ./rules/grid { Area, Point }
@@ -178,6 +179,50 @@ test "a body that's dragged far outside 200 times stays within its tile, and is 
   shown = tab.attribute(css("#marks-0 path:last-child"), "d")
   tab.reload()
   expect mark_counts(tab) == (1, 0) and tab.attribute(css("#marks-0 path:last-child"), "d") == shown
+}
+
+test "with 300 ribbons colored, a slide shows at once, and keeps every touch and color" {
+  set_time_limit(300s)
+  ribbons = doodles.colored_ribbons(300)
+  tab = open_with(ribbons, camera: Camera { zoom: 300.0 })
+  colored = pieces_colored(tab)
+  tab.click("Reshape")
+  tap_tile(tab, :thick, at(:a, 720))
+  tab.click("Clay")
+  tab.click("Undo")
+
+  begin_drag(tab, at(:a, 720), at(:a, 500))
+  expect line_ends(tab, 0).0 == "500 0" and line_ends(tab, 2).0 == "500 0"
+  tab.press("escape")
+  tab.pointer_up()
+  expect line_ends(tab, 0).0 == "720 0" and saved_design(tab) == ribbons
+  expect tab.is_disabled("Undo") and not tab.is_disabled("Redo")
+
+  drag_on_tile(tab, at(:a, 720), at(:a, 500))
+  expect ends(tab) == "A50 B28 C28 D50 E50 F28 G28 H50"
+  expect saved_design(tab).touches == ribbons.touches
+  expect colored.size > 50 and pieces_colored(tab) == colored
+
+  tab.click("Save view")
+  tab.click("Copy a link")
+  friend = open_tab("/#{(tab.copied() else "").cut('#').1 else ""}", browser: "friend")
+  tab.reload()
+  for other in [tab, friend] {
+    expect line_ends(other, 0).0 == "500 0" and pieces_colored(other) == colored
+  }
+}
+
+test "a saved picture has the new shape, and no highlight or handles" {
+  set_time_limit(120s)
+  choice = each("SVG drawing", "PNG picture")
+  tab = open_tab("/")
+  before = download(tab, choice).body
+  tab.click("Reshape")
+  drag(tab, pixel(tab, 590.0, 0.0), pixel(tab, 300.0, 0.0))
+  chosen = download(tab, choice).body
+  expect tab.count(css(".stage .handle")) == 2
+  tab.click("Move")
+  expect chosen != before and download(tab, choice).body == chosen
 }
 
 test "a handle is grabbed though another mark lies over it" {

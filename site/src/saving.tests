@@ -1,6 +1,6 @@
 import json
-import test_tabs { BrowserTab, TestFile, becomes_true, css, open_blank_tab, open_tab }
-import ./helpers { drag, draw_stroke, the_floor }
+import test_tabs { BrowserTab, css, open_blank_tab, open_tab }
+import ./helpers { download, drag, draw_stroke, the_floor }
 import ./picture/png { Rgb }
 import ./rules/camera { Camera }
 import ./rules/marks { Ink }
@@ -10,14 +10,6 @@ import ./rules/plane { Vec, vec }
 import ./scene { rgb }
 
 with test_tabs
-
-fn download(tab: BrowserTab, choice: Str) -> TestFile {
-  before = tab.downloads().size
-  tab.click("Save view")
-  tab.click(choice)
-  expect becomes_true(10s, () => tab.downloads().size > before)
-  tab.downloads()[before]
-}
 
 fn occurrences(text: Str, part: Str) -> Int { text.split_text(part).list().size - 1 }
 

@@ -92,11 +92,12 @@ class Tab {
     }`);
   }
 
+  mouse(type, [x, y]) { return this.send("Input.dispatchMouseEvent", { type, x, y, button: "left", clickCount: 1 }); }
+
   async drag(from, to) {
-    const mouse = (type, [x, y]) => this.send("Input.dispatchMouseEvent", { type, x, y, button: "left", clickCount: 1 });
-    await mouse("mousePressed", from);
-    if (to !== from) await mouse("mouseMoved", to);
-    await mouse("mouseReleased", to);
+    await this.mouse("mousePressed", from);
+    if (to !== from) await this.mouse("mouseMoved", to);
+    await this.mouse("mouseReleased", to);
     await this.drawn();
   }
 
