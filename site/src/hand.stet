@@ -56,7 +56,8 @@ pub live draft_shown = @draft[..min(@draft.size, design.most_marks - drawing.dra
 pub live rubbed = if @sketch?.stroke is some(:rubbing(found)) { found } else { List<Mark>() }
 
 // The position of the mark that Reshape is dragging, and the drag so far.
-live dragging: (Size, Drag)? = if @sketch is some(sketch) and sketch.stroke is :reshaping(some(hold)) {
+live dragging: (Size, Drag)? = if @sketch is some(sketch)
+    and sketch.stroke is :reshaping(some(hold)) {
   (
     hold.piece.mark,
     Drag {

@@ -90,7 +90,9 @@ pub view Stage() {
       <Stamps name="guides" tiles={viewport.tiles} origin={viewport.origin}/>
       <g class="meetings-on-floor"><MeetingsOnFloor/></g>
       if choosing.chosen is some(choice) and choice.tile is some(tile) {
-        <g transform={paths.placement(tile, viewport.origin)}><Highlight mark={hand.marks_shown[choice.index]}/></g>
+        <g transform={paths.placement(tile, viewport.origin)}>
+          <Highlight mark={hand.marks_shown[choice.index]}/>
+        </g>
       }
     </Sheet>
   </div>

@@ -66,7 +66,9 @@ pub fn End.spot(self) -> Vec {
   }
 }
 
-pub fn Mark.end(self, side: Side) -> End { if side == :start { @start } else { @finish } }
+pub fn Mark.end(self, side: Side) -> End {
+  if side == :start { @start } else { @finish }
+}
 
 pub fn Mark.gates(self) -> List<Gate> { [@start, @finish].filter_map(end => end.gate()) }
 

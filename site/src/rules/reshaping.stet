@@ -1,12 +1,15 @@
 // Changing a mark that's already drawn: dragging its body or an end, inking it, or turning it
 // round.
 import ./bending
+import ./edges
 import ./marks { End, Gate, Ink, Mark, Side }
 import ./plane { Vec }
 import ./runs
 import ./sliding { are_joined }
 import ./spine
 import ./stroke { Pen }
+
+part reshaping/meaning
 
 pub type Grip = body | end(Side)
 
@@ -33,6 +36,21 @@ pub fn grip_at(mark: Mark, spot: Vec, radius: F64) -> Grip {
 
 pub fn reshaped(drawn: [Mark], index: Int, change: Change) -> List<Mark> {
   require 0 <= index < drawn.size
+  claim keeps_order(drawn, result)
+
+  // No two ends that were joined at an edge are parted.
+  claim keeps_joins(drawn, result, if change == :turn_round { index } else { none })
+
+  claim match change {
+    :drag(drag) => moves_no_other(drawn, result, index, drag.grip)
+    :ink(ink) => changes_one(drawn, result, index) and result[index] == Mark { ..drawn[index], ink }
+    :turn_round => changes_one(drawn, result, index) and is_reversal(drawn[index], result[index])
+  }
+
+  // What's kept of a drag is just what `dragged` makes of it, or of a shorter one.
+  claim if change is :drag(drag) {
+    result == drawn or any to: Vec { dragged(drawn, index, Drag { ..drag, to }) == result }
+  }
 
   mark = drawn[index]
   match change {
@@ -56,6 +74,9 @@ fn with_mark(take drawn: List<Mark>, index: Int, mark: Mark) -> List<Mark> {
 // side.
 fn dragged(drawn: [Mark], index: Int, drag: Drag) -> List<Mark> {
   require 0 <= index < drawn.size
+  claim keeps_order(drawn, result) and keeps_joins(drawn, result, none)
+  claim moves_no_other(drawn, result, index, drag.grip)
+  claim if drag.grip is :end(side) { goes_where_due(drawn, result, index, side, drag) }
 
   (mark, shift) = (drawn[index], drag.to - drag.from)
   :end(side) = drag.grip else return with_mark(drawn, index, bending.pulled(mark, drag.from, shift))
@@ -75,6 +96,7 @@ fn dragged(drawn: [Mark], index: Int, drag: Drag) -> List<Mark> {
 // All the ends on edges but one. The mark's own other end is among them.
 fn other_ends(drawn: [Mark], index: Int, side: Side) -> List<Gate> {
   require 0 <= index < drawn.size
+  claim every gate: Gate { result.has(gate) == is_other_end(drawn, index, side, gate) }
 
   var found = List<Gate>()
   for i, mark in drawn {
@@ -87,6 +109,8 @@ fn other_ends(drawn: [Mark], index: Int, side: Side) -> List<Gate> {
 
 // As much of a drag as leaves no mark too small, or none if it can't go anywhere.
 fn stopped_short(drawn: [Mark], index: Int, drag: Drag) -> Drag? {
+  claim if result is some(shorter) { identical(shorter, Drag { ..drag, to: shorter.to }) }
+
   if drag.to == drag.from { return none }
   if has_room(drawn, dragged(drawn, index, drag)) { return drag }
 

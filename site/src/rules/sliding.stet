@@ -1,7 +1,7 @@
 // Sliding an end along its edge, with all the ends that are joined to it.
 import ./bending
 import ./edges { can_meet }
-import ./marks { Along, Brush, End, Gate, Mark }
+import ./marks { Along, Brush, End, Gate, Mark, Side }
 import ./snap
 import ./stroke { Pen }
 
@@ -13,6 +13,11 @@ pub fn are_joined(one: Gate, other: Gate) -> Bool {
 // Whether a chain of these ends leads from one gate to another. Only four edges have each arrow, so
 // no chain needs more than three links.
 pub spec fn slides_with(ends: [Gate], held: Gate, gate: Gate) -> Bool {
+  opaque
+
+  claim if result { ends.has(gate) and gate.along == held.along }
+  claim if ends.has(held) and gate == held { result }
+
   ends.has(gate) and any second in ends {
     are_joined(held, second)
       and any third in ends { are_joined(second, third) and are_joined(third, gate) }
@@ -41,40 +46,94 @@ fn joined_to_any(ends: [Gate], group: [Gate]) -> List<Gate> {
   ends.filter(gate => group.any(one => are_joined(one, gate)))
 }
 
-// Whether an end stays where it is, and would meet one of the group if that came level with it.
-spec fn is_match(ends: [Gate], group: [Gate], gate: Gate) -> Bool {
-  ends.has(gate) and not group.has(gate) and any one in group { can_meet(one.edge, gate.edge) }
+// Whether an end stays where it is, and would meet one that slides if that came level with it.
+spec fn is_match(ends: [Gate], held: Gate, gate: Gate) -> Bool {
+  ends.has(gate) and not slides_with(ends, held, gate) and any one in ends {
+    slides_with(ends, held, one) and can_meet(one.edge, gate.edge)
+  }
 }
 
-// Where a group that's dropped at a point ends up.
-fn landing(ends: [Gate], group: [Gate], dropped: Along, reach: Int) -> Along {
-  claim if any gate in ends {
-    is_match(ends, group, gate) and (gate.along - dropped).abs() <= reach
+// Whether `along` is where ends that are dropped at a point should go. That's level with the
+// nearest match in reach, or with none, where they were dropped.
+spec fn is_landing(ends: [Gate], held: Gate, dropped: Along, reach: Int, along: Along) -> Bool {
+  if any gate in ends {
+    is_match(ends, held, gate) and (gate.along - dropped).abs() <= reach
   } {
     any found in ends {
-      found.along == result and is_match(ends, group, found) and every gate in ends {
-        if is_match(ends, group, gate) { (result - dropped).abs() <= (gate.along - dropped).abs() }
+      found.along == along and is_match(ends, held, found) and every gate in ends {
+        if is_match(ends, held, gate) { (along - dropped).abs() <= (gate.along - dropped).abs() }
       }
     }
   } else {
-    result == dropped
+    along == dropped
   }
+}
 
+fn landing(ends: [Gate], held: Gate, dropped: Along, reach: Int) -> Along {
+  claim is_landing(ends, held, dropped, reach, result)
+
+  group = group_of(ends, held)
   matches =
     ends.filter(gate => not group.has(gate) and group.any(one => can_meet(one.edge, gate.edge)))
+  prove every gate: Gate { matches.has(gate) == is_match(ends, held, gate) }
   nearest = matches.min_by(gate => (gate.along - dropped).abs()) else return dropped
   if (nearest.along - dropped).abs() <= reach { nearest.along } else { dropped }
 }
 
+// A lizard needs more room than a line, whichever of them is held.
+fn pen_for(drawn: [Mark], held: Gate, fingertip: Int) -> Pen {
+  group = group_of(snap.ends_of(drawn), held)
+  has_lizard = drawn.any(mark => mark.brush == :lizard and group.any(gate => mark.ends_at(gate)))
+  Pen.of(if has_lizard { Brush.lizard } else { Brush.line }, :jade, fingertip)
+}
+
+pub spec fn is_sliding(drawn: [Mark], held: Gate, end: End) -> Bool {
+  end is :at_gate(gate) and slides_with(snap.ends_in(drawn), held, gate)
+}
+
+// Whether the ends that slide with one are now at `along` on their own edges, and no other has
+// moved.
+pub spec fn have_slid(before: [Mark], after: [Mark], held: Gate, along: Along) -> Bool {
+  after.size == before.size and every i, mark in before {
+    every side: Side {
+      after[i].end(side)
+        == if mark.end(side) is :at_gate(gate) and is_sliding(before, held, mark.end(side)) {
+          End.at_gate(Gate { ..gate, along })
+        } else {
+          mark.end(side)
+        }
+    }
+  }
+}
+
 // The marks once the end at `held` has been dragged to `aimed`.
 pub fn slid(drawn: [Mark], held: Gate, aimed: Along, fingertip: Int) -> List<Mark> {
-  ends = snap.ends_of(drawn)
-  group = group_of(ends, held)
+  spec widest = pen_for(drawn, held, fingertip)
+  spec dropped = widest.clear_of_corners(Gate { ..held, along: aimed })
+  claim any along: Along {
+    is_landing(snap.ends_in(drawn), held, dropped, widest.reach, along)
+      and have_slid(drawn, result, held, along)
+  }
 
-  // A lizard needs more room than a line, whichever of them is held.
-  has_lizard = drawn.any(mark => mark.brush == :lizard and group.any(gate => mark.ends_at(gate)))
-  pen = Pen.of(if has_lizard { Brush.lizard } else { Brush.line }, :jade, fingertip)
-  along = landing(ends, group, pen.clear_of_corners(Gate { ..held, along: aimed }), pen.reach)
+  claim result.size == drawn.size and every i, mark in drawn {
+    (result[i].kind, result[i].brush, result[i].ink) == (mark.kind, mark.brush, mark.ink)
+      and (result[i] == mark
+        or is_sliding(drawn, held, mark.start)
+        or is_sliding(drawn, held, mark.finish))
+  }
+
+  // An end that's joined to one that slides goes with it.
+  claim every one in snap.ends_in(drawn) {
+    every other in snap.ends_in(drawn) {
+      if are_joined(one, other) {
+        slides_with(snap.ends_in(drawn), held, one) == slides_with(snap.ends_in(drawn), held, other)
+      }
+    }
+  }
+
+  (ends, pen) = (snap.ends_of(drawn), pen_for(drawn, held, fingertip))
+  group = group_of(ends, held)
+  along = landing(ends, held, pen.clear_of_corners(Gate { ..held, along: aimed }), pen.reach)
   drawn.map(
     mark => bending.with_ends(
       mark,

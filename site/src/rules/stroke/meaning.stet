@@ -8,7 +8,7 @@ spec fn Pen.snaps(self, aimed: Gate, beyond: Edge, ends: [Gate], end: Gate) -> B
 
 // A pen that's put down or lifted inside a tile gets an end on the nearest edge if it's all but on
 // that edge, or if the matching point there is within reach.
-spec fn Pen.lands(self, kind: Kind, spot: Vec, ends: [Gate], end: Gate?) -> Bool {
+pub spec fn Pen.lands(self, kind: Kind, spot: Vec, ends: [Gate], end: Gate?) -> Bool {
   (nearest, depth) = runs.nearest_border(kind, spot)
   any gate: Gate {
     @snaps(nearest, nearest.edge, ends, gate)
