@@ -124,6 +124,8 @@ tiles from the view.
 | Erasing a mark, which cuts the ribbons short | 0.01 | 0.03 | 0.06 |
 | Undo of that | 0.02 | 1.3 | 2.0 |
 | A drag of 300 pixels | 0.02 | 0.04 | 0.8 |
+| Each move while an end slides | 0.01 | 0.02 | 0.02 |
+| Letting go of that end | 0.01 | 1.6 | 2.6 |
 
 **Reshaping never parts two ends that are joined at an edge.** An end is joined if another is at the
 same point of its edge, or of an edge that meets it. Only the chosen mark changes, and those whose
@@ -133,16 +135,30 @@ and never toward where one of those used to be. A mark stays within its tile, an
 becoming too small. A drag, an ink or a turn is one step to undo, unless it changes nothing. Escape,
 a second finger or any other change to the design drops a drag.
 
+- Proved of every drag, ink and turn: two ends that were joined still are, the marks keep their
+  number, order and kinds of tile, and the touches are unchanged. An ink or a turn changes one mark.
+  A drag moves no end but the held one and those that slide with it, and changes no mark but theirs
+  and the held one.
+- Proved: ends that slide all land on one point, each on its own edge. That's level with the nearest
+  end in reach that stays put and would meet one of them, or else it's where they were dropped,
+  clear of the corners. Any other end settles by the rule for a stroke's end, heeding every end but
+  itself. These proofs allow a drag to stop short, or to do nothing.
+- Tested: that a drag goes all the way unless a mark would be too small, and where it stops then.
+  So are which mark and which part of it a press takes, the reach, the room left at a corner, the
+  curves and their staying within the tile, and all that the page does: choosing, showing a drag on
+  every tile, dropping it, and Undo. With 300 ribbons colored, each move of a drag takes at most a
+  tenth of a second longer than with none.
+
 **Nothing replaces your own work until you say yes.** Clear, each pattern, *Surprise me* and a link
 all ask first. Declining, or Escape, changes nothing, and accepting is one step to undo, until you
 leave the page. Your own work is any design with a mark, unless its marks and touches are exactly
 those of the opening floor, of a ready-made pattern, or of the latest *Surprise me* in this visit.
 *Color all* and the view don't count, and a link that holds the present design doesn't ask.
 
-- Proved: only adding marks, erasing, a touch and the one function that asks can make a new step.
-  That function's check passes only after a yes, or if the rule has said that a design isn't your
-  own. The rule counts a design as yours if it has touches and isn't the opening floor, or has a
-  mark that none of those designs has.
+- Proved: only adding marks, erasing, reshaping, a touch and the one function that asks can make a
+  new step. That function's check passes only after a yes, or if the rule has said that a design
+  isn't your own. The rule counts a design as yours if it has touches and isn't the opening floor,
+  or has a mark that none of those designs has.
 - Tested: the rest of the rule, that it's asked about the present design, that the design is
   replaced only if the check passed, and that declining changes nothing.
 
@@ -159,7 +175,7 @@ refused if it breaks a limit or names a missing mark.
 
 - The floor isn't truly endless. You can travel 400,000 tiles each way from the middle.
 - A design holds 48 marks and 300 touches. With most of those marks, or with *Color all* and the view
-  far out, a repaint can take a few seconds.
+  far out, a repaint can take a few seconds. Each move of a drag with Reshape is a repaint.
 - The page remembers trails of 3 million pieces in all, in about 400 MB, and follows any others again
   each time. Ribbons always fit. With hundreds of touches far apart on one net or tangle, a touch on
   it can take from two to ten seconds.
@@ -174,7 +190,7 @@ refused if it breaks a limit or names a missing mark.
 - A touch's color reaches a view only if it gets there within those 4,000 pieces, which on a plain
   net is some hundreds of tiles. A touch that's too far off for that may be left as it is when its
   shape is colored or washed, so its color can still be there when you go back.
-- Drawing needs a pointer. The keyboard can move, color and erase.
+- Drawing and dragging need a pointer. The keyboard can move, color, erase and choose a mark.
 
 ## Where the brief was silent
 
@@ -192,16 +208,20 @@ refused if it breaks a limit or names a missing mark.
   during a drag drops it and lets the mark go too.
 - A chosen mark stays chosen through Undo and Redo, for as long as it's in the design. Inking it
   doesn't change the pen's ink. With none chosen the paints show, and picking one takes up Color.
+- A mark that's chosen on the floor is highlighted on that one tile, and on its large tile. One that's
+  chosen on its large tile is highlighted only there.
 - A mark is too small if it reaches less than 0.12 of a tile's side from its ends, or 0.2 if it has
   a head or a tail. One that was drawn smaller can't shrink further. This outranks a pull, so ends
   aren't joined if that would leave any of their marks too small.
+- On a phone that's held upright, *Edges that meet* is a row of pairs without their pictures.
 
 ## The code
 
 - `site/src/rules/` has the floor, the edges, strokes, snapping and creatures, with no vars or views.
   Begin with `floor.stet`, `edges.stet` and `snap.stet`. The claims that span a whole stroke are in
   `stroke.stet`, and those that span a whole touch are in `touching.stet`. `trails.stet` follows
-  creatures in Wasm, and remembers them.
+  creatures in Wasm, and remembers them. `reshaping.stet` has the claims on Reshape, and leaves joined
+  ends to `sliding.stet` and curves to `bending.stet`.
 - `site/src/picture/` turns marks into SVG paths, for both the page and the saved files, and finds
   which one shows under the pointer.
 - The other files in `site/src/` are the page's state and views.
