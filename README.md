@@ -15,7 +15,7 @@ this one has been tried only in Chromium.
   white ring shows where a neighbor's line ends, and a stroke that comes near is pulled to it.
   *Join them up* adds whatever marks are missing.
 - **Touch** a line to color its whole shape, and touch it again to wash it. *Color all* colors the
-  rest by their length.
+  rest: ribbons by the way that they run, and other shapes by their length.
 - **Reshape** (R) changes a mark that's already drawn, on the floor or on a large tile. Touch a mark
   to choose it, and drag its body to bend it, or an end to move that. A joined end slides along its
   edge, and takes the ends that it's joined to. Any other end goes anywhere in its tile, and settles
@@ -85,6 +85,13 @@ that saved designs keep their shapes.
 - Tested: when a line counts as stopping on a mark, that a piece runs back into any that runs into
   it, and that a small creature is reported as whole. So are how far an endless one is followed,
   which piece is under the pointer, the colors of *Color all*, and laying the colors on the page.
+
+**Under *Color all*, ribbons that cross have different colors.** A ribbon is any shape that goes on
+without end, and always leaves a tile by the edge opposite the one that it came in by. A twig that
+stops on a ribbon and leads nowhere else is part of it. Ribbons run in five directions, and each
+direction has one of the five paints other than gold. Those that run through the very same tiles
+share a color. Any other shape is colored by its length, and is gold if it has over 200 pieces.
+*Color all* never changes a color that comes from a touch, and a touch on one ribbon changes no other.
 
 **What the page shows decides what a touch does.** If the line shows the chosen color from an earlier
 touch, wherever that was made, its shape is washed throughout the view, at any zoom and after any
