@@ -67,6 +67,14 @@ pub table edges_of(kind: Kind) -> [Edge; 4] {
   :thin  => [:e, :f, :g, :h]
 }
 
+// The edge on the far side of the same tile.
+pub fn opposite(edge: Edge) -> Edge {
+  claim result.kind == edge.kind
+  claim every corner in [result.from, result.to] { corner != edge.from and corner != edge.to }
+
+  edges_of(edge.kind)[(Int(edge) + 2) % 4]
+}
+
 // Whether the arrow points clockwise round its tile. Of two edges that meet, just one does.
 pub fn Edge.is_clockwise(self) -> Bool { @to == (@from + 1) % 4 }
 
