@@ -11,7 +11,7 @@ import ./rules/touching
 import ./rules/trails { Trails }
 import ./viewport
 
-// Whether the creatures that haven't been touched are colored by their length.
+// Whether the creatures that haven't been touched are colored too.
 pub live colors_all = @saved_choice.value
 live saved_choice = storage.slot("colors_all", false, shows_notice: false)
 
@@ -34,7 +34,7 @@ pub live painted = paint.in_order(drawing.drawn, viewport.tiles, @shown)
 fn colors_shown() -> Colors {
   var colors = copy @by_touch
   if @colors_all {
-    paint.fill_by_length(drawing.drawn, drawing.joints, viewport.tiles, viewport.sheet, edit colors)
+    paint.fill_the_rest(drawing.drawn, drawing.joints, viewport.tiles, viewport.sheet, edit colors)
   }
 
   colors

@@ -26,7 +26,7 @@ pub view TopBar() {
       <button
         class="ghost"
         aria-label="Color all"
-        data-tip="Color every creature by its length"
+        data-tip="Color ribbons by their direction, and other creatures by their length"
         aria-pressed={coats.colors_all}
         on.click={coats.set_colors_all(not coats.colors_all)}
       >

@@ -4,6 +4,7 @@ import ./creatures { Creature, Joints, Piece }
 import ./floor
 import ./grid { Area, Point }
 import ./marks { Mark }
+import ./ribbons { Direction, Finder, Passage }
 import ./tile { Tile }
 import ./trails { Trails, follow_afresh, home_of }
 
@@ -309,9 +310,9 @@ fn spread(paint: Paint, creature: Creature, area: Area, edit colors: Colors) {
   }
 }
 
-// Gives each creature on these tiles a color for its number of pieces, so that twins match. Those
-// that have a color keep it.
-pub fn fill_by_length(
+// Gives each ribbon on these tiles a color for its direction, and any other creature one for its
+// number of pieces, so that twins match. Those that have a color keep it.
+pub fn fill_the_rest(
   drawn: [Mark],
   joints: Joints,
   tiles: [Tile],
@@ -321,11 +322,12 @@ pub fn fill_by_length(
   claim every piece, color in old colors { colors.get(piece) == color }
 
   near = surroundings(area)
+  finder = Finder(joints)
   var atlas = Atlas()
   for piece in pieces_on(drawn, tiles) {
     if colors.has(piece) { continue }
     var creature = joints.trace(piece, home_of(piece), edit atlas, most_outside: longest_counted)
-    color = paint_for(creature)
+    color = finder.direction_of(creature).map(paint_of_ribbon) else paint_for(creature)
 
     // A long creature may leave the area at hundreds of places. It's filled a part at a time, since
     // following each part out and back in would go over all the others again.
@@ -335,6 +337,25 @@ pub fn fill_by_length(
 
     spread(color, creature, near, edit colors)
   }
+}
+
+// Gold is left for nets and very long rings.
+fn paint_of_ribbon(direction: Direction) -> Paint { Paint.all[1 + direction] }
+
+// Ribbons that cross anywhere have different paints, wherever along them those are picked.
+pub proof fn crossing_ribbons_differ(one: [Passage], other: [Passage]) {
+  require ribbons.is_straight(one) and ribbons.is_straight(other)
+  require any mine in one {
+    any theirs in other { ribbons.are_crossing(mine, theirs) }
+  }
+
+  claim every mine in one {
+    every theirs in other {
+      paint_of_ribbon(mine.direction()) != paint_of_ribbon(theirs.direction())
+    }
+  }
+
+  ribbons.crossing_ways_differ(one, other)
 }
 
 // Rings on this floor mostly come in fives, so the number of fives has a say as well.

@@ -1,20 +1,135 @@
 import random
-import ./doodles { Doodle }
+import ./doodles { Doodle, at, lane, line, on }
 import ./grid { Point }
 import ./patterns { Pattern }
+import ./plain_floor
+import ./plane
 
 fn colors_in(drawn: [Mark], area: Area) -> Map<Piece, Paint> {
   var colors = Colors()
-  fill_by_length(drawn, Joints.of(drawn), floor.tiles_over(area), area, edit colors)
+  fill_the_rest(drawn, Joints.of(drawn), floor.tiles_over(area), area, edit colors)
   colors
 }
 
-test "a creature's color by length is the same all along it, and from any view" (pattern: Pattern) {
+test "a creature's color from Color all is the same all along it, and from any view" (
+  pattern: Pattern,
+) {
   drawn = patterns.marks_of(pattern)
   joints = Joints.of(drawn)
   wide = colors_in(drawn, Area.around(Point {}, 14_000))
   for piece, color in colors_in(drawn, Area.around(Point { x: 6000, y: -3000 }, 2000)) {
     expect wide[piece] == color and joints.joined_to(piece).all(next => wide[next] == color)
+  }
+}
+
+fn are_parallel(one: (Point, Point), other: (Point, Point)) -> Bool {
+  (one.1.x - one.0.x) * (other.1.y - other.0.y) == (one.1.y - one.0.y) * (other.1.x - other.0.x)
+}
+
+// Checks that each shape in a view has one color, that ribbons differ unless they're parallel, and
+// that the rest go by length. Returns how many of the shapes are ribbons, and how many aren't.
+fn compare_with_plain_floor(
+  drawn: [Mark],
+  spot: Point = Point {},
+  reach: Int = 30_000,
+) -> (Int, Int) {
+  (view, patch) = (Area.around(spot, 2000), Area.around(spot, reach))
+  shapes = plain_floor.shapes_in(patch, drawn)
+  straight = plain_floor.ribbons_in(patch, drawn, shapes)
+  colors = colors_in(drawn, view)
+  var paints = Map<Int, Paint>()
+  for piece in pieces_on(drawn, floor.tiles_over(view)) {
+    shape = shapes[piece]
+    if not paints.has(shape) and not straight.has(shape) {
+      expect colors[piece] == paint_for(around(Joints.of(drawn), piece))
+    }
+
+    expect colors[piece] == paints.get_or_insert(shape, colors[piece])
+  }
+
+  found = paints.keys().filter(shape => straight.has(shape))
+  for one in found {
+    expect paints[one] != :gold
+    expect found.all(
+      other => paints[one] != paints[other] or are_parallel(straight[one], straight[other])
+    )
+  }
+
+  (found.size, paints.size - found.size)
+}
+
+const plain_ribbons = patterns.marks_of(:ribbons)
+const far_out = Point { x: -312_345_678, y: 298_765_432 }
+
+type Weave =
+  | plain
+  | two_lanes
+  | changing_lanes
+  | ladder
+  | in_two_strokes
+  | drawn_twice
+  | twig
+  | twig_to_an_edge
+
+fn woven(weave: Weave) -> List<Mark> {
+  first = plain_ribbons[0]
+  match weave {
+    :plain => plain_ribbons
+    :two_lanes => lane(300, 700) + lane(700, 300)
+    :changing_lanes =>
+      lane(300, 700)[..2] + lane(700, 300)[..2] + lane(300, 300)[2..] + lane(700, 700)[2..]
+    :ladder => lane(300, 700) + lane(700, 300) + [line(:a, 300, at(:c, 300))]
+    :in_two_strokes =>
+      plain_ribbons[1..] + [line(:a, 720, on(first, 3)), line(:c, 280, on(first, 3))]
+    :drawn_twice => plain_ribbons + plain_ribbons
+    :twig => plain_ribbons
+      + [Mark { ..first, start: :inside(Point { x: 400, y: 200 }), finish: on(first, 5) }]
+    :twig_to_an_edge => plain_ribbons + [line(:d, 300, on(first, 5))]
+  }
+}
+
+test "ribbons that cross have different colors, however they're drawn" {
+  set_time_limit(120s)
+  (found, others) = compare_with_plain_floor(woven(each(Weave.all)), spot: each(Point {}, far_out))
+  expect found >= 20 and others == 0
+}
+
+test "a twig that comes over from other tiles has its ribbon's color, and its bits elsewhere don't" {
+  twig = [
+    line(:d, 300, on(plain_ribbons[0], 5)),
+    line(:h, 300, at(:g, 900)),
+    line(:b, 900, :inside(Point { x: 1050, y: 200 })),
+  ]
+  (found, others) = compare_with_plain_floor(plain_ribbons + twig, spot: each(Point {}, far_out))
+  expect found >= 20 and others > 0
+}
+
+test "other shapes on the same tiles go by their length" {
+  set_time_limit(120s)
+  more =
+    each(patterns.marks_of(:lizards), patterns.marks_of(:garlands), [line(:a, 300, at(:d, 300))])
+  (found, others) = compare_with_plain_floor(plain_ribbons + more)
+  expect found >= 20 and others > 0
+}
+
+test "no other pattern has a ribbon, and nor has a net or a floor of ribbons that are cut" {
+  set_time_limit(120s)
+  drawn = each(
+    Pattern.all.filter(pattern => pattern != :ribbons).map(pattern => patterns.marks_of(pattern))
+      + [plain_ribbons + [line(:a, 720, at(:d, 720))], plain_ribbons[..2] + plain_ribbons[3..]]
+  )
+  expect compare_with_plain_floor(drawn).0 == 0
+}
+
+test "Color all leaves a touched ribbon's color, and gives the others what they'd have without it" {
+  (joints, area) = (Joints.of(plain_ribbons), Area.around(Point {}, 5000))
+  touch = Touch { piece: Piece { tile: Tile { kind: :thick }, mark: 0 }, paint: each(Paint.all) }
+  var kept = Trails()
+  touched = by_touch(joints, trace_all(joints, [touch], edit kept), area, edit kept)
+  var colors = copy touched
+  fill_the_rest(plain_ribbons, joints, floor.tiles_over(area), area, edit colors)
+  for piece, color in colors_in(plain_ribbons, area) {
+    expect colors[piece] == (touched.get(piece) else color)
   }
 }
 

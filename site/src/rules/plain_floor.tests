@@ -89,6 +89,66 @@ fn unite(edit leaders: List<Int>, one: Int, other: Int) {
   leaders[leader] = leader_of(edit leaders, other)
 }
 
+// Pieces that are joined within their tile, and the points where they run on into another.
+data Junction { shape: Int, tile: Tile, places: Set<Place> }
+
+fn junctions_in(patch: Area, drawn: [Mark], shapes: Shapes) -> List<Junction> {
+  tiles = pentagrid.tiles_in(patch)
+  var leaders = List.filled_by(drawn.size, i => i), found = Map<(Tile, Int), Junction>()
+  for (i, j) in pairs_resting(drawn, gates_passed(tiles, drawn)) { unite(edit leaders, i, j) }
+  for i, mark in drawn {
+    for j, other in drawn {
+      if mark.gates().any(gate => other.gates().has(gate)) { unite(edit leaders, i, j) }
+    }
+  }
+
+  for Piece { tile, mark }, shape in shapes {
+    edit junction = found.get_or_insert((tile, leader_of(edit leaders, mark)), Junction { shape, tile, places: Set() })
+    for gate in drawn[mark].gates() { junction.places.add((gate.edge.ends_on(tile), gate.along)) }
+  }
+
+  found.values()
+}
+
+// Cuts away dead ends until there are none. Whatever nears the patch's rim may go on beyond it.
+fn without_twigs(take junctions: List<Junction>, patch: Area) -> List<Junction> {
+  loop {
+    var ends_at = Map<Place, Int>(), was_cut = false
+    for junction in junctions {
+      for place in junction.places { ends_at.get_or_insert(place, 0) += 1 }
+    }
+
+    for edit junction in junctions {
+      if not patch.grown(-4000).has(junction.tile.anchor) { continue }
+      joined = junction.places.keys().filter(place => ends_at[place] == 2)
+      kept = if joined.size > 1 { Set.of(joined) } else { Set<Place>() }
+      if kept.size < junction.places.size { was_cut = true }
+      junction.places = kept
+    }
+
+    junctions.retain(junction => not junction.places.is_empty())
+    if not was_cut { return junctions }
+  }
+}
+
+// The shapes that are ribbons for as far as the patch shows, each with one of the edges that it crosses.
+pub fn ribbons_in(patch: Area, drawn: [Mark], shapes: Shapes) -> Map<Int, (Point, Point)> {
+  var straight = Map<Int, (Point, Point)>(), turning = Set<Int>()
+  for junction in without_twigs(junctions_in(patch, drawn, shapes), patch) {
+    // A twig that's nearer to the rim may not have been cut.
+    if not patch.grown(-10_000).has(junction.tile.anchor) { continue }
+    sides = Set.of(junction.places.keys().map(place => place.0)).keys()
+    if sides is [one, other] and Set.of([one.0, one.1, other.0, other.1]).size == 4 {
+      straight[junction.shape] = one
+    } else {
+      turning.add(junction.shape)
+    }
+  }
+
+  straight.retain((shape, _) => not turning.has(shape))
+  straight
+}
+
 // A shape has the color of its latest touch.
 pub fn color_of(piece: Piece, shapes: Shapes, touches: [Touch]) -> Paint? {
   touches.last_where(touch => shapes[touch.piece] == shapes[piece])?.paint
