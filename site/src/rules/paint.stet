@@ -327,7 +327,7 @@ pub fn fill_the_rest(
   for piece in pieces_on(drawn, tiles) {
     if colors.has(piece) { continue }
     var creature = joints.trace(piece, home_of(piece), edit atlas, most_outside: longest_counted)
-    color = finder.direction_of(creature).map(paint_of_ribbon) else paint_for(creature)
+    color = finder.direction_of(creature, edit atlas).map(paint_of_ribbon) else paint_for(creature)
 
     // A long creature may leave the area at hundreds of places. It's filled a part at a time, since
     // following each part out and back in would go over all the others again.

@@ -1,9 +1,9 @@
 import random
 import ./doodles { Doodle, at, lane, line, on }
+import ./edges { Edge, opposite }
 import ./grid { Point }
 import ./patterns { Pattern }
 import ./plain_floor
-import ./plane
 
 fn colors_in(drawn: [Mark], area: Area) -> Map<Piece, Paint> {
   var colors = Colors()
@@ -119,6 +119,122 @@ test "no other pattern has a ribbon, and nor has a net or a floor of ribbons tha
       + [plain_ribbons + [line(:a, 720, at(:d, 720))], plain_ribbons[..2] + plain_ribbons[3..]]
   )
   expect compare_with_plain_floor(drawn).0 == 0
+}
+
+fn ribbon_paint(piece: Piece, drawn: [Mark]) -> Paint {
+  paint_of_ribbon(Passage { tile: piece.tile, edge: drawn[piece.mark].gates()[0].edge }.direction())
+}
+
+// These run straight, and stop only where F meets G. Some rows of tiles have no such place, and
+// some have hundreds of tiles between one and the next.
+const forks = [
+  line(:a, 500, at(:c, 300)), line(:a, 500, at(:c, 700)), line(:b, 300, at(:d, 500)),
+  line(:b, 700, at(:d, 500)), line(:e, 500, at(:g, 700)), line(:f, 300, at(:h, 500)),
+]
+
+test "a strand that ends is no ribbon however straight it is, though the next row's is one" {
+  set_time_limit(120s)
+  (joints, area) = (Joints.of(forks), Area.around(Point { x: 165_000 }, 12_000))
+  colors = colors_in(forks, area)
+  var checked = Set<Piece>(), endless = 0, longest = 0, atlas = Atlas()
+  for piece in pieces_on(forks, floor.tiles_in(area)) {
+    if checked.has(piece) { continue }
+    creature = joints.trace(piece, area, edit atlas, most_outside: 10_000)
+    wanted = if creature.is_whole { paint_for(creature) } else { ribbon_paint(piece, forks) }
+    expect creature.pieces.keys().all(one => not area.has(one.tile.anchor) or colors[one] == wanted)
+    checked.add_all(creature.pieces)
+    if creature.is_whole { longest = max(longest, creature.pieces.size) } else { endless += 1 }
+  }
+
+  expect endless >= 10 and longest == 1974
+}
+
+test "a twig may lead back to its ribbon, over one edge or round a corner" {
+  set_time_limit(120s)
+  drawn = plain_ribbons + each(
+    [line(:a, 720, at(:b, 100)), line(:a, 720, at(:b, 900)), line(:c, 100, at(:c, 900))],
+    [
+      line(:a, 720, at(:b, 100)), line(:a, 720, at(:d, 100)), line(:c, 100, at(:d, 950)),
+      line(:a, 950, at(:b, 950)), line(:c, 950, at(:a, 100)),
+    ],
+  )
+  area = Area.around(Point {}, 3000)
+  colors = colors_in(drawn, area)
+  for piece in pieces_on(plain_ribbons, floor.tiles_over(area)) {
+    expect colors[piece] == ribbon_paint(piece, drawn)
+    expect Joints.of(drawn)
+      .joined_to(piece)
+      .all(next => not surroundings(area).has(next.tile.anchor) or colors[next] == colors[piece])
+  }
+}
+
+test "a shape that doubles back is no ribbon, though it never ends or leaves its row of tiles" {
+  zigzag = [Edge.a, :h].flat_map(edge => [
+    line(edge, 200, at(opposite(edge), 500)),
+    line(edge, 500, at(edge, 800)),
+  ])
+    + [Edge.d, :e].flat_map(edge => [
+      line(edge, 800, at(opposite(edge), 500)),
+      line(edge, 200, at(edge, 500)),
+    ])
+  expect not around(Joints.of(zigzag), Piece { tile: Tile { kind: :thick }, mark: 0 }).is_whole
+  expect colors_in(zigzag, Area.around(Point {}, 3000)).all((_, color) => color == :gold)
+}
+
+test "nor are two that run side by side, with rungs between them" {
+  rung = [
+    line(:b, 100, on(plain_ribbons[0], 5)),
+    line(:c, 100, at(:a, 100)),
+    line(:d, 100, on(plain_ribbons[0], 5)),
+  ]
+
+  // Some rows have no room for a rung, and those are still ribbons.
+  (found, others) = compare_with_plain_floor(plain_ribbons + rung, reach: 60_000)
+  expect found > 0 and others > found
+}
+
+// Ribbons, and a few lines that stop on a mark, or at points of the edges where they may meet.
+fn ribbons_and_more(edit dice: random.Rng) -> List<Mark> {
+  var drawn = if dice.chance(0.5) { copy plain_ribbons } else { woven(:changing_lanes) }
+  for _ in 0..dice.between(1, 4) {
+    mark = drawn[dice.below(drawn.size)]
+    sides = edges.edges_of(mark.kind)
+    finish = if dice.chance(0.5) {
+      on(mark, dice.between(2, 8))
+    } else {
+      at(sides[dice.below(4)], [100, 900][dice.below(2)])
+    }
+
+    drawn.push(line(sides[dice.below(4)], [100, 900][dice.below(2)], finish))
+  }
+
+  drawn
+}
+
+// Some of these nets run straight for dozens of tiles, so the plain floor has to be wide.
+test "with lines drawn at random, the ribbons are just those of the plain floor" {
+  set_time_limit(240s)
+  var dice = random.new(u64(each(0..10)))
+  drawn = ribbons_and_more(edit dice)
+  _ = compare_with_plain_floor(
+    drawn,
+    spot: doodles.somewhere(400_000_000, edit dice),
+    reach: 60_000,
+  )
+}
+
+// One strand of this net branches nowhere within 110 tiles. The plain floor finds where it does
+// with a reach of 300, which is too slow to keep.
+test "a net is gold even where it runs straight for hundreds of tiles" {
+  lanes = woven(:changing_lanes)
+  links = [
+    line(:b, 900, at(:c, 900)),
+    line(:f, 100, :inside(Point { x: 176, y: 300 })),
+    line(:f, 900, at(:g, 900)),
+  ]
+  area = Area.around(Point { x: -281_701_457, y: -224_582_744 }, 2000)
+  colors = colors_in(lanes + links, area)
+  expect pieces_on(lanes, floor.tiles_over(area)).all(piece => colors[piece] == :gold)
 }
 
 test "Color all leaves a touched ribbon's color, and gives the others what they'd have without it" {

@@ -103,7 +103,12 @@ fn junctions_in(patch: Area, drawn: [Mark], shapes: Shapes) -> List<Junction> {
   }
 
   for Piece { tile, mark }, shape in shapes {
-    edit junction = found.get_or_insert((tile, leader_of(edit leaders, mark)), Junction { shape, tile, places: Set() })
+    edit junction = found.get_or_insert((tile, leader_of(edit leaders, mark)), Junction {
+      shape,
+      tile,
+      places: Set(),
+    })
+
     for gate in drawn[mark].gates() { junction.places.add((gate.edge.ends_on(tile), gate.along)) }
   }
 
@@ -131,7 +136,8 @@ fn without_twigs(take junctions: List<Junction>, patch: Area) -> List<Junction> 
   }
 }
 
-// The shapes that are ribbons for as far as the patch shows, each with one of the edges that it crosses.
+// The shapes that are ribbons for as far as the patch shows, each with one of the edges that it
+// crosses.
 pub fn ribbons_in(patch: Area, drawn: [Mark], shapes: Shapes) -> Map<Int, (Point, Point)> {
   var straight = Map<Int, (Point, Point)>(), turning = Set<Int>()
   for junction in without_twigs(junctions_in(patch, drawn, shapes), patch) {

@@ -1,11 +1,14 @@
 // A ribbon goes on without end, and leaves each tile by the edge opposite the one that it came in
 // by. So all the edges that it crosses are parallel, and it never crosses one that runs its own
 // way.
+import ./atlas { Atlas }
 import ./creatures { Creature, Joints }
 import ./edges { Edge }
 import ./knots { Knots }
 import ./marks { Gate }
+import ./strands
 import ./tile { Tile }
+import ./trails
 
 // Which of the floor's five sets of parallel edges a ribbon crosses.
 pub type Direction = Int where 0 <= it <= 4
@@ -94,7 +97,7 @@ fn is_carried_on(gate: Gate, all: Knots, sure: Map<Size, Edge>) -> Bool {
 
 // The direction of a creature, if it's a ribbon. Enough of it must have been found to lead out of
 // any twig.
-pub fn Finder.direction_of(self, creature: Creature) -> Direction? {
+pub fn Finder.direction_of(self, creature: Creature, edit atlas: Atlas) -> Direction? {
   claim if creature.is_whole { result is none }
 
   if creature.is_whole { return none }
@@ -103,5 +106,9 @@ pub fn Finder.direction_of(self, creature: Creature) -> Direction? {
     return Passage { tile: piece.tile, edge }.direction()
   }
 
-  none
+  // Not every row of tiles has every pair of edges in it, so the same marks can make a ribbon in
+  // one row and a net or a long strand in the next. Only following it can tell.
+  (start, edge) = try strands.straight_part(@knots, creature, edit atlas)
+  if not trails.leads_on_as_ribbon(@knots, start, edge) { return none }
+  Passage { tile: start.tile, edge }.direction()
 }

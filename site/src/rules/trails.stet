@@ -2,7 +2,10 @@
 // and a design may have hundreds of them to color.
 import ./atlas { Atlas }
 import ./creatures { Creature, Joints, Piece }
+import ./edges { Edge }
 import ./grid { Area }
+import ./knots { Knots }
+import ./strands
 
 // This is room for two trails of every touch on ribbons. A trail over a tangle has all of the view
 // in it, and hundreds of those wouldn't fit in a browser's memory.
@@ -29,6 +32,12 @@ export fn follow_afresh(joints: Joints, start: Piece, toward: Area) -> Creature 
 
   var atlas = Atlas()
   joints.trace(start, toward, edit atlas)
+}
+
+// This may take thousands of steps too. It's here so that the page has only one module of Wasm to
+// load.
+export fn leads_on_as_ribbon(all: Knots, start: Piece, edge: Edge) -> Bool {
+  strands.is_ribbon(all, start, edge)
 }
 
 // To a proof this is none where following would panic, so a claim can use it on any piece.
