@@ -107,3 +107,13 @@ test "so does one that's saved far from the middle, with Color all on" {
   seen = compare_file_with_page(tab, each(Format.png, Format.svg))
   expect Paint.all.count(pot => seen.has(rgb(pot.color))) >= 3
 }
+
+test "a saved picture of Ribbons has the colors that Color all gives them" {
+  set_time_limit(120s)
+  tab = open_tab("/")
+  tab.click("Patterns")
+  tab.click("Ribbons")
+  tab.click("Color all")
+  seen = compare_file_with_page(tab, each(Format.png, Format.svg))
+  expect Paint.all.all(pot => seen.has(rgb(pot.color)) == (pot != :gold))
+}
