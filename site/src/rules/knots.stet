@@ -7,11 +7,6 @@ import ./marks { Gate }
 // A knot is named by the first of its marks, and `size` counts them.
 pub data Knot { first: Size, size: Int, gates: List<Gate> }
 
-// Whether a shape could come in by an edge and leave by the opposite one.
-pub fn Knot.passes(self, edge: Edge) -> Bool {
-  [edge, edges.opposite(edge)].all(side => @gates.any(gate => gate.edge == side))
-}
-
 pub data Knots { of_mark: List<Knot>, at_gate: Map<Gate, Size> }
 
 pub fn Knots.of(joints: Joints) -> Knots {
@@ -38,23 +33,11 @@ pub fn Knots.of(joints: Joints) -> Knots {
 // The knot that carries on from a gate, where the tile beside it has this edge there.
 pub fn Knots.facing(self, gate: Gate, edge: Edge) -> Size? { @at_gate.get(Gate { ..gate, edge }) }
 
-// The gates from which every way soon ends or comes back to the same knot, whichever tiles lie
-// beyond.
-pub fn Knots.dead_ends(self) -> Set<Gate> {
-  var found = Set<Gate>()
-  while @at_gate.keys().first_where(gate => not found.has(gate) and @leads_only_to(gate, found))
-      is some(gate) {
-    found.add(gate)
-  }
-
-  found
-}
-
-fn Knots.leads_only_to(self, gate: Gate, exits: Set<Gate>) -> Bool {
-  edges.partners(gate.edge).all(edge => {
-    next = @facing(gate, edge) else return true
-    @of_mark[next].gates.all(
-      exit => exits.has(exit) or (exit.edge == edge and @facing(exit, gate.edge) == @at_gate[gate])
-    )
-  })
+// One of each pair of opposite edges that the knot with this name has gates on.
+pub fn Knots.ways_through(self, mark: Size) -> List<Edge> {
+  knot = @of_mark[mark]
+  if knot.first != mark { return [] }
+  [Edge.a, :b, :e, :f].filter(
+    edge => [edge, edges.opposite(edge)].all(side => knot.gates.any(gate => gate.edge == side))
+  )
 }

@@ -1,12 +1,15 @@
 // Color that's laid over whole creatures.
 import ./atlas { Atlas }
 import ./creatures { Creature, Joints, Piece }
+import ./edges { Edge }
 import ./floor
 import ./grid { Area, Point }
+import ./knots { Knots }
 import ./marks { Mark }
-import ./ribbons { Direction, Finder, Passage }
+import ./ribbons { Direction, Passage }
+import ./strands
 import ./tile { Tile }
-import ./trails { Trails, follow_afresh, home_of }
+import ./trails { Trails, follow_afresh, home_of, leads_on_as_ribbon, survey_ribbons }
 
 part paint/proofs
 
@@ -322,12 +325,14 @@ pub fn fill_the_rest(
   claim every piece, color in old colors { colors.get(piece) == color }
 
   near = surroundings(area)
-  finder = Finder(joints)
+  all = Knots.of(joints)
+  sure = survey_ribbons(all)
   var atlas = Atlas()
   for piece in pieces_on(drawn, tiles) {
     if colors.has(piece) { continue }
     var creature = joints.trace(piece, home_of(piece), edit atlas, most_outside: longest_counted)
-    color = finder.direction_of(creature, edit atlas).map(paint_of_ribbon) else paint_for(creature)
+    color =
+      direction_of(creature, all, sure, edit atlas).map(paint_of_ribbon) else paint_for(creature)
 
     // A long creature may leave the area at hundreds of places. It's filled a part at a time, since
     // following each part out and back in would go over all the others again.
@@ -337,6 +342,29 @@ pub fn fill_the_rest(
 
     spread(color, creature, near, edit colors)
   }
+}
+
+// The direction of a creature, if it's a ribbon. Enough of it must have been found to lead out of
+// any twig.
+fn direction_of(
+  creature: Creature,
+  all: Knots,
+  sure: Map<Size, Edge>,
+  edit atlas: Atlas,
+) -> Direction? {
+  claim if creature.is_whole { result is none }
+
+  if creature.is_whole { return none }
+  for piece in creature.pieces {
+    edge = sure.get(piece.mark) else continue
+    return Passage { tile: piece.tile, edge }.direction()
+  }
+
+  // Not every row of tiles has every pair of edges in it, so the same marks can make a ribbon in
+  // one row and a net or a long strand in the next. Only following it can tell.
+  (start, edge) = try strands.straight_part(all, creature, edit atlas)
+  if not leads_on_as_ribbon(all, start, edge) { return none }
+  Passage { tile: start.tile, edge }.direction()
 }
 
 // Gold is left for nets and very long rings.

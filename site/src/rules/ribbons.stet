@@ -1,14 +1,8 @@
 // A ribbon goes on without end, and leaves each tile by the edge opposite the one that it came in
 // by. So all the edges that it crosses are parallel, and it never crosses one that runs its own
 // way.
-import ./atlas { Atlas }
-import ./creatures { Creature, Joints }
 import ./edges { Edge }
-import ./knots { Knots }
-import ./marks { Gate }
-import ./strands
 import ./tile { Tile }
-import ./trails
 
 // Which of the floor's five sets of parallel edges a ribbon crosses.
 pub type Direction = Int where 0 <= it <= 4
@@ -60,55 +54,4 @@ pub proof fn crossing_ways_differ(one: [Passage], other: [Passage]) {
 
   keeps_direction(one)
   keeps_direction(other)
-}
-
-// `sure` has the knots that are part of a ribbon wherever they lie, and an edge that it leaves by.
-pub type Finder { knots: Knots, sure: Map<Size, Edge> }
-
-pub fn Finder.new(joints: Joints) -> Finder {
-  all = Knots.of(joints)
-  dead_ends = all.dead_ends()
-  exits = all.of_mark.map(knot => knot.gates.filter(gate => not dead_ends.has(gate)))
-  var sure = Map<Size, Edge>()
-  for knot in all.of_mark {
-    if edge_through(exits[knot.first]) is some(edge) { sure[knot.first] = edge }
-  }
-
-  // A straight knot is in doubt if any tile beside it would fail to carry it on by a sure one.
-  while sure.keys().first_where(knot => not exits[knot].all(gate => is_carried_on(gate, all, sure)))
-      is some(knot) {
-    _ = sure.swap_remove(knot)
-  }
-
-  Finder { knots: all, sure }
-}
-
-// One of two opposite edges, if the gates are on both of those and on no other.
-fn edge_through(gates: [Gate]) -> Edge? {
-  edge = (try gates.first()).edge
-  others = gates.filter(gate => gate.edge != edge)
-  if others.is_empty() or others.any(gate => gate.edge != edges.opposite(edge)) { return none }
-  edge
-}
-
-fn is_carried_on(gate: Gate, all: Knots, sure: Map<Size, Edge>) -> Bool {
-  edges.partners(gate.edge).all(edge => all.facing(gate, edge) is some(next) and sure.has(next))
-}
-
-// The direction of a creature, if it's a ribbon. Enough of it must have been found to lead out of
-// any twig.
-pub fn Finder.direction_of(self, creature: Creature, edit atlas: Atlas) -> Direction? {
-  claim if creature.is_whole { result is none }
-
-  if creature.is_whole { return none }
-  for piece in creature.pieces {
-    edge = @sure.get(@knots.of_mark[piece.mark].first) else continue
-    return Passage { tile: piece.tile, edge }.direction()
-  }
-
-  // Not every row of tiles has every pair of edges in it, so the same marks can make a ribbon in
-  // one row and a net or a long strand in the next. Only following it can tell.
-  (start, edge) = try strands.straight_part(@knots, creature, edit atlas)
-  if not trails.leads_on_as_ribbon(@knots, start, edge) { return none }
-  Passage { tile: start.tile, edge }.direction()
 }

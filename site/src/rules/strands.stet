@@ -3,7 +3,10 @@
 import ./atlas { Atlas }
 import ./creatures { Creature, Piece }
 import ./edges { Edge }
+import ./floor
+import ./grid { Area, Point }
 import ./knots { Knots }
+import ./ribbons { Direction, Passage }
 
 // A strand can run straight for hundreds of tiles before it ends or branches. It counts as endless
 // once it has been followed about as far as a touch follows it.
@@ -12,13 +15,41 @@ const farthest = creatures.patience / 2
 // The most pieces that the twigs at one knot can have.
 const most_in_twigs = 200
 
+// Following every ribbon that far would be slow. But each small arrangement of tiles turns up all
+// over the floor, so one look along the forty or so rows through a patch settles most designs. The
+// patch is off the middle, where each row would repeat four others.
+const surveyed = Area.around(Point { x: 700_000, y: 300_000 }, 8 * grid.side)
+const surveyed_reach = 50
+
+// The knots that are on a ribbon wherever they lie in the patch, each with an edge that it leaves
+// by.
+pub fn survey(all: Knots) -> Map<Size, Edge> {
+  tiles = floor.tiles_in(surveyed)
+  var sure = Map<Size, Edge>(), on_ribbons = Set<(Piece, Direction)>(), atlas = Atlas()
+  for mark in 0..all.of_mark.size {
+    for edge in all.ways_through(mark) {
+      is_sure = tiles.filter(tile => tile.kind == edge.kind).all(tile => {
+        (start, direction) = (Piece { tile, mark }, Passage { tile, edge }.direction())
+        if on_ribbons.has((start, direction)) { return true }
+        body = ribbon_from(all, start, edge, surveyed_reach, edit atlas) else return false
+        for (part, distance) in body {
+          if distance <= surveyed_reach { on_ribbons.add((part, direction)) }
+        }
+
+        true
+      })
+
+      if is_sure { sure[mark] = edge }
+    }
+  }
+
+  sure
+}
+
 // A knot and an edge, from which the creature runs straight for longer than a twig could.
 pub fn straight_part(all: Knots, creature: Creature, edit atlas: Atlas) -> (Piece, Edge)? {
   for piece in creature.pieces {
-    knot = all.of_mark[piece.mark]
-    if knot.first != piece.mark { continue }
-    for edge in edges.edges_of(piece.tile.kind)[..2] {
-      if not knot.passes(edge) { continue }
+    for edge in all.ways_through(piece.mark) {
       if straight_from(all, piece, edge, most_in_twigs, edit atlas) is not none {
         return (piece, edge)
       }
@@ -32,19 +63,25 @@ pub fn is_ribbon(all: Knots, start: Piece, edge: Edge) -> Bool {
   var atlas = Atlas()
 
   // Most nets branch within a few tiles, so a short look saves the long one.
-  is_ribbon_for(all, start, edge, 20, edit atlas)
-    and is_ribbon_for(all, start, edge, farthest, edit atlas)
+  [20, farthest].all(reach => ribbon_from(all, start, edge, reach, edit atlas) is not none)
 }
 
-fn is_ribbon_for(all: Knots, start: Piece, edge: Edge, reach: Int, edit atlas: Atlas) -> Bool {
+// The body of a ribbon, if the creature is one for `reach` tiles each way.
+fn ribbon_from(
+  all: Knots,
+  start: Piece,
+  edge: Edge,
+  reach: Int,
+  edit atlas: Atlas,
+) -> List<(Piece, Int)>? {
   // The body goes on past the last twigs that are followed, since those may lead back to it.
-  body = straight_from(all, start, edge, reach + most_in_twigs, edit atlas) else return false
+  body = try straight_from(all, start, edge, reach + most_in_twigs, edit atlas)
   var seen = Set.of(body.map(((knot, _)) => knot))
   for (knot, distance) in body {
-    if distance <= reach and not has_only_twigs(all, knot, edit seen, edit atlas) { return false }
+    if distance <= reach and not has_only_twigs(all, knot, edit seen, edit atlas) { return none }
   }
 
-  true
+  body
 }
 
 // The knots that are straight on from one, by an edge and by its opposite, and how many tiles away

@@ -34,8 +34,10 @@ export fn follow_afresh(joints: Joints, start: Piece, toward: Area) -> Creature 
   joints.trace(start, toward, edit atlas)
 }
 
-// This may take thousands of steps too. It's here so that the page has only one module of Wasm to
-// load.
+// These two take thousands of steps as well. They're here so that the page loads one module of
+// Wasm.
+export fn survey_ribbons(all: Knots) -> Map<Size, Edge> { strands.survey(all) }
+
 export fn leads_on_as_ribbon(all: Knots, start: Piece, edge: Edge) -> Bool {
   strands.is_ribbon(all, start, edge)
 }
