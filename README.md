@@ -93,6 +93,13 @@ direction has one of the five paints other than gold. Those that run through the
 share a color. Any other shape is colored by its length, and is gold if it has over 200 pieces.
 *Color all* never changes a color that comes from a touch, and a touch on one ribbon changes no other.
 
+- Proved: a way that goes straight on from tile to tile keeps one direction. If two such ways cross
+  on any tile, the paints for their directions differ, wherever along them those are picked. Filling
+  in the rest leaves every color that came from a touch as it was.
+- Tested: telling ribbons and their twigs from other shapes, giving each the paint for its direction,
+  and that other shapes go by their length. These are compared with a plain floor, on drawn and random
+  designs. The page, saved pictures and links are tested too.
+
 **What the page shows decides what a touch does.** If the line shows the chosen color from an earlier
 touch, wherever that was made, its shape is washed throughout the view, at any zoom and after any
 panning, and no older color comes back there. Otherwise its shape takes the chosen color. Color that
@@ -197,6 +204,12 @@ refused if it breaks a limit or names a missing mark.
 - A touch's color reaches a view only if it gets there within those 4,000 pieces, which on a plain
   net is some hundreds of tiles. A touch that's too far off for that may be left as it is when its
   shape is colored or washed, so its color can still be there when you go back.
+- *Color all* can't follow a shape for ever. Marks that make only ribbons along some forty sample rows
+  of tiles are taken to make them everywhere. Otherwise a shape is a ribbon if it stays one for 2,000
+  tiles each way, so one that first ends or branches beyond that is colored as a ribbon here. Twigs
+  of over 200 pieces at one spot make a shape gold.
+- *Color all* takes about 0.1 seconds on Ribbons, or 0.3 with the view far out. Where the same marks
+  make ribbons in some rows and not in others, each is followed, which takes two or three times as long.
 - Drawing and dragging need a pointer. The keyboard can move, color, erase and choose a mark.
 
 ## Where the brief was silent
@@ -205,6 +218,11 @@ refused if it breaks a limit or names a missing mark.
   join.
 - A stroke that only just overshoots an edge ends on it, as a loose end of the tile that it came
   from.
+- A twig may run over several tiles, or lead back to its own ribbon. Two ribbons that are joined within
+  the very same tiles are one ribbon.
+- A twig that's long enough to cross a ribbon running the same way as its own has that ribbon's color
+  too. Each ribbon crosses all those of the other four directions, so telling these apart as well
+  would take at least ten paints.
 - A colored creature is drawn over the bare ones that it crosses.
 - Pressing on a large tile with Color or Move picks up Lizard.
 - Rubbing erases a lizard only where the eraser passes over its body.
@@ -228,7 +246,8 @@ refused if it breaks a limit or names a missing mark.
   Begin with `floor.stet`, `edges.stet` and `snap.stet`. The claims that span a whole stroke are in
   `stroke.stet`, and those that span a whole touch are in `touching.stet`. `trails.stet` follows
   creatures in Wasm, and remembers them. `reshaping.stet` has the claims on Reshape, and leaves joined
-  ends to `sliding.stet` and curves to `bending.stet`.
+  ends to `sliding.stet` and curves to `bending.stet`. `ribbons.stet` gives a ribbon its direction, and
+  `strands.stet` finds which creatures are ribbons.
 - `site/src/picture/` turns marks into SVG paths, for both the page and the saved files, and finds
   which one shows under the pointer.
 - The other files in `site/src/` are the page's state and views.
