@@ -90,8 +90,9 @@ that saved designs keep their shapes.
 without end, and always leaves a tile by the edge opposite the one that it came in by. A twig that
 stops on a ribbon and leads nowhere else is part of it. Ribbons run in five directions, and each
 direction has one of the five paints other than gold. Those that run through the very same tiles
-share a color. Any other shape is colored by its length, and is gold if it has over 200 pieces.
-*Color all* never changes a color that comes from a touch, and a touch on one ribbon changes no other.
+share a color, and so may a long twig and a ribbon that it crosses (see *Where the brief was silent*).
+Any other shape is colored by its length, and is gold if it has over 200 pieces. *Color all* never
+changes a color that comes from a touch, and a touch on one ribbon changes no other.
 
 - Proved: a way that goes straight on from tile to tile keeps one direction. If two such ways cross
   on any tile, the paints for their directions differ, wherever along them those are picked. Filling
