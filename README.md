@@ -79,7 +79,7 @@ that saved designs keep their shapes.
   not, that still holds of its pieces that are in view.
 - Proved: a color that a piece gets from touches is that of a touch on its own shape. It never stops
   or changes where two pieces in view run into each other. The latest touch on a shape shows on the
-  touched piece, and on all of the shape if that was found whole. *Color all* changes none of these.
+  touched piece, and on all of the shape if that was found whole.
 - Proved: every saved color names a mark that exists on its tile. Erasing a mark drops just the
   touches on that mark, and each other one stays on its own tile and mark.
 - Tested: when a line counts as stopping on a mark, that a piece runs back into any that runs into
@@ -90,16 +90,19 @@ that saved designs keep their shapes.
 without end, and always leaves a tile by the edge opposite the one that it came in by. A twig that
 stops on a ribbon and leads nowhere else is part of it. Ribbons run in five directions, and each
 direction has one of the five paints other than gold. Those that run through the very same tiles
-share a color, and so may a long twig and a ribbon that it crosses (see *Where the brief was silent*).
+share a color, and so may a twig and a ribbon that it crosses (see *Where the brief was silent*).
 Any other shape is colored by its length, and is gold if it has over 200 pieces. *Color all* never
 changes a color that comes from a touch, and a touch on one ribbon changes no other.
 
-- Proved: a way that goes straight on from tile to tile keeps one direction. If two such ways cross
-  on any tile, the paints for their directions differ, wherever along them those are picked. Filling
-  in the rest leaves every color that came from a touch as it was.
-- Tested: telling ribbons and their twigs from other shapes, giving each the paint for its direction,
-  and that other shapes go by their length. These are compared with a plain floor, on drawn and random
-  designs. The page, saved pictures and links are tested too.
+- Proved: *Color all* keeps every color that comes from a touch.
+- Proved: a straight row of tiles has one direction all along it, and two rows that cross have
+  different paints set aside for them. No proof says that a ribbon is given its row's paint.
+- Tested: which color *Color all* gives to any shape, and so that crossing ribbons really differ. That
+  includes telling ribbons and their twigs from other shapes, and giving a shape just one color. These
+  are compared with a plain floor, on drawn and random designs. The page, saved pictures and links are
+  tested too.
+- Known to fail: two ribbons that are joined within the same row can come out gold, or partly gold.
+  REVIEWS.md has the cases.
 
 **What the page shows decides what a touch does.** If the line shows the chosen color from an earlier
 touch, wherever that was made, its shape is washed throughout the view, at any zoom and after any
@@ -109,19 +112,18 @@ joined to it never changes color.
 
 - Proved: a shape that isn't joined to the touched one keeps all of its saved touches, in order, and
   gains none. Of the pieces that were found to be the shape, a wash leaves none with a saved touch,
-  and coloring leaves none with a saved touch of another color. A piece in view that's colored then
-  shows that color. Only a full design refuses a touch, and then nothing changes.
+  and coloring leaves none with a saved touch of another color. The touched piece then shows its new
+  color. Only a full design refuses a touch, and then nothing changes.
 - Tested: that a wash finds every touch whose color reaches the view, that an endless shape which
   wasn't touched shows just what it did before, and Undo. After random touches on nets, ribbons,
   rings and doodles, every piece in view is compared with a plain floor that has no limits on
   following, and joins ends by where they are.
 
-**Coloring stays quick, and a reload shows the same colors.** The page remembers the trail of each
-touch until the marks change, so a touch follows only its own shape.
+**Coloring stays quick, and a reload shows the same colors.** The page remembers each touch's *trail*,
+the pieces that it found joined to it, until the marks change. So a touch follows only its own shape.
 
 - Proved: a remembered trail is just what following it again would find, and all that's proved
-  above about touches holds whichever trails are remembered. The page calls the very functions that
-  those claims are about.
+  above about touches holds whichever trails are remembered.
 - Tested: after random touches, strokes, erasing, Undo and panning, the colors and what a touch does
   are the same as with nothing remembered. With up to 300 ribbons colored, a touch and its Undo and
   Redo take at most a second longer than with none.
@@ -150,32 +152,33 @@ and never toward where one of those used to be. A mark stays within its tile, an
 becoming too small. A drag, an ink or a turn is one step to undo, unless it changes nothing. Escape,
 a second finger or any other change to the design drops a drag.
 
-- Proved of every drag, ink and turn: two ends that were joined still are, the marks keep their
-  number, order and kinds of tile, and the touches are unchanged. An ink or a turn changes one mark.
-  A drag moves no end but the held one and those that slide with it, and changes no mark but theirs
-  and the held one.
+- Proved of every drag, ink and turn: two ends that were joined at an edge still are, though a line
+  that stops on a mark can come off it. The marks keep their number, order and kinds of tile, and the
+  touches are unchanged. An ink or a turn changes one mark. A drag moves no end but the held one and
+  those that slide with it, and changes no mark but theirs and the held one.
 - Proved: ends that slide all land on one point, each on its own edge. That's level with the nearest
   end in reach that stays put and would meet one of them, or else it's where they were dropped,
   clear of the corners. Any other end settles by the rule for a stroke's end, heeding every end but
-  itself. These proofs allow a drag to stop short, or to do nothing.
-- Tested: that a drag goes all the way unless a mark would be too small, and where it stops then.
+  itself. These proofs don't say that an end is dropped where the pointer lets go, or moves at all.
+- Tested: that a drag follows the pointer unless a mark would be too small, and where it stops then.
   So are which mark and which part of it a press takes, the reach, the room left at a corner, the
   curves and their staying within the tile, and all that the page does: choosing, showing a drag on
   every tile, dropping it, and Undo. With 300 ribbons colored, each move of a drag takes at most a
   tenth of a second longer than with none.
 
 **Nothing replaces your own work until you say yes.** Clear, each pattern, *Surprise me* and a link
-all ask first. Declining, or Escape, changes nothing, and accepting is one step to undo, until you
-leave the page. Your own work is any design with a mark, unless its marks and touches are exactly
-those of the opening floor, of a ready-made pattern, or of the latest *Surprise me* in this visit.
-*Color all* and the view don't count, and a link that holds the present design doesn't ask.
+all ask first. Declining, or Escape, changes nothing, and accepting is one step to undo. Undo goes
+back 200 steps, and forgets them when you leave the page or another tab changes the design. Your own
+work is any design with a mark, unless its marks and touches are exactly those of the opening floor,
+of a ready-made pattern, or of the latest *Surprise me* in this visit. *Color all* and the view don't
+count, and a link that holds the present design doesn't ask.
 
-- Proved: only adding marks, erasing, reshaping, a touch and the one function that asks can make a
-  new step. That function's check passes only after a yes, or if the rule has said that a design
-  isn't your own. The rule counts a design as yours if it has touches and isn't the opening floor,
-  or has a mark that none of those designs has.
-- Tested: the rest of the rule, that it's asked about the present design, that the design is
-  replaced only if the check passed, and that declining changes nothing.
+- Proved: a design counts as your own if it has a mark that none of those designs has, or if it has
+  touches and isn't the opening floor. The check before replacing passes only if you say yes, or if
+  a design was found not to be your own. Drawing, erasing, reshaping, a touch and replacing are the
+  only things that add a step to undo.
+- Tested: that the page judges the present design, replaces it only if that check passes, and changes
+  nothing if you decline. So is the rest of what counts as your own.
 
 **Any view can be saved.** This is only tested. A PNG and an SVG file are each compared with the
 page's own elements at some 3,500 points, in the middle of the floor and far out. Points right on a
@@ -221,9 +224,9 @@ refused if it breaks a limit or names a missing mark.
   from.
 - A twig may run over several tiles, or lead back to its own ribbon. Two ribbons that are joined within
   the very same tiles are one ribbon.
-- A twig that's long enough to cross a ribbon running the same way as its own has that ribbon's color
-  too. Each ribbon crosses all those of the other four directions, so telling these apart as well
-  would take at least ten paints.
+- A twig that crosses a ribbon running the same way as its own has that ribbon's color too. One that's
+  two tiles long can do so. Each ribbon crosses all those of the other four directions, so telling
+  these apart as well would take at least ten paints.
 - A colored creature is drawn over the bare ones that it crosses.
 - Pressing on a large tile with Color or Move picks up Lizard.
 - Rubbing erases a lizard only where the eraser passes over its body.
