@@ -66,6 +66,11 @@ pub fn point_at_floor(tab: BrowserTab, x: F64, y: F64) {
   tab.point_at(the_floor, across, down)
 }
 
+// Points at a pixel of the window, which is 1280 by 800.
+pub fn point_at_window(tab: BrowserTab, x: Int, y: Int) {
+  tab.point_at(css(".app"), F64(x), F64(y))
+}
+
 pub fn tap_floor(tab: BrowserTab, x: F64, y: F64) {
   point_at_floor(tab, x, y)
   tab.pointer_down()
