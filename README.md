@@ -180,6 +180,10 @@ count, and a link that holds the present design doesn't ask.
 - Tested: that the page judges the present design, replaces it only if that check passes, and changes
   nothing if you decline. So is the rest of what counts as your own.
 
+**A jump of the view never freezes the page or changes your design.** *Jump far away*, *Back to the
+middle* and a link's view drop any stroke, rub, drag or touch that's under way on the floor. This is
+only tested, with every tool and each of those jumps.
+
 **Any view can be saved.** This is only tested. A PNG and an SVG file are each compared with the
 page's own elements at some 3,500 points, in the middle of the floor and far out. Points right on a
 border between two colors are left out.
@@ -228,6 +232,8 @@ refused if it breaks a limit or names a missing mark.
   two tiles long can do so. Each ribbon crosses all those of the other four directions, so telling
   these apart as well would take at least ten paints.
 - A colored creature is drawn over the bare ones that it crosses.
+- Zooming, an arrow key and resizing the window aren't jumps, so a stroke goes on through them. One on
+  a large tile goes on through a jump too.
 - Pressing on a large tile with Color or Move picks up Lizard.
 - Rubbing erases a lizard only where the eraser passes over its body.
 - If creatures of two colors become joined, the later color covers both.

@@ -38,7 +38,7 @@ task open_link {
     replacing.start_over.stop()
     if await replacing.replace_with(shared.design, "Open the floor in this link?", "Open it") {
       coats.set_colors_all(shared.colors_all)
-      viewport.look(shared.camera)
+      viewport.jump_to(shared.camera)
     }
   } else {
     toasts.show("That link is damaged, so it couldn't be opened.", kind: :error)

@@ -50,6 +50,12 @@ fn lift(event: PointerEvent) {
   }
 }
 
+// The pointers that are down do nothing more, even as they're lifted.
+pub fn drop_press() {
+  @is_panning = false
+  if hand.is_sketching_on(:floor) { hand.abandon() }
+}
+
 fn steer(event: KeyEvent) {
   motion = gestures.key(event, viewport.frame.width, viewport.frame.height) else return
   event.prevent_default()

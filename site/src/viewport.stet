@@ -6,6 +6,7 @@ import ./rules/camera { Camera, Frame }
 import ./rules/floor
 import ./rules/grid
 import ./rules/plane { Vec, vec }
+import ./stage
 
 live last_view = storage.slot("view", Camera {}, shows_notice: false)
 
@@ -30,12 +31,18 @@ task remember_view {
 pub fn resize(width: F64, height: F64) {
   @frame = Frame { width, height }
   @is_measured = true
-  if @has_looked { look(@eye) } else { go_home() }
+  look(if @has_looked { @eye } else { @frame.home() })
 }
 
-pub fn look(wanted: Camera) {
+fn look(wanted: Camera) {
   @eye = wanted.within_limits(@frame)
   @has_looked = true
+}
+
+// A pointer that's down would go on from a spot that may now be thousands of tiles away.
+pub fn jump_to(wanted: Camera) {
+  if wanted.within_limits(@frame) != @eye { stage.drop_press() }
+  look(wanted)
 }
 
 pub fn follow(motion: Motion) {
@@ -47,12 +54,12 @@ pub fn zoom_by(growth: F64) {
   @eye = @eye.moved(@frame.middle(), @frame.middle(), growth, @frame)
 }
 
-pub fn go_home() { look(@frame.home()) }
+pub fn go_home() { jump_to(@frame.home()) }
 
 pub fn jump_far_away() {
   (across, down) = (Random.below(2 * camera.range), Random.below(2 * camera.range))
   center = vec(F64(across - camera.range), F64(down - camera.range))
-  look(Camera { ..@eye, center })
+  jump_to(Camera { ..@eye, center })
   tiles_away = (center.length() / F64(grid.side)).to_int_clamped()
   remarks.say("You're {tiles_away.with_commas()} tiles from the middle.")
 }
