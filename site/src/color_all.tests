@@ -1,6 +1,8 @@
 // Color all on ribbons, on the page. These are the cases of the ticket that asked for it.
 import test_tabs { BrowserTab, css, open_tab }
-import ./helpers { mark_counts, pieces_colored, point_at_tile, saved_design, tap_floor, tap_tile }
+import ./helpers {
+  drag, mark_counts, pieces_colored, point_at_tile, saved_design, tap_floor, tap_tile,
+}
 import ./rules/edges { Edge }
 import ./rules/marks { Along, Gate }
 import ./rules/paint { Paint }
@@ -136,6 +138,47 @@ test "a twig has its ribbon's color" {
   drag_on_tile(tab, :thick, vec(620.0, 400.0), vec(880.0, 486.0))
   expect mark_counts(tab) == (3, 2) and is_woven(tab)
   expect coats_of(tab).all((_, on_tile) => on_tile.get(4) == on_tile.get(0))
+}
+
+// Ribbons, with a second set beside them and two lines more.
+fn open_two_lanes(links: [(Gate, Gate)]) -> BrowserTab {
+  tab = open_colored("Ribbons")
+  tab.click("Line")
+  for (from, to) in [(Edge.a, Edge.c), (:d, :b), (:e, :g), (:h, :f)] {
+    drag_on_tile(tab, from.kind, at(from, 300), at(to, 700))
+  }
+
+  for (from, to) in links { drag_on_tile(tab, from.edge.kind, from.spot(), to.spot()) }
+  expect saved_design(tab).marks.size == 10
+  tab
+}
+
+fn link(from: Edge, start: Along, to: Edge, finish: Along) -> (Gate, Gate) {
+  (Gate { edge: from, along: start }, Gate { edge: to, along: finish })
+}
+
+test "ribbons that are joined within their row aren't gold, and differ from those that they cross" {
+  set_time_limit(120s)
+  tab = open_two_lanes(
+    each(
+      [link(:b, 100, :d, 720), link(:c, 100, :a, 300)],
+      [link(:f, 100, :h, 720), link(:g, 100, :e, 300)],
+    )
+  )
+  expect paint_counts(tab)[0] == 0 and is_woven(tab)
+}
+
+test "they have one color all along them, away from the middle too" {
+  set_time_limit(120s)
+  tab = open_two_lanes([link(:c, 100, :a, 720), link(:f, 100, :h, 300)])
+  tab.click("Move")
+  for _ in 0..4 { drag(tab, (700.0, 400.0), (200.0, 400.0)) }
+  expect paint_counts(tab)[0] == 0 and is_woven(tab)
+
+  // The marks from the fifth on run beside these, or link up with them.
+  beside = [0, 1, 2, 3, 0, 1, 2, 3, 0, 3]
+  expect coats_of(tab)
+    .all((_, on_tile) => on_tile.all((mark, color) => color == on_tile[beside[mark]]))
 }
 
 // The counts in this test and the next were taken before ribbons had colors of their own.
