@@ -132,21 +132,40 @@ const forks = [
   line(:b, 700, at(:d, 500)), line(:e, 500, at(:g, 700)), line(:f, 300, at(:h, 500)),
 ]
 
-test "a strand that ends is no ribbon however straight it is, though the next row's is one" {
-  set_time_limit(120s)
-  (joints, area) = (Joints.of(forks), Area.around(Point { x: 165_000 }, 12_000))
-  colors = colors_in(forks, area)
+// For marks that all run straight. Returns how many shapes are endless, and the longest other's
+// size.
+fn check_strands(drawn: [Mark]) -> (Int, Int) {
+  (joints, area) = (Joints.of(drawn), Area.around(Point { x: 165_000 }, 12_000))
+  colors = colors_in(drawn, area)
   var checked = Set<Piece>(), endless = 0, longest = 0, atlas = Atlas()
-  for piece in pieces_on(forks, floor.tiles_in(area)) {
+  for piece in pieces_on(drawn, floor.tiles_in(area)) {
     if checked.has(piece) { continue }
     creature = joints.trace(piece, area, edit atlas, most_outside: 10_000)
-    wanted = if creature.is_whole { paint_for(creature) } else { ribbon_paint(piece, forks) }
+    wanted = if creature.is_whole { paint_for(creature) } else { ribbon_paint(piece, drawn) }
     expect creature.pieces.keys().all(one => not area.has(one.tile.anchor) or colors[one] == wanted)
     checked.add_all(creature.pieces)
     if creature.is_whole { longest = max(longest, creature.pieces.size) } else { endless += 1 }
   }
 
+  (endless, longest)
+}
+
+test "a strand that ends is no ribbon however straight it is, though the next row's is one" {
+  set_time_limit(120s)
+  (endless, longest) = check_strands(forks)
   expect endless >= 10 and longest == 1974
+}
+
+test "such a strand is part of a ribbon that it's joined to, even hundreds of tiles away" {
+  set_time_limit(240s)
+
+  // The last of these joins the others to the lane, but only where G meets F.
+  branches = [
+    line(:a, 500, at(:c, 700)), line(:a, 500, at(:c, 900)), line(:d, 500, at(:b, 700)),
+    line(:e, 500, at(:g, 700)), line(:h, 500, at(:f, 700)), line(:h, 500, at(:f, 900)),
+    line(:e, 100, at(:g, 900)),
+  ]
+  expect check_strands(lane(100, 100) + branches).0 >= 60
 }
 
 test "a twig may lead back to its ribbon, over one edge or round a corner" {
@@ -221,6 +240,37 @@ test "with lines drawn at random, the ribbons are just those of the plain floor"
     spot: doodles.somewhere(400_000_000, edit dice),
     reach: 60_000,
   )
+}
+
+// Checks that all that's joined to the first eight marks in a view has its own row's paint.
+fn expect_lanes_painted(drawn: [Mark], spot: Point) {
+  view = Area.around(spot, 6000)
+  (colors, shapes) = (colors_in(drawn, view), plain_floor.shapes_in(view.grown(14_000), drawn))
+  on_lanes = Set.of(shapes.keys().filter(piece => piece.mark < 8).map(piece => shapes[piece]))
+  for piece in pieces_on(drawn, floor.tiles_in(view)) {
+    if on_lanes.has(shapes[piece]) { expect colors[piece] == ribbon_paint(piece, drawn) }
+  }
+}
+
+// Two lanes of ribbons, and marks that cross to the opposite edge or turn back to their own. None
+// can leave its row, since a lizard joins nothing that it stops on.
+fn lanes_and_links(edit dice: random.Rng) -> List<Mark> {
+  var drawn = lane(300, 300) + lane(700, 700)
+  points = [100, 300, 700, 900]
+  for _ in 0..dice.between(2, 8) {
+    from = Edge.all[dice.below(8)]
+    to = if dice.chance(0.8) { opposite(from) } else { from }
+    drawn.push(line(from, points[dice.below(4)], at(to, points[dice.below(4)])))
+  }
+
+  drawn.map(mark => Mark { ..mark, brush: :lizard })
+}
+
+test "ribbons have their row's paint, however they're joined or branch within it" {
+  set_time_limit(240s)
+  var dice = random.new(u64(each(0..40)))
+  drawn = lanes_and_links(edit dice)
+  expect_lanes_painted(drawn, doodles.somewhere(400_000_000, edit dice))
 }
 
 // One strand of this net branches nowhere within 110 tiles. The plain floor finds where it does
