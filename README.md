@@ -91,6 +91,7 @@ without end, and always leaves a tile by the edge opposite the one that it came 
 stops on a ribbon and leads nowhere else is part of it. Ribbons run in five directions, and each
 direction has one of the five paints other than gold. Those that run through the very same tiles
 share a color, and so may a twig and a ribbon that it crosses (see *Where the brief was silent*).
+Within the *Limits* below, an untouched ribbon has its direction's paint all along it.
 Any other shape is colored by its length, and is gold if it has over 200 pieces. *Color all* never
 changes a color that comes from a touch, and a touch on one ribbon changes no other.
 
@@ -99,10 +100,8 @@ changes a color that comes from a touch, and a touch on one ribbon changes no ot
   different paints set aside for them. No proof says that a ribbon is given its row's paint.
 - Tested: which color *Color all* gives to any shape, and so that crossing ribbons really differ. That
   includes telling ribbons and their twigs from other shapes, and giving a shape just one color. These
-  are compared with a plain floor, on drawn and random designs. The page, saved pictures and links are
-  tested too.
-- Known to fail: two ribbons that are joined within the same row can come out gold, or partly gold.
-  REVIEWS.md has the cases.
+  are compared with a plain floor, on drawn and random designs, among them ribbons that are joined or
+  branch within their row. The page, saved pictures and links are tested too.
 
 **What the page shows decides what a touch does.** If the line shows the chosen color from an earlier
 touch, wherever that was made, its shape is washed throughout the view, at any zoom and after any
@@ -227,7 +226,8 @@ refused if it breaks a limit or names a missing mark.
 - A stroke that only just overshoots an edge ends on it, as a loose end of the tile that it came
   from.
 - A twig may run over several tiles, or lead back to its own ribbon. Two ribbons that are joined within
-  the very same tiles are one ribbon.
+  the very same tiles are one ribbon, and a branch that keeps to those tiles is part of it, and no
+  twig. Two that are joined only by way of other tiles are a net.
 - A twig that crosses a ribbon running the same way as its own has that ribbon's color too. One that's
   two tiles long can do so. Each ribbon crosses all those of the other four directions, so telling
   these apart as well would take at least ten paints.

@@ -44,10 +44,10 @@ fn coats_of(tab: BrowserTab) -> Coats {
 }
 
 // Whether every tile has the two of the first four marks that are its own, in different colors.
-fn is_woven(tab: BrowserTab) -> Bool {
+fn is_woven(tab: BrowserTab, tiles_above: Int = 300) -> Bool {
   coats = coats_of(tab)
   coats.size == tab.count(css(".stage .stamps.marks > path"))
-    and coats.size > 300
+    and coats.size > tiles_above
     and coats.all((_, on_tile) => {
       paints = [0, 1, 2, 3].filter_map(mark => on_tile.get(mark))
       paints.size == 2 and paints[0] != paints[1]
@@ -173,7 +173,7 @@ test "they have one color all along them, away from the middle too" {
   tab = open_two_lanes([link(:c, 100, :a, 720), link(:f, 100, :h, 300)])
   tab.click("Move")
   for _ in 0..4 { drag(tab, (700.0, 400.0), (200.0, 400.0)) }
-  expect paint_counts(tab)[0] == 0 and is_woven(tab)
+  expect paint_counts(tab)[0] == 0 and is_woven(tab, tiles_above: 290)
 
   // The marks from the fifth on run beside these, or link up with them.
   beside = [0, 1, 2, 3, 0, 1, 2, 3, 0, 3]

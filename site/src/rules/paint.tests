@@ -212,6 +212,34 @@ test "nor are two that run side by side, with rungs between them" {
   expect found > 0 and others > found
 }
 
+// Each goes out of its row where B meets C, turns back, and comes in again to the other lane.
+const detour = [line(:a, 720, at(:b, 100)), line(:c, 100, at(:c, 900)), line(:a, 300, at(:b, 900))]
+
+test "two in one row that are joined only by way of other tiles are a net" {
+  (found, others) = compare_with_plain_floor(plain_ribbons + lane(300, 700) + detour, reach: 60_000)
+  expect others > found
+}
+
+test "that's a twig if they're also joined within the row, however seldom" {
+  set_time_limit(120s)
+  seldom = [line(:e, 720, at(:g, 500)), line(:h, 300, at(:f, 500))]
+  (lanes, area) = (plain_ribbons + lane(300, 700), Area.around(Point { x: 165_000 }, 12_000))
+  drawn = lanes + seldom + detour
+  (colors, joints) = (colors_in(drawn, area), Joints.of(lanes + seldom))
+  var checked = Set<Piece>(), atlas = Atlas(), joined = 0
+  for piece in pieces_on(plain_ribbons, floor.tiles_in(area)) {
+    if checked.has(piece) { continue }
+    shape = joints.trace(piece, area, edit atlas, most_outside: 2000).pieces
+    checked.add_all(shape)
+    if not shape.keys().any(one => 4 <= one.mark < 8) { continue }
+    expect shape.keys()
+      .all(one => not area.has(one.tile.anchor) or colors[one] == ribbon_paint(one, drawn))
+    joined += 1
+  }
+
+  expect joined >= 10
+}
+
 // Ribbons, and a few lines that stop on a mark, or at points of the edges where they may meet.
 fn ribbons_and_more(edit dice: random.Rng) -> List<Mark> {
   var drawn = if dice.chance(0.5) { copy plain_ribbons } else { woven(:changing_lanes) }
