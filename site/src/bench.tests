@@ -1,5 +1,6 @@
 import test_tabs { BrowserTab, css, open_tab, role }
-import ./helpers { line_ends, mark_counts, stroke_on, tap_floor }
+import ./helpers { line_ends, mark_counts, open_with, stroke_on, stroke_through, tap_floor }
+import ./rules/design { Design }
 
 with test_tabs
 
@@ -108,4 +109,30 @@ test "the picture of A and E has a thin tile on the far side of the thick one's 
   tab = open_tab("/")
   second_tile = css("[aria-label='Show where A meets E'] .outlined:nth-child(2)")
   expect tab.attribute(second_tile, "d") == "M1000 0L0 0L809 -588L1809 -588Z"
+}
+
+// What the page says of a touch on a lizard that has a line by it, and how many pieces it colors.
+fn touch_lizard(lizard: [(Int, Int)], line: [(Int, Int)]) -> (List<Text>, Int) {
+  tab = open_with(Design())
+  stroke_through(tab, lizard)
+  tab.click("Line")
+  stroke_through(tab, line)
+  expect mark_counts(tab) == (2, 0)
+  stroke_through(tab, [(880, 440)])
+  (tab.texts(css(".hint")), tab.count(css(".coats > path")))
+}
+
+test "a line that stops on a lizard's head, body or tail is colored with it" {
+  set_time_limit(120s)
+  line = each([(236, 195), (236, 223)], [(185, 180), (185, 231)], [(140, 200), (140, 234)])
+  expect touch_lizard([(115, 235), (255, 235)], line) == (["A lizard of 2 pieces."], 2)
+}
+
+test "a line that crosses its head, or stops clear of its tail, stays bare" {
+  set_time_limit(120s)
+  (lizard, line) = each(
+    ([(115, 235), (255, 235)], [(236, 195), (236, 275)]),
+    ([(135, 235), (275, 235)], [(85, 235), (124, 235)]),
+  )
+  expect touch_lizard(lizard, line) == (["A lizard of 1 piece."], 1)
 }

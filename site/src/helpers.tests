@@ -71,6 +71,16 @@ pub fn point_at_window(tab: BrowserTab, x: Int, y: Int) {
   tab.point_at(css(".app"), F64(x), F64(y))
 }
 
+// Presses at the first of these pixels, and lets go at the last.
+pub fn stroke_through(tab: BrowserTab, pixels: [(Int, Int)]) {
+  for i, (x, y) in pixels {
+    point_at_window(tab, x, y)
+    if i == 0 { tab.pointer_down() }
+  }
+
+  tab.pointer_up()
+}
+
 pub fn tap_floor(tab: BrowserTab, x: F64, y: F64) {
   point_at_floor(tab, x, y)
   tab.pointer_down()
