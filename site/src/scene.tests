@@ -252,6 +252,25 @@ pub fn Scene.figure_at(self, pixel: Vec) -> (Text, Vec, F64)? {
   none
 }
 
+// How far a spot of its tile is from a mark's body, which is all that's filled in of a lizard, or
+// all of a plain line. That leaves out rims and legs.
+pub fn Scene.gap_to_body(self, mark: Int, spot: Vec) -> F64 {
+  paths = @figures.first_where(it => it.number == "#mark-{mark}")?.paths else panic("there's none")
+  filled = paths.filter(path => path.fill != "none")
+  var gap = F64.infinity()
+  for path in if filled.is_empty() { paths[paths.size - 1..].list() } else { filled } {
+    if path.fill != "none" and path.surrounds(spot) { return 0.0 }
+    for dot in path.dots { gap = min(gap, (spot - dot.center).length() - dot.radius) }
+    for line in path.lines {
+      for i in 1..line.size {
+        gap = min(gap, plane.distance_to_segment(spot, line[i - 1], line[i]) - path.width / 2.0)
+      }
+    }
+  }
+
+  max(gap, 0.0)
+}
+
 // A browser blends the colors that are within a pixel, even a sliver that's a tenth of one wide.
 pub fn Scene.is_by_border(self, pixel: Vec) -> Bool {
   color = @color_at(pixel)

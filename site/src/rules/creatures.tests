@@ -123,6 +123,31 @@ test "a line is joined to a mark just when its round end touches that one's body
   }
 }
 
+test "a line is joined to a lizard just when its round end touches what's drawn of that" (
+  seed: u64,
+) {
+  var dice = random.new(seed)
+  lizard = doodles.any_mark(:lizard, edit dice)
+  (picture, curve) = (doodles.picture_of([lizard]), spine.of(lizard))
+  for _ in 0..40 {
+    stop =
+      plane.rounded(curve[dice.below(curve.size)] + plane.of(doodles.somewhere(120, edit dice)))
+    stem = Mark {
+      kind: lizard.kind,
+      brush: :line,
+      start: inside(-2000, -2000),
+      finish: :inside(stop),
+    }
+
+    gap = picture.gap_to_body(0, plane.of(stop))
+
+    // The picture's paths are rounded to whole numbers, so an end that only grazes isn't judged.
+    if (gap - 19.0).abs() < 1.5 { continue }
+    expect Joints.of([lizard, stem]).on_same_tile[0].has(1) == (gap < 19.0)
+    expect Joints.of([stem, lizard]).on_same_tile[0].has(1) == (gap < 19.0)
+  }
+}
+
 test "a line is joined to the mark that its pen stops on, anywhere on a tile" (
   kind: Kind,
   brush: Brush,

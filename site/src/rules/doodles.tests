@@ -1,17 +1,19 @@
 // Designs for the tests of random touches.
 import random { Rng }
 import ../helpers { net }
+import ../picture/snapshot { Snapshot }
+import ../scene { Scene }
 import ./creatures { Joints, Piece }
 import ./design { Design }
 import ./edges { Edge }
-import ./grid { Point }
-import ./marks { Along, End, Gate, Mark }
+import ./grid { Area, Point }
+import ./marks { Along, Brush, End, Gate, Mark }
 import ./paint { Paint, Touch }
 import ./patterns
 import ./plane
 import ./spine
 import ./stroke { Pen }
-import ./tile { Tile }
+import ./tile { Kind, Tile }
 
 pub type Doodle = one_net | ribbons | garlands | lace | freehand
 
@@ -81,4 +83,20 @@ pub fn lane(single: Along, double: Along) -> List<Mark> {
 pub fn on(mark: Mark, tenths: Int) -> End {
   curve = spine.of(mark)
   :inside(plane.rounded(curve[curve.size * tenths / 10]))
+}
+
+// The first mark of a stroke with a turn or two in it, of any length, on a large tile.
+pub fn any_mark(brush: Brush, edit dice: Rng) -> Mark {
+  loop {
+    kind = Kind.all[dice.below(2)]
+    (middle, size) = (plane.middle_of(Tile { kind }) + plane.of(somewhere(500, edit dice)), dice.between(50, 800))
+    path = List.filled_by(dice.between(2, 4), _ => middle + plane.of(somewhere(size, edit dice)))
+    if stroke.on_lone_tile(kind, path, Pen { brush }, []).first() is some(mark) { return mark }
+  }
+}
+
+// The marks as they're drawn in a saved picture.
+pub fn picture_of(drawn: [Mark]) -> Scene {
+  area = Area.around(Point {}, 1)
+  scene.in_svg(Snapshot { area, width: 1, height: 1, tiles: [], drawn, painted: [] }.svg())
 }

@@ -1,6 +1,7 @@
 // A slow and plain account of shapes and their colors, on a patch of the pentagrid's floor. It
 // knows nothing of neighbors, Joints or trails, and doesn't depend on a view.
 import ./creatures { Piece }
+import ./doodles
 import ./grid { Area, Point }
 import ./marks { Gate, Mark }
 import ./paint { Paint, Touch }
@@ -60,13 +61,18 @@ fn gates_passed(tiles: [Tile], drawn: [Mark]) -> Set<Gate> {
 // The pairs of marks in which the first is a plain line that stops on the second.
 fn pairs_resting(drawn: [Mark], passed: Set<Gate>) -> List<(Size, Size)> {
   var pairs = List<(Size, Size)>()
+  picture = doodles.picture_of(drawn)
   for i, line in drawn {
     if line.brush != :line { continue }
     for j, other in drawn {
       for end in [line.start, line.finish] {
         if other.kind != line.kind or (end is :at_gate(gate) and passed.has(gate)) { continue }
-        gap = spine.distance_to(spine.of(other), end.spot())
-        if gap <= 19.0 + (if other.brush == :line { 19.0 } else { 52.0 }) { pairs.push((i, j)) }
+        gap = match other.brush {
+          :line => spine.distance_to(spine.of(other), end.spot()) - 19.0
+          :lizard => picture.gap_to_body(j, end.spot())
+        }
+
+        if gap <= 19.0 { pairs.push((i, j)) }
       }
     }
   }
