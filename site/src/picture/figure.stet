@@ -1,10 +1,10 @@
 // The picture of a mark, in its tile's own coordinates.
 import ../rules/marks { Brush, Mark }
+import ../rules/silhouette { Limb, Silhouette }
 import ../rules/spine
 import ./layer { Layer, rim, skin }
 import ./lizard
 import ./paths
-import ./silhouette { Limb, Silhouette }
 
 const line_width = (2.0 * Brush.line.half_width).to_int_clamped()
 

@@ -1,6 +1,6 @@
 // What the picture of a mark covers, in its tile's own coordinates.
-import ../rules/plane { Vec }
-import ../rules/spine
+import ./plane { Vec }
+import ./spine
 
 // A line with round ends, such as a leg or a toe.
 pub data Limb { spots: List<Vec>, width: Int }
