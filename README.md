@@ -70,9 +70,10 @@ here is a thick one.
 of an edge, or if a plain line stops on another mark of its tile. Marks that only cross pass over and
 under. A touch takes the piece that shows under the pointer, legs and all, or else the nearest one.
 
-A line doesn't join a mark of the next tile, or a lizard's leg. One that stops on a mark at an edge
-only crosses it once something carries the line on, as *Join them up* does. This stays as it is, so
-that saved designs keep their shapes.
+A line that stops joins a lizard just when its round end touches the head, body or tail as they're
+drawn, eyes and all. That goes for saved designs too. It doesn't join a mark of the next tile, a
+lizard's leg, or the dark rim round a mark. One that stops on a mark at an edge only crosses it once
+something carries the line on, as *Join them up* does.
 
 - Proved: every piece of a creature that's found is joined to the touched one, by some way from
   piece to piece. If it's reported as whole, it has every piece that any of its own runs into. If
@@ -82,9 +83,10 @@ that saved designs keep their shapes.
   touched piece, and on all of the shape if that was found whole.
 - Proved: every saved color names a mark that exists on its tile. Erasing a mark drops just the
   touches on that mark, and each other one stays on its own tile and mark.
-- Tested: when a line counts as stopping on a mark, that a piece runs back into any that runs into
-  it, and that a small creature is reported as whole. So are how far an endless one is followed,
-  which piece is under the pointer, the colors of *Color all*, and laying the colors on the page.
+- Tested: when a line counts as stopping on a mark, which for a lizard is compared with its picture.
+  So are that a piece runs back into any that runs into it, that a small creature is reported as
+  whole, how far an endless one is followed, which piece is under the pointer, the colors of *Color
+  all*, and laying the colors on the page.
 
 **Under *Color all*, ribbons that cross have different colors.** A ribbon is any shape that goes on
 without end, and always leaves a tile by the edge opposite the one that it came in by. A twig that
@@ -222,7 +224,7 @@ refused if it breaks a limit or names a missing mark.
 ## Where the brief was silent
 
 - An end that stops right by an edge with nothing to meet is put on that edge, for a later mark to
-  join.
+  join. That can take a line's end just past the tip of a tail, and then the two aren't joined.
 - A stroke that only just overshoots an edge ends on it, as a loose end of the tile that it came
   from.
 - A twig may run over several tiles, or lead back to its own ribbon. Two ribbons that are joined within

@@ -1,12 +1,11 @@
 // The picture of a mark, in its tile's own coordinates.
-import ../rules/marks { Brush, Mark }
-import ../rules/silhouette { Limb, Silhouette }
+import ../rules/anatomy { line_width }
+import ../rules/marks { Mark }
+import ../rules/silhouette { Silhouette }
 import ../rules/spine
 import ./layer { Layer, rim, skin }
 import ./lizard
 import ./paths
-
-const line_width = (2.0 * Brush.line.half_width).to_int_clamped()
 
 // A line's rim stops this many points short of each end, or it would cut into whatever's joined
 // there.
@@ -20,10 +19,9 @@ pub fn layers(mark: Mark) -> List<Layer> {
 }
 
 pub fn silhouette_of(mark: Mark) -> Silhouette {
-  match mark.brush {
-    :lizard => lizard.silhouette_of(mark)
-    :line => Silhouette { limbs: [Limb { spots: spine.of(mark), width: line_width }] }
-  }
+  var whole = anatomy.body_of(mark)
+  if mark.brush == :lizard { whole.limbs += lizard.limbs_of(mark) }
+  whole
 }
 
 fn line_layers(mark: Mark) -> List<Layer> {

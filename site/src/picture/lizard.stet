@@ -3,7 +3,7 @@
 import ../rules/anatomy { Body }
 import ../rules/marks { Mark }
 import ../rules/plane { Vec }
-import ../rules/silhouette { Limb, Silhouette }
+import ../rules/silhouette { Limb }
 import ./layer { Layer, rim, skin }
 import ./paths
 
@@ -25,22 +25,17 @@ pub fn layers(mark: Mark) -> List<Layer> {
     },
     Layer { path: paths.polygon(body.outline(left, right)), fill: skin },
     Layer { path: spots(body), fill: rim, opacity: 0.45 },
-    Layer { path: eyes(body, anatomy.eye_radius), fill: "#fff6dc" },
+    Layer { path: eyes(body, F64(anatomy.eye_width) / 2.0), fill: "#fff6dc" },
     Layer { path: eyes(body, 14.0), fill: rim },
   ]
 
   all.filter(it => not it.path.is_empty())
 }
 
-pub fn silhouette_of(mark: Mark) -> Silhouette {
-  body = Body.of(mark)
-  legs = body.legs()
-  outline = body.outline(body.flank(-1.0), body.flank(1.0))
-  Silhouette {
-    outline: outline + [outline[0]],
-    limbs: legs.map(leg => Limb { spots: leg.list(), width: leg_width })
-      + legs.flat_map(leg => toes(leg)).map(toe => Limb { spots: toe.list(), width: toe_width }),
-  }
+pub fn limbs_of(mark: Mark) -> List<Limb> {
+  legs = Body.of(mark).legs()
+  legs.map(leg => Limb { spots: leg.list(), width: leg_width })
+    + legs.flat_map(leg => toes(leg)).map(toe => Limb { spots: toe.list(), width: toe_width })
 }
 
 fn toes(leg: [Vec]) -> List<[Vec; 2]> {

@@ -1,14 +1,17 @@
-// The shape of a lizard's head, body, tail and legs, in its tile's own coordinates.
+// The shape that a mark is drawn in, in its tile's own coordinates. The picture and the rules both
+// go by this, so what looks joined is joined.
 import math
 import ./marks { Brush, Mark }
 import ./plane { Vec }
+import ./silhouette { Limb, Silhouette }
 import ./spine
 
 const girth = Brush.lizard.half_width
 const longest_head = 270.0
 const longest_tail = 620.0
 const between_legs = 520.0
-pub const eye_radius = 26.0
+pub const eye_width = 52
+pub const line_width = (2.0 * Brush.line.half_width).to_int_clamped()
 
 // The head's half-width in girths, at even steps from the shoulders to the snout.
 const head_shape = [1.0, 0.88, 0.84, 0.96, 1.24, 1.42, 1.45, 1.37, 1.22, 1.04, 0.84, 0.6, 0.2]
@@ -18,6 +21,20 @@ pub data Body { curve: List<Vec>, length: F64, tail: F64, head: F64 }
 
 // A point of the spine, and the way that the lizard faces there.
 pub data Pose { spot: Vec, forward: Vec }
+
+// What's drawn of a mark, without its legs or its dark rim. A lizard's eyes bulge out of its head.
+pub fn body_of(mark: Mark) -> Silhouette {
+  if mark.brush == :line {
+    return Silhouette { limbs: [Limb { spots: spine.of(mark), width: line_width }] }
+  }
+
+  body = Body.of(mark)
+  outline = body.outline(body.flank(-1.0), body.flank(1.0))
+  Silhouette {
+    outline: outline + [outline[0]],
+    limbs: body.eyes().map(eye => Limb { spots: [eye, eye], width: eye_width }),
+  }
+}
 
 pub fn Body.of(mark: Mark) -> Body {
   curve = spine.of(mark)

@@ -4,6 +4,7 @@ import ./floor
 import ./grid { Point }
 import ./plane
 import ./runs
+import ./spine
 import ./stroke { Pen }
 import ./tile { Kind }
 
@@ -157,6 +158,7 @@ test "a line is joined to the mark that its pen stops on, anywhere on a tile" (
   center = plane.middle_of(Tile { kind })
   path = List.filled_by(2, _ => center + plane.of(doodles.somewhere(900, edit dice)))
   bar = stroke.on_lone_tile(kind, path, Pen { brush }, []).first() else return
+  picture = doodles.picture_of([bar])
 
   // A tail that's stretched by a sharp corner may hang over the edge, where a pen is off the tile.
   for stop in spine.of(bar).filter(spot => runs.nearest_border(kind, spot).1 >= 0.0) {
@@ -167,10 +169,19 @@ test "a line is joined to the mark that its pen stops on, anywhere on a tile" (
     if stem.finish is :at_gate(end) {
       is_pulled = bar.gates().any(other => other.along == end.along and other.edge != end.edge)
       if is_pulled or not 30 < end.along < 970 { continue }
+
+      // Putting it on the edge can take it clear of a thin tail too. The test above judges those.
+      if brush == :lizard and picture.gap_to_body(0, end.spot()) > 17.5 { continue }
     }
 
     expect Joints.of([bar, stem]).on_same_tile == [[1], [0]]
   }
+}
+
+test "a line that's put on an edge is joined to a tail only if it still touches that" {
+  (depth, size) = each((15, 2), (29, 1))
+  lizard = thick(inside(500, depth), inside(800, 600), brush: :lizard)
+  expect size_from_first([lizard, thick(inside(300, 300), gate(:a))]) == size
 }
 
 test "a line that goes on over an edge only crosses the mark that's there" {
