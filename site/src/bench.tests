@@ -1,6 +1,10 @@
 import test_tabs { BrowserTab, css, open_tab, role }
-import ./helpers { line_ends, mark_counts, open_with, stroke_on, stroke_through, tap_floor }
+import ./helpers {
+  line_ends, mark_counts, open_with, saved_design, stroke_on, stroke_through, tap_floor,
+}
 import ./rules/design { Design }
+import ./rules/runs
+import ./rules/spine
 
 with test_tabs
 
@@ -135,4 +139,33 @@ test "a line that crosses its head, or stops clear of its tail, stays bare" {
     ([(135, 235), (275, 235)], [(85, 235), (124, 235)]),
   )
   expect touch_lizard(lizard, line) == (["A lizard of 1 piece."], 1)
+}
+
+test "Join them up keeps its lines within their tiles, where a rub erases them" {
+  tab = open_with(Design())
+  tab.click("Line")
+  stroke_through(tab, [(186, 407), (321, 402)])
+  tab.click("Join them up")
+  drawn = saved_design(tab).marks
+  expect tab.is_visible("There are no loose ends.") and drawn[2].gates()[0].edge == :h
+  for mark in drawn {
+    expect spine.of(mark).all(spot => runs.nearest_border(mark.kind, spot).1 > -2.0)
+  }
+
+  tab.click("Erase")
+  stroke_through(tab, [(95, 380), (85, 450)])
+  expect saved_design(tab).marks == drawn[..2]
+}
+
+test "a line that sticks out in an old link looks as it did, and a rub out there erases it" {
+  set_time_limit(120s)
+  tab = open_tab(
+    "/#floor=eyJkZXNpZ24iOnsibWFya3MiOlt7ImtpbmQiOiJ0aGluIiwiYnJ1c2giOiJsaW5lIiwiaW5rIjoiYm9uZSIsInN0YXJ0Ijp7Imluc2lkZSI6eyJ4Ijo5OSwieSI6Mjk0fX0sImJlbmRzIjpbeyJ4Ijo1MDEsInkiOjE0N31dLCJmaW5pc2giOnsiYXRfZ2F0ZSI6eyJlZGdlIjoiZSIsImFsb25nIjo5Nn19fSx7ImtpbmQiOiJ0aGljayIsImJydXNoIjoibGluZSIsImluayI6ImJvbmUiLCJzdGFydCI6eyJhdF9nYXRlIjp7ImVkZ2UiOiJhIiwiYWxvbmciOjk2fX0sImJlbmRzIjpbXSwiZmluaXNoIjp7ImF0X2dhdGUiOnsiZWRnZSI6ImQiLCJhbG9uZyI6OTZ9fX0seyJraW5kIjoidGhpbiIsImJydXNoIjoibGluZSIsImluayI6ImJvbmUiLCJzdGFydCI6eyJhdF9nYXRlIjp7ImVkZ2UiOiJoIiwiYWxvbmciOjk2fX0sImJlbmRzIjpbXSwiZmluaXNoIjp7Imluc2lkZSI6eyJ4IjotMzUzLCJ5Ijo2NjJ9fX1dLCJ0b3VjaGVzIjpbXX0sImNhbWVyYSI6eyJjZW50ZXIiOnsieCI6MCwieSI6MH0sInpvb20iOjg0fSwiY29sb3JzX2FsbCI6ZmFsc2V9"
+  )
+  expect line_ends(tab, 2) == ("-731 532", "-353 662")
+  tab.click("Erase")
+
+  // One rub is beside the large tile, and the other is on the floor.
+  stroke_through(tab, each([(95, 420), (85, 450)], [(795, 262), (822, 256)]))
+  expect saved_design(tab).marks.map(mark => mark.gates()[0].edge.letter) == ["E", "A"]
 }
