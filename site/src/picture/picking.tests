@@ -4,10 +4,11 @@ import ../rules/doodles { somewhere }
 import ../rules/grid { Point }
 import ../rules/marks { Brush }
 import ../rules/patterns
+import ../rules/pentagrid
 import ../rules/plane { vec }
 import ../rules/stroke { Pen }
 import ../rules/tile { Kind }
-import ../scene
+import ../scene { Scene }
 import ./snapshot { Snapshot }
 
 fn across(kind: Kind, y: Int) -> Mark {
@@ -75,4 +76,70 @@ test "wherever a piece shows in the picture, that's the one that's picked" (seed
   }
 
   expect checked > 20
+}
+
+// A mark of either brush, which is as likely as not to have an end off its tile.
+fn stray_mark(edit dice: Rng) -> Mark {
+  mark = doodles.any_mark(Brush.all[dice.below(2)], edit dice)
+  if dice.chance(0.5) { return mark }
+  tip = plane.rounded(
+    plane.middle_of(Tile { kind: mark.kind }) + plane.of(somewhere(600, edit dice))
+  )
+  Mark { ..mark, finish: :inside(tip) }
+}
+
+// Whether these spots pass over a mark's body in the picture. It's none if they only graze it.
+fn passes_over(picture: Scene, mark: Int, spots: [Vec]) -> Bool? {
+  near = spots.filter(spot => spot.length() < 2200.0 and picture.gap_to_body(mark, spot) < 3.0)
+  if near.is_empty() { return false }
+  nudges = [vec(-1.5, -1.5), vec(-1.5, 1.5), vec(1.5, -1.5), vec(1.5, 1.5)]
+  is_well_over =
+    near.any(spot => nudges.all(nudge => picture.gap_to_body(mark, spot + nudge) == 0.0))
+  if is_well_over { true } else { none }
+}
+
+test "a rub takes just the marks whose bodies it passes over, on their own tiles or off them" (
+  seed: Seed,
+) {
+  set_time_limit(120s)
+  var dice = random.new(seed), hits = 0
+  strays = List.filled_by(4, _ => stray_mark(edit dice))
+  picture = doodles.picture_of(strays)
+  for _ in 0..40 {
+    aimed = strays[dice.below(strays.size)]
+    is_on_floor = dice.chance(0.5)
+    middle = if is_on_floor { somewhere(400_000_000, edit dice) } else { Point {} }
+    tiles = if is_on_floor {
+      pentagrid.tiles_in(Area.around(middle, 6000))
+    } else {
+      [Tile { kind: aimed.kind }]
+    }
+
+    // The rub begins by some point of a mark, on a tile that has others all round it.
+    home = tiles.first_where(
+      tile => tile.kind == aimed.kind and Area.around(middle, 2000).has(tile.anchor)
+    ) else panic("there's none")
+    curve = spine.of(aimed)
+    from = plane.to_floor(home, curve[dice.below(curve.size)] + plane.of(somewhere(100, edit dice)))
+    to = from + plane.of(somewhere(100, edit dice))
+    found = marks_under(
+      strays,
+      if is_on_floor {
+        runs.over_floor([from, to])
+      } else {
+        runs.over_lone_tile(aimed.kind, [from, to])
+      },
+    )
+    for i, mark in strays {
+      spots = tiles
+        .filter(tile => tile.kind == mark.kind)
+        .flat_map(
+          tile => List.filled_by(51, step => plane.to_tile(tile, from.mix(to, F64(step) / 50.0)))
+        )
+      expect found.has(i) == (passes_over(picture, i, spots) else continue)
+      if found.has(i) { hits += 1 }
+    }
+  }
+
+  expect hits > 5
 }
