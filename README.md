@@ -13,7 +13,7 @@ this one has been tried only in Chromium.
   is pulled to an edge.
 - **Join.** Each edge says which edges it meets, and pressing a pair lights it up on the floor. A
   white ring shows where a neighbor's line ends, and a stroke that comes near is pulled to it.
-  *Join them up* adds whatever marks are missing.
+  *Join them up* adds whatever marks are missing, each within its tile.
 - **Touch** a line to color its whole shape, and touch it again to wash it. *Color all* colors the
   rest: ribbons by the way that they run, and other shapes by their length.
 - **Reshape** (R) changes a mark that's already drawn, on the floor or on a large tile. Touch a mark

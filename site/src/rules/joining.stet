@@ -2,6 +2,7 @@
 import ./edges { Edge }
 import ./marks { Brush, End, Gate, Ink, Mark }
 import ./plane
+import ./shaping
 import ./tile { Tile }
 
 // Two ends make the most graceful curve when they're about this far apart.
@@ -20,11 +21,16 @@ pub fn missing_marks(drawn: [Mark]) -> List<Mark> {
       .filter(other => can_link(entry, other))
       .min_by(other => awkwardness(entry, other).ordered_bits())
     exits.retain(other => other != exit)
-    finish = if exit is some(other) { End.at_gate(other.gate) } else { stub_from(entry.gate) }
+    finish = if exit is some(other) {
+      End.at_gate(other.gate)
+    } else {
+      stub_from(entry.gate, brush: entry.brush)
+    }
+
     made.push(entry.mark(:at_gate(entry.gate), finish))
   }
 
-  made + exits.map(exit => exit.mark(stub_from(exit.gate), :at_gate(exit.gate)))
+  made + exits.map(exit => exit.mark(stub_from(exit.gate, brush: exit.brush), :at_gate(exit.gate)))
 }
 
 // A new end opens gates of its own, until all four edges with its arrow have an end at that point.
@@ -60,13 +66,10 @@ fn awkwardness(entry: Need, exit: Need) -> F64 {
 }
 
 // Where a head or a tail ends up if it sets off from a gate toward the middle of the tile.
-pub fn stub_from(gate: Gate) -> End {
+pub fn stub_from(gate: Gate, brush: Brush = :lizard) -> End {
   to_middle = (plane.middle_of(Tile { kind: gate.edge.kind }) - gate.spot()).normalize_or_zero()
-  :inside(
-    plane.rounded(
-      gate.spot() + (to_middle + marks.inward(gate.edge)).normalize_or_zero() * stub_length
-    )
-  )
+  way = to_middle + marks.inward(gate.edge)
+  shaping.tip_within(gate.edge.kind, gate.spot(), way, stub_length, brush.half_width)
 }
 
 fn Need.mark(self, start: End, finish: End) -> Mark {

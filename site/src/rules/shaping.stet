@@ -3,6 +3,7 @@ import ./marks { Brush, End, Gate, Ink, Mark }
 import ./plane { Vec }
 import ./runs { Run }
 import ./spine
+import ./tile { Kind, Tile }
 
 // When an end is pulled aside, this much of the line behind it follows.
 const give = 450.0
@@ -69,6 +70,14 @@ fn with_room_for_head(path: [Vec], entry: Gate?, exit: Gate?) -> List<Vec> {
 fn stretched(gate: Gate, tip: Vec) -> Vec {
   way = (tip - gate.spot()).normalize_or_zero() + marks.inward(gate.edge)
   gate.spot() + way.normalize_or_zero() * shortest_head
+}
+
+// An end that's `length` from a spot, in the direction `way` if that leaves it `margin` inside the
+// tile, and otherwise toward the tile's middle.
+pub fn tip_within(kind: Kind, from: Vec, way: Vec, length: F64, margin: F64) -> End {
+  aimed = from + way.normalize_or_zero() * length
+  if runs.nearest_border(kind, aimed).1 >= margin { return :inside(plane.rounded(aimed)) }
+  :inside(plane.rounded(from + (plane.middle_of(Tile { kind }) - from).normalize_or_zero() * length))
 }
 
 fn lizard_bends(path: [Vec]) -> List<Vec> {
