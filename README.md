@@ -181,6 +181,10 @@ count, and a link that holds the present design doesn't ask.
 - Tested: that the page judges the present design, replaces it only if that check passes, and changes
   nothing if you decline. So is the rest of what counts as your own.
 
+**Rubbing erases any line or lizard that it passes over,** even where that sticks out of its tile. A
+saved mark that sticks out keeps its form, but *Join them up* adds none. This is only tested: random
+rubs against the picture, and the marks that are added for an end at every point of every edge.
+
 **A jump of the view never freezes the page or changes your design.** *Jump far away*, *Back to the
 middle* and a link's view drop any stroke, rub, drag or touch that's under way on the floor. This is
 only tested, with every tool and each of those jumps.
@@ -237,7 +241,7 @@ refused if it breaks a limit or names a missing mark.
 - Zooming, an arrow key and resizing the window aren't jumps, so a stroke goes on through them. One on
   a large tile goes on through a jump too.
 - Pressing on a large tile with Color or Move picks up Lizard.
-- Rubbing erases a lizard only where the eraser passes over its body.
+- Rubbing erases a lizard only where the eraser passes over its head, body or tail, and not a leg.
 - If creatures of two colors become joined, the later color covers both.
 - A saved picture leaves out the guides: the white rings, the lit edges, the larger diamonds, and a
   chosen mark's highlight and handles.

@@ -166,6 +166,6 @@ test "a line that sticks out in an old link looks as it did, and a rub out there
   tab.click("Erase")
 
   // One rub is beside the large tile, and the other is on the floor.
-  stroke_through(tab, each([(95, 420), (85, 450)], [(795, 262), (822, 256)]))
+  stroke_through(tab, each([(95, 420), (85, 450)], [(886, 312), (883, 334)]))
   expect saved_design(tab).marks.map(mark => mark.gates()[0].edge.letter) == ["E", "A"]
 }

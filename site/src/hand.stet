@@ -4,13 +4,13 @@ import ./coats
 import ./drawing
 import ./picture/picking
 import ./remarks
+import ./rules/anatomy
 import ./rules/creatures { Piece }
 import ./rules/design
 import ./rules/marks { Brush, Ink, Mark }
 import ./rules/paint { Colors, Paint }
 import ./rules/plane { Vec }
 import ./rules/reshaping { Drag, Grip }
-import ./rules/runs { Run }
 import ./rules/stroke { Pen }
 import ./rules/tile { Kind, Tile }
 
@@ -129,14 +129,11 @@ fn hold_at(surface: Surface, spot: Vec, scale: F64) -> Hold? {
 pub fn is_sketching_on(surface: Surface) -> Bool { @sketch?.surface == surface }
 
 pub fn extend(spot: Vec) {
-  drawn = drawing.drawn
+  passed = rubbed_on_way_to(spot)
   if edit @sketch is some(sketch) {
-    step = [sketch.path[sketch.path.size - 1], spot]
     sketch.path.push(spot)
     if edit sketch.stroke is :rubbing(found) {
-      for i in picking.marks_under(drawn, runs_over(sketch.surface, step)) {
-        found.push_unique(drawn[i])
-      }
+      for mark in passed { found.push_unique(mark) }
     }
   }
 
@@ -145,11 +142,19 @@ pub fn extend(spot: Vec) {
   }
 }
 
-fn runs_over(surface: Surface, path: [Vec]) -> List<Run> {
-  match surface {
-    :floor => runs.over_floor(path)
-    :lone_tile(kind) => runs.over_lone_tile(kind, path)
+// These are kept from one move of a rub to the next.
+live bodies = drawing.drawn.map(anatomy.body_of)
+
+fn rubbed_on_way_to(spot: Vec) -> List<Mark> {
+  rub = @sketch else return []
+  if rub.stroke is not :rubbing(_) { return [] }
+  (drawn, last) = (drawing.drawn, rub.path[rub.path.size - 1])
+  found = match rub.surface {
+    :floor => picking.marks_on_floor(drawn, @bodies, last, spot)
+    :lone_tile(kind) => picking.marks_under(drawn, @bodies, [Tile { kind }], last, spot)
   }
+
+  found.map(i => drawn[i])
 }
 
 pub fn finish() {

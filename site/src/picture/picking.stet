@@ -5,8 +5,7 @@ import ../rules/grid { Area }
 import ../rules/marks { Mark }
 import ../rules/paint { Colors }
 import ../rules/plane { Vec }
-import ../rules/runs { Run }
-import ../rules/spine
+import ../rules/silhouette { Silhouette }
 import ../rules/tile { Tile }
 import ./figure
 
@@ -28,17 +27,36 @@ pub fn piece_on_floor(drawn: [Mark], colors: Colors, spot: Vec, reach: F64) -> P
   piece_near(drawn, floor.tiles_over(Area.around(plane.rounded(spot), 0)), colors, spot, reach)
 }
 
-// The positions of all the marks that a stroke passes over.
-pub fn marks_under(drawn: [Mark], stroke: [Run]) -> List<Int> {
+// The positions of the marks that a straight step passes over on these tiles, even where they stick
+// out. `bodies` has one for each mark.
+pub fn marks_under(
+  drawn: [Mark],
+  bodies: [Silhouette],
+  tiles: [Tile],
+  from: Vec,
+  to: Vec,
+) -> List<Int> {
   var found = List<Int>()
-  for i, mark in drawn {
-    curve = spine.of(mark)
-    is_hit = stroke.any(
-      run => run.kind == mark.kind
-        and run.spots.any(spot => spine.distance_to(curve, spot) <= mark.brush.half_width)
-    )
-    if is_hit { found.push(i) }
+  for tile in tiles {
+    (start, finish) = (plane.to_tile(tile, from), plane.to_tile(tile, to))
+    for i, mark in drawn {
+      if mark.kind == tile.kind and not found.has(i) and bodies[i].is_passed(start, finish) {
+        found.push(i)
+      }
+    }
   }
 
   found
+}
+
+pub fn marks_on_floor(drawn: [Mark], bodies: [Silhouette], from: Vec, to: Vec) -> List<Int> {
+  // A long step is looked along a side at a time, so that only the tiles by it are tried.
+  count = ((to - from).length() / F64(grid.side)).ceil().to_int_clamped(low: 1)
+  var tiles = Set<Tile>()
+  for part in 0..count {
+    middle = plane.rounded(from.mix(to, (F64(part) + 0.5) / F64(count)))
+    for tile in floor.tiles_over(Area.around(middle, grid.side / 2)) { tiles.add(tile) }
+  }
+
+  marks_under(drawn, bodies, tiles.keys(), from, to)
 }

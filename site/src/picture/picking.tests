@@ -1,4 +1,5 @@
 import random { Rng }
+import ../rules/anatomy
 import ../rules/design { Design }
 import ../rules/doodles { somewhere }
 import ../rules/grid { Point }
@@ -6,6 +7,7 @@ import ../rules/marks { Brush }
 import ../rules/patterns
 import ../rules/pentagrid
 import ../rules/plane { vec }
+import ../rules/spine
 import ../rules/stroke { Pen }
 import ../rules/tile { Kind }
 import ../scene { Scene }
@@ -29,8 +31,33 @@ test "the nearest mark of the tile's own kind is picked, or the top one of two" 
 }
 
 test "a stroke passes over the marks that it crosses" {
-  expect marks_under(drawn, runs.over_lone_tile(:thick, [vec(600.0, 250.0), vec(600.0, 800.0)]))
-    == [1, 3]
+  expect marks_under(
+    drawn,
+    drawn.map(anatomy.body_of),
+    [Tile { kind: :thick }],
+    vec(600.0, 250.0),
+    vec(600.0, 800.0),
+  ) == [1, 3]
+}
+
+test "one long step passes over even the thinnest tip of a tail" {
+  lizard = [Mark { ..across(:thick, 400), brush: :lizard }]
+  bodies = lizard.map(anatomy.body_of)
+  expect marks_under(
+    lizard,
+    bodies,
+    [Tile { kind: :thick }],
+    vec(303.0, -9000.0),
+    vec(303.0, 9000.0),
+  ) == [0]
+  expect marks_under(
+    lizard,
+    bodies,
+    [Tile { kind: :thick }],
+    vec(297.0, -9000.0),
+    vec(297.0, 9000.0),
+  ) == []
+  expect marks_on_floor(lizard, bodies, vec(-9000.0, 4.0), vec(9000.0, 4.0)) == [0]
 }
 
 // Lizards that join up, with a few strokes of either brush over them.
@@ -104,7 +131,7 @@ test "a rub takes just the marks whose bodies it passes over, on their own tiles
   set_time_limit(120s)
   var dice = random.new(seed), hits = 0
   strays = List.filled_by(4, _ => stray_mark(edit dice))
-  picture = doodles.picture_of(strays)
+  (picture, bodies) = (doodles.picture_of(strays), strays.map(anatomy.body_of))
   for _ in 0..40 {
     aimed = strays[dice.below(strays.size)]
     is_on_floor = dice.chance(0.5)
@@ -122,14 +149,12 @@ test "a rub takes just the marks whose bodies it passes over, on their own tiles
     curve = spine.of(aimed)
     from = plane.to_floor(home, curve[dice.below(curve.size)] + plane.of(somewhere(100, edit dice)))
     to = from + plane.of(somewhere(100, edit dice))
-    found = marks_under(
-      strays,
-      if is_on_floor {
-        runs.over_floor([from, to])
-      } else {
-        runs.over_lone_tile(aimed.kind, [from, to])
-      },
-    )
+    found = if is_on_floor {
+      marks_on_floor(strays, bodies, from, to)
+    } else {
+      marks_under(strays, bodies, tiles, from, to)
+    }
+
     for i, mark in strays {
       spots = tiles
         .filter(tile => tile.kind == mark.kind)

@@ -37,4 +37,18 @@ pub fn distance_to_segment(spot: Vec, from: Vec, to: Vec) -> F64 {
   (spot - from.mix(to, share.clamp(0.0, 1.0))).length()
 }
 
+// How near one segment comes to another. It's 0 if they cross.
+pub fn distance_between(from: Vec, to: Vec, start: Vec, finish: Vec) -> F64 {
+  if parts(from, to, start, finish) and parts(start, finish, from, to) { return 0.0 }
+  min(
+    min(distance_to_segment(from, start, finish), distance_to_segment(to, start, finish)),
+    min(distance_to_segment(start, from, to), distance_to_segment(finish, from, to)),
+  )
+}
+
+// Whether two spots are on different sides of the line through a segment.
+fn parts(from: Vec, to: Vec, one: Vec, other: Vec) -> Bool {
+  (to - from).cross(one - from) * (to - from).cross(other - from) < 0.0
+}
+
 pub fn middle_of(tile: Tile) -> Vec { of(tile.anchor).mix(of(tile.corners()[2]), 0.5) }

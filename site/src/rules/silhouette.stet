@@ -19,6 +19,21 @@ pub fn Silhouette.distance_to(self, spot: Vec) -> F64 {
   max(nearest, 0.0)
 }
 
+// Whether any point of a straight step is covered.
+pub fn Silhouette.is_passed(self, from: Vec, to: Vec) -> Bool {
+  @surrounds(from)
+    or comes_within(@outline, 0.0, from, to)
+    or @limbs.any(limb => comes_within(limb.spots, F64(limb.width) / 2.0, from, to))
+}
+
+fn comes_within(spots: [Vec], reach: F64, from: Vec, to: Vec) -> Bool {
+  for i in 1..spots.size {
+    if plane.distance_between(spots[i - 1], spots[i], from, to) <= reach { return true }
+  }
+
+  false
+}
+
 // The turns that the outline makes round the spot are counted, since a lizard may cross itself.
 fn Silhouette.surrounds(self, spot: Vec) -> Bool {
   var turns = 0
