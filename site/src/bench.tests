@@ -169,3 +169,15 @@ test "a line that sticks out in an old link looks as it did, and a rub out there
   stroke_through(tab, each([(95, 420), (85, 450)], [(886, 312), (883, 334)]))
   expect saved_design(tab).marks.map(mark => mark.gates()[0].edge.letter) == ["E", "A"]
 }
+
+test "a small curl makes a whole lizard, whether or not it's closed" {
+  curl = [
+    (199, 235), (195, 245), (185, 249), (175, 245), (171, 235), (175, 225), (185, 221), (195, 225),
+    (198, 231), (199, 235),
+  ]
+  tab = open_with(Design())
+  stroke_through(tab, curl[..each(9, 10)])
+  [lizard] = saved_design(tab).marks else panic("it should make one mark")
+  expect lizard.kind == :thick and lizard.gates().is_empty()
+  expect spine.length(spine.of(lizard)) > 288.0
+}
