@@ -10,7 +10,8 @@ this one has been tried only in Chromium.
 
 - **Draw** with Lizard or Line, on the floor or on the two large tiles. A stroke is cut at each edge
   that it crosses. A lizard gets a tail where you begin and a head where you stop, unless that end
-  is pulled to an edge.
+  is pulled to an edge. With either, it's made at least 0.29 of a tile's side long, so a small curl
+  comes out straight.
 - **Join.** Each edge says which edges it meets, and pressing a pair lights it up on the floor. A
   white ring shows where a neighbor's line ends, and a stroke that comes near is pulled to it.
   *Join them up* adds whatever marks are missing, each within its tile.

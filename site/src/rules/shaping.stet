@@ -15,6 +15,9 @@ const lizard_clearance = 190.0
 // A head or a tail is stretched to this length, so that there's room to draw it.
 const shortest_head = 290.0
 
+// Rounding its ends to whole numbers can take up to this much off a mark.
+const rounding = 1.5
+
 // The mark for a run whose ends have been moved to these gates. An end with none stays inside. A
 // line keeps to within `tolerance` of the pen.
 pub fn mark(run: Run, entry: Gate?, exit: Gate?, brush: Brush, ink: Ink, tolerance: F64) -> Mark {
@@ -29,7 +32,7 @@ pub fn mark(run: Run, entry: Gate?, exit: Gate?, brush: Brush, ink: Ink, toleran
   if brush == :lizard { path = with_room_for_head(path, entry, exit) }
 
   bends = if brush == :lizard { lizard_bends(path) } else { line_bends(path, tolerance) }
-  Mark {
+  made = Mark {
     kind: run.kind,
     brush,
     ink,
@@ -37,6 +40,20 @@ pub fn mark(run: Run, entry: Gate?, exit: Gate?, brush: Brush, ink: Ink, toleran
     bends: bends.map(plane.rounded),
     finish: end_at(exit, path[path.size - 1]),
   }
+
+  has_tip = brush == :lizard and (entry is none or exit is none)
+  is_short = has_tip and spine.length(spine.of(made)) < shortest_head - rounding
+  if is_short { uncurled(made, run.spots) } else { made }
+}
+
+// A curl that's too tight to keep its bends leaves its ends close together, however far the pen
+// went. So the lizard is laid straight across it, from its end on an edge or else from its tail.
+fn uncurled(lizard: Mark, curl: [Vec]) -> Mark {
+  moves_tail = lizard.finish is :at_gate(_)
+  root = if moves_tail { lizard.finish.spot() } else { lizard.start.spot() }
+  farthest = curl.max_by(spot => (spot - root).length().ordered_bits()) else return lizard
+  tip = tip_within(lizard.kind, root, farthest - root, shortest_head, 0.0)
+  if moves_tail { Mark { ..lizard, start: tip } } else { Mark { ..lizard, finish: tip } }
 }
 
 fn end_at(gate: Gate?, spot: Vec) -> End {

@@ -59,6 +59,13 @@ test "a short head is stretched until it can be drawn" {
   expect made[1].finish == inside(600, 290)
 }
 
+test "a curl is laid straight across itself, or toward the middle if that would leave its tile" {
+  curl = [vec(0.0, 0.0), vec(-60.0, -60.0), vec(0.0, -120.0), vec(60.0, -60.0), vec(0.0, 0.0)]
+  (y, snout) = each((700, inside(600, 410)), (200, inside(656, 484)))
+  made = on_floor(curl.map(spot => spot + vec(600.0, F64(y))), Pen {}, [])
+  expect ends(made) == [(inside(600, y), snout)]
+}
+
 // A stroke of a few turns that keeps near one spot, which may be by an edge or a corner.
 fn small_stroke(edit dice: random.Rng) -> List<Vec> {
   (middle, size) = (plane.of(somewhere(1200, edit dice)), dice.between(5, 250))
