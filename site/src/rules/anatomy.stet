@@ -16,8 +16,9 @@ pub const line_width = (2.0 * Brush.line.half_width).to_int_clamped()
 // The head's half-width in girths, at even steps from the shoulders to the snout.
 const head_shape = [1.0, 0.88, 0.84, 0.96, 1.24, 1.42, 1.45, 1.37, 1.22, 1.04, 0.84, 0.6, 0.2]
 
-// A piece that has no head or no tail has 0 for that length.
-pub data Body { curve: List<Vec>, length: F64, tail: F64, head: F64 }
+// `distances` says how far along the curve each of its points is. A piece that has no head or no
+// tail has 0 for that length.
+pub data Body { curve: List<Vec>, distances: List<F64>, length: F64, tail: F64, head: F64 }
 
 // A point of the spine, and the way that the lizard faces there.
 pub data Pose { spot: Vec, forward: Vec }
@@ -38,7 +39,10 @@ pub fn body_of(mark: Mark) -> Silhouette {
 
 pub fn Body.of(mark: Mark) -> Body {
   curve = spine.of(mark)
-  length = max(spine.length(curve), 1.0)
+  var distances: List<F64> = [0.0]
+  for i in 1..curve.size { distances.push(distances[i - 1] + (curve[i] - curve[i - 1]).length()) }
+
+  length = max(distances[curve.size - 1], 1.0)
   (has_tail, has_head) = (mark.start is :inside(_), mark.finish is :inside(_))
   head = if has_head {
     min(longest_head, length * (if has_tail { 0.3 } else { 0.9 }))
@@ -52,13 +56,18 @@ pub fn Body.of(mark: Mark) -> Body {
     0.0
   }
 
-  Body { curve, length, tail, head }
+  Body { curve, distances, length, tail, head }
+}
+
+// A scribble has thousands of points and as many poses, so this doesn't walk them from the start.
+fn Body.spot_at(self, distance: F64) -> Vec {
+  last = max(@distances.partition_point(gone => gone <= distance) - 1, 0)
+  spine.spot_along(@curve[last..], distance - @distances[last])
 }
 
 pub fn Body.pose(self, distance: F64) -> Pose {
-  (behind, ahead) =
-    (spine.spot_along(@curve, distance - 8.0), spine.spot_along(@curve, distance + 8.0))
-  Pose { spot: spine.spot_along(@curve, distance), forward: (ahead - behind).normalize_or_zero() }
+  (behind, ahead) = (@spot_at(distance - 8.0), @spot_at(distance + 8.0))
+  Pose { spot: @spot_at(distance), forward: (ahead - behind).normalize_or_zero() }
 }
 
 pub fn Pose.offset(self, ahead: F64, aside: F64) -> Vec {
