@@ -51,7 +51,7 @@ pub fn mark(run: Run, entry: Gate?, exit: Gate?, brush: Brush, ink: Ink, toleran
 fn uncurled(lizard: Mark, curl: [Vec]) -> Mark {
   moves_tail = lizard.finish is :at_gate(_)
   root = if moves_tail { lizard.finish.spot() } else { lizard.start.spot() }
-  farthest = curl.max_by(spot => (spot - root).length().ordered_bits()) else return lizard
+  farthest = curl.max_by(spot => (spot - root).length().ordered_bits()) else panic("a run with no spots has been stretched already")
   tip = tip_within(lizard.kind, root, farthest - root, shortest_head, 0.0)
   if moves_tail { Mark { ..lizard, start: tip } } else { Mark { ..lizard, finish: tip } }
 }
