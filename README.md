@@ -58,7 +58,7 @@ here is a thick one.
   nothing carries it on.
 - Tested: no other pair occurs elsewhere on the floor. The proofs start from where a stroke was
   found to cross each edge. Finding that, measuring from the pen to an edge, the reach, the room
-  left at a corner, and the curve between a mark's ends are only tested.
+  left at a corner, a lizard's least length and the curve between a mark's ends are only tested.
 
 **Panning away and back shows the same floor.** Positions are whole numbers, so nothing drifts.
 
@@ -93,8 +93,8 @@ something carries the line on, as *Join them up* does.
 without end, and always leaves a tile by the edge opposite the one that it came in by. A twig that
 stops on a ribbon and leads nowhere else is part of it. Ribbons run in five directions, and each
 direction has one of the five paints other than gold. Those that run through the very same tiles
-share a color, and so may a twig and a ribbon that it crosses (see *Where the brief was silent*).
-Within the *Limits* below, an untouched ribbon has its direction's paint all along it.
+share a color, and so may a twig and a ribbon that it crosses. That's under *Limits*, with how far a
+shape is followed. Within those, an untouched ribbon has its direction's paint all along it.
 Any other shape is colored by its length, and is gold if it has over 200 pieces. *Color all* never
 changes a color that comes from a touch, and a touch on one ribbon changes no other.
 
@@ -182,9 +182,10 @@ count, and a link that holds the present design doesn't ask.
 - Tested: that the page judges the present design, replaces it only if that check passes, and changes
   nothing if you decline. So is the rest of what counts as your own.
 
-**Rubbing erases any line or lizard that it passes over,** even where that sticks out of its tile. A
-saved mark that sticks out keeps its form, but *Join them up* adds none. This is only tested: random
-rubs against the picture, and the marks that are added for an end at every point of every edge.
+**Rubbing erases any line or lizard's body that it passes over,** even where that sticks out of its
+tile. A saved mark that sticks out keeps its form. One that *Join them up* adds has its curve within
+its tile, though a leg may reach over. This is only tested: random rubs against the picture, and the
+marks that are added for an end at every point of every edge.
 
 **A jump of the view never freezes the page or changes your design.** *Jump far away*, *Back to the
 middle* and a link's view drop any stroke, rub, drag or touch that's under way on the floor. This is
@@ -204,6 +205,11 @@ refused if it breaks a limit or names a missing mark.
 - The floor isn't truly endless. You can travel 400,000 tiles each way from the middle.
 - A design holds 48 marks and 300 touches. With most of those marks, or with *Color all* and the view
   far out, a repaint can take a few seconds. Each move of a drag with Reshape is a repaint.
+- Undo goes back 200 steps, and forgets them all when you leave the page or another tab changes the
+  design. So a drawing that you replaced can be lost while the page is still open, though the question
+  says only "Undo brings yours back, but only until you leave the page."
+- Reshape keeps only the joins at edges. It can pull a ribbon off its twig, or any mark off a line that
+  stops on it, and then they're separate shapes.
 - The page remembers trails of 3 million pieces in all, in about 400 MB, and follows any others again
   each time. Ribbons always fit. With hundreds of touches far apart on one net or tangle, a touch on
   it can take from two to ten seconds.
@@ -220,10 +226,14 @@ refused if it breaks a limit or names a missing mark.
   shape is colored or washed, so its color can still be there when you go back.
 - *Color all* can't follow a shape for ever. Marks that make only ribbons along some forty sample rows
   of tiles are taken to make them everywhere. Otherwise a shape is a ribbon if it stays one for 2,000
-  tiles each way, so one that first ends or branches beyond that is colored as a ribbon here. Twigs
-  of over 200 pieces at one spot make a shape gold.
+  tiles each way, so one that first ends or branches beyond that is colored as a ribbon here, and a
+  join that's beyond it isn't seen. Twigs of over 200 pieces at one spot make a shape gold.
+- A twig has its ribbon's paint, so it matches any ribbon running the same way that it crosses, and
+  the two look joined. A twig that's two tiles long can do so.
 - *Color all* takes about 0.1 seconds on Ribbons, or 0.3 with the view far out. Where the same marks
   make ribbons in some rows and not in others, each is followed, which takes two or three times as long.
+  So does a net of ribbons that share a row. With 48 such marks it can take 1.5 seconds, or up to eight
+  with the view far out.
 - Drawing and dragging need a pointer. The keyboard can move, color, erase and choose a mark.
 
 ## Where the brief was silent
@@ -235,9 +245,10 @@ refused if it breaks a limit or names a missing mark.
 - A twig may run over several tiles, or lead back to its own ribbon. Two ribbons that are joined within
   the very same tiles are one ribbon, and a branch that keeps to those tiles is part of it, and no
   twig. Two that are joined only by way of other tiles are a net.
-- A twig that crosses a ribbon running the same way as its own has that ribbon's color too. One that's
-  two tiles long can do so. Each ribbon crosses all those of the other four directions, so telling
-  these apart as well would take at least ten paints.
+- A twig isn't told apart from a ribbon that runs the same way as its own. Each ribbon crosses all
+  those of the other four directions, so that would take at least ten paints.
+- A lizard's stroke of under 0.29 of a side is stretched the way that it was drawn, even if the tip
+  then hangs over an edge. A longer one that's straightened, such as a curl, stays within its tile.
 - A colored creature is drawn over the bare ones that it crosses.
 - Zooming, an arrow key and resizing the window aren't jumps, so a stroke goes on through them. One on
   a large tile goes on through a jump too.
@@ -264,7 +275,8 @@ refused if it breaks a limit or names a missing mark.
   `stroke.stet`, and those that span a whole touch are in `touching.stet`. `trails.stet` follows
   creatures in Wasm, and remembers them. `reshaping.stet` has the claims on Reshape, and leaves joined
   ends to `sliding.stet` and curves to `bending.stet`. `ribbons.stet` gives a ribbon its direction, and
-  `strands.stet` finds which creatures are ribbons.
+  `strands.stet` finds which creatures are ribbons. `anatomy.stet` has the shape that a mark is drawn
+  in, which the picture, joining and rubbing all go by.
 - `site/src/picture/` turns marks into SVG paths, for both the page and the saved files, and finds
   which one shows under the pointer.
 - The other files in `site/src/` are the page's state and views.
