@@ -40,7 +40,9 @@ pub fn body_of(mark: Mark) -> Silhouette {
 pub fn Body.of(mark: Mark) -> Body {
   curve = spine.of(mark)
   var distances: List<F64> = [0.0]
-  for i in 1..curve.size { distances.push(distances[i - 1] + (curve[i] - curve[i - 1]).length()) }
+  for i in 1..curve.size {
+    distances.push(distances[i - 1] + (curve[i] - curve[i - 1]).length())
+  }
 
   length = max(distances[curve.size - 1], 1.0)
   (has_tail, has_head) = (mark.start is :inside(_), mark.finish is :inside(_))

@@ -89,7 +89,8 @@ pub fn on(mark: Mark, tenths: Int) -> End {
 pub fn any_mark(brush: Brush, edit dice: Rng) -> Mark {
   loop {
     kind = Kind.all[dice.below(2)]
-    (middle, size) = (plane.middle_of(Tile { kind }) + plane.of(somewhere(500, edit dice)), dice.between(50, 800))
+    (middle, size) =
+      (plane.middle_of(Tile { kind }) + plane.of(somewhere(500, edit dice)), dice.between(50, 800))
     path = List.filled_by(dice.between(2, 4), _ => middle + plane.of(somewhere(size, edit dice)))
     if stroke.on_lone_tile(kind, path, Pen { brush }, []).first() is some(mark) { return mark }
   }

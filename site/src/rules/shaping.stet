@@ -51,7 +51,8 @@ pub fn mark(run: Run, entry: Gate?, exit: Gate?, brush: Brush, ink: Ink, toleran
 fn uncurled(lizard: Mark, curl: [Vec]) -> Mark {
   moves_tail = lizard.finish is :at_gate(_)
   root = if moves_tail { lizard.finish.spot() } else { lizard.start.spot() }
-  farthest = curl.max_by(spot => (spot - root).length().ordered_bits()) else panic("a run with no spots has been stretched already")
+  farthest = curl.max_by(spot => (spot - root).length().ordered_bits())
+    else panic("a run with no spots has been stretched already")
   tip = tip_within(lizard.kind, root, farthest - root, shortest_head, 0.0)
   if moves_tail { Mark { ..lizard, start: tip } } else { Mark { ..lizard, finish: tip } }
 }
@@ -94,7 +95,9 @@ fn stretched(gate: Gate, tip: Vec) -> Vec {
 pub fn tip_within(kind: Kind, from: Vec, way: Vec, length: F64, margin: F64) -> End {
   aimed = from + way.normalize_or_zero() * length
   if runs.nearest_border(kind, aimed).1 >= margin { return :inside(plane.rounded(aimed)) }
-  :inside(plane.rounded(from + (plane.middle_of(Tile { kind }) - from).normalize_or_zero() * length))
+  :inside(
+    plane.rounded(from + (plane.middle_of(Tile { kind }) - from).normalize_or_zero() * length)
+  )
 }
 
 fn lizard_bends(path: [Vec]) -> List<Vec> {
