@@ -4,8 +4,8 @@ import test_tabs { BrowserTab, css, open_blank_tab, open_tab, role }
 import ./helpers { mark_counts, on_bench, saved_design, the_floor }
 import ./rules/design { Design }
 import ./rules/doodles
-import ./rules/marks { Gate, Mark }
 import ./rules/plane { vec }
+import ./rules/samples { at, lizard }
 
 with test_tabs
 
@@ -41,11 +41,7 @@ fn open_on_phone(made: Design) -> BrowserTab {
 }
 
 // This crosses the thick tile's middle.
-const across = Mark {
-  kind: :thick,
-  start: :at_gate(Gate { edge: :a, along: 500 }),
-  finish: :at_gate(Gate { edge: :c, along: 500 }),
-}
+const across = lizard(at(:a, 500), at(:c, 500))
 
 test "on a phone, all six tools and the edges that meet show without scrolling" {
   tab = open_on_phone(Design.of([across]))

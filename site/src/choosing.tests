@@ -4,9 +4,9 @@ import ./helpers {
   draw_stroke, open_with, pieces_colored, saved_design, tap_floor, tap_tile, the_floor,
 }
 import ./rules/design { Design }
-import ./rules/grid { Point }
 import ./rules/patterns
 import ./rules/plane { vec }
+import ./rules/samples { dash }
 
 with test_tabs
 
@@ -29,15 +29,6 @@ fn open_with_ring_chosen() -> BrowserTab {
   tab.press("r")
   tap_floor(tab, -590.0, 0.0)
   tab
-}
-
-fn dash(y: Int) -> Mark {
-  Mark {
-    kind: :thick,
-    brush: :line,
-    start: :inside(Point { x: 400, y }),
-    finish: :inside(Point { x: 900, y }),
-  }
 }
 
 test "a touch chooses a mark, there and on its large tile, and never colors" {

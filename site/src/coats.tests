@@ -1,8 +1,6 @@
 import json
 import test_tabs { BrowserTab, css, open_blank_tab, open_tab, wait }
-import ./helpers {
-  drag, draw_stroke, mark_counts, net, pixel, point_at_floor, tap_floor, the_floor,
-}
+import ./helpers { drag, draw_stroke, mark_counts, pixel, point_at_floor, tap_floor, the_floor }
 import ./rules/camera { Camera, Frame }
 import ./rules/creatures { Joints, Piece }
 import ./rules/design { Design }
@@ -12,6 +10,7 @@ import ./rules/grid { Area, Point }
 import ./rules/marks { Mark }
 import ./rules/patterns
 import ./rules/plane { Vec, vec }
+import ./rules/samples { net }
 import ./rules/spine
 import ./rules/tile { Tile }
 

@@ -4,9 +4,10 @@ import ./helpers {
   drag, mark_counts, pieces_colored, point_at_tile, saved_design, tap_floor, tap_tile,
 }
 import ./rules/edges { Edge }
-import ./rules/marks { Along, Gate }
+import ./rules/marks { Gate }
 import ./rules/paint { Paint }
 import ./rules/plane { Vec, vec }
+import ./rules/samples { gate, spot_on }
 import ./rules/tile { Kind }
 
 with test_tabs
@@ -18,8 +19,6 @@ fn open_colored(pattern: Str) -> BrowserTab {
   tab.click("Color all")
   tab
 }
-
-fn at(edge: Edge, along: Along) -> Vec { Gate { edge, along }.spot() }
 
 fn drag_on_tile(tab: BrowserTab, kind: Kind, from: Vec, to: Vec) {
   point_at_tile(tab, kind, from)
@@ -78,12 +77,12 @@ test "so do lizards that are drawn by hand, before and after an end slides" {
   tab.click("Clear")
   tab.click("Color all")
   for (from, to) in [(Edge.a, Edge.c), (:b, :d), (:e, :g), (:f, :h)] {
-    drag_on_tile(tab, from.kind, at(from, 500), at(to, 500))
+    drag_on_tile(tab, from.kind, spot_on(from, 500), spot_on(to, 500))
   }
 
   expect is_woven(tab)
   tab.click("Reshape")
-  drag_on_tile(tab, :thick, at(:a, 500), at(:a, 300))
+  drag_on_tile(tab, :thick, spot_on(:a, 500), spot_on(:a, 300))
   expect (saved_design(tab).marks[0].gates()[0].along - 300).abs() < 10 and is_woven(tab)
 }
 
@@ -117,7 +116,7 @@ test "ribbons that are joined into a net are gold, until that's undone" {
   set_time_limit(120s)
   tab = open_colored("Ribbons")
   tab.click("Line")
-  drag_on_tile(tab, :thick, at(:a, 720), at(:d, 720))
+  drag_on_tile(tab, :thick, spot_on(:a, 720), spot_on(:d, 720))
   expect paint_counts(tab) == [849, 0, 0, 0, 0, 0]
   tab.click("Undo")
   expect is_woven(tab)
@@ -127,7 +126,7 @@ test "a ring among the ribbons goes by its length" {
   set_time_limit(120s)
   tab = open_colored("Ribbons")
   tab.click("Line")
-  drag_on_tile(tab, :thick, at(:a, 300), at(:d, 300))
+  drag_on_tile(tab, :thick, spot_on(:a, 300), spot_on(:d, 300))
   expect coats_of(tab)[middle_tile][4] == :rose and is_woven(tab)
 }
 
@@ -145,7 +144,7 @@ fn open_two_lanes(links: [(Gate, Gate)]) -> BrowserTab {
   tab = open_colored("Ribbons")
   tab.click("Line")
   for (from, to) in [(Edge.a, Edge.c), (:d, :b), (:e, :g), (:h, :f)] {
-    drag_on_tile(tab, from.kind, at(from, 300), at(to, 700))
+    drag_on_tile(tab, from.kind, spot_on(from, 300), spot_on(to, 700))
   }
 
   for (from, to) in links { drag_on_tile(tab, from.edge.kind, from.spot(), to.spot()) }
@@ -153,16 +152,12 @@ fn open_two_lanes(links: [(Gate, Gate)]) -> BrowserTab {
   tab
 }
 
-fn link(from: Edge, start: Along, to: Edge, finish: Along) -> (Gate, Gate) {
-  (Gate { edge: from, along: start }, Gate { edge: to, along: finish })
-}
-
 test "ribbons that are joined within their row aren't gold, and differ from those that they cross" {
   set_time_limit(120s)
   tab = open_two_lanes(
     each(
-      [link(:b, 100, :d, 720), link(:c, 100, :a, 300)],
-      [link(:f, 100, :h, 720), link(:g, 100, :e, 300)],
+      [(gate(:b, 100), gate(:d, 720)), (gate(:c, 100), gate(:a, 300))],
+      [(gate(:f, 100), gate(:h, 720)), (gate(:g, 100), gate(:e, 300))],
     )
   )
   expect paint_counts(tab)[0] == 0 and is_woven(tab)
@@ -170,7 +165,7 @@ test "ribbons that are joined within their row aren't gold, and differ from thos
 
 test "they have one color all along them, away from the middle too" {
   set_time_limit(120s)
-  tab = open_two_lanes([link(:c, 100, :a, 720), link(:f, 100, :h, 300)])
+  tab = open_two_lanes([(gate(:c, 100), gate(:a, 720)), (gate(:f, 100), gate(:h, 300))])
   tab.click("Move")
   for _ in 0..4 { drag(tab, (700.0, 400.0), (200.0, 400.0)) }
   expect paint_counts(tab)[0] == 0 and is_woven(tab, tiles_above: 290)

@@ -6,10 +6,9 @@ import ./helpers {
 import ./rules/camera { Camera }
 import ./rules/creatures { Piece }
 import ./rules/design { Design }
-import ./rules/grid { Point }
-import ./rules/marks { Gate, Mark }
 import ./rules/paint { Paint, Touch }
 import ./rules/plane { vec }
+import ./rules/samples { at, dash, gate, inside, lizard }
 import ./rules/tile { Tile }
 
 with test_tabs
@@ -92,15 +91,6 @@ test "when the tiles are full, the page keeps what fits and says so" {
   expect tab.is_visible("The tiles are full. Erase some marks to make room for more.")
 }
 
-fn dash(y: Int) -> Mark {
-  Mark {
-    kind: :thick,
-    brush: :line,
-    start: :inside(Point { x: 400, y }),
-    finish: :inside(Point { x: 900, y }),
-  }
-}
-
 test "one rub erases the marks that it passes over, and the others keep their colors" {
   var made = Design.of([dash(150), dash(700), dash(400), dash(850)])
   for mark in 0..4 {
@@ -125,12 +115,7 @@ test "one rub erases the marks that it passes over, and the others keep their co
 }
 
 test "however far in the view is zoomed, a lizard is pulled to an end that it would overlap" {
-  waiting = Mark {
-    kind: :thin,
-    start: :inside(Point { x: 0, y: 300 }),
-    finish: :at_gate(Gate { edge: :e, along: 700 }),
-  }
-
+  waiting = lizard(inside(0, 300), at(:e, 700))
   tab = open_with(Design.of([waiting]), camera: Camera { center: vec(600.0, 0.0), zoom: 480.0 })
   stage = tab.bounding_box(the_floor)
   drag(
@@ -138,9 +123,6 @@ test "however far in the view is zoomed, a lizard is pulled to an end that it wo
     (stage.width / 2.0, stage.height / 2.0 + 200.0),
     (stage.width / 2.0, stage.height / 2.0 - 200.0),
   )
-  expect saved_design(tab).marks.map(mark => mark.gates()) == [
-    [Gate { edge: :e, along: 700 }],
-    [Gate { edge: :a, along: 700 }],
-    [Gate { edge: :d, along: 700 }],
-  ]
+  expect saved_design(tab).marks.map(mark => mark.gates())
+    == [[gate(:e, 700)], [gate(:a, 700)], [gate(:d, 700)]]
 }

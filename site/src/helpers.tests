@@ -3,26 +3,10 @@ import json
 import test_tabs { BrowserTab, TestFile, becomes_true, css, open_blank_tab, role }
 import ./rules/camera { Camera }
 import ./rules/design { Design }
-import ./rules/edges { Edge }
-import ./rules/marks { Gate, Mark }
 import ./rules/plane { Vec }
 import ./rules/tile { Kind, Tile }
 
 pub const the_floor = "The floor"
-
-// Six lines between the middles of edges, which make one net over the whole floor.
-pub const net: List<Mark> = [
-  line(:a, :b), line(:b, :c), line(:c, :d), line(:e, :f), line(:f, :g), line(:g, :h),
-]
-
-fn line(from: Edge, to: Edge) -> Mark {
-  Mark {
-    kind: from.kind,
-    brush: :line,
-    start: :at_gate(Gate { edge: from, along: 500 }),
-    finish: :at_gate(Gate { edge: to, along: 500 }),
-  }
-}
 
 pub fn open_with(made: Design, camera: Camera = Camera {}) -> BrowserTab {
   tab = open_blank_tab()

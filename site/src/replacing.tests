@@ -1,10 +1,11 @@
 import test_tabs { BrowserTab, css, open_blank_tab, open_tab, wait }
-import ./helpers { draw_stroke, ground_drawn, mark_counts, net, stroke_on, tap_floor }
+import ./helpers { draw_stroke, ground_drawn, mark_counts, stroke_on, tap_floor }
 import ./rules/camera { Camera }
 import ./rules/design { Design }
 import ./rules/link { Shared }
 import ./rules/patterns { Pattern }
 import ./rules/plane { vec }
+import ./rules/samples { net }
 
 with test_tabs
 

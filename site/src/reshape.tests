@@ -11,17 +11,15 @@ import ./rules/doodles
 import ./rules/edges { Edge }
 import ./rules/floor
 import ./rules/grid { Area, Point }
-import ./rules/marks { Along, Gate, Mark }
 import ./rules/patterns
 import ./rules/plane { Vec, vec }
 import ./rules/runs
+import ./rules/samples { dash, spot_on }
 import ./rules/snap
 import ./rules/spine
 import ./rules/tile { Kind, Tile }
 
 with test_tabs
-
-fn at(edge: Edge, along: Along) -> Vec { Gate { edge, along }.spot() }
 
 fn begin_drag(tab: BrowserTab, from: Vec, to: Vec, kind: Kind = :thick) {
   point_at_tile(tab, kind, from)
@@ -56,7 +54,7 @@ test "sliding the end on A makes the opening floor's rings smaller, and keeps th
   tab = open_tab("/")
   colored = pieces_colored(tab)
   tab.click("Reshape")
-  drag_on_tile(tab, at(:a, 590), at(:a, 300))
+  drag_on_tile(tab, spot_on(:a, 590), spot_on(:a, 300))
   expect ends(tab) == "A30 B46 C46 D30 E30 F46 G46 H30"
   expect mark_counts(tab) == (3, 2) and tab.count(css(".open-gate")) == 0
   expect pieces_colored(tab) == colored and tab.count(css(".large-tile .handle")) == 2
@@ -77,26 +75,27 @@ test "so does the same drag on a turned tile, far from the middle" {
     else panic("there's none")
   tab = open_with(patterns.opening, camera: Camera { center: plane.of(center) })
   tab.click("Reshape")
-  [from, to] = [at(:a, 590), at(:a, 300)].map(spot => plane.to_floor(tile, spot) - plane.of(center))
-    else panic("there are two")
+  [from, to] = [spot_on(:a, 590), spot_on(:a, 300)].map(
+    spot => plane.to_floor(tile, spot) - plane.of(center)
+  ) else panic("there are two")
   drag(tab, pixel(tab, from.x, from.y), pixel(tab, to.x, to.y))
   expect ends(tab) == "A30 B46 C46 D30 E30 F46 G46 H30"
 }
 
 test "an end takes just the ends that it's joined to, and isn't pulled back" {
   tab = open_bare("Line")
-  drag_on_tile(tab, at(:a, 500), at(:c, 500))
-  drag_on_tile(tab, at(:e, 500), at(:h, 500), kind: :thin)
+  drag_on_tile(tab, spot_on(:a, 500), spot_on(:c, 500))
+  drag_on_tile(tab, spot_on(:e, 500), spot_on(:h, 500), kind: :thin)
   expect ends(tab) == "A50 C50 E50 H50"
   tab.click("Reshape")
-  drag_on_tile(tab, at(:a, 500), at(:a, 560))
+  drag_on_tile(tab, spot_on(:a, 500), spot_on(:a, 560))
   expect ends(tab) == "A56 C50 E56 H50"
 
   tab.click("Undo")
   tab.click("Line")
-  drag_on_tile(tab, at(:d, 500), at(:b, 500))
+  drag_on_tile(tab, spot_on(:d, 500), spot_on(:b, 500))
   tab.click("Reshape")
-  drag_on_tile(tab, at(:a, 500), at(:a, 250))
+  drag_on_tile(tab, spot_on(:a, 500), spot_on(:a, 250))
   expect ends(tab) == "A25 B50 C50 D25 E25 H25"
 }
 
@@ -108,7 +107,7 @@ test "shapes that a slide joins take the later color, until it's undone" {
   tap_floor(tab, 730.0, 150.0)
   expect (count_colored(tab, "coral"), count_colored(tab, "sky")) == (5, 20)
   tab.click("Reshape")
-  drag_on_tile(tab, at(:a, 280), at(:a, 690))
+  drag_on_tile(tab, spot_on(:a, 280), spot_on(:a, 690))
   expect ends(tab) == "A72 A72 B28 B72 C28 C72 D72 D72 E72 E72 F28 F72 G28 G72 H72 H72"
   expect (count_colored(tab, "coral"), count_colored(tab, "sky")) == (0, 25)
   tab.click("Undo")
@@ -118,30 +117,30 @@ test "shapes that a slide joins take the later color, until it's undone" {
 test "a loose end goes to another edge or inside, and closes a ring with the mark's other end" {
   tab = open_bare("Lizard")
   tail = vec(750.0, 550.0)
-  drag_on_tile(tab, tail, at(:a, 500))
+  drag_on_tile(tab, tail, spot_on(:a, 500))
   tab.click("Reshape")
-  drag_on_tile(tab, at(:a, 500), at(:d, 560))
+  drag_on_tile(tab, spot_on(:a, 500), spot_on(:d, 560))
   expect ends(tab) == "D56"
-  drag_on_tile(tab, at(:d, 560), vec(400.0, 300.0))
+  drag_on_tile(tab, spot_on(:d, 560), vec(400.0, 300.0))
   expect ends(tab) == "" and tab.count(css("#marks-0 [fill='#fff6dc']")) == 1
 
   tab.click("Undo")
   tab.click("Undo")
-  drag_on_tile(tab, tail, at(:d, 560))
+  drag_on_tile(tab, tail, spot_on(:d, 560))
   expect ends(tab) == "A50 D50"
   tab.click("Color")
   tap_floor(tab, 500.0, 0.0)
   expect count_colored(tab, "coral") == 5 and tab.texts(css(".hint")) == ["A ring of 5 pieces."]
 
   tab.click("Reshape")
-  drag_on_tile(tab, at(each(Edge.a, Edge.d), 500), vec(654.0, 475.0))
+  drag_on_tile(tab, spot_on(each(Edge.a, Edge.d), 500), vec(654.0, 475.0))
   expect ends(tab) == "A65 D65"
 }
 
 test "a line that stopped on a mark loses its color once that's bent clear of it" {
   tab = open_bare("Line")
   middle = vec(654.0, 475.0)
-  drag_on_tile(tab, at(:a, 500), at(:c, 500))
+  drag_on_tile(tab, spot_on(:a, 500), spot_on(:c, 500))
   drag_on_tile(tab, vec(300.0, 475.0), middle)
   tab.click("Color")
   tap_floor(tab, 560.0, 180.0)
@@ -158,7 +157,7 @@ test "a line that stopped on a mark loses its color once that's bent clear of it
 test "a body that's dragged far outside 200 times stays within its tile, and is saved" {
   set_time_limit(300s)
   tab = open_bare("Line")
-  drag_on_tile(tab, at(:a, 500), at(:c, 500))
+  drag_on_tile(tab, spot_on(:a, 500), spot_on(:c, 500))
   tab.click("Reshape")
 
   // Close up, there are few tiles to paint.
@@ -167,7 +166,8 @@ test "a body that's dragged far outside 200 times stays within its tile, and is 
   for i in 0..200 {
     before = saved_design(tab).marks[0]
     held = spine.of(before).max_by(
-      spot => min((spot - at(:a, 500)).length(), (spot - at(:c, 500)).length()).ordered_bits()
+      spot => min((spot - spot_on(:a, 500)).length(), (spot - spot_on(:c, 500)).length())
+        .ordered_bits()
     ) else panic("a curve has points")
     drag_on_tile(tab, held, vec(654.0, 475.0) + plane.rotated(vec(1040.0, 0.0), F64(i) * 137.5))
     after = saved_design(tab).marks[0]
@@ -187,18 +187,18 @@ test "with 300 ribbons colored, a slide shows at once, and keeps every touch and
   tab = open_with(ribbons, camera: Camera { zoom: 300.0 })
   colored = pieces_colored(tab)
   tab.click("Reshape")
-  tap_tile(tab, :thick, at(:a, 720))
+  tap_tile(tab, :thick, spot_on(:a, 720))
   tab.click("Clay")
   tab.click("Undo")
 
-  begin_drag(tab, at(:a, 720), at(:a, 500))
+  begin_drag(tab, spot_on(:a, 720), spot_on(:a, 500))
   expect line_ends(tab, 0).0 == "500 0" and line_ends(tab, 2).0 == "500 0"
   tab.press("escape")
   tab.pointer_up()
   expect line_ends(tab, 0).0 == "720 0" and saved_design(tab) == ribbons
   expect tab.is_disabled("Undo") and not tab.is_disabled("Redo")
 
-  drag_on_tile(tab, at(:a, 720), at(:a, 500))
+  drag_on_tile(tab, spot_on(:a, 720), spot_on(:a, 500))
   expect ends(tab) == "A50 B28 C28 D50 E50 F28 G28 H50"
   expect saved_design(tab).touches == ribbons.touches
   expect colored.size > 50 and pieces_colored(tab) == colored
@@ -226,13 +226,7 @@ test "a saved picture has the new shape, and no highlight or handles" {
 }
 
 test "a handle is grabbed though another mark lies over it" {
-  dashes = [(300, 600), (600, 900)].map(((from, to)) => Mark {
-    kind: :thick,
-    brush: :line,
-    start: :inside(Point { x: from, y: 400 }),
-    finish: :inside(Point { x: to, y: 400 }),
-  })
-
+  dashes = [dash(400, from: 300, to: 600), dash(400, from: 600, to: 900)]
   tab = open_with(Design.of(dashes))
   tab.click("Reshape")
   tap_tile(tab, :thick, vec(450.0, 400.0))
@@ -243,7 +237,7 @@ test "a handle is grabbed though another mark lies over it" {
 test "a drag that comes back makes no step, and one on bare ground moves the floor" {
   tab = open_tab("/")
   tab.click("Reshape")
-  from = each(at(:a, 590), vec(477.0, 347.0), vec(730.0, 450.0))
+  from = each(spot_on(:a, 590), vec(477.0, 347.0), vec(730.0, 450.0))
   begin_drag(tab, from, from + vec(200.0, 0.0))
   point_at_tile(tab, :thick, from)
   tab.pointer_up()
@@ -258,10 +252,10 @@ test "a change to the design, or another tool, drops a drag" {
   ribbons = Design.of(patterns.marks_of(:ribbons))
   tab = open_with(ribbons)
   tab.click("Reshape")
-  tap_tile(tab, :thin, at(:f, 280))
+  tap_tile(tab, :thin, spot_on(:f, 280))
   tab.click("Clay")
   var wanted = saved_design(tab)
-  begin_drag(tab, at(:e, 720), at(:e, 500), kind: :thin)
+  begin_drag(tab, spot_on(:e, 720), spot_on(:e, 500), kind: :thin)
   expect line_ends(tab, 0).0 == "500 0"
   match each(0..3) {
     0 => {
@@ -275,7 +269,7 @@ test "a change to the design, or another tool, drops a drag" {
     else => tab.press("l")
   }
 
-  point_at_tile(tab, :thin, at(:e, 400))
+  point_at_tile(tab, :thin, spot_on(:e, 400))
   expect line_ends(tab, 0).0 == "720 0"
   tab.pointer_up()
   expect saved_design(tab) == wanted

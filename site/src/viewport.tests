@@ -4,10 +4,11 @@ import ./helpers { drag, ground_drawn, the_floor }
 import ./picture/ground
 import ./rules/camera { Camera }
 import ./rules/design { Design }
-import ./rules/grid { Area, Point }
+import ./rules/grid { Area }
 import ./rules/marks { Ink, Mark }
 import ./rules/pentagrid
 import ./rules/plane { Vec, vec }
+import ./rules/samples { dash }
 import ./rules/tile { Kind }
 import ./scene { rgb }
 
@@ -46,14 +47,8 @@ test "panning away and back shows the same marks and colors too" {
 }
 
 // A straight line along a tile's first side, a little way in from it.
-fn dash(kind: Kind, ink: Ink) -> Mark {
-  Mark {
-    kind,
-    brush: :line,
-    ink,
-    start: :inside(Point { x: 200, y: 100 }),
-    finish: :inside(Point { x: 600, y: 100 }),
-  }
+fn by_first_side(kind: Kind, ink: Ink) -> Mark {
+  Mark { ..dash(100, from: 200, to: 600, kind: kind), ink }
 }
 
 // Checks each tile that the pentagrid has in view, whose side is `zoom` pixels long.
@@ -81,7 +76,9 @@ test "each tile and its mark are at the pixels where the pentagrid puts them, be
   set_time_limit(120s)
   center = each(vec(0.0, 0.0), vec(-398_765_432.0, 123_456_789.0))
   tab = open_blank_tab()
-  tab.store(:local, "design", json.encode(Design.of([dash(:thick, :clay), dash(:thin, :slate)])))
+  tab.store(:local, "design", json.encode(Design.of([
+    by_first_side(:thick, :clay), by_first_side(:thin, :slate),
+  ])))
   tab.store(:local, "view", json.encode(Camera { center, zoom: 125.0 }))
   tab.visit("/")
   check_tiles_shown(tab, center, 125.0)

@@ -1,23 +1,17 @@
-import ../rules/grid { Point }
 import ../rules/marks { End, Gate }
+import ../rules/samples { at, inside, lizard }
 
 fn has_eyes(start: End, finish: End) -> Bool {
-  layers(Mark { kind: :thick, start, finish }).any(it => it.fill == "#fff6dc")
+  layers(lizard(start, finish)).any(it => it.fill == "#fff6dc")
 }
 
 test "only a lizard that finishes inside its tile has a head" {
-  (inside, on_edge) =
-    (End.inside(Point { x: 600, y: 500 }), End.at_gate(Gate { edge: :a, along: 500 }))
-  expect has_eyes(on_edge, inside) and not has_eyes(inside, on_edge)
+  (tip, on_edge) = (inside(600, 500), at(:a, 500))
+  expect has_eyes(on_edge, tip) and not has_eyes(tip, on_edge)
 }
 
 test "a whole lizard has four legs, and tapers to a point behind" {
-  body = Body.of(Mark {
-    kind: :thick,
-    start: :inside(Point { x: 200, y: 300 }),
-    finish: :inside(Point { x: 1100, y: 700 }),
-  })
-
+  body = Body.of(lizard(inside(200, 300), inside(1100, 700)))
   expect body.legs().size == 4 and body.half_width(0.0) == 0.0
 }
 
@@ -26,11 +20,11 @@ test "any piece can be drawn, even one with no length, and stays by its tile" (
   to: Gate,
   x: u8,
 ) {
-  inside = End.inside(Point { x: Int(x), y: 0 })
+  tip = inside(Int(x), 0)
   ends = [
-    inside,
+    tip,
     End.at_gate(from),
-    if to.edge.kind == from.edge.kind { End.at_gate(to) } else { inside },
+    if to.edge.kind == from.edge.kind { End.at_gate(to) } else { tip },
   ]
   for start in ends {
     for finish in ends {

@@ -7,22 +7,18 @@ import ../rules/marks { Brush }
 import ../rules/patterns
 import ../rules/pentagrid
 import ../rules/plane { vec }
+import ../rules/samples { dash }
 import ../rules/spine
 import ../rules/stroke { Pen }
-import ../rules/tile { Kind }
 import ../scene { Scene }
 import ./snapshot { Snapshot }
 
-fn across(kind: Kind, y: Int) -> Mark {
-  Mark {
-    kind,
-    brush: :line,
-    start: :inside(Point { x: 300, y }),
-    finish: :inside(Point { x: 900, y }),
-  }
-}
-
-const drawn = [across(:thick, 200), across(:thick, 400), across(:thin, 300), across(:thick, 410)]
+const drawn = [
+  dash(200, from: 300),
+  dash(400, from: 300),
+  dash(300, from: 300, kind: :thin),
+  dash(410, from: 300),
+]
 
 test "the nearest mark of the tile's own kind is picked, or the top one of two" {
   expect piece_near(drawn, [Tile { kind: :thick }], Colors(), vec(600.0, 290.0), 100.0)?.mark == 0
@@ -41,7 +37,7 @@ test "a stroke passes over the marks that it crosses" {
 }
 
 test "one long step passes over even the thinnest tip of a tail" {
-  lizard = [Mark { ..across(:thick, 400), brush: :lizard }]
+  lizard = [Mark { ..dash(400, from: 300), brush: :lizard }]
   bodies = lizard.map(anatomy.body_of)
   expect marks_under(
     lizard,

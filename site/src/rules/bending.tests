@@ -1,7 +1,7 @@
 import random
-import ./edges { Edge }
-import ./marks { Along, Brush }
+import ./marks { Brush }
 import ./patterns
+import ./samples { at }
 import ./stroke { Pen }
 
 fn drawn_through(path: [Vec], brush: Brush) -> Mark {
@@ -46,8 +46,6 @@ fn gap_between(one: Mark, other: Mark) -> F64 {
     + second.map(spot => spine.distance_to(first, spot))
   gaps.max_by(gap => gap.ordered_bits()) else 0.0
 }
-
-fn at(edge: Edge, along: Along) -> End { :at_gate(Gate { edge, along }) }
 
 test "the point that's held follows the pointer, and the curve gets no corner" {
   var tried = 0

@@ -4,22 +4,13 @@ import ./floor
 import ./grid { Point }
 import ./plane
 import ./runs
+import ./samples { at, between, inside, line, lizard, net }
 import ./spine
 import ./stroke { Pen }
 import ./tile { Kind }
 
 const middle = Area.around(Point {}, 3000)
 const first_tile = Tile { kind: :thick }
-
-fn gate(edge: Edge, along: marks.Along = 500) -> End { :at_gate(Gate { edge, along }) }
-
-fn inside(x: Int, y: Int) -> End { :inside(Point { x, y }) }
-
-fn thick(start: End, finish: End, brush: Brush = :line) -> Mark {
-  Mark { kind: :thick, brush, start, finish }
-}
-
-fn thin(start: End, finish: End) -> Mark { Mark { kind: :thin, brush: :line, start, finish } }
 
 fn traced(drawn: [Mark], start: Piece, in_view: Area, most_outside: Int = patience) -> Creature {
   var remembered = Atlas()
@@ -31,30 +22,26 @@ fn size_from_first(drawn: [Mark]) -> Int {
 }
 
 test "an arc round the anchor makes a ring of five on the middle star" {
-  expect size_from_first([thick(gate(:a), gate(:d))]) == 5
+  expect size_from_first([line(at(:a, 500), at(:d, 500))]) == 5
 }
 
 test "ends that miss each other aren't joined" {
-  expect size_from_first([thick(gate(:a), gate(:d, along: 501))]) == 1
+  expect size_from_first([line(at(:a, 500), at(:d, 501))]) == 1
 }
 
 test "a line joins one that it stops on, but not one that it crosses, and a head joins nothing" {
-  bar = thick(inside(300, 400), inside(900, 400))
-  expect size_from_first([bar, thick(inside(600, 100), inside(600, 390))]) == 2
-  expect size_from_first([bar, thick(inside(600, 100), inside(600, 700))]) == 1
-  expect size_from_first([bar, thick(inside(600, 100), inside(600, 390), brush: :lizard)]) == 1
+  bar = line(inside(300, 400), inside(900, 400))
+  expect size_from_first([bar, line(inside(600, 100), inside(600, 390))]) == 2
+  expect size_from_first([bar, line(inside(600, 100), inside(600, 700))]) == 1
+  expect size_from_first([bar, lizard(inside(600, 100), inside(600, 390))]) == 1
 }
 
 test "marks that share a gate are joined, even with nothing beyond it" {
-  expect size_from_first([thick(gate(:b), inside(600, 300)), thick(gate(:b), inside(700, 700))])
+  expect size_from_first([line(at(:b, 500), inside(600, 300)), line(at(:b, 500), inside(700, 700))])
     == 2
 }
 
 test "a net that never ends is followed all over a view that's far from where it was touched" {
-  net = [
-    thick(gate(:a), gate(:b)), thick(gate(:b), gate(:c)), thick(gate(:c), gate(:d)),
-    thin(gate(:e), gate(:f)), thin(gate(:f), gate(:g)), thin(gate(:g), gate(:h)),
-  ]
   far = Area.around(Point { x: 300_000, y: -200_000 }, 30_000)
   found = traced(net, Piece { tile: first_tile, mark: 0 }, far)
   expect not found.is_whole
@@ -95,11 +82,12 @@ test "a creature is just the pieces whose ends touch" (
 ) {
   drawn = links
     .filter(((from, _, to, _)) => from.kind == to.kind)
-    .map(((from, is_low, to, is_also_low)) => Mark {
-      kind: from.kind,
-      start: gate(from, along: if is_low { 300 } else { 700 }),
-      finish: gate(to, along: if is_also_low { 300 } else { 700 }),
-    })
+    .map(
+      ((from, is_low, to, is_also_low)) => lizard(
+        at(from, if is_low { 300 } else { 700 }),
+        at(to, if is_also_low { 300 } else { 700 }),
+      )
+    )
 
   kind = (drawn.first() else return).kind
   choices = floor.tiles_in(middle).filter(tile => tile.kind == kind)
@@ -116,9 +104,9 @@ test "a creature is just the pieces whose ends touch" (
 
 test "a line is joined to a mark just when its round end touches that one's body" {
   (brush, widest_gap) = each((Brush.line, 38), (Brush.lizard, 71))
-  bar = thick(inside(300, 400), inside(900, 400), brush: brush)
+  bar = between(inside(300, 400), inside(900, 400), brush)
   for gap in [widest_gap - 1, widest_gap + 1] {
-    stem = thick(inside(600, 100), inside(600, 400 - gap))
+    stem = line(inside(600, 100), inside(600, 400 - gap))
     expect size_from_first([bar, stem]) == if gap < widest_gap { 2 } else { 1 }
     expect size_from_first([stem, bar]) == size_from_first([bar, stem])
   }
@@ -128,24 +116,18 @@ test "a line is joined to a lizard just when its round end touches what's drawn 
   seed: u64,
 ) {
   var dice = random.new(seed)
-  lizard = doodles.any_mark(:lizard, edit dice)
-  (picture, curve) = (doodles.picture_of([lizard]), spine.of(lizard))
+  bar = doodles.any_mark(:lizard, edit dice)
+  (picture, curve) = (doodles.picture_of([bar]), spine.of(bar))
   for _ in 0..40 {
     stop =
       plane.rounded(curve[dice.below(curve.size)] + plane.of(doodles.somewhere(120, edit dice)))
-    stem = Mark {
-      kind: lizard.kind,
-      brush: :line,
-      start: inside(-2000, -2000),
-      finish: :inside(stop),
-    }
-
+    stem = line(inside(-2000, -2000), :inside(stop), kind: bar.kind)
     gap = picture.gap_to_body(0, plane.of(stop))
 
     // The picture's paths are rounded to whole numbers, so an end that only grazes isn't judged.
     if (gap - 19.0).abs() < 1.5 { continue }
-    expect Joints.of([lizard, stem]).on_same_tile[0].has(1) == (gap < 19.0)
-    expect Joints.of([stem, lizard]).on_same_tile[0].has(1) == (gap < 19.0)
+    expect Joints.of([bar, stem]).on_same_tile[0].has(1) == (gap < 19.0)
+    expect Joints.of([stem, bar]).on_same_tile[0].has(1) == (gap < 19.0)
   }
 }
 
@@ -180,19 +162,19 @@ test "a line is joined to the mark that its pen stops on, anywhere on a tile" (
 
 test "a line that's put on an edge is joined to a tail only if it still touches that" {
   (depth, size) = each((15, 2), (29, 1))
-  lizard = thick(inside(500, depth), inside(800, 600), brush: :lizard)
-  expect size_from_first([lizard, thick(inside(300, 300), gate(:a))]) == size
+  tail = lizard(inside(500, depth), inside(800, 600))
+  expect size_from_first([tail, line(inside(300, 300), at(:a, 500))]) == size
 }
 
 test "a line that goes on over an edge only crosses the mark that's there" {
-  (bar, stem) = (thick(inside(300, 20), inside(900, 20)), thick(inside(600, 500), gate(:a)))
-  expect size_from_first([bar, stem, thick(gate(:d), inside(600, 700))]) == 1
+  (bar, stem) = (line(inside(300, 20), inside(900, 20)), line(inside(600, 500), at(:a, 500)))
+  expect size_from_first([bar, stem, line(at(:d, 500), inside(600, 700))]) == 1
 }
 
 test "marks on different kinds of tile aren't joined for having the same coordinates" {
   expect size_from_first([
-    thick(inside(100, 200), inside(300, 200)),
-    thin(inside(100, 200), inside(200, 400)),
+    line(inside(100, 200), inside(300, 200)),
+    line(inside(100, 200), inside(200, 400), kind: :thin),
   ]) == 1
 }
 

@@ -1,32 +1,30 @@
 import random { Rng }
-import ../helpers { net }
 import ./atlas { Atlas }
 import ./creatures { Joints }
 import ./doodles { Doodle, marks_of, somewhere }
 import ./floor
 import ./grid { Area, Point }
 import ./plain_floor
+import ./samples { inside, lizard, net }
 import ./touching
 import ./trails { Trails }
 
-fn dash(y: Int) -> Mark {
-  Mark { kind: :thick, start: :inside(Point { x: 300, y }), finish: :inside(Point { x: 900, y }) }
-}
+fn level_lizard(y: Int) -> Mark { lizard(inside(300, y), inside(900, y)) }
 
 fn touch_on(mark: Size, chosen: Paint) -> Touch {
   Touch { piece: Piece { tile: Tile { kind: :thick }, mark }, paint: chosen }
 }
 
 test "erasing a mark takes its color away, and leaves the others with theirs" {
-  var made = Design.of([dash(200), dash(400), dash(600)])
+  var made = Design.of([level_lizard(200), level_lizard(400), level_lizard(600)])
   for mark in 0..3 { expect made.color(touch_on(mark, Paint.all[mark])) }
   made.erase(1)
   expect made.touches.map(touch => (made.marks[touch.piece.mark], touch.paint))
-    == [(dash(200), Paint.gold), (dash(600), Paint.rose)]
+    == [(level_lizard(200), Paint.gold), (level_lizard(600), Paint.rose)]
 }
 
 test "there's a limit to the touches, and none can be on a missing mark" {
-  var made = Design.of([dash(200)])
+  var made = Design.of([level_lizard(200)])
   expect not made.color(touch_on(1, :sky))
   for _ in 0..most_touches { expect made.color(touch_on(0, :sky)) }
   expect not made.color(touch_on(0, :sky))
@@ -143,7 +141,7 @@ test "a new color reaches as far as the one that it replaces" {
 }
 
 test "with no room for a touch, a colored shape can still change color, and a bare one can't" {
-  var made = Design.of(net + [dash(300), dash(700)])
+  var made = Design.of(net + [level_lizard(300), level_lizard(700)])
   expect made.color(on_net(0, :coral))
   for _ in 1..most_touches { expect made.color(touch_on(6, :gold)) }
   full = copy made

@@ -1,17 +1,15 @@
 // Designs for the tests of random touches.
 import random { Rng }
-import ../helpers { net }
 import ../picture/snapshot { Snapshot }
 import ../scene { Scene }
 import ./creatures { Joints, Piece }
 import ./design { Design }
-import ./edges { Edge }
 import ./grid { Area, Point }
-import ./marks { Along, Brush, End, Gate, Mark }
+import ./marks { Brush, Mark }
 import ./paint { Paint, Touch }
 import ./patterns
 import ./plane
-import ./spine
+import ./samples { net }
 import ./stroke { Pen }
 import ./tile { Kind, Tile }
 
@@ -63,26 +61,6 @@ pub fn colored_ribbons(count: Int, spacing: Int = 1) -> Design {
   }
 
   made
-}
-
-pub fn at(edge: Edge, along: Along) -> End { :at_gate(Gate { edge, along }) }
-
-pub fn line(from: Edge, start: Along, finish: End) -> Mark {
-  Mark { kind: from.kind, brush: :line, start: at(from, start), finish }
-}
-
-// Lines between opposite edges, which end at these points of the single and the double arrows.
-pub fn lane(single: Along, double: Along) -> List<Mark> {
-  [
-    line(:a, single, at(:c, double)), line(:d, single, at(:b, double)),
-    line(:e, single, at(:g, double)), line(:h, single, at(:f, double)),
-  ]
-}
-
-// The point that's some tenths of the way along a mark.
-pub fn on(mark: Mark, tenths: Int) -> End {
-  curve = spine.of(mark)
-  :inside(plane.rounded(curve[curve.size * tenths / 10]))
 }
 
 // The first mark of a stroke with a turn or two in it, of any length, on a large tile.

@@ -1,9 +1,10 @@
 import random
-import ./doodles { Doodle, at, lane, line, on }
+import ./doodles { Doodle }
 import ./edges { Edge, opposite }
 import ./grid { Point }
 import ./patterns { Pattern }
 import ./plain_floor
+import ./samples { at, inside, lane, line, on }
 
 fn colors_in(drawn: [Mark], area: Area) -> Map<Piece, Paint> {
   var colors = Colors()
@@ -78,13 +79,12 @@ fn woven(weave: Weave) -> List<Mark> {
     :two_lanes => lane(300, 700) + lane(700, 300)
     :changing_lanes =>
       lane(300, 700)[..2] + lane(700, 300)[..2] + lane(300, 300)[2..] + lane(700, 700)[2..]
-    :ladder => lane(300, 700) + lane(700, 300) + [line(:a, 300, at(:c, 300))]
+    :ladder => lane(300, 700) + lane(700, 300) + [line(at(:a, 300), at(:c, 300))]
     :in_two_strokes =>
-      plain_ribbons[1..] + [line(:a, 720, on(first, 3)), line(:c, 280, on(first, 3))]
+      plain_ribbons[1..] + [line(at(:a, 720), on(first, 3)), line(at(:c, 280), on(first, 3))]
     :drawn_twice => plain_ribbons + plain_ribbons
-    :twig => plain_ribbons
-      + [Mark { ..first, start: :inside(Point { x: 400, y: 200 }), finish: on(first, 5) }]
-    :twig_to_an_edge => plain_ribbons + [line(:d, 300, on(first, 5))]
+    :twig => plain_ribbons + [Mark { ..first, start: inside(400, 200), finish: on(first, 5) }]
+    :twig_to_an_edge => plain_ribbons + [line(at(:d, 300), on(first, 5))]
   }
 }
 
@@ -96,9 +96,9 @@ test "ribbons that cross have different colors, however they're drawn" {
 
 test "a twig that comes over from other tiles has its ribbon's color, and its bits elsewhere don't" {
   twig = [
-    line(:d, 300, on(plain_ribbons[0], 5)),
-    line(:h, 300, at(:g, 900)),
-    line(:b, 900, :inside(Point { x: 1050, y: 200 })),
+    line(at(:d, 300), on(plain_ribbons[0], 5)),
+    line(at(:h, 300), at(:g, 900)),
+    line(at(:b, 900), inside(1050, 200)),
   ]
   (found, others) = compare_with_plain_floor(plain_ribbons + twig, spot: each(Point {}, far_out))
   expect found >= 20 and others > 0
@@ -106,8 +106,9 @@ test "a twig that comes over from other tiles has its ribbon's color, and its bi
 
 test "other shapes on the same tiles go by their length" {
   set_time_limit(120s)
-  more =
-    each(patterns.marks_of(:lizards), patterns.marks_of(:garlands), [line(:a, 300, at(:d, 300))])
+  more = each(patterns.marks_of(:lizards), patterns.marks_of(:garlands), [
+    line(at(:a, 300), at(:d, 300)),
+  ])
   (found, others) = compare_with_plain_floor(plain_ribbons + more)
   expect found >= 20 and others > 0
 }
@@ -116,7 +117,7 @@ test "no other pattern has a ribbon, and nor has a net or a floor of ribbons tha
   set_time_limit(120s)
   drawn = each(
     Pattern.all.filter(pattern => pattern != :ribbons).map(pattern => patterns.marks_of(pattern))
-      + [plain_ribbons + [line(:a, 720, at(:d, 720))], plain_ribbons[..2] + plain_ribbons[3..]]
+      + [plain_ribbons + [line(at(:a, 720), at(:d, 720))], plain_ribbons[..2] + plain_ribbons[3..]]
   )
   expect compare_with_plain_floor(drawn).0 == 0
 }
@@ -128,8 +129,8 @@ fn ribbon_paint(piece: Piece, drawn: [Mark]) -> Paint {
 // These run straight, and stop only where F meets G. Some rows of tiles have no such place, and
 // some have hundreds of tiles between one and the next.
 const forks = [
-  line(:a, 500, at(:c, 300)), line(:a, 500, at(:c, 700)), line(:b, 300, at(:d, 500)),
-  line(:b, 700, at(:d, 500)), line(:e, 500, at(:g, 700)), line(:f, 300, at(:h, 500)),
+  line(at(:a, 500), at(:c, 300)), line(at(:a, 500), at(:c, 700)), line(at(:b, 300), at(:d, 500)),
+  line(at(:b, 700), at(:d, 500)), line(at(:e, 500), at(:g, 700)), line(at(:f, 300), at(:h, 500)),
 ]
 
 // For marks that all run straight. Returns how many shapes are endless, and the longest other's
@@ -161,9 +162,9 @@ test "such a strand is part of a ribbon that it's joined to, even hundreds of ti
 
   // The last of these joins the others to the lane, but only where G meets F.
   branches = [
-    line(:a, 500, at(:c, 700)), line(:a, 500, at(:c, 900)), line(:d, 500, at(:b, 700)),
-    line(:e, 500, at(:g, 700)), line(:h, 500, at(:f, 700)), line(:h, 500, at(:f, 900)),
-    line(:e, 100, at(:g, 900)),
+    line(at(:a, 500), at(:c, 700)), line(at(:a, 500), at(:c, 900)), line(at(:d, 500), at(:b, 700)),
+    line(at(:e, 500), at(:g, 700)), line(at(:h, 500), at(:f, 700)), line(at(:h, 500), at(:f, 900)),
+    line(at(:e, 100), at(:g, 900)),
   ]
   expect check_strands(lane(100, 100) + branches).0 >= 60
 }
@@ -171,10 +172,14 @@ test "such a strand is part of a ribbon that it's joined to, even hundreds of ti
 test "a twig may lead back to its ribbon, over one edge or round a corner" {
   set_time_limit(120s)
   drawn = plain_ribbons + each(
-    [line(:a, 720, at(:b, 100)), line(:a, 720, at(:b, 900)), line(:c, 100, at(:c, 900))],
     [
-      line(:a, 720, at(:b, 100)), line(:a, 720, at(:d, 100)), line(:c, 100, at(:d, 950)),
-      line(:a, 950, at(:b, 950)), line(:c, 950, at(:a, 100)),
+      line(at(:a, 720), at(:b, 100)), line(at(:a, 720), at(:b, 900)),
+      line(at(:c, 100), at(:c, 900)),
+    ],
+    [
+      line(at(:a, 720), at(:b, 100)), line(at(:a, 720), at(:d, 100)),
+      line(at(:c, 100), at(:d, 950)), line(at(:a, 950), at(:b, 950)),
+      line(at(:c, 950), at(:a, 100)),
     ],
   )
   area = Area.around(Point {}, 3000)
@@ -189,12 +194,12 @@ test "a twig may lead back to its ribbon, over one edge or round a corner" {
 
 test "a shape that doubles back is no ribbon, though it never ends or leaves its row of tiles" {
   zigzag = [Edge.a, :h].flat_map(edge => [
-    line(edge, 200, at(opposite(edge), 500)),
-    line(edge, 500, at(edge, 800)),
+    line(at(edge, 200), at(opposite(edge), 500)),
+    line(at(edge, 500), at(edge, 800)),
   ])
     + [Edge.d, :e].flat_map(edge => [
-      line(edge, 800, at(opposite(edge), 500)),
-      line(edge, 200, at(edge, 500)),
+      line(at(edge, 800), at(opposite(edge), 500)),
+      line(at(edge, 200), at(edge, 500)),
     ])
   expect not around(Joints.of(zigzag), Piece { tile: Tile { kind: :thick }, mark: 0 }).is_whole
   expect colors_in(zigzag, Area.around(Point {}, 3000)).all((_, color) => color == :gold)
@@ -202,9 +207,9 @@ test "a shape that doubles back is no ribbon, though it never ends or leaves its
 
 test "nor are two that run side by side, with rungs between them" {
   rung = [
-    line(:b, 100, on(plain_ribbons[0], 5)),
-    line(:c, 100, at(:a, 100)),
-    line(:d, 100, on(plain_ribbons[0], 5)),
+    line(at(:b, 100), on(plain_ribbons[0], 5)),
+    line(at(:c, 100), at(:a, 100)),
+    line(at(:d, 100), on(plain_ribbons[0], 5)),
   ]
 
   // Some rows have no room for a rung, and those are still ribbons.
@@ -213,7 +218,9 @@ test "nor are two that run side by side, with rungs between them" {
 }
 
 // Each goes out of its row where B meets C, turns back, and comes in again to the other lane.
-const detour = [line(:a, 720, at(:b, 100)), line(:c, 100, at(:c, 900)), line(:a, 300, at(:b, 900))]
+const detour = [
+  line(at(:a, 720), at(:b, 100)), line(at(:c, 100), at(:c, 900)), line(at(:a, 300), at(:b, 900)),
+]
 
 test "two in one row that are joined only by way of other tiles are a net" {
   (found, others) = compare_with_plain_floor(plain_ribbons + lane(300, 700) + detour, reach: 60_000)
@@ -222,7 +229,7 @@ test "two in one row that are joined only by way of other tiles are a net" {
 
 test "that's a twig if they're also joined within the row, however seldom" {
   set_time_limit(120s)
-  seldom = [line(:e, 720, at(:g, 500)), line(:h, 300, at(:f, 500))]
+  seldom = [line(at(:e, 720), at(:g, 500)), line(at(:h, 300), at(:f, 500))]
   (lanes, area) = (plain_ribbons + lane(300, 700), Area.around(Point { x: 165_000 }, 12_000))
   drawn = lanes + seldom + detour
   (colors, joints) = (colors_in(drawn, area), Joints.of(lanes + seldom))
@@ -252,7 +259,7 @@ fn ribbons_and_more(edit dice: random.Rng) -> List<Mark> {
       at(sides[dice.below(4)], [100, 900][dice.below(2)])
     }
 
-    drawn.push(line(sides[dice.below(4)], [100, 900][dice.below(2)], finish))
+    drawn.push(line(at(sides[dice.below(4)], [100, 900][dice.below(2)]), finish))
   }
 
   drawn
@@ -288,7 +295,7 @@ fn lanes_and_links(edit dice: random.Rng) -> List<Mark> {
   for _ in 0..dice.between(2, 8) {
     from = Edge.all[dice.below(8)]
     to = if dice.chance(0.8) { opposite(from) } else { from }
-    drawn.push(line(from, points[dice.below(4)], at(to, points[dice.below(4)])))
+    drawn.push(line(at(from, points[dice.below(4)]), at(to, points[dice.below(4)])))
   }
 
   drawn.map(mark => Mark { ..mark, brush: :lizard })
@@ -306,9 +313,9 @@ test "ribbons have their row's paint, however they're joined or branch within it
 test "a net is gold even where it runs straight for hundreds of tiles" {
   lanes = woven(:changing_lanes)
   links = [
-    line(:b, 900, at(:c, 900)),
-    line(:f, 100, :inside(Point { x: 176, y: 300 })),
-    line(:f, 900, at(:g, 900)),
+    line(at(:b, 900), at(:c, 900)),
+    line(at(:f, 100), inside(176, 300)),
+    line(at(:f, 900), at(:g, 900)),
   ]
   area = Area.around(Point { x: -281_701_457, y: -224_582_744 }, 2000)
   colors = colors_in(lanes + links, area)

@@ -23,44 +23,44 @@ pub fn marks_of(pattern: Pattern) -> List<Mark> {
   match pattern {
     :lizards => lizards()
     :garlands => [
-      link(at(:a, 780), at(:d, 780), :lizard, :jade),
-      link(at(:h, 780), at(:e, 780), :lizard, :jade),
-      link(at(:c, 240), at(:b, 240), :line, :clay),
-      link(at(:g, 240), at(:f, 240), :line, :clay),
+      link(gate(:a, 780), gate(:d, 780), :lizard, :jade),
+      link(gate(:h, 780), gate(:e, 780), :lizard, :jade),
+      link(gate(:c, 240), gate(:b, 240), :line, :clay),
+      link(gate(:g, 240), gate(:f, 240), :line, :clay),
     ]
     :wanderers => [
-      link(at(:a, 500), at(:c, 500), :lizard, :moss),
-      link(at(:b, 500), at(:d, 500), :lizard, :moss),
-      link(at(:h, 500), at(:g, 500), :lizard, :moss),
-      head(at(:f, 500), Point { x: 90, y: 390 }, :moss),
-      tail(Point { x: -40, y: 120 }, at(:e, 500), :moss),
+      link(gate(:a, 500), gate(:c, 500), :lizard, :moss),
+      link(gate(:b, 500), gate(:d, 500), :lizard, :moss),
+      link(gate(:h, 500), gate(:g, 500), :lizard, :moss),
+      head(gate(:f, 500), Point { x: 90, y: 390 }, :moss),
+      tail(Point { x: -40, y: 120 }, gate(:e, 500), :moss),
     ]
     :ribbons => [
-      link(at(:a, 720), at(:c, 280), :line, :slate),
-      link(at(:b, 280), at(:d, 720), :line, :slate),
-      link(at(:e, 720), at(:g, 280), :line, :slate),
-      link(at(:f, 280), at(:h, 720), :line, :slate),
+      link(gate(:a, 720), gate(:c, 280), :line, :slate),
+      link(gate(:b, 280), gate(:d, 720), :line, :slate),
+      link(gate(:e, 720), gate(:g, 280), :line, :slate),
+      link(gate(:f, 280), gate(:h, 720), :line, :slate),
     ]
     :lace => [
-      link(at(:a, 280), at(:d, 280), :line, :bone),
-      link(at(:a, 720), at(:c, 280), :line, :bone),
-      link(at(:d, 720), at(:b, 280), :line, :bone),
-      link(at(:c, 720), at(:b, 720), :line, :bone),
-      link(at(:e, 280), at(:f, 720), :line, :bone),
-      link(at(:h, 280), at(:g, 720), :line, :bone),
-      link(at(:e, 720), at(:h, 720), :line, :bone),
-      link(at(:f, 280), at(:g, 280), :line, :bone),
+      link(gate(:a, 280), gate(:d, 280), :line, :bone),
+      link(gate(:a, 720), gate(:c, 280), :line, :bone),
+      link(gate(:d, 720), gate(:b, 280), :line, :bone),
+      link(gate(:c, 720), gate(:b, 720), :line, :bone),
+      link(gate(:e, 280), gate(:f, 720), :line, :bone),
+      link(gate(:h, 280), gate(:g, 720), :line, :bone),
+      link(gate(:e, 720), gate(:h, 720), :line, :bone),
+      link(gate(:f, 280), gate(:g, 280), :line, :bone),
     ]
   }
 }
 
 fn lizards() -> List<Mark> {
   [
-    link(at(:a, 590), at(:d, 590), :lizard, :jade),
-    head(at(:c, 460), Point { x: 730, y: 450 }, :jade),
-    tail(Point { x: 800, y: 140 }, at(:b, 460), :jade),
-    link(at(:g, 460), at(:e, 590), :lizard, :jade),
-    link(at(:h, 590), at(:f, 460), :lizard, :jade),
+    link(gate(:a, 590), gate(:d, 590), :lizard, :jade),
+    head(gate(:c, 460), Point { x: 730, y: 450 }, :jade),
+    tail(Point { x: 800, y: 140 }, gate(:b, 460), :jade),
+    link(gate(:g, 460), gate(:e, 590), :lizard, :jade),
+    link(gate(:h, 590), gate(:f, 460), :lizard, :jade),
   ]
 }
 
@@ -128,9 +128,9 @@ fn elbow_room(drawn: [Mark]) -> F64 {
 // Puts a head on one edge and a tail on another, and lets the rest follow from those.
 fn random_lizards(edit dice: random.Rng) -> List<Mark> {
   ink = Ink.all[dice.below(Ink.all.size)]
-  neck = at(Edge.all[dice.below(Edge.all.size)], somewhere(edit dice))
+  neck = gate(Edge.all[dice.below(Edge.all.size)], somewhere(edit dice))
   others = Edge.all.filter(edge => edge.arrow != neck.edge.arrow)
-  tip = at(others[dice.below(others.size)], somewhere(edit dice))
+  tip = gate(others[dice.below(others.size)], somewhere(edit dice))
   begun = [
     Mark { kind: neck.edge.kind, ink, start: :at_gate(neck), finish: joining.stub_from(neck) },
     Mark { kind: tip.edge.kind, ink, start: joining.stub_from(tip), finish: :at_gate(tip) },
@@ -141,7 +141,7 @@ fn random_lizards(edit dice: random.Rng) -> List<Mark> {
 
 fn somewhere(edit dice: random.Rng) -> Along { 300 + dice.below(400) }
 
-fn at(edge: Edge, along: Along) -> Gate { Gate { edge, along } }
+fn gate(edge: Edge, along: Along) -> Gate { Gate { edge, along } }
 
 fn link(from: Gate, to: Gate, brush: Brush, ink: Ink) -> Mark {
   Mark { kind: from.edge.kind, brush, ink, start: :at_gate(from), finish: :at_gate(to) }

@@ -1,20 +1,11 @@
 import random { Rng }
 import ./design { Design }
 import ./doodles { Doodle }
-import ./edges { Edge }
 import ./grid { Area, Point }
-import ./marks { Along, Brush }
 import ./patterns
 import ./plain_floor
 import ./plane { vec }
-
-fn at(edge: Edge, along: Along) -> End { :at_gate(Gate { edge, along }) }
-
-fn inside(x: Int, y: Int) -> End { :inside(Point { x, y }) }
-
-fn thick(start: End, finish: End, brush: Brush = :lizard) -> Mark {
-  Mark { kind: :thick, brush, start, finish }
-}
+import ./samples { at, inside, line, lizard }
 
 fn drag_end(drawn: [Mark], side: Side, to: End) -> List<Mark> {
   from = drawn[0].end(side).spot()
@@ -22,62 +13,62 @@ fn drag_end(drawn: [Mark], side: Side, to: End) -> List<Mark> {
 }
 
 test "a press takes an end if it's near one, and the body otherwise" {
-  line = thick(inside(300, 400), inside(900, 400), brush: :line)
-  expect [250.0, 380.0, 420.0, 780.0, 820.0].map(x => grip_at(line, vec(x, 410.0), 100.0))
+  level = line(inside(300, 400), inside(900, 400))
+  expect [250.0, 380.0, 420.0, 780.0, 820.0].map(x => grip_at(level, vec(x, 410.0), 100.0))
     == [Grip.end(:start), :end(:start), :body, :body, :end(:finish)]
-  expect grip_at(thick(inside(500, 400), inside(620, 400)), vec(560.0, 400.0), 160.0) == :body
+  expect grip_at(lizard(inside(500, 400), inside(620, 400)), vec(560.0, 400.0), 160.0) == :body
 }
 
 test "a loose end is pulled to a match, put on an edge or left inside, and never pulled back" {
-  lizard = [thick(inside(700, 500), at(:a, 500))]
-  expect drag_end(lizard, :finish, at(:d, 560)) == [thick(inside(700, 500), at(:d, 560))]
-  expect drag_end(lizard, :finish, at(:a, 530))[0].finish == at(:a, 530)
-  expect drag_end(lizard, :finish, inside(400, 200))[0].finish == inside(400, 200)
-  expect drag_end(lizard, :finish, inside(300, -900))[0].finish == at(:a, 300)
-  expect drag_end(lizard, :start, at(:d, 560)) == [thick(at(:d, 500), at(:a, 500))]
-  expect drag_end(lizard, :start, at(:c, 560))[0].start == at(:c, 560)
+  tail = [lizard(inside(700, 500), at(:a, 500))]
+  expect drag_end(tail, :finish, at(:d, 560)) == [lizard(inside(700, 500), at(:d, 560))]
+  expect drag_end(tail, :finish, at(:a, 530))[0].finish == at(:a, 530)
+  expect drag_end(tail, :finish, inside(400, 200))[0].finish == inside(400, 200)
+  expect drag_end(tail, :finish, inside(300, -900))[0].finish == at(:a, 300)
+  expect drag_end(tail, :start, at(:d, 560)) == [lizard(at(:d, 500), at(:a, 500))]
+  expect drag_end(tail, :start, at(:c, 560))[0].start == at(:c, 560)
 }
 
 test "a loose end on E isn't pulled to an end on H" {
   drawn = [
-    Mark { kind: :thin, start: inside(0, 300), finish: at(:e, 200) },
-    Mark { kind: :thin, start: inside(0, 300), finish: at(:h, 700) },
+    lizard(inside(0, 300), at(:e, 200)),
+    lizard(inside(0, 300), at(:h, 700)),
   ]
 
   expect drag_end(drawn, :finish, at(:e, 680))[0].finish == at(:e, 680)
 }
 
 test "a joined end stays on its edge" {
-  ring = [thick(at(:d, 500), at(:a, 500))]
-  expect drag_end(ring, :finish, inside(654, 475)) == [thick(at(:d, 654), at(:a, 654))]
+  ring = [lizard(at(:d, 500), at(:a, 500))]
+  expect drag_end(ring, :finish, inside(654, 475)) == [lizard(at(:d, 654), at(:a, 654))]
   expect drag_end(ring, :finish, inside(500, 475)) == ring
 }
 
 test "an end stops short of making its mark too small" {
-  line = [thick(inside(300, 400), inside(900, 400), brush: :line)]
-  expect 420.0 <= drag_end(line, :finish, inside(300, 400))[0].finish.spot().x <= 423.0
-  lizard = [thick(inside(300, 400), inside(900, 400))]
-  expect 500.0 <= drag_end(lizard, :finish, inside(310, 400))[0].finish.spot().x <= 503.0
+  level = [line(inside(300, 400), inside(900, 400))]
+  expect 420.0 <= drag_end(level, :finish, inside(300, 400))[0].finish.spot().x <= 423.0
+  whole = [lizard(inside(300, 400), inside(900, 400))]
+  expect 500.0 <= drag_end(whole, :finish, inside(310, 400))[0].finish.spot().x <= 503.0
 }
 
 test "a slide stops short for the sake of any mark that it moves" {
   drawn = [
-    Mark { kind: :thin, brush: :line, start: at(:e, 500), finish: at(:g, 500) },
-    thick(at(:a, 500), at(:d, 500), brush: :line),
+    line(at(:e, 500), at(:g, 500)),
+    line(at(:a, 500), at(:d, 500)),
   ]
 
   expect 102 <= (drag_end(drawn, :start, at(:e, 0))[0].start.gate()?.along else 0) <= 105
 }
 
 test "a mark that was drawn too small can grow, but not shrink" {
-  dot = [thick(inside(500, 400), inside(550, 400), brush: :line)]
+  dot = [line(inside(500, 400), inside(550, 400))]
   expect drag_end(dot, :finish, inside(520, 400)) == dot
   expect drag_end(dot, :finish, inside(570, 400))[0].finish == inside(570, 400)
 }
 
 test "turning a mark round keeps its curve, and twice gives it back" {
   bent = Mark {
-    ..thick(at(:c, 460), inside(500, 200)),
+    ..lizard(at(:c, 460), inside(500, 200)),
     bends: [Point { x: 900, y: 600 }, Point { x: 500, y: 500 }],
   }
 
@@ -87,7 +78,7 @@ test "turning a mark round keeps its curve, and twice gives it back" {
   expect reshaped(turned, 0, :turn_round) == [bent]
 }
 
-// The ticket's own account of which ends slide, by their marks' positions. It's empty for an end
+// A plain account of which ends slide, by their marks' positions. It's empty for an end
 // that isn't joined.
 fn plainly_sliding(drawn: [Mark], held: (Int, Side)) -> List<(Int, Side)> {
   var found: List<(Int, Side)> = [held], done = 0

@@ -1,12 +1,4 @@
-import ./grid { Point }
-
-fn ending_at(edge: Edge, along: marks.Along) -> Mark {
-  Mark {
-    kind: edge.kind,
-    start: :inside(Point { x: 200, y: 300 }),
-    finish: :at_gate(Gate { edge, along }),
-  }
-}
+import ./samples { ending_at }
 
 test "a loose end goes to the nearest match that's within reach" {
   ends = ends_of([ending_at(:d, 400), ending_at(:e, 560), ending_at(:b, 500)])

@@ -1,7 +1,8 @@
 import random
 import ./creatures { Joints }
-import ./doodles { at, line, on }
+import ./doodles
 import ./patterns
+import ./samples { at, line, on }
 
 // Following one takes several times as long as all the rest of Color all.
 test "marks that make ribbons in every row are known from the survey, without being followed" {
@@ -9,9 +10,12 @@ test "marks that make ribbons in every row are known from the survey, without be
   more = each(
     [],
     patterns.marks_of(:lizards),
-    [line(:d, 300, on(plain[0], 5)), line(:h, 300, at(:g, 900))],
-    [line(:a, 720, at(:b, 100)), line(:a, 720, at(:b, 900)), line(:c, 100, at(:c, 900))],
-    [line(:e, 720, at(:g, 41)), line(:b, 41, at(:c, 41))],
+    [line(at(:d, 300), on(plain[0], 5)), line(at(:h, 300), at(:g, 900))],
+    [
+      line(at(:a, 720), at(:b, 100)), line(at(:a, 720), at(:b, 900)),
+      line(at(:c, 100), at(:c, 900)),
+    ],
+    [line(at(:e, 720), at(:g, 41)), line(at(:b, 41), at(:c, 41))],
   )
   expect survey(Knots.of(Joints.of(plain + more))).keys().sorted() == [0, 1, 2, 3]
 }
