@@ -1,7 +1,6 @@
-import json
 import random
 import test_tabs { BrowserTab, css, open_blank_tab, open_tab, role }
-import ./helpers { mark_counts, on_bench, saved_design, the_floor }
+import ./helpers { mark_counts, on_bench, saved_design, the_floor, visit_with }
 import ./rules/design { Design }
 import ./rules/doodles
 import ./rules/plane { vec }
@@ -9,10 +8,15 @@ import ./rules/samples { at, lizard }
 
 with test_tabs
 
-test "on a phone, the tiles, the floor and the tools all fit, and a finger draws" {
+fn blank_phone() -> BrowserTab {
   tab = open_blank_tab()
   tab.add_touch_screen()
   tab.resize(360, 740)
+  tab
+}
+
+test "on a phone, the tiles, the floor and the tools all fit, and a finger draws" {
+  tab = blank_phone()
   tab.visit("/")
   expect not tab.overflows_horizontally(css("html, .panel, .dock, .top-bar"))
   expect tab.bounding_box(the_floor).height > 500.0
@@ -31,11 +35,8 @@ test "on a phone, the tiles, the floor and the tools all fit, and a finger draws
 }
 
 fn open_on_phone(made: Design) -> BrowserTab {
-  tab = open_blank_tab()
-  tab.add_touch_screen()
-  tab.resize(360, 740)
-  tab.store(:local, "design", json.encode(made))
-  tab.visit("/")
+  tab = blank_phone()
+  visit_with(tab, made)
   tab.click("Reshape")
   tab
 }

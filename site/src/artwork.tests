@@ -1,4 +1,5 @@
 import test_tabs { BrowserTab, css, open_tab }
+import ./helpers { tile_count }
 
 with test_tabs
 
@@ -48,7 +49,7 @@ test "every tile has the marks of its kind once, turned to fit it" {
   tab.click("Jump far away")
   for _ in 0..3 { tab.click("Zoom in") }
   var bare = slabs(tab)
-  expect bare.size > 50 and tab.count(css(".stage .stamps.marks > path")) == bare.size
+  expect bare.size > 50 and tile_count(tab) == bare.size
   for i in 1..=bare.size {
     corners = corners_of(tab, ".stage .stamps.marks > path:nth-child({i})")
     fits = bare.find_where(

@@ -1,6 +1,6 @@
 import test_tabs { BrowserTab, css, open_tab, role }
 import ./helpers {
-  line_ends, mark_counts, open_with, saved_design, stroke_on, stroke_through, tap_floor,
+  line_ends, mark_counts, open_bare, open_with, saved_design, stroke_on, stroke_through, tap_floor,
 }
 import ./rules/design { Design }
 import ./rules/runs
@@ -38,9 +38,7 @@ test "an end on E opens a matching point on A, and a stroke near that is pulled 
 }
 
 test "a stroke from A to D closes into a ring, though the hand isn't quite level" {
-  tab = open_tab("/")
-  tab.click("Clear")
-  tab.click(each("Line", "Lizard"))
+  tab = open_bare(each("Line", "Lizard"))
 
   // This comes in about halfway along A, and goes out a little farther along D.
   stroke_on(tab, "The thick tile", (-420.0, -450.0), (-390.0, 450.0))
@@ -59,9 +57,7 @@ test "a touch with the eraser takes a mark off a large tile" {
 }
 
 test "only the eraser removes a mark that's tapped on a large tile" {
-  tab = open_tab("/")
-  tab.click("Clear")
-  tab.click("Line")
+  tab = open_bare("Line")
 
   // This runs from A to C, through the tile's middle.
   stroke_on(tab, "The thick tile", (-500.0, -363.0), (500.0, 363.0))

@@ -1,7 +1,8 @@
 import json
 import test_tabs { BrowserTab, css, open_tab }
 import ./helpers {
-  draw_stroke, open_with, pieces_colored, saved_design, tap_floor, tap_tile, the_floor,
+  draw_stroke, open_with, pick_pattern, pieces_colored, saved_design, tap_floor, tap_tile,
+  the_floor,
 }
 import ./rules/design { Design }
 import ./rules/patterns
@@ -84,8 +85,7 @@ test "the mark stays chosen when an Undo moves it in the list, until it leaves t
 
 test "another pattern lets the mark go, though it has one in the same place in its list" {
   tab = open_with_ring_chosen()
-  tab.click("Patterns")
-  tab.click("Wanderers")
+  pick_pattern(tab, "Wanderers")
   expect handles(tab) == []
   tap_tile(tab, :thick, vec(500.0, 30.0))
   expect handles(tab).size == 2

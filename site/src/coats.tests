@@ -1,6 +1,9 @@
 import json
 import test_tabs { BrowserTab, css, open_blank_tab, open_tab, wait }
-import ./helpers { drag, draw_stroke, mark_counts, pixel, point_at_floor, tap_floor, the_floor }
+import ./helpers {
+  count_colored, drag, draw_stroke, mark_counts, open_bare, open_with, paint_counts, pick_pattern,
+  pieces_colored, pixel, point_at_floor, saved_design, tap_floor, the_floor, tile_count, visit_with,
+}
 import ./rules/camera { Camera, Frame }
 import ./rules/creatures { Joints, Piece }
 import ./rules/design { Design }
@@ -15,8 +18,6 @@ import ./rules/spine
 import ./rules/tile { Tile }
 
 with test_tabs
-
-fn pieces_painted(tab: BrowserTab, color: Str) -> Int { tab.count(css(".coats > .{color}")) }
 
 fn remark(tab: BrowserTab) -> Text { tab.texts(css(".hint"))[0] }
 
@@ -37,9 +38,9 @@ test "touching a line colors its whole ring, and touching it again washes it" {
   tab.click("Color")
   tab.click("Lime")
   tap_floor(tab, -250.0, 0.0)
-  expect pieces_painted(tab, "lime") == 5 and remark(tab) == "A ring of 5 pieces."
+  expect count_colored(tab, :lime) == 5 and remark(tab) == "A ring of 5 pieces."
   tap_floor(tab, 0.0, 250.0)
-  expect pieces_painted(tab, "lime") == 0
+  expect count_colored(tab, :lime) == 0
 }
 
 test "another color replaces the first, and Undo brings that back" {
@@ -50,9 +51,9 @@ test "another color replaces the first, and Undo brings that back" {
   tap_floor(tab, -250.0, 0.0)
   tab.click("Violet")
   tap_floor(tab, 0.0, 250.0)
-  expect (pieces_painted(tab, "lime"), pieces_painted(tab, "violet")) == (0, 5)
+  expect (count_colored(tab, :lime), count_colored(tab, :violet)) == (0, 5)
   tab.click("Undo")
-  expect (pieces_painted(tab, "lime"), pieces_painted(tab, "violet")) == (5, 0)
+  expect (count_colored(tab, :lime), count_colored(tab, :violet)) == (5, 0)
 }
 
 test "where a colored lizard lies over another, a touch washes it and the eraser takes it" {
@@ -62,32 +63,29 @@ test "where a colored lizard lies over another, a touch washes it and the eraser
   drag(tab, pixel(tab, 650.0, 120.0), pixel(tab, 650.0, 760.0))
   tab.click("Color")
   tap_floor(tab, 900.0, 400.0)
-  expect pieces_painted(tab, "coral") == 1
+  expect count_colored(tab, :coral) == 1
   tab.click(each("Color", "Erase"))
   tap_floor(tab, 650.0, 400.0)
-  expect pieces_painted(tab, "coral") == 0
+  expect count_colored(tab, :coral) == 0
 }
 
 test "a touch on a lizard's foot colors that lizard, and not the one that it's reaching toward" {
   tab = open_tab("/")
-  tab.click("Patterns")
-  tab.click("Lizards")
+  pick_pattern(tab, "Lizards")
   tap_floor(tab, 610.0, 1651.0)
-  by_foot = coats_drawn(tab)
+  by_foot = pieces_colored(tab)
   tab.click("Undo")
   tile = Tile { kind: :thick, anchor: Point { x: 309, y: 951 }, turn: 1 }
   touch_piece(tab, patterns.marks_of(:lizards), Piece { tile, mark: 0 })
-  expect by_foot == coats_drawn(tab) and not by_foot.is_empty()
+  expect by_foot == pieces_colored(tab) and not by_foot.is_empty()
 }
 
 test "a line that stops on another right by an edge is colored with it" {
-  tab = open_tab("/")
-  tab.click("Clear")
-  tab.click("Line")
+  tab = open_bare("Line")
   drag(tab, pixel(tab, 300.0, 10.0), pixel(tab, 900.0, 120.0))
   drag(tab, pixel(tab, 600.0, 600.0), pixel(tab, 420.0, 22.0))
   tap_floor(tab, 570.0, 500.0)
-  expect pieces_painted(tab, "coral") == 2
+  expect count_colored(tab, :coral) == 2
 }
 
 test "a touch on bare floor changes nothing" {
@@ -103,19 +101,18 @@ test "a color is still there after panning away and back" {
   tab.click("Lime")
   tap_floor(tab, -250.0, 0.0)
   for _ in 0..3 { drag(tab, (700.0, 600.0), (100.0, 200.0)) }
-  expect pieces_painted(tab, "lime") == 0
+  expect count_colored(tab, :lime) == 0
   for _ in 0..3 { drag(tab, (100.0, 200.0), (700.0, 600.0)) }
-  expect pieces_painted(tab, "lime") == 5
+  expect count_colored(tab, :lime) == 5
 }
 
 test "Color all gives creatures of one length one color, and can be turned off" {
   tab = open_tab("/")
-  tab.click("Patterns")
-  tab.click("Garlands")
+  pick_pattern(tab, "Garlands")
   tab.click("Color all")
   in_middle = "[transform^='translate(0 0)']"
   expect tab.count(css(".coats > .rose{in_middle}[marker-start$='-0)']")) == 5
-  expect tab.count(css(".coats > path")) == 2 * tab.count(css(".stage .stamps.marks > path"))
+  expect tab.count(css(".coats > path")) == 2 * tile_count(tab)
   tab.click("Color all")
   expect tab.count(css(".coats > path")) == 0
 }
@@ -138,9 +135,7 @@ test "paint is the chosen color, and lies on the touched tile however far out th
 }
 
 fn open_net() -> BrowserTab {
-  tab = open_blank_tab()
-  tab.store(:local, "design", json.encode(Design.of(net)))
-  tab.visit("/")
+  tab = open_with(Design.of(net))
   tab.click("Color")
   tab
 }
@@ -184,8 +179,8 @@ fn touch_net(tab: BrowserTab, place: Vec) {
   touch_piece(tab, net, Piece { tile, mark: if tile.kind == :thick { 0 } else { 3 } })
 }
 
-fn is_whole_net(tab: BrowserTab, color: Str) -> Bool {
-  pieces_painted(tab, color) == 3 * tab.count(css(".stage .stamps.marks > path"))
+fn is_whole_net(tab: BrowserTab, color: Paint) -> Bool {
+  count_colored(tab, color) == 3 * tile_count(tab)
 }
 
 fn is_unpainted(tab: BrowserTab) -> Bool { tab.count(css(".coats > path")) == 0 }
@@ -195,11 +190,11 @@ test "an endless net is washed from the opposite corner of the view" {
   tab = open_net()
   zoom_all_the_way_out(tab)
   touch_net(tab, top_left)
-  expect is_whole_net(tab, "coral")
+  expect is_whole_net(tab, :coral)
   touch_net(tab, bottom_right)
   expect is_unpainted(tab)
   touch_net(tab, bottom_right)
-  expect is_whole_net(tab, "coral")
+  expect is_whole_net(tab, :coral)
 }
 
 test "no older color comes back when a net is washed, and each touch is one step to undo" {
@@ -209,13 +204,13 @@ test "no older color comes back when a net is washed, and each touch is one step
   touch_net(tab, top_left)
   tab.click("Sky")
   touch_net(tab, bottom_right)
-  expect is_whole_net(tab, "sky")
+  expect is_whole_net(tab, :sky)
   touch_net(tab, bottom_right)
   expect is_unpainted(tab)
   tab.click("Undo")
-  expect is_whole_net(tab, "sky")
+  expect is_whole_net(tab, :sky)
   tab.click("Undo")
-  expect is_whole_net(tab, "coral")
+  expect is_whole_net(tab, :coral)
 }
 
 test "a net that's washed after panning is washed where it was touched, and after a reload" {
@@ -223,7 +218,7 @@ test "a net that's washed after panning is washed where it was touched, and afte
   tab = open_net()
   touch_net(tab, center)
   for _ in 0..3 { drag(tab, (800.0, 400.0), (50.0, 400.0)) }
-  expect is_whole_net(tab, "coral")
+  expect is_whole_net(tab, :coral)
   touch_net(tab, center)
   expect is_unpainted(tab)
   tab.click("Back to the middle")
@@ -238,14 +233,13 @@ test "washing a ribbon by the border of the view leaves the one that crosses it"
   (washed, kept) =
     (Piece { tile: Tile { kind: :thick }, mark: 0 }, Piece { tile: Tile { kind: :thick }, mark: 1 })
   tab = open_tab("/")
-  tab.click("Patterns")
-  tab.click("Ribbons")
+  pick_pattern(tab, "Ribbons")
   tab.click("Color")
   zoom_all_the_way_out(tab)
   touch_piece(tab, ribbons, kept)
-  kept_alone = coats_drawn(tab)
+  kept_alone = pieces_colored(tab)
   touch_piece(tab, ribbons, washed)
-  expect 20 < kept_alone.size < pieces_painted(tab, "coral") - 20
+  expect 20 < kept_alone.size < count_colored(tab, :coral) - 20
 
   border = camera_of(tab).in_view(frame_of(tab)).top + 2000
   by_border = paint.around(Joints.of(ribbons), washed).pieces
@@ -253,15 +247,7 @@ test "washing a ribbon by the border of the view leaves the one that crosses it"
       .min_by(piece => (piece.tile.anchor.y - border).abs())
     else panic("it has no pieces")
   touch_piece(tab, ribbons, by_border)
-  expect coats_drawn(tab) == kept_alone
-}
-
-// The color, mark and place of each piece that's painted.
-fn coats_drawn(tab: BrowserTab) -> List<(Text?, Text?)> {
-  List.filled_by(tab.count(css(".coats > path")), i => {
-    coat = css(".coats > path:nth-child({i + 1})")
-    (tab.attribute(coat, "marker-start"), tab.attribute(coat, "transform"))
-  })
+  expect pieces_colored(tab) == kept_alone
 }
 
 test "a touch that's too far off to show is left alone" {
@@ -272,21 +258,21 @@ test "a touch that's too far off to show is left alone" {
   tab.reload()
   expect is_unpainted(tab)
   touch_net(tab, center)
-  expect is_whole_net(tab, "coral")
+  expect is_whole_net(tab, :coral)
   touch_net(tab, center)
   expect is_unpainted(tab)
   tab.click("Back to the middle")
-  expect is_whole_net(tab, "coral")
+  expect is_whole_net(tab, :coral)
 }
 
 test "washing the gold ring of a first visit leaves the five lizards round it" {
   tab = open_tab("/")
-  before = Paint.all.map(pot => pieces_painted(tab, pot.name))
+  before = paint_counts(tab)
   expect before[0] == 5 and before.all(count => count > 0)
   tab.click("Color")
   tab.click("Gold")
   touch_piece(tab, patterns.opening.marks, Piece { tile: Tile { kind: :thick }, mark: 0 })
-  expect Paint.all.map(pot => pieces_painted(tab, pot.name)) == [0] + before[1..]
+  expect paint_counts(tab) == [0] + before[1..]
 }
 
 test "a color that comes only from Color all doesn't make a touch wash" {
@@ -294,40 +280,37 @@ test "a color that comes only from Color all doesn't make a touch wash" {
   tab = open_net()
   tab.click("Color all")
   tab.click("Gold")
-  expect is_whole_net(tab, "gold")
+  expect is_whole_net(tab, :gold)
   touch_net(tab, center)
   tab.click("Color all")
-  expect is_whole_net(tab, "gold")
+  expect is_whole_net(tab, :gold)
 }
 
-fn coats_on_fresh_visit(tab: BrowserTab) -> List<(Text?, Text?)> {
+fn colored_on_fresh_visit(tab: BrowserTab) -> List<Text> {
   fresh = open_blank_tab(browser: "fresh")
-  fresh.store(:local, "design", tab.stored(:local, "design") else "")
-  fresh.visit("/")
-  coats_drawn(fresh)
+  visit_with(fresh, saved_design(tab))
+  pieces_colored(fresh)
 }
 
 test "with 299 ribbons colored, a touch changes no other, and erasing shows what a visit would" {
   set_time_limit(300s)
-  tab = open_blank_tab()
-  tab.store(:local, "design", json.encode(doodles.colored_ribbons(299)))
-  tab.visit("/")
+  tab = open_with(doodles.colored_ribbons(299))
   tab.click("Color")
-  others = coats_drawn(tab)
+  others = pieces_colored(tab)
   tap_floor(tab, 720.0, 20.0)
-  one_more = coats_drawn(tab)
+  one_more = pieces_colored(tab)
   expect others.size > 100 and one_more.size > others.size + 10
   expect others.all(coat => one_more.has(coat))
   tab.click("Undo")
-  expect coats_drawn(tab) == others
+  expect pieces_colored(tab) == others
   tab.click("Redo")
-  expect coats_drawn(tab) == one_more
+  expect pieces_colored(tab) == one_more
   tap_floor(tab, 720.0, 20.0)
-  expect coats_drawn(tab) == others
+  expect pieces_colored(tab) == others
 
   tab.click("Erase")
   tap_floor(tab, 720.0, 20.0)
-  expect mark_counts(tab) == (1, 2) and coats_drawn(tab) == coats_on_fresh_visit(tab)
+  expect mark_counts(tab) == (1, 2) and pieces_colored(tab) == colored_on_fresh_visit(tab)
   tab.click("Undo")
-  expect coats_drawn(tab) == others
+  expect pieces_colored(tab) == others
 }

@@ -1,30 +1,22 @@
 // Color all on ribbons, on the page. These are the cases of the ticket that asked for it.
 import test_tabs { BrowserTab, css, open_tab }
 import ./helpers {
-  drag, mark_counts, pieces_colored, point_at_tile, saved_design, tap_floor, tap_tile,
+  drag, drag_on_tile, mark_counts, paint_counts, pick_pattern, pieces_colored, saved_design,
+  tap_floor, tap_tile, tile_count,
 }
 import ./rules/edges { Edge }
 import ./rules/marks { Gate }
 import ./rules/paint { Paint }
-import ./rules/plane { Vec, vec }
+import ./rules/plane { vec }
 import ./rules/samples { gate, spot_on }
-import ./rules/tile { Kind }
 
 with test_tabs
 
 fn open_colored(pattern: Str) -> BrowserTab {
   tab = open_tab("/")
-  tab.click("Patterns")
-  tab.click(pattern)
+  pick_pattern(tab, pattern)
   tab.click("Color all")
   tab
-}
-
-fn drag_on_tile(tab: BrowserTab, kind: Kind, from: Vec, to: Vec) {
-  point_at_tile(tab, kind, from)
-  tab.pointer_down()
-  point_at_tile(tab, kind, to)
-  tab.pointer_up()
 }
 
 // The paint of each colored piece, by its tile's place and then by its mark.
@@ -34,9 +26,9 @@ fn coats_of(tab: BrowserTab) -> Coats {
   var found = Coats()
   for coat in pieces_colored(tab) {
     (marker, some(tile)) = coat.cut_text(") ") else panic("it has no transform")
-    [pot, mark] = marker.split('-').list().filter_map(part => part.to_int())
+    [number, mark] = marker.split('-').list().filter_map(part => part.to_int())
       else panic("the marker has another form")
-    found.get_or_insert(tile.text(), Map())[mark] = Paint.all[pot]
+    found.get_or_insert(tile.text(), Map())[mark] = Paint.all[number]
   }
 
   found
@@ -45,17 +37,10 @@ fn coats_of(tab: BrowserTab) -> Coats {
 // Whether every tile has the two of the first four marks that are its own, in different colors.
 fn is_woven(tab: BrowserTab, tiles_above: Int = 300) -> Bool {
   coats = coats_of(tab)
-  coats.size == tab.count(css(".stage .stamps.marks > path"))
-    and coats.size > tiles_above
-    and coats.all((_, on_tile) => {
-      paints = [0, 1, 2, 3].filter_map(mark => on_tile.get(mark))
-      paints.size == 2 and paints[0] != paints[1]
-    })
-}
-
-// How many pieces are gold, coral, rose, violet, sky and lime.
-fn paint_counts(tab: BrowserTab) -> List<Int> {
-  Paint.all.map(pot => tab.count(css(".coats > .{pot.name}")))
+  coats.size == tile_count(tab) and coats.size > tiles_above and coats.all((_, on_tile) => {
+    paints = [0, 1, 2, 3].filter_map(mark => on_tile.get(mark))
+    paints.size == 2 and paints[0] != paints[1]
+  })
 }
 
 const middle_tile = "translate(0 0) rotate(0)"
@@ -190,8 +175,7 @@ test "the other patterns keep their colors" {
   tab = open_colored("Lizards")
   var counts: List<List<Int>> = [paint_counts(tab)]
   for pattern in ["Garlands", "Wanderers", "Lace"] {
-    tab.click("Patterns")
-    tab.click(pattern)
+    pick_pattern(tab, pattern)
     counts.push(paint_counts(tab))
   }
 

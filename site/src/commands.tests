@@ -1,5 +1,7 @@
 import test_tabs { css, open_tab, role }
-import ./helpers { begin_stroke, draw_stroke, mark_counts, point_at_floor, the_floor }
+import ./helpers {
+  begin_stroke, count_colored, draw_stroke, mark_counts, pick_pattern, point_at_floor, the_floor,
+}
 
 with test_tabs
 
@@ -44,14 +46,12 @@ test "Escape drops a press that hasn't moved yet, so letting go erases and color
 
 test "the keyboard alone can move the floor and color a creature" {
   tab = open_tab("/")
-  tab.click("Patterns")
-  tab.click("Garlands")
+  pick_pattern(tab, "Garlands")
 
   // A tenth of the view is a little over one side, and the ring is at 0.78 of one.
   tab.press_in(the_floor, "up")
   tab.press("enter")
-  expect tab.texts(css(".hint")) == ["A ring of 5 pieces."]
-    and tab.count(css(".coats > .coral")) == 5
+  expect tab.texts(css(".hint")) == ["A ring of 5 pieces."] and count_colored(tab, :coral) == 5
 }
 
 test "the help opens and closes" {

@@ -1,9 +1,7 @@
-import test_tabs { BrowserTab, css, open_tab }
-import ./helpers { draw_stroke, ground_drawn, mark_counts, the_floor }
+import test_tabs { css, open_tab }
+import ./helpers { draw_stroke, ground_drawn, mark_counts, the_floor, tile_count }
 
 with test_tabs
-
-fn tile_count(tab: BrowserTab) -> Int { tab.count(css(".stage .stamps.marks > path")) }
 
 test "zooming out shows more tiles, until it stops" {
   tab = open_tab("/")

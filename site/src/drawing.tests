@@ -1,5 +1,5 @@
 import test_tabs { css, open_blank_tab, open_tab }
-import ./helpers { draw_stroke, mark_counts }
+import ./helpers { draw_stroke, mark_counts, pick_pattern }
 
 with test_tabs
 
@@ -44,8 +44,7 @@ test "Clear and the patterns replace the design, and Undo brings it back" {
   expect mark_counts(tab) == (0, 0)
     and tab.is_disabled("Clear")
     and tab.is_visible("The tiles are bare.")
-  tab.click("Patterns")
-  tab.click("Surprise me")
+  pick_pattern(tab, "Surprise me")
   expect mark_counts(tab) != (0, 0) and tab.is_visible("There are no loose ends.")
   tab.click("Undo")
   tab.click("Undo")

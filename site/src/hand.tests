@@ -1,7 +1,7 @@
 import test_tabs { css, open_tab }
 import ./helpers {
-  begin_stroke, drag, draw_stroke, line_ends, mark_counts, open_with, pixel, point_at_floor,
-  saved_design, the_floor, tap_floor,
+  begin_stroke, drag, draw_stroke, line_ends, mark_counts, open_bare, open_with, pixel,
+  point_at_floor, saved_design, tap_floor, the_floor,
 }
 import ./rules/camera { Camera }
 import ./rules/creatures { Piece }
@@ -22,9 +22,7 @@ test "a stroke spreads as it's drawn, and stays when it ends" {
 }
 
 test "a line is kept in its tile's own coordinates, in the chosen ink" {
-  tab = open_tab("/")
-  tab.click("Clear")
-  tab.click("Line")
+  tab = open_bare("Line")
   tab.click("Clay")
   draw_stroke(tab)
   expect line_ends(tab, 1) == ("750 0", "750 500")

@@ -1,19 +1,38 @@
 // Steps and questions that the page tests share.
 import json
-import test_tabs { BrowserTab, TestFile, becomes_true, css, open_blank_tab, role }
+import test_tabs { BrowserTab, TestFile, becomes_true, css, open_blank_tab, open_tab, role }
 import ./rules/camera { Camera }
 import ./rules/design { Design }
+import ./rules/paint { Paint }
 import ./rules/plane { Vec }
 import ./rules/tile { Kind, Tile }
 
 pub const the_floor = "The floor"
 
-pub fn open_with(made: Design, camera: Camera = Camera {}) -> BrowserTab {
-  tab = open_blank_tab()
+// Visits the page in a browser that has this design saved, and this view if there is one.
+pub fn visit_with(tab: BrowserTab, made: Design, camera: Camera? = none) {
   tab.store(:local, "design", json.encode(made))
-  tab.store(:local, "view", json.encode(camera))
+  if camera is some(saved) { tab.store(:local, "view", json.encode(saved)) }
   tab.visit("/")
+}
+
+pub fn open_with(made: Design, camera: Camera? = none) -> BrowserTab {
+  tab = open_blank_tab()
+  visit_with(tab, made, camera: camera)
   tab
+}
+
+// A first visit, after pressing Clear and picking a tool.
+pub fn open_bare(tool: Str) -> BrowserTab {
+  tab = open_tab("/")
+  tab.click("Clear")
+  tab.click(tool)
+  tab
+}
+
+pub fn pick_pattern(tab: BrowserTab, pattern: Str) {
+  tab.click("Patterns")
+  tab.click(pattern)
 }
 
 pub fn saved_design(tab: BrowserTab) -> Design {
@@ -107,6 +126,18 @@ pub fn tap_tile(tab: BrowserTab, kind: Kind, spot: Vec) {
   tab.pointer_up()
 }
 
+// Drags between two points of a large tile, in its own coordinates, and keeps the button held.
+pub fn begin_drag(tab: BrowserTab, kind: Kind, from: Vec, to: Vec) {
+  point_at_tile(tab, kind, from)
+  tab.pointer_down()
+  point_at_tile(tab, kind, to)
+}
+
+pub fn drag_on_tile(tab: BrowserTab, kind: Kind, from: Vec, to: Vec) {
+  begin_drag(tab, kind, from, to)
+  tab.pointer_up()
+}
+
 // Each colored piece in view: its paint, its mark and its tile.
 pub fn pieces_colored(tab: BrowserTab) -> List<Text> {
   List.filled_by(tab.count(css(".coats > path")), i => {
@@ -114,6 +145,18 @@ pub fn pieces_colored(tab: BrowserTab) -> List<Text> {
     "{tab.attribute(piece, "marker-start") else ""} {tab.attribute(piece, "transform") else ""}"
   })
 }
+
+// How many pieces in view have a paint.
+pub fn count_colored(tab: BrowserTab, paint: Paint) -> Int {
+  tab.count(css(".coats > .{paint.name}"))
+}
+
+// How many are gold, coral, rose, violet, sky and lime.
+pub fn paint_counts(tab: BrowserTab) -> List<Int> {
+  Paint.all.map(paint => count_colored(tab, paint))
+}
+
+pub fn tile_count(tab: BrowserTab) -> Int { tab.count(css(".stage .stamps.marks > path")) }
 
 // How many marks the thick tile and the thin one have.
 pub fn mark_counts(tab: BrowserTab, artwork: Str = "marks") -> (Int, Int) {

@@ -1,5 +1,7 @@
-import test_tabs { BrowserTab, css, open_blank_tab, open_tab, wait }
-import ./helpers { draw_stroke, ground_drawn, mark_counts, stroke_on, tap_floor }
+import test_tabs { BrowserTab, css, open_tab, wait }
+import ./helpers {
+  draw_stroke, ground_drawn, mark_counts, open_bare, pick_pattern, stroke_on, tap_floor,
+}
 import ./rules/camera { Camera }
 import ./rules/design { Design }
 import ./rules/link { Shared }
@@ -9,24 +11,17 @@ import ./rules/samples { net }
 
 with test_tabs
 
-fn pick_from_menu(tab: BrowserTab, pattern: Str) {
-  tab.click("Patterns")
-  tab.click(pattern)
-}
-
 fn is_asking(tab: BrowserTab) -> Bool { tab.count(css("dialog[open]")) > 0 }
 
 test "two lines outlast a look at Lace, a press on Clear and a reload" {
-  tab = open_tab("/")
-  tab.click("Clear")
-  tab.click("Line")
+  tab = open_bare("Line")
 
   // These run from A to C, and from F to G.
   stroke_on(tab, "The thick tile", (-500.0, -363.0), (500.0, 363.0))
   stroke_on(tab, "The thin tile", (-600.0, 150.0), (600.0, 150.0))
   expect mark_counts(tab) == (1, 1)
 
-  pick_from_menu(tab, "Lace")
+  pick_pattern(tab, "Lace")
   expect mark_counts(tab) == (1, 1)
   tab.click("Keep mine")
   tab.click("Clear")
@@ -36,7 +31,7 @@ test "two lines outlast a look at Lace, a press on Clear and a reload" {
   tab.reload()
   expect mark_counts(tab) == (1, 1)
 
-  pick_from_menu(tab, "Lace")
+  pick_pattern(tab, "Lace")
   tab.click("Replace it")
   expect mark_counts(tab) == (4, 4)
   tab.click("Undo")
@@ -58,8 +53,8 @@ fn use(tab: BrowserTab, replacer: Replacer) {
 
   match replacer {
     :clear => tab.click("Clear")
-    :pattern(pattern) => pick_from_menu(tab, pattern.label)
-    :surprise => pick_from_menu(tab, "Surprise me")
+    :pattern(pattern) => pick_pattern(tab, pattern.label)
+    :surprise => pick_pattern(tab, "Surprise me")
     :link => tab.visit("/#floor={link.encode(shared)}")
   }
 }
@@ -115,7 +110,7 @@ test "leafing through the patterns never asks" {
   tab = open_tab("/")
   for pattern in ["Garlands", "Lace", "Surprise me", "Surprise me"] {
     before = tab.stored(:local, "design")
-    pick_from_menu(tab, pattern)
+    pick_pattern(tab, pattern)
     expect not is_asking(tab) and tab.stored(:local, "design") != before
   }
 
@@ -124,7 +119,7 @@ test "leafing through the patterns never asks" {
 
 test "coloring a pattern makes it one's own, but Color all and the view don't" {
   tab = open_tab("/")
-  pick_from_menu(tab, "Ribbons")
+  pick_pattern(tab, "Ribbons")
   tap_floor(tab, 720.0, 20.0)
   expect clear_asks(tab)
   tap_floor(tab, 720.0, 20.0)
@@ -143,7 +138,7 @@ test "one mark is enough to be asked about, and a pattern that took its place is
     expect mark_counts(tab) == (1, 0)
   }
 
-  pick_from_menu(tab, "Garlands")
+  pick_pattern(tab, "Garlands")
   accept(tab)
   use(tab, :link)
   expect not is_asking(tab) and mark_counts(tab) == (3, 3)
@@ -161,21 +156,21 @@ test "a link that holds the present design doesn't ask, and still sets the view"
 
 test "a surprise is one's own after a reload, and a pattern isn't" {
   tab = open_tab("/")
-  pick_from_menu(tab, "Surprise me")
+  pick_pattern(tab, "Surprise me")
   tab.reload()
   tab.click("Clear")
   tab.click("Clear it")
-  pick_from_menu(tab, "Wanderers")
+  pick_pattern(tab, "Wanderers")
   tab.reload()
   expect not clear_asks(tab)
 }
 
 test "only the latest surprise is free to go, and one that was declined doesn't count" {
   tab = open_tab("/")
-  pick_from_menu(tab, "Surprise me")
-  pick_from_menu(tab, "Surprise me")
+  pick_pattern(tab, "Surprise me")
+  pick_pattern(tab, "Surprise me")
   tab.click("Undo")
-  pick_from_menu(tab, "Surprise me")
+  pick_pattern(tab, "Surprise me")
   tab.click("Keep mine")
   tab.click("Redo")
   expect not clear_asks(tab)

@@ -1,6 +1,7 @@
-import json
 import test_tabs { BrowserTab, css, open_blank_tab, open_tab }
-import ./helpers { download, drag, draw_stroke, the_floor }
+import ./helpers {
+  count_colored, download, drag, draw_stroke, pick_pattern, the_floor, tile_count, visit_with,
+}
 import ./picture/png { Rgb }
 import ./rules/camera { Camera }
 import ./rules/marks { Ink }
@@ -23,9 +24,9 @@ test "the SVG file has the view's tiles, marks and colors, and none of the guide
   svg = file.text()
   expect file.name == "lizards.svg" and svg.contains(`width="908" height="800"`)
   expect occurrences(svg, `<g id="mark-`) == tab.count(css("#marks-thick > g, #marks-thin > g"))
-  expect occurrences(svg, `href="#thi`) == tab.count(css(".stage .stamps.marks > path"))
+  expect occurrences(svg, `href="#thi`) == tile_count(tab)
   expect occurrences(svg, `href="#mark-`) == tab.count(css(".coats > path"))
-  expect occurrences(svg, `color="#ffc94d"`) == tab.count(css(".coats > .gold"))
+  expect occurrences(svg, `color="#ffc94d"`) == count_colored(tab, :gold)
   expect not svg.contains("circle")
 
   // The middle of the floor is 370 pixels from the left and 400 from the top, at 84 to a side.
@@ -49,9 +50,7 @@ fn open_close_up(center: Vec) -> BrowserTab {
   expect made.add(patterns.marks_of(:ribbons))
   tab = open_blank_tab()
   tab.resize(1100, 600)
-  tab.store(:local, "design", json.encode(made))
-  tab.store(:local, "view", json.encode(Camera { center, zoom: 170.0 }))
-  tab.visit("/")
+  visit_with(tab, made, camera: Camera { center, zoom: 170.0 })
   tab
 }
 
@@ -97,7 +96,8 @@ test "a saved picture has the page's tiles, marks and colors at each point" {
   set_time_limit(120s)
   seen = compare_file_with_page(open_close_up(vec(900.0, 400.0)), each(Format.png, Format.svg))
   expect [Ink.jade, :slate].all(ink => seen.has(rgb(ink.color)))
-  expect seen.has(rgb(Paint.gold.color)) and Paint.all.count(pot => seen.has(rgb(pot.color))) >= 3
+  expect seen.has(rgb(Paint.gold.color))
+    and Paint.all.count(paint => seen.has(rgb(paint.color))) >= 3
 }
 
 test "so does one that's saved far from the middle, with Color all on" {
@@ -105,15 +105,14 @@ test "so does one that's saved far from the middle, with Color all on" {
   tab = open_close_up(vec(-312_345_678.0, 298_765_432.0))
   tab.click("Color all")
   seen = compare_file_with_page(tab, each(Format.png, Format.svg))
-  expect Paint.all.count(pot => seen.has(rgb(pot.color))) >= 3
+  expect Paint.all.count(paint => seen.has(rgb(paint.color))) >= 3
 }
 
 test "a saved picture of Ribbons has the colors that Color all gives them" {
   set_time_limit(120s)
   tab = open_tab("/")
-  tab.click("Patterns")
-  tab.click("Ribbons")
+  pick_pattern(tab, "Ribbons")
   tab.click("Color all")
   seen = compare_file_with_page(tab, each(Format.png, Format.svg))
-  expect Paint.all.all(pot => seen.has(rgb(pot.color)) == (pot != :gold))
+  expect Paint.all.all(paint => seen.has(rgb(paint.color)) == (paint != :gold))
 }

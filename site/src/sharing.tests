@@ -1,12 +1,13 @@
 import test_tabs { BrowserTab, css, open_tab }
-import ./helpers { drag, draw_stroke, ground_drawn, mark_counts, pixel }
+import ./helpers {
+  count_colored, drag, draw_stroke, ground_drawn, mark_counts, pick_pattern, pixel,
+}
 
 with test_tabs
 
 // Shows the lace from somewhere off the middle, and returns the end of the link to that.
 fn link_to_lace(tab: BrowserTab) -> Text {
-  tab.click("Patterns")
-  tab.click("Lace")
+  pick_pattern(tab, "Lace")
   tab.click("Color all")
   tab.click("Move")
   drag(tab, (700.0, 600.0), (100.0, 200.0))
@@ -20,8 +21,8 @@ test "a link opens the same view in another browser, and only once" {
   mine = open_tab("/")
   theirs = open_tab(link_to_lace(mine), browser: "friend")
   expect mark_counts(theirs) == (4, 4) and ground_drawn(theirs) == ground_drawn(mine)
-  expect 0 < theirs.count(css(".coats > .sky"))
-    and theirs.count(css(".coats > .sky")) == mine.count(css(".coats > .sky"))
+  expect 0 < count_colored(theirs, :sky)
+    and count_colored(theirs, :sky) == count_colored(mine, :sky)
   theirs.click("Clear")
   theirs.reload()
   expect mark_counts(theirs) == (0, 0)

@@ -2,8 +2,8 @@
 import test_tabs { BrowserTab, css }
 import ./hand { Tool }
 import ./helpers {
-  begin_stroke, draw_stroke, ground_drawn, mark_counts, open_with, point_at_tile, point_at_window,
-  saved_design, the_floor,
+  begin_drag, begin_stroke, draw_stroke, ground_drawn, mark_counts, open_with, point_at_tile,
+  point_at_window, saved_design, the_floor,
 }
 import ./rules/camera { Camera }
 import ./rules/design { Design }
@@ -79,9 +79,7 @@ test "whatever the tool and the jump, a press that's held through it changes not
 test "a stroke on a large tile goes on through a jump" {
   tab = open_with(Design())
   tab.click("Line")
-  point_at_tile(tab, :thick, vec(400.0, 400.0))
-  tab.pointer_down()
-  point_at_tile(tab, :thick, vec(600.0, 400.0))
+  begin_drag(tab, :thick, vec(400.0, 400.0), vec(600.0, 400.0))
   jump(tab, :far_away)
   point_at_tile(tab, :thick, vec(900.0, 400.0))
   tab.pointer_up()

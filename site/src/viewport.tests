@@ -1,6 +1,5 @@
-import json
-import test_tabs { BrowserTab, open_blank_tab, open_tab, wait }
-import ./helpers { drag, ground_drawn, the_floor }
+import test_tabs { BrowserTab, open_tab, wait }
+import ./helpers { drag, ground_drawn, open_with, the_floor }
 import ./picture/ground
 import ./rules/camera { Camera }
 import ./rules/design { Design }
@@ -75,12 +74,8 @@ fn check_tiles_shown(tab: BrowserTab, center: Vec, zoom: F64) {
 test "each tile and its mark are at the pixels where the pentagrid puts them, before and after a pan" {
   set_time_limit(120s)
   center = each(vec(0.0, 0.0), vec(-398_765_432.0, 123_456_789.0))
-  tab = open_blank_tab()
-  tab.store(:local, "design", json.encode(Design.of([
-    by_first_side(:thick, :clay), by_first_side(:thin, :slate),
-  ])))
-  tab.store(:local, "view", json.encode(Camera { center, zoom: 125.0 }))
-  tab.visit("/")
+  made = Design.of([by_first_side(:thick, :clay), by_first_side(:thin, :slate)])
+  tab = open_with(made, camera: Camera { center, zoom: 125.0 })
   check_tiles_shown(tab, center, 125.0)
   tab.click("Move")
   drag(tab, (700.0, 600.0), (200.0, 350.0))
