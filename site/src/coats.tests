@@ -2,7 +2,8 @@ import json
 import test_tabs { BrowserTab, css, open_blank_tab, open_tab, wait }
 import ./helpers {
   count_colored, drag, draw_stroke, mark_counts, open_bare, open_with, paint_counts, pick_pattern,
-  pieces_colored, pixel, point_at_floor, saved_design, tap_floor, the_floor, tile_count, visit_with,
+  pieces_colored, pixel, point_at_floor, saved_design, stroke_through, tap_floor, the_floor,
+  tile_count, visit_with,
 }
 import ./rules/camera { Camera, Frame }
 import ./rules/creatures { Joints, Piece }
@@ -88,6 +89,32 @@ test "a line that stops on another right by an edge is colored with it" {
   expect count_colored(tab, :coral) == 2
 }
 
+// What the page says of a touch on a lizard that has a line by it, and how many pieces it colors.
+fn touch_lizard(lizard: [(Int, Int)], line: [(Int, Int)]) -> (List<Text>, Int) {
+  tab = open_with(Design())
+  stroke_through(tab, lizard)
+  tab.click("Line")
+  stroke_through(tab, line)
+  expect mark_counts(tab) == (2, 0)
+  stroke_through(tab, [(880, 440)])
+  (tab.texts(css(".hint")), tab.count(css(".coats > path")))
+}
+
+test "a line that stops on a lizard's head, body or tail is colored with it" {
+  set_time_limit(120s)
+  line = each([(236, 195), (236, 223)], [(185, 180), (185, 231)], [(140, 200), (140, 234)])
+  expect touch_lizard([(115, 235), (255, 235)], line) == (["A lizard of 2 pieces."], 2)
+}
+
+test "a line that crosses a lizard's head, or stops clear of its tail, stays bare" {
+  set_time_limit(120s)
+  (lizard, line) = each(
+    ([(115, 235), (255, 235)], [(236, 195), (236, 275)]),
+    ([(135, 235), (275, 235)], [(85, 235), (124, 235)]),
+  )
+  expect touch_lizard(lizard, line) == (["A lizard of 1 piece."], 1)
+}
+
 test "a touch on bare floor changes nothing" {
   tab = open_tab("/")
   tap_floor(tab, 0.0, 0.0)
@@ -104,17 +131,6 @@ test "a color is still there after panning away and back" {
   expect count_colored(tab, :lime) == 0
   for _ in 0..3 { drag(tab, (100.0, 200.0), (700.0, 600.0)) }
   expect count_colored(tab, :lime) == 5
-}
-
-test "Color all gives creatures of one length one color, and can be turned off" {
-  tab = open_tab("/")
-  pick_pattern(tab, "Garlands")
-  tab.click("Color all")
-  in_middle = "[transform^='translate(0 0)']"
-  expect tab.count(css(".coats > .rose{in_middle}[marker-start$='-0)']")) == 5
-  expect tab.count(css(".coats > path")) == 2 * tile_count(tab)
-  tab.click("Color all")
-  expect tab.count(css(".coats > path")) == 0
 }
 
 test "paint is the chosen color, and lies on the touched tile however far out that is" {

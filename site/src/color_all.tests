@@ -1,4 +1,4 @@
-// Color all on ribbons, on the page. These are the cases of the ticket that asked for it.
+// Color all, on the page.
 import test_tabs { BrowserTab, css, open_tab }
 import ./helpers {
   drag, drag_on_tile, mark_counts, paint_counts, pick_pattern, pieces_colored, saved_design,
@@ -45,6 +45,17 @@ fn is_woven(tab: BrowserTab, tiles_above: Int = 300) -> Bool {
 
 const middle_tile = "translate(0 0) rotate(0)"
 
+test "Color all gives creatures of one length one color, and can be turned off" {
+  tab = open_tab("/")
+  pick_pattern(tab, "Garlands")
+  tab.click("Color all")
+  in_middle = "[transform^='translate(0 0)']"
+  expect tab.count(css(".coats > .rose{in_middle}[marker-start$='-0)']")) == 5
+  expect tab.count(css(".coats > path")) == 2 * tile_count(tab)
+  tab.click("Color all")
+  expect tab.count(css(".coats > path")) == 0
+}
+
 test "the two ribbons on each tile differ, with no step to undo and nothing to ask about" {
   set_time_limit(120s)
   tab = open_colored("Ribbons")
@@ -56,7 +67,7 @@ test "the two ribbons on each tile differ, with no step to undo and nothing to a
   expect mark_counts(tab) == (0, 0)
 }
 
-test "so do lizards that are drawn by hand, before and after an end slides" {
+test "ribbons of lizards that are drawn by hand differ where they cross, before and after an end slides" {
   set_time_limit(120s)
   tab = open_tab("/")
   tab.click("Clear")
@@ -148,7 +159,7 @@ test "ribbons that are joined within their row aren't gold, and differ from thos
   expect paint_counts(tab)[0] == 0 and is_woven(tab)
 }
 
-test "they have one color all along them, away from the middle too" {
+test "ribbons that are joined within their row have one color all along them, away from the middle too" {
   set_time_limit(120s)
   tab = open_two_lanes([(gate(:c, 100), gate(:a, 720)), (gate(:f, 100), gate(:h, 300))])
   tab.click("Move")
@@ -161,7 +172,6 @@ test "they have one color all along them, away from the middle too" {
     .all((_, on_tile) => on_tile.all((mark, color) => color == on_tile[beside[mark]]))
 }
 
-// The counts in this test and the next were taken before ribbons had colors of their own.
 test "ribbons that are cut short go by their length" {
   set_time_limit(120s)
   tab = open_colored("Ribbons")
@@ -170,7 +180,7 @@ test "ribbons that are cut short go by their length" {
   expect mark_counts(tab) == (2, 1) and paint_counts(tab) == [0, 0, 220, 0, 52, 256]
 }
 
-test "the other patterns keep their colors" {
+test "the patterns that have no ribbons are colored by length" {
   set_time_limit(120s)
   tab = open_colored("Lizards")
   var counts: List<List<Int>> = [paint_counts(tab)]
@@ -187,7 +197,8 @@ test "the other patterns keep their colors" {
   ]
 }
 
-test "a link that was made before then opens with its ribbons told apart" {
+// This link was made by a version that gave ribbons no colors of their own.
+test "an old link with Color all on opens with its ribbons told apart" {
   set_time_limit(120s)
   expect is_woven(
     open_tab(

@@ -1,4 +1,4 @@
-// Dragging with Reshape, on the page. Most of these are the cases of the ticket that asked for it.
+// Dragging with Reshape, on the page.
 import json
 import test_tabs { BrowserTab, css, open_tab }
 import ./helpers {
@@ -47,7 +47,7 @@ test "sliding the end on A makes the opening floor's rings smaller, and keeps th
   expect mark_counts(tab) == (0, 0)
 }
 
-test "so does the same drag on a turned tile, far from the middle" {
+test "the end on A slides just as well on a turned tile, far from the middle" {
   center = Point { x: -312_345_678, y: 298_765_432 }
   tile = floor.tiles_in(Area.around(center, 1500))
       .first_where(tile => tile.kind == :thick and tile.turn % 5 != 0)

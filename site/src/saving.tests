@@ -100,7 +100,7 @@ test "a saved picture has the page's tiles, marks and colors at each point" {
     and Paint.all.count(paint => seen.has(rgb(paint.color))) >= 3
 }
 
-test "so does one that's saved far from the middle, with Color all on" {
+test "a picture that's saved far from the middle, with Color all on, matches the page" {
   set_time_limit(120s)
   tab = open_close_up(vec(-312_345_678.0, 298_765_432.0))
   tab.click("Color all")

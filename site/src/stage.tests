@@ -1,8 +1,8 @@
-// What a jump of the view does to a press that's still held.
-import test_tabs { BrowserTab, css }
+// What drops a press that's still held, and what doesn't.
+import test_tabs { BrowserTab, css, open_tab }
 import ./hand { Tool }
 import ./helpers {
-  begin_drag, begin_stroke, draw_stroke, ground_drawn, mark_counts, open_with, point_at_tile,
+  begin_drag, begin_stroke, draw_stroke, ground_drawn, mark_counts, open_with, pixel, point_at_tile,
   point_at_window, saved_design, the_floor,
 }
 import ./rules/camera { Camera }
@@ -98,4 +98,23 @@ test "a stroke on the floor goes on through a scroll, an arrow key, or a jump th
 
   tab.pointer_up()
   expect mark_counts(tab) == (2, 0)
+}
+
+test "a stroke that's interrupted, or that becomes a pinch, leaves no mark" {
+  tab = open_tab("/")
+  (x, y) = pixel(tab, 750.0, -500.0)
+  tab.finger_down(the_floor, x, y)
+  tab.finger_move(the_floor, x, y + 90.0)
+  expect mark_counts(tab, artwork: "draft") != (0, 0)
+  if each(true, false) {
+    tab.cancel_touch()
+  } else {
+    tab.finger_down(the_floor, x + 100.0, y, finger: 2)
+    tab.finger_move(the_floor, x + 200.0, y, finger: 2)
+    tab.finger_up(finger: 2)
+    tab.finger_move(the_floor, x, y + 150.0)
+    tab.finger_up()
+  }
+
+  expect mark_counts(tab, artwork: "draft") == (0, 0) and tab.is_disabled("Undo")
 }

@@ -101,7 +101,7 @@ test "the floor is the one that de Bruijn's pentagrid gives, in the middle and a
 }
 
 // Generated coordinates would mostly be close to the middle, so these are drawn evenly.
-test "the floor is the pentagrid's anywhere else too" (seed: u64) {
+test "the floor is the pentagrid's, in a patch anywhere on it" (seed: u64) {
   var dice = random.new(seed)
   center = Point { x: dice.between(-extent, extent), y: dice.between(-extent, extent) }
   check_against_pentagrid(Area.around(center, 6000))

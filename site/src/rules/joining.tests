@@ -45,7 +45,10 @@ test "the marks that are added for an end at any point of any edge stay within t
   }
 }
 
-test "so do those that are added after any stroke" (stops: List<(i16, i16)>, brush: Brush) {
+test "the marks that are added after any stroke stay within their tiles" (
+  stops: List<(i16, i16)>,
+  brush: Brush,
+) {
   drawn = stroke.on_floor(stops.map(((x, y)) => vec(F64(x), F64(y)) / 24.0), Pen { brush }, [])
   expect missing_marks(drawn).all(is_within_tile)
 }

@@ -4,7 +4,7 @@ import ./edges { Edge, opposite }
 import ./grid { Point }
 import ./patterns { Pattern }
 import ./plain_floor
-import ./samples { at, inside, lane, line, on }
+import ./samples { at, inside, lane, line, on, touch_on }
 
 fn colors_in(drawn: [Mark], area: Area) -> Map<Piece, Paint> {
   var colors = Colors()
@@ -104,7 +104,7 @@ test "a twig that comes over from other tiles has its ribbon's color, and its bi
   expect found >= 20 and others > 0
 }
 
-test "other shapes on the same tiles go by their length" {
+test "other shapes on the same tiles as ribbons go by their length" {
   set_time_limit(120s)
   more = each(patterns.marks_of(:lizards), patterns.marks_of(:garlands), [
     line(at(:a, 300), at(:d, 300)),
@@ -113,7 +113,7 @@ test "other shapes on the same tiles go by their length" {
   expect found >= 20 and others > 0
 }
 
-test "no other pattern has a ribbon, and nor has a net or a floor of ribbons that are cut" {
+test "no pattern but Ribbons has a ribbon, and nor has a net or a floor of ribbons that are cut" {
   set_time_limit(120s)
   drawn = each(
     Pattern.all.filter(pattern => pattern != :ribbons).map(pattern => patterns.marks_of(pattern))
@@ -157,7 +157,7 @@ test "a strand that ends is no ribbon however straight it is, though the next ro
   expect endless >= 10 and longest == 1974
 }
 
-test "such a strand is part of a ribbon that it's joined to, even hundreds of tiles away" {
+test "a straight strand that ends is part of a ribbon that it's joined to, even hundreds of tiles away" {
   set_time_limit(240s)
 
   // The last of these joins the others to the lane, but only where G meets F.
@@ -205,7 +205,7 @@ test "a shape that doubles back is no ribbon, though it never ends or leaves its
   expect colors_in(zigzag, Area.around(Point {}, 3000)).all((_, color) => color == :gold)
 }
 
-test "nor are two that run side by side, with rungs between them" {
+test "two strands that run side by side, with rungs between them, are no ribbons" {
   rung = [
     line(at(:b, 100), on(plain_ribbons[0], 5)),
     line(at(:c, 100), at(:a, 100)),
@@ -222,12 +222,12 @@ const detour = [
   line(at(:a, 720), at(:b, 100)), line(at(:c, 100), at(:c, 900)), line(at(:a, 300), at(:b, 900)),
 ]
 
-test "two in one row that are joined only by way of other tiles are a net" {
+test "two ribbons in one row that are joined only by way of other tiles are a net" {
   (found, others) = compare_with_plain_floor(plain_ribbons + lane(300, 700) + detour, reach: 60_000)
   expect others > found
 }
 
-test "that's a twig if they're also joined within the row, however seldom" {
+test "a detour between two ribbons is a twig if they're also joined within their row, however seldom" {
   set_time_limit(120s)
   seldom = [line(at(:e, 720), at(:g, 500)), line(at(:h, 300), at(:f, 500))]
   (lanes, area) = (plain_ribbons + lane(300, 700), Area.around(Point { x: 165_000 }, 12_000))
@@ -324,7 +324,7 @@ test "a net is gold even where it runs straight for hundreds of tiles" {
 
 test "Color all leaves a touched ribbon's color, and gives the others what they'd have without it" {
   (joints, area) = (Joints.of(plain_ribbons), Area.around(Point {}, 5000))
-  touch = Touch { piece: Piece { tile: Tile { kind: :thick }, mark: 0 }, paint: each(Paint.all) }
+  touch = touch_on(0, each(Paint.all))
   var kept = Trails()
   touched = by_touch(joints, trace_all(joints, [touch], edit kept), area, edit kept)
   var colors = copy touched
@@ -365,7 +365,7 @@ test "Color all's work grows no faster than the view, whatever is drawn" (
 
 test "an endless ribbon is colored far from where it was touched" {
   joints = Joints.of(patterns.marks_of(:ribbons))
-  touch = Touch { piece: Piece { tile: Tile { kind: :thick }, mark: 0 }, paint: :sky }
+  touch = touch_on(0, :sky)
   var kept = Trails()
   traced = trace_all(joints, [touch], edit kept)
   distance = each(50_000, 1_200_000)
@@ -378,7 +378,7 @@ test "an endless ribbon is colored far from where it was touched" {
 test "when two colored creatures are joined, the later color covers both" {
   ring = [patterns.marks_of(:garlands)[0]]
   touches = [
-    Touch { piece: Piece { tile: Tile { kind: :thick }, mark: 0 }, paint: :sky },
+    touch_on(0, :sky),
     Touch { piece: Piece { tile: Tile { kind: :thick, turn: 4 }, mark: 0 }, paint: :rose },
   ]
   var kept = Trails()

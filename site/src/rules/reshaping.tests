@@ -78,8 +78,8 @@ test "turning a mark round keeps its curve, and twice gives it back" {
   expect reshaped(turned, 0, :turn_round) == [bent]
 }
 
-// A plain account of which ends slide, by their marks' positions. It's empty for an end
-// that isn't joined.
+// A plain account of which ends slide, by their marks' positions. It's empty for an end that isn't
+// joined.
 fn plainly_sliding(drawn: [Mark], held: (Int, Side)) -> List<(Int, Side)> {
   var found: List<(Int, Side)> = [held], done = 0
   while found.get(done) is some((i, side)) {

@@ -1,10 +1,12 @@
-// Short ways for tests to write ends and marks.
+// Short ways for tests to write ends, marks and touches.
+import ./creatures { Piece }
 import ./edges { Edge }
 import ./grid { Point }
 import ./marks { Along, Brush, End, Gate, Mark }
+import ./paint { Paint, Touch }
 import ./plane { Vec }
 import ./spine
-import ./tile { Kind }
+import ./tile { Kind, Tile }
 
 pub fn gate(edge: Edge, along: Along) -> Gate { Gate { edge, along } }
 
@@ -63,3 +65,8 @@ pub const net: List<Mark> = [
   (:f, :g),
   (:g, :h),
 ].map(((from, to)) => line(at(from, 500), at(to, 500)))
+
+// A touch on a mark of the first tile of the middle star.
+pub fn touch_on(mark: Size, paint: Paint) -> Touch {
+  Touch { piece: Piece { tile: Tile { kind: :thick }, mark }, paint }
+}

@@ -21,21 +21,21 @@ test "an end takes those that it's joined to, and theirs, and no others" {
   expect after_slide([gate(:b, 500), gate(:b, 500), gate(:f, 500)], 250) == [250, 250, 500]
 }
 
-test "they're pulled to the nearest end that would meet any of them" {
+test "ends that slide are pulled to the nearest end that would meet any of them" {
   expect after_slide([gate(:a, 200), gate(:d, 200), gate(:h, 700)], 600) == [700, 700, 700]
   expect after_slide([gate(:a, 200), gate(:d, 200), gate(:h, 700)], 599) == [599, 599, 700]
   expect after_slide([gate(:a, 200), gate(:d, 200), gate(:h, 700), gate(:e, 570)], 630)
     == [570, 570, 700, 570]
 }
 
-test "they aren't pulled to where they were, or to an edge that meets none of theirs" {
+test "ends that slide aren't pulled to where they were, or to an edge that meets none of theirs" {
   expect after_slide([gate(:a, 500), gate(:e, 500), gate(:h, 500)], 560) == [560, 560, 500]
   expect after_slide([gate(:a, 200), gate(:e, 200), gate(:h, 700), gate(:c, 700)], 690)
     == [690, 690, 700, 700]
   expect after_slide([gate(:a, 200), gate(:a, 200), gate(:a, 700)], 690) == [690, 690, 700]
 }
 
-test "they stay clear of the corners, by enough for the widest of them" {
+test "ends that slide stay clear of the corners, by enough for the widest of them" {
   expect after_slide([gate(:a, 500), gate(:e, 500)], 1000) == [972, 972]
   mixed = [leading_to(gate(:a, 500)), leading_to(gate(:e, 500), brush: :lizard)]
   expect snap.ends_of(slid(mixed, gate(:a, 500), 0, 100)) == [gate(:a, 78), gate(:e, 78)]

@@ -15,7 +15,7 @@ spec fn is_reversal(mark: Mark, turned: Mark) -> Bool {
     and turned.bends == mark.bends.reversed()
 }
 
-// This is from the ticket's words, and doesn't use the code's own test.
+// This says plainly what a join is, and doesn't use the code's own test.
 spec fn join_at_edge(one: End, other: End) -> Bool {
   one is :at_gate(here)
     and other is :at_gate(there)
