@@ -1,10 +1,6 @@
 import json
-import test_tabs { BrowserTab, css, open_blank_tab, open_tab, wait }
-import ./helpers {
-  count_colored, drag, draw_stroke, mark_counts, open_bare, open_with, paint_counts, pick_pattern,
-  pieces_colored, pixel, point_at_floor, saved_design, stroke_through, tap_floor, the_floor,
-  tile_count, visit_with,
-}
+import test_tabs { BrowserTab, css, open_blank_tab, open_tab }
+import ./helpers { count_colored, drag, draw_stroke, mark_counts, open_bare, open_with, paint_counts, pick_pattern, pieces_colored, pixel, point_at_floor, saved_camera, saved_design, stroke_through, tap_floor, the_floor, tile_count, visit_with }
 import ./rules/camera { Camera, Frame }
 import ./rules/creatures { Joints, Piece }
 import ./rules/design { Design }
@@ -14,7 +10,7 @@ import ./rules/grid { Area, Point }
 import ./rules/marks { Mark }
 import ./rules/patterns
 import ./rules/plane { Vec, vec }
-import ./rules/samples { net }
+import ./rules/samples { dash, net, touch_on }
 import ./rules/spine
 import ./rules/tile { Tile }
 
@@ -121,6 +117,15 @@ test "a touch on bare floor changes nothing" {
   expect tab.is_disabled("Undo")
 }
 
+test "with 300 touches saved, a touch on another shape warns, and changes nothing" {
+  var full = Design.of([dash(200), dash(700)])
+  for _ in 0..300 { expect full.color(touch_on(0, :sky)) }
+  tab = open_with(full)
+  tap_floor(tab, 650.0, 700.0)
+  expect tab.is_visible("The floor can't hold more colors. Wash a creature first.")
+  expect saved_design(tab) == full and tab.is_disabled("Undo")
+}
+
 test "a color is still there after panning away and back" {
   tab = open_tab("/")
   draw_ring(tab)
@@ -160,12 +165,6 @@ fn zoom_all_the_way_out(tab: BrowserTab) {
   while tab.is_enabled("Zoom out") { tab.click("Zoom out") }
 }
 
-fn camera_of(tab: BrowserTab) -> Camera {
-  wait(1s)
-  saved = tab.stored(:local, "view") else return Camera {}
-  json.try_decode<Camera>(saved) else panic("the saved view is damaged")
-}
-
 fn frame_of(tab: BrowserTab) -> Frame {
   box = tab.bounding_box(the_floor)
   Frame { width: box.width, height: box.height }
@@ -175,7 +174,7 @@ fn frame_of(tab: BrowserTab) -> Frame {
 fn touch_piece(tab: BrowserTab, drawn: [Mark], piece: Piece) {
   curve = spine.of(drawn[piece.mark])
   spot = plane.to_floor(piece.tile, curve[curve.size / 6])
-  on_screen = camera_of(tab).pixel_of(spot, frame_of(tab))
+  on_screen = saved_camera(tab).pixel_of(spot, frame_of(tab))
   tab.point_at(the_floor, on_screen.x, on_screen.y)
   tab.pointer_down()
   tab.pointer_up()
@@ -188,7 +187,7 @@ const bottom_right = vec(0.94, 0.82)
 
 fn touch_net(tab: BrowserTab, place: Vec) {
   frame = frame_of(tab)
-  spot = camera_of(tab).spot_under(vec(place.x * frame.width, place.y * frame.height), frame)
+  spot = saved_camera(tab).spot_under(vec(place.x * frame.width, place.y * frame.height), frame)
   tile = floor.tiles_over(Area.around(plane.rounded(spot), 0))
       .min_by(tile => (plane.middle_of(tile) - spot).length().to_int_clamped())
     else panic("there's no floor")
@@ -257,7 +256,7 @@ test "washing a ribbon by the border of the view leaves the one that crosses it"
   touch_piece(tab, ribbons, washed)
   expect 20 < kept_alone.size < count_colored(tab, :coral) - 20
 
-  border = camera_of(tab).in_view(frame_of(tab)).top + 2000
+  border = saved_camera(tab).in_view(frame_of(tab)).top + 2000
   by_border = paint.around(Joints.of(ribbons), washed).pieces
       .keys()
       .min_by(piece => (piece.tile.anchor.y - border).abs())

@@ -67,6 +67,14 @@ test "the two ribbons on each tile differ, with no step to undo and nothing to a
   expect mark_counts(tab) == (0, 0)
 }
 
+test "Color all is still on after a reload" {
+  set_time_limit(120s)
+  tab = open_colored("Ribbons")
+  tab.reload()
+  expect tab.attribute("Color all", "aria-pressed") == "true"
+  expect paint_counts(tab) == [0, 124, 129, 130, 130, 129]
+}
+
 test "ribbons of lizards that are drawn by hand differ where they cross, before and after an end slides" {
   set_time_limit(120s)
   tab = open_tab("/")

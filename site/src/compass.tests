@@ -1,5 +1,5 @@
 import test_tabs { css, open_tab }
-import ./helpers { draw_stroke, ground_drawn, mark_counts, the_floor, tile_count }
+import ./helpers { draw_stroke, ground_drawn, mark_counts, saved_camera, the_floor, tile_count }
 
 with test_tabs
 
@@ -13,6 +13,14 @@ test "zooming out shows more tiles, until it stops" {
   expect tab.is_disabled("Zoom out") and tile_count(tab) > 4 * before
   tab.scroll_by(the_floor, 0.0, -200.0)
   expect tab.is_enabled("Zoom out")
+}
+
+test "zooming in stops at the fifth press, where a side is 480 pixels" {
+  tab = open_tab("/")
+  for _ in 0..4 { tab.click("Zoom in") }
+  expect tab.is_enabled("Zoom in")
+  tab.click("Zoom in")
+  expect tab.is_disabled("Zoom in") and saved_camera(tab).zoom == 480.0
 }
 
 test "a person can jump far away, draw there, and come back to the same floor" {

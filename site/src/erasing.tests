@@ -1,8 +1,8 @@
 // The eraser, on the floor and on the large tiles.
 import test_tabs { css, open_tab }
 import ./helpers {
-  draw_stroke, line_ends, mark_counts, open_bare, open_with, point_at_floor, saved_design,
-  stroke_on, stroke_through, tap_floor,
+  draw_stroke, line_ends, mark_counts, open_bare, open_with, point_at_floor, point_at_window,
+  saved_design, stroke_on, stroke_through, tap_floor,
 }
 import ./rules/design { Design }
 import ./rules/paint { Paint }
@@ -81,4 +81,21 @@ test "a line that sticks out in an old link looks as it did, and a rub out there
   // One rub is beside the large tile, and the other is on the floor.
   stroke_through(tab, each([(95, 420), (85, 450)], [(886, 312), (883, 334)]))
   expect saved_design(tab).marks.map(mark => mark.gates()[0].edge.letter) == ["E", "A"]
+}
+
+test "a rub goes on through an Undo, and erases only the mark that it passed over" {
+  tab = open_bare("Line")
+  for y in [210, 260] { stroke_through(tab, [(150, y), (220, y)]) }
+  [first, second] = saved_design(tab).marks else panic("it should make two marks")
+  tab.click("Erase")
+  stroke_through(tab, [(185, 210)])
+  expect saved_design(tab).marks == [second]
+
+  point_at_window(tab, 185, 245)
+  tab.pointer_down()
+  point_at_window(tab, 185, 275)
+  tab.press("ctrl+z")
+  expect saved_design(tab).marks == [first, second]
+  tab.pointer_up()
+  expect saved_design(tab).marks == [first]
 }

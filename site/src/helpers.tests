@@ -1,6 +1,6 @@
 // Steps and questions that the page tests share.
 import json
-import test_tabs { BrowserTab, TestFile, becomes_true, css, open_blank_tab, open_tab, role }
+import test_tabs { BrowserTab, TestFile, becomes_true, css, open_blank_tab, open_tab, role, wait }
 import ./rules/camera { Camera }
 import ./rules/design { Design }
 import ./rules/paint { Paint }
@@ -37,6 +37,13 @@ pub fn pick_pattern(tab: BrowserTab, pattern: Str) {
 
 pub fn saved_design(tab: BrowserTab) -> Design {
   json.try_decode<Design>(tab.stored(:local, "design") else "") else panic("nothing is saved")
+}
+
+// The page saves its view a moment after the last move.
+pub fn saved_camera(tab: BrowserTab) -> Camera {
+  wait(1s)
+  saved = tab.stored(:local, "view") else return Camera {}
+  json.try_decode<Camera>(saved) else panic("the saved view is damaged")
 }
 
 pub fn drag(tab: BrowserTab, from: (F64, F64), to: (F64, F64)) {

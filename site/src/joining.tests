@@ -1,6 +1,6 @@
 // Join them up, on the page.
 import test_tabs { css, open_tab }
-import ./helpers { mark_counts, open_with, saved_design, stroke_on, stroke_through }
+import ./helpers { mark_counts, open_bare, open_with, saved_design, stroke_on, stroke_through }
 import ./rules/design { Design }
 import ./rules/runs
 import ./rules/spine
@@ -35,4 +35,18 @@ test "Join them up keeps its lines within their tiles, where a rub erases them" 
   tab.click("Erase")
   stroke_through(tab, [(95, 380), (85, 450)])
   expect saved_design(tab).marks == drawn[..2]
+}
+
+test "the key J joins them up as the button does, and pressing it again makes no step" {
+  tab = open_bare("Line")
+  stroke_through(tab, [(186, 407), (321, 402)])
+  drawn = saved_design(tab)
+  tab.click("Join them up")
+  joined = saved_design(tab)
+  tab.click("Undo")
+  tab.press("j")
+  expect saved_design(tab) == joined and joined.marks.size == 3
+  tab.press("j")
+  tab.click("Undo")
+  expect saved_design(tab) == drawn and drawn.marks.size == 1
 }

@@ -1,5 +1,5 @@
 // Serves a built site on the loopback address, and drives it in a real Chromium. A page test can't
-// take this one's place, since its clock is simulated.
+// take this one's place, since its clock is simulated and it can't drag with the right button.
 import { spawn } from "node:child_process";
 import { once } from "node:events";
 import fs from "node:fs";
@@ -92,16 +92,18 @@ class Tab {
     }`);
   }
 
-  mouse(type, [x, y]) { return this.send("Input.dispatchMouseEvent", { type, x, y, button: "left", clickCount: 1 }); }
+  mouse(type, [x, y], button = "left") {
+    return this.send("Input.dispatchMouseEvent", { type, x, y, button, clickCount: 1 });
+  }
 
-  async drag(from, to) {
-    await this.mouse("mousePressed", from);
-    if (to !== from) await this.mouse("mouseMoved", to);
-    await this.mouse("mouseReleased", to);
+  async drag(from, to, button) {
+    await this.mouse("mousePressed", from, button);
+    if (to !== from) await this.mouse("mouseMoved", to, button);
+    await this.mouse("mouseReleased", to, button);
     await this.drawn();
   }
 
-  tap(spot) { return this.drag(spot, spot); }
+  tap(spot, button) { return this.drag(spot, spot, button); }
 
   async click(selector) { await this.tap(await this.middleOf(selector)); }
 
