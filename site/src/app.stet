@@ -14,7 +14,7 @@ import ./stage { Stage }
 import ./toolbar { Toolbar }
 import ./top_bar { TopBar }
 
-const config = site.Config { base: "./", wasm: ["site/src/rules/trails"] }
+const config = site.Config { base: "./", wasm: ["site/src/rules/wasm"] }
 
 // A stroke, the eraser, Reshape and a touch each change a part of the design. Whatever else changes
 // it has to ask first, if it's the person's own work.

@@ -4,12 +4,14 @@ import widgets/toasts
 import ./drawing
 import ./picture/paths
 import ./remarks
+import ./rules/color_all
 import ./rules/creatures { Piece }
 import ./rules/describe
 import ./rules/paint { Colors, Paint, Touch }
 import ./rules/touching
 import ./rules/trails { Trails }
 import ./viewport
+import ./rules/pieces
 
 // Whether the creatures that haven't been touched are colored too.
 pub live colors_all = @saved_choice.value
@@ -29,12 +31,18 @@ task follow_touches {
 }
 
 pub live shown = colors_shown()
-pub live painted = paint.in_order(drawing.drawn, viewport.tiles, @shown)
+pub live painted = pieces.in_order(drawing.drawn, viewport.tiles, @shown)
 
 fn colors_shown() -> Colors {
   var colors = copy @by_touch
   if @colors_all {
-    paint.fill_the_rest(drawing.drawn, drawing.joints, viewport.tiles, viewport.sheet, edit colors)
+    color_all.fill_the_rest(
+      drawing.drawn,
+      drawing.joints,
+      viewport.tiles,
+      viewport.sheet,
+      edit colors,
+    )
   }
 
   colors

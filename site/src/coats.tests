@@ -1,6 +1,10 @@
 import json
 import test_tabs { BrowserTab, css, open_blank_tab, open_tab }
-import ./helpers { count_colored, drag, draw_stroke, mark_counts, open_bare, open_with, paint_counts, pick_pattern, pieces_colored, pixel, point_at_floor, saved_camera, saved_design, stroke_through, tap_floor, the_floor, tile_count, visit_with }
+import ./helpers {
+  count_colored, drag, draw_stroke, mark_counts, open_bare, open_with, paint_counts, pick_pattern,
+  pieces_colored, pixel, point_at_floor, saved_camera, saved_design, stroke_through, tap_floor,
+  the_floor, tile_count, visit_with,
+}
 import ./rules/camera { Camera, Frame }
 import ./rules/creatures { Joints, Piece }
 import ./rules/design { Design }

@@ -8,11 +8,12 @@ import ../rules/plane { Vec }
 import ../rules/silhouette { Silhouette }
 import ../rules/tile { Tile }
 import ./figure
+import ../rules/pieces { pieces_on }
 
 // The piece on these tiles that's nearest to a spot, if one is within reach. Where the spot is on
 // several, it's the one on top. Those that have a color are drawn over all the others.
 pub fn piece_near(drawn: [Mark], tiles: [Tile], colors: Colors, spot: Vec, reach: F64) -> Piece? {
-  pieces = paint.pieces_on(drawn, tiles)
+  pieces = pieces_on(drawn, tiles)
   silhouettes = drawn.map(figure.silhouette_of)
   var found: Piece? = none, nearest = reach
   for piece in pieces + pieces.filter(piece => colors.has(piece)) {

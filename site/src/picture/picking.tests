@@ -12,6 +12,7 @@ import ../rules/spine
 import ../rules/stroke { Pen }
 import ../scene { Scene }
 import ./snapshot { Snapshot }
+import ../rules/pieces
 
 const drawn = [
   dash(200, from: 300),
@@ -81,7 +82,7 @@ test "wherever a piece shows in the picture, that's the one that's picked" (seed
     }
   }
 
-  painted = paint.in_order(crowd, tiles, colors)
+  painted = pieces.in_order(crowd, tiles, colors)
   picture =
     scene.in_svg(Snapshot { area, width: 2000, height: 2000, tiles, drawn: crowd, painted }.svg())
   var checked = 0

@@ -2,12 +2,12 @@
 import markup
 import ../rules/grid { Area, Point }
 import ../rules/marks { Mark }
-import ../rules/paint { Painted }
 import ../rules/tile { Kind, Tile }
 import ./figure
 import ./ground
 import ./layer { Layer }
 import ./paths
+import ../rules/pieces { Painted }
 
 // `width` and `height` are in pixels.
 pub data Snapshot {

@@ -1,15 +1,9 @@
-// Color that's laid over whole creatures.
-import ./atlas { Atlas }
+// The paints, and the colors that touches lay over whole creatures.
 import ./creatures { Creature, Joints, Piece }
-import ./edges { Edge }
 import ./floor
 import ./grid { Area, Point }
-import ./knots { Knots }
-import ./marks { Mark }
-import ./ribbons { Direction, Passage }
-import ./strands
-import ./tile { Tile }
-import ./trails { Trails, follow_afresh, home_of, leads_on_as_ribbon, survey_ribbons }
+import ./trails { Trails, home_of }
+import ./wasm
 
 part paint/proofs
 
@@ -30,12 +24,7 @@ pub data Touch { piece: Piece, paint: Paint }
 // view.
 pub data Traced { touch: Touch, creature: Frozen<Creature> }
 
-pub data Painted { key piece: Piece, paint: Paint }
-
 pub type Colors = Map<Piece, Paint>
-
-// Creatures with more pieces than this all count as long, so none has to be followed far.
-const longest_counted = 200
 
 spec fn is_around(joints: Joints, start: Piece, creature: Creature) -> Bool {
   Point { x, y } = start.tile.anchor
@@ -64,7 +53,7 @@ pub spec fn is_latest(joints: Joints, touches: [Touch], at: Int) -> Bool {
 pub fn around(joints: Joints, start: Piece) -> Creature {
   claim is_around(joints, start, result)
 
-  follow_afresh(joints, start, home_of(start))
+  wasm.follow_afresh(joints, start, home_of(start))
 }
 
 // The latest touch comes first. If creatures have since been joined, the earlier touches are left
@@ -276,7 +265,7 @@ fn Traced.is_known_in(self, area: Area) -> Bool {
 }
 
 // A piece that has a color keeps it, and the creature's other pieces in the area get this one.
-spec fn is_spread(
+pub spec fn is_spread(
   paint: Paint,
   creature: Creature,
   area: Area,
@@ -293,7 +282,7 @@ spec fn is_spread(
   }
 }
 
-fn spread(paint: Paint, creature: Creature, area: Area, edit colors: Colors) {
+pub fn spread(paint: Paint, creature: Creature, area: Area, edit colors: Colors) {
   claim is_spread(paint, creature, area, old colors, colors)
 
   for piece in creature.pieces {
@@ -311,110 +300,4 @@ fn spread(paint: Paint, creature: Creature, area: Area, edit colors: Colors) {
 
     if area.has(piece.tile.anchor) and not colors.has(piece) { colors[piece] = paint }
   }
-}
-
-// Gives each ribbon on these tiles a color for its direction, and any other creature one for its
-// number of pieces, so that twins match. Those that have a color keep it.
-pub fn fill_the_rest(
-  drawn: [Mark],
-  joints: Joints,
-  tiles: [Tile],
-  area: Area,
-  edit colors: Colors,
-) {
-  claim every piece, color in old colors { colors.get(piece) == color }
-
-  near = surroundings(area)
-  all = Knots.of(joints)
-  sure = survey_ribbons(all)
-  var atlas = Atlas()
-  for piece in pieces_on(drawn, tiles) {
-    if colors.has(piece) { continue }
-    var creature = joints.trace(piece, home_of(piece), edit atlas, most_outside: longest_counted)
-    color =
-      direction_of(creature, all, sure, edit atlas).map(paint_of_ribbon) else paint_for(creature)
-
-    // A long creature may leave the area at hundreds of places. It's filled a part at a time, since
-    // following each part out and back in would go over all the others again.
-    if not creature.is_whole {
-      creature = joints.trace(piece, near, edit atlas, most_outside: 0)
-    }
-
-    spread(color, creature, near, edit colors)
-  }
-}
-
-// The direction of a creature, if it's a ribbon. Enough of it must have been found to lead out of
-// any twig.
-fn direction_of(
-  creature: Creature,
-  all: Knots,
-  sure: Map<Size, Edge>,
-  edit atlas: Atlas,
-) -> Direction? {
-  claim if creature.is_whole { result is none }
-
-  if creature.is_whole { return none }
-  for piece in creature.pieces {
-    edge = sure.get(piece.mark) else continue
-    return Passage { tile: piece.tile, edge }.direction()
-  }
-
-  // Not every row of tiles has every pair of edges in it, so the same marks can make a ribbon in
-  // one row and a net or a long strand in the next. Only following it can tell.
-  (start, edge) = try strands.straight_part(all, creature, edit atlas)
-  if not leads_on_as_ribbon(all, start, edge) { return none }
-  Passage { tile: start.tile, edge }.direction()
-}
-
-// Gold is left for nets and very long rings.
-fn paint_of_ribbon(direction: Direction) -> Paint { Paint.all[1 + direction] }
-
-// Ribbons that cross anywhere have different paints, wherever along them those are picked.
-pub proof fn crossing_ribbons_differ(one: [Passage], other: [Passage]) {
-  require ribbons.is_straight(one) and ribbons.is_straight(other)
-  require any mine in one {
-    any theirs in other { ribbons.are_crossing(mine, theirs) }
-  }
-
-  claim every mine in one {
-    every theirs in other {
-      paint_of_ribbon(mine.direction()) != paint_of_ribbon(theirs.direction())
-    }
-  }
-
-  ribbons.crossing_ways_differ(one, other)
-}
-
-// Rings on this floor mostly come in fives, so the number of fives has a say as well.
-fn paint_for(creature: Creature) -> Paint {
-  size = creature.pieces.size
-  if not creature.is_whole or size > longest_counted { return :gold }
-  Paint.all[1 + (size + size / 5) % 5]
-}
-
-spec fn is_on(drawn: [Mark], tiles: [Tile], piece: Piece) -> Bool {
-  tiles.has(piece.tile) and drawn.get(piece.mark)?.kind == piece.tile.kind
-}
-
-pub fn pieces_on(drawn: [Mark], tiles: [Tile]) -> List<Piece> {
-  claim every piece: Piece { result.has(piece) == is_on(drawn, tiles, piece) }
-
-  var found = List<Piece>()
-  for tile in tiles {
-    for i, mark in drawn {
-      if mark.kind == tile.kind { found.push(Piece { tile, mark: i }) }
-    }
-  }
-
-  found
-}
-
-// The pieces to paint, in the floor's own order, so that the same one is on top from every view.
-pub fn in_order(drawn: [Mark], tiles: [Tile], colors: Colors) -> List<Painted> {
-  claim every one: Painted {
-    result.has(one) == (is_on(drawn, tiles, one.piece) and colors.get(one.piece) == one.paint)
-  }
-
-  pieces_on(drawn, tiles).filter_map(piece => Painted { piece, paint: try colors.get(piece) })
 }

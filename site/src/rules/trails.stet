@@ -1,11 +1,8 @@
 // Remembers the creatures that have been followed. One that never ends takes thousands of steps,
 // and a design may have hundreds of them to color.
-import ./atlas { Atlas }
 import ./creatures { Creature, Joints, Piece }
-import ./edges { Edge }
 import ./grid { Area }
-import ./knots { Knots }
-import ./strands
+import ./wasm
 
 // This is room for two trails of every touch on ribbons. A trail over a tangle has all of the view
 // in it, and hundreds of those wouldn't fit in a browser's memory.
@@ -26,25 +23,9 @@ pub fn Trails.new(room: Int = usual_room) -> Trails { Trails { room } }
 
 fn Trails.pieces_held(self) -> Int { @found.values().sum(creature => creature.pieces.size) }
 
-// The page runs this as Wasm, which is about three times as fast.
-export fn follow_afresh(joints: Joints, start: Piece, toward: Area) -> Creature {
-  claim joints.is_traced(result, start, toward)
-
-  var atlas = Atlas()
-  joints.trace(start, toward, edit atlas)
-}
-
-// These two take thousands of steps as well. They're here so that the page loads one module of
-// Wasm.
-export fn survey_ribbons(all: Knots) -> Map<Size, Edge> { strands.survey(all) }
-
-export fn leads_on_as_ribbon(all: Knots, start: Piece, edge: Edge) -> Bool {
-  strands.is_ribbon(all, start, edge)
-}
-
 // To a proof this is none where following would panic, so a claim can use it on any piece.
 fn followed(joints: Joints, start: Piece, toward: Area) -> Creature? {
-  follow_afresh(joints, start, toward)
+  wasm.follow_afresh(joints, start, toward)
 }
 
 pub spec fn is_fresh(creature: Creature, joints: Joints, start: Piece, toward: Area) -> Bool {
@@ -57,7 +38,7 @@ pub fn Trails.follow(edit self, joints: Joints, start: Piece, toward: Area) -> F
 
   if @joints != joints { self = Trails { room: @room, joints } }
   if @found.get((start, toward)) is some(creature) { return creature }
-  creature = Frozen.of(follow_afresh(joints, start, toward))
+  creature = Frozen.of(wasm.follow_afresh(joints, start, toward))
   if @pieces_held() + creature.pieces.size <= @room { @found[(start, toward)] = creature }
   creature
 }

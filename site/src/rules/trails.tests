@@ -5,6 +5,7 @@ import ./floor
 import ./grid { Point }
 import ./paint { Paint, Touch }
 import ./touching
+import ./pieces { pieces_on }
 
 type Step = touch | stroke | erase | undo | pan
 
@@ -14,7 +15,7 @@ fn any_view(edit dice: Rng) -> Area {
 }
 
 fn touch_both_ways(edit made: Design, view: Area, edit kept: Trails, edit dice: Rng) {
-  piece = dice.choice(paint.pieces_on(made.marks, floor.tiles_in(view))) else return
+  piece = dice.choice(pieces_on(made.marks, floor.tiles_in(view))) else return
   touch = Touch { piece, paint: Paint.all[dice.below(2)] }
   var after_reload = copy made, forgotten = Trails()
   expect touching.touch_in(edit after_reload, Joints.of(made.marks), touch, view, edit forgotten)

@@ -1,8 +1,8 @@
 // A knot is a mark and all that are joined to it within their tile. A shape that comes in by one of
 // a knot's gates can leave by any other.
-import ./creatures { Joints }
-import ./edges { Edge }
-import ./marks { Gate }
+import ../creatures { Joints }
+import ../edges { Edge }
+import ../marks { Gate }
 
 // A knot is named by the first of its marks, and `size` counts them.
 pub data Knot { first: Size, size: Int, gates: List<Gate> }

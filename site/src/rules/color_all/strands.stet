@@ -1,13 +1,13 @@
 // Follows a creature straight on over the floor, to see whether it's a ribbon. Here a piece stands
 // for the whole knot that its mark names.
-import ./atlas { Atlas }
-import ./creatures { Creature, Piece }
-import ./edges { Edge }
-import ./floor
-import ./grid { Area, Point }
+import ../atlas { Atlas }
+import ../creatures { Creature, Piece }
+import ../edges { Edge }
+import ../floor
+import ../grid { Area, Point }
 import ./knots { Knots }
 import ./ribbons { Direction, Passage }
-import ./tile { Tile }
+import ../tile { Tile }
 
 // A strand can run straight for hundreds of tiles before it ends or branches. It counts as endless
 // once it has been followed about as far as a touch follows it.

@@ -1,8 +1,8 @@
 // A ribbon goes on without end, and leaves each tile by the edge opposite the one that it came in
 // by. So all the edges that it crosses are parallel, and it never crosses one that runs its own
 // way.
-import ./edges { Edge }
-import ./tile { Tile }
+import ../edges { Edge }
+import ../tile { Tile }
 
 // Which of the floor's five sets of parallel edges a ribbon crosses.
 pub type Direction = Int where 0 <= it <= 4

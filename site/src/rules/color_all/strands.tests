@@ -1,8 +1,8 @@
 import random
-import ./creatures { Joints }
-import ./doodles
-import ./patterns
-import ./samples { at, line, on }
+import ../creatures { Joints }
+import ../doodles
+import ../patterns
+import ../samples { at, line, on }
 
 // Following one takes several times as long as all the rest of Color all.
 test "marks that make ribbons in every row are known from the survey, without being followed" {

@@ -1,4 +1,4 @@
-import ./grid { Point, Turn }
+import ../grid { Point, Turn }
 
 fn side_of(passage: Passage) -> Point {
   (from, to) = passage.edge.ends_on(passage.tile)
