@@ -1,11 +1,10 @@
 // Color all gives a paint to every creature that no touch has colored. Most of the work is in
-// telling which creatures are ribbons, and color_all/ has that.
+// telling which creatures are ribbons, which color_all/looks.stet explains.
 import ./atlas { Atlas }
 import ./color_all/knots { Knots }
+import ./color_all/looks { RibbonKnots }
 import ./color_all/ribbons { Direction, Passage }
-import ./color_all/strands
 import ./creatures { Creature, Joints }
-import ./edges { Edge }
 import ./grid { Area }
 import ./marks { Mark }
 import ./paint { Colors, Paint }
@@ -14,7 +13,8 @@ import ./tile { Tile }
 import ./trails { home_of }
 import ./wasm
 
-// Creatures with more pieces than this all count as long, so none has to be followed far.
+// Creatures with more pieces than this all count as long, so none has to be followed far. It
+// mustn't be less than the pieces in a twig, or `direction_of` might not find the twig's ribbon.
 const longest_counted = 200
 
 // Gives each ribbon on these tiles a color for its direction, and any other creature one for its
@@ -29,14 +29,14 @@ pub fn fill_the_rest(
   claim every piece, color in old colors { colors.get(piece) == color }
 
   near = paint.surroundings(area)
-  all = Knots.of(joints)
-  sure = wasm.survey_ribbons(all)
+  knots = Knots.of(joints)
+  ribbon_knots = wasm.survey_ribbons(knots)
   var atlas = Atlas()
   for piece in pieces_on(drawn, tiles) {
     if colors.has(piece) { continue }
     var creature = joints.trace(piece, home_of(piece), edit atlas, most_outside: longest_counted)
-    color =
-      direction_of(creature, all, sure, edit atlas).map(paint_of_ribbon) else paint_for(creature)
+    color = direction_of(creature, knots, ribbon_knots, edit atlas).map(paint_of_ribbon)
+      else paint_for(creature)
 
     // A long creature may leave the area at hundreds of places. It's filled a part at a time, since
     // following each part out and back in would go over all the others again.
@@ -52,22 +52,22 @@ pub fn fill_the_rest(
 // any twig.
 fn direction_of(
   creature: Creature,
-  all: Knots,
-  sure: Map<Size, Edge>,
+  knots: Knots,
+  ribbon_knots: RibbonKnots,
   edit atlas: Atlas,
 ) -> Direction? {
   claim if creature.is_whole { result is none }
 
   if creature.is_whole { return none }
   for piece in creature.pieces {
-    edge = sure.get(piece.mark) else continue
+    edge = ribbon_knots.get(piece.mark) else continue
     return Passage { tile: piece.tile, edge }.direction()
   }
 
   // Not every row of tiles has every pair of edges in it, so the same marks can make a ribbon in
   // one row and a net or a long strand in the next. Only following it can tell.
-  (start, edge) = try strands.straight_part(all, creature, edit atlas)
-  if not wasm.leads_on_as_ribbon(all, start, edge) { return none }
+  (start, edge) = try looks.straight_part(knots, creature, edit atlas)
+  if not wasm.is_ribbon(knots, start, edge) { return none }
   Passage { tile: start.tile, edge }.direction()
 }
 

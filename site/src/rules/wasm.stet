@@ -2,7 +2,7 @@
 // fast, and they're together so that it loads one module.
 import ./atlas { Atlas }
 import ./color_all/knots { Knots }
-import ./color_all/strands
+import ./color_all/looks { RibbonKnots }
 import ./creatures { Creature, Joints, Piece }
 import ./edges { Edge }
 import ./grid { Area }
@@ -14,8 +14,8 @@ export fn follow_afresh(joints: Joints, start: Piece, toward: Area) -> Creature 
   joints.trace(start, toward, edit atlas)
 }
 
-export fn survey_ribbons(all: Knots) -> Map<Size, Edge> { strands.survey(all) }
+export fn survey_ribbons(knots: Knots) -> RibbonKnots { looks.survey(knots) }
 
-export fn leads_on_as_ribbon(all: Knots, start: Piece, edge: Edge) -> Bool {
-  strands.is_ribbon(all, start, edge)
+export fn is_ribbon(knots: Knots, start: Piece, edge: Edge) -> Bool {
+  looks.is_ribbon(knots, start, edge)
 }

@@ -7,6 +7,11 @@ import ../marks { Gate }
 // A knot is named by the first of its marks, and `size` counts them.
 pub data Knot { first: Size, size: Int, gates: List<Gate> }
 
+// Whether it has just two gates, which are on opposite edges.
+pub fn Knot.is_straight(self) -> Bool {
+  @gates is [one, other] and other.edge == edges.opposite(one.edge)
+}
+
 pub data Knots { of_mark: List<Knot>, at_gate: Map<Gate, Size> }
 
 pub fn Knots.of(joints: Joints) -> Knots {

@@ -20,17 +20,17 @@ test "marks that make ribbons in every row are known from the survey, without be
   expect survey(Knots.of(Joints.of(plain + more))).keys().sorted() == [0, 1, 2, 3]
 }
 
-test "what the survey is sure of is a ribbon anywhere else, however far it's followed" {
+test "a ribbon that the survey finds is one anywhere else, however far it's followed" {
   set_time_limit(120s)
   var dice = random.new(1), followed = 0
   for _ in 0..60 {
     var drawn = copy patterns.marks_of(:ribbons)
     for _ in 0..dice.between(1, 6) { drawn.extend(doodles.any_stroke(drawn, edit dice)) }
-    all = Knots.of(Joints.of(drawn))
-    for mark, edge in survey(all) {
+    knots = Knots.of(Joints.of(drawn))
+    for mark, edge in survey(knots) {
       tiles = floor.tiles_in(Area.around(doodles.somewhere(400_000_000, edit dice), 2000))
       tile = tiles.first_where(tile => tile.kind == edge.kind) else panic("there's none")
-      expect is_ribbon(all, Piece { tile, mark }, edge)
+      expect is_ribbon(knots, Piece { tile, mark }, edge)
       followed += 1
     }
   }
