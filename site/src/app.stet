@@ -7,8 +7,8 @@ import ./coats
 import ./commands
 import ./compass { Compass }
 import ./drawing
-import ./hand
 import ./panel { Panel }
+import ./press
 import ./replacing
 import ./stage { Stage }
 import ./toolbar { Toolbar }
@@ -29,13 +29,13 @@ claim never uses drawing.change_to except [
 view Page() {
   <main
     class="app dark"
-    on.keydown={commands.press(event)}
-    on.pointerdown={hand.notice_press(event.id)}
-    on.pointerup={hand.notice_lift(event.id)}
-    on.pointercancel={hand.notice_lift(event.id)}
+    on.keydown={commands.obey(event)}
+    on.pointerdown={press.notice_pointer_down(event.id)}
+    on.pointerup={press.notice_pointer_up(event.id)}
+    on.pointercancel={press.notice_pointer_up(event.id)}
   >
-    <Artwork name="marks" drawn={hand.marks_shown} fading={hand.rubbed}/>
-    <Artwork name="draft" drawn={hand.draft_shown}/>
+    <Artwork name="marks" drawn={press.marks_shown} fading={press.rubbed}/>
+    <Artwork name="draft" drawn={press.draft_shown}/>
     <Panel/>
     <section class="workspace" aria-label="Floor and tools">
       <Stage/>

@@ -1,11 +1,11 @@
 // The two tiles by themselves, large enough to draw on with care.
-import extra/gestures
+import ./aiming { Aim }
 import ./artwork { Stamps }
 import ./choosing { Highlight }
 import ./guides { Arrows, MatchingPoints }
-import ./hand { Surface }
 import ./picture/ground
 import ./picture/paths
+import ./press
 import ./rules/edges { Edge }
 import ./rules/marks { Gate }
 import ./rules/plane { Vec, vec }
@@ -23,35 +23,14 @@ table pose_of(kind: Kind) -> Pose {
 
 fn middle_of(kind: Kind) -> Vec { plane.middle_of(Tile { kind }) }
 
-fn spot_under(event: PointerEvent, kind: Kind) -> Vec {
+fn aim_of(event: PointerEvent, kind: Kind) -> Aim {
   from_middle =
     vec(event.x - event.width / 2.0, event.y - event.height / 2.0) * (width / event.width)
-  middle_of(kind) + plane.rotated(from_middle, -pose_of(kind).degrees)
+  spot = middle_of(kind) + plane.rotated(from_middle, -pose_of(kind).degrees)
+  Aim { surface: :lone_tile(kind), spot, scale: event.width / width }
 }
 
 pub view LargeTile(kind: Kind) {
-  var pointers = gestures.Pointers.new()
-  live surface = Surface.lone_tile(kind)
-
-  fn press(event: PointerEvent) {
-    @pointers.press(event)
-    hand.abandon()
-    if @pointers.count() > 1 or event.button != 0 { return }
-    if not hand.makes_strokes { hand.pick(:lizard) }
-    hand.begin(@surface, spot_under(event, kind), event.width / width)
-  }
-
-  fn lift(event: PointerEvent) {
-    is_tap = @pointers.lift(event)
-    if not hand.is_sketching_on(@surface) { return }
-    if is_tap {
-      hand.abandon()
-      hand.touch(@surface, spot_under(event, kind), event.width / width)
-    } else {
-      hand.finish()
-    }
-  }
-
   (pose, middle) = (pose_of(kind), middle_of(kind))
 
   <svg
@@ -59,17 +38,10 @@ pub view LargeTile(kind: Kind) {
     role="img"
     aria-label="The {kind.name} tile"
     viewBox="{-width / 2.0} {-pose.height / 2.0} {width} {pose.height}"
-    on.pointerdown={press(event)}
-    on.pointermove={
-      if @pointers.move(event) is not none and hand.is_sketching_on(@surface) {
-        hand.extend(spot_under(event, kind))
-      }
-    }
-    on.pointerup={lift(event)}
-    on.pointercancel={
-      @pointers.cancel(event)
-      hand.abandon()
-    }
+    on.pointerdown={press.begin(event, aim_of(event, kind))}
+    on.pointermove={press.move(event, aim_of(event, kind))}
+    on.pointerup={press.lift(event, aim_of(event, kind))}
+    on.pointercancel={press.cancel(event, :lone_tile(kind))}
   >
     <g transform="rotate({pose.degrees}) translate({-middle.x} {-middle.y})">
       <path d={paths.outline(Tile { kind })} fill={ground.shades(kind)[0]}/>
@@ -78,7 +50,7 @@ pub view LargeTile(kind: Kind) {
       <Stamps name="draft" tiles={[Tile { kind }]}/>
       <MatchingPoints kind={kind}/>
       if choosing.chosen is some(choice) and choice.mark.kind == kind {
-        <Highlight mark={hand.marks_shown[choice.index]}/>
+        <Highlight mark={press.marks_shown[choice.index]}/>
       }
     </g>
     for edge in edges.edges_of(kind) { <EdgeLabel edge={edge}/> }

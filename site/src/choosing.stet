@@ -1,6 +1,8 @@
 // The mark that's been chosen with Reshape, and its highlight and handles.
+import ./aiming { Surface }
 import ./drawing
 import ./picture/paths
+import ./rules/creatures { Piece }
 import ./rules/marks { Mark, Side }
 import ./rules/reshaping { Change }
 import ./rules/spine
@@ -15,12 +17,12 @@ pub var chosen: Choice? = none
 pub const handle_radius = 9.0
 
 // A mark that's touched on its large tile keeps the place that it had on the floor.
-pub fn choose(index: Size, tile: Tile?) {
-  earlier = if @chosen?.index == index { @chosen?.tile } else { none }
+pub fn choose(piece: Piece, surface: Surface) {
+  earlier = if @chosen?.index == piece.mark { @chosen?.tile } else { none }
   @chosen = Choice {
-    index,
-    mark: drawing.drawn[index],
-    tile: if tile is none { earlier } else { tile },
+    index: piece.mark,
+    mark: drawing.drawn[piece.mark],
+    tile: if surface == :floor { piece.tile } else { earlier },
   }
 }
 

@@ -69,7 +69,7 @@ pub fn touch(piece: Piece, chosen: Paint) {
 
 pub view Coats() {
   <defs>
-    for pot in Paint.all { <PaintedMarks pot={pot}/> }
+    for paint in Paint.all { <PaintedMarks paint={paint}/> }
   </defs>
   <g class="coats">
     for one in @painted {
@@ -84,10 +84,10 @@ pub view Coats() {
 }
 
 // Each mark once more, in one color of paint.
-view PaintedMarks(pot: Paint) {
+view PaintedMarks(paint: Paint) {
   for i in 0..drawing.drawn.size {
-    <marker id="paint-{Int(pot)}-{i}" markerUnits="userSpaceOnUse" overflow="visible">
-      <use href="#marks-{i}" color={pot.color}/>
+    <marker id="paint-{Int(paint)}-{i}" markerUnits="userSpaceOnUse" overflow="visible">
+      <use href="#marks-{i}" color={paint.color}/>
     </marker>
   }
 }

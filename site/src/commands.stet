@@ -4,8 +4,9 @@ import widgets/shortcuts { Command }
 import ./choosing
 import ./drawing
 import ./hand { Tool }
+import ./press
 
-type Job = pick(Tool) | step_back | step_forward | join | abandon | help
+type Job = pick(Tool) | step_back | step_forward | join | drop | help
 
 live commands: List<Command<Job>> = Tool.all.map(tool => Command {
   id: Job.pick(tool),
@@ -16,22 +17,22 @@ live commands: List<Command<Job>> = Tool.all.map(tool => Command {
     Command { id: Job.step_back, label: "Undo", keys: "mod+z" },
     Command { id: Job.step_forward, label: "Redo", keys: "mod+shift+z" },
     Command { id: Job.join, label: "Join up the loose ends", keys: "j" },
-    Command { id: Job.abandon, label: "Drop the stroke, or let the mark go", keys: "escape" },
+    Command { id: Job.drop, label: "Drop the stroke, or let the mark go", keys: "escape" },
     Command { id: Job.help, label: "Help", keys: "?" },
   ]
 
 var listener = shortcuts.Listener()
 var shows_help = false
 
-pub fn press(event: KeyEvent) {
+pub fn obey(event: KeyEvent) {
   job = @listener.press(event, @commands) else return
   match job {
-    :pick(tool) => hand.pick(tool)
+    :pick(tool) => hand.pick_tool(tool)
     :step_back => drawing.step_back()
     :step_forward => drawing.step_forward()
     :join => drawing.join_loose_ends()
-    :abandon => {
-      hand.abandon()
+    :drop => {
+      press.drop_gesture()
       choosing.let_go()
     }
     :help => open_help()

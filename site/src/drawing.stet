@@ -3,7 +3,7 @@ import storage
 import extra/undo { History }
 import widgets/toasts
 import ./choosing
-import ./hand
+import ./press
 import ./remarks
 import ./rules/creatures { Joints }
 import ./rules/design { Design }
@@ -40,7 +40,7 @@ fn present() -> Version { Version { design: @current, lineup: @lineup } }
 fn show(version: Version) {
   was_reshaped = version.lineup == @lineup
   @lineup = version.lineup
-  hand.drop_drag()
+  press.drop_gesture_if_drag()
   @saved.set(version.design)
   choosing.find_again(was_reshaped)
 }
@@ -86,7 +86,7 @@ pub fn step_forward() {
 
 fn forget_steps() {
   @history.clear()
-  hand.drop_drag()
+  press.drop_gesture_if_drag()
   choosing.find_again(false)
   remarks.dismiss()
 }

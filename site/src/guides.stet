@@ -3,6 +3,7 @@ import ./drawing
 import ./hand
 import ./picture/arrows
 import ./picture/paths
+import ./press
 import ./remarks
 import ./rules/edges { Edge }
 import ./rules/floor
@@ -34,13 +35,13 @@ pub fn toggle_meeting(pair: (Edge, Edge)) {
 pub fn is_picked(edge: Edge) -> Bool { @meeting is some((one, other)) and [one, other].has(edge) }
 
 // The ends of the stroke that meet an earlier mark, or the other end of their own.
-live pulled = hand.draft_shown.flat_map(mark => {
+live pulled = press.draft_shown.flat_map(mark => {
   ends = snap.ends_of(drawing.drawn) + mark.gates()
   mark.gates().filter(gate => snap.pull(ends, gate, 0) is not none)
 })
 
 // These follow a drag, so there's no white ring left where an end used to be.
-live open_gates = snap.open_gates(hand.marks_shown)
+live open_gates = snap.open_gates(press.marks_shown)
 
 pub view Arrows(kind: Kind) {
   for edge in edges.edges_of(kind) {

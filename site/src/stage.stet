@@ -1,6 +1,7 @@
 // The floor on the screen.
 import browser
 import extra/gestures
+import ./aiming { Aim }
 import ./artwork { Stamps }
 import ./choosing { Highlight }
 import ./coats { Coats }
@@ -8,7 +9,8 @@ import ./guides { GuideMarkers, MeetingsOnFloor, ParentDiamonds }
 import ./hand
 import ./picture/ground
 import ./picture/paths
-import ./rules/plane { vec }
+import ./press
+import ./rules/plane { Vec, vec }
 import ./viewport
 
 fn measure(element: HTMLElement) {
@@ -16,45 +18,9 @@ fn measure(element: HTMLElement) {
     .observe(element)
 }
 
-var pointers = gestures.Pointers.new()
-var is_panning = false
+fn aim_at(spot: Vec) -> Aim { Aim { surface: :floor, spot, scale: viewport.eye.scale() } }
 
-// One pointer uses the tool. A second finger or another button always moves the floor, and so does
-// Reshape on bare ground.
-fn press(event: PointerEvent) {
-  @pointers.press(event)
-  hand.abandon()
-  @is_panning = @pointers.count() > 1 or event.button != 0 or not hand.makes_strokes
-  if not @is_panning {
-    hand.begin(:floor, viewport.spot_under(event), viewport.eye.scale())
-    @is_panning = hand.has_missed
-  }
-}
-
-fn move(event: PointerEvent) {
-  motion = @pointers.move(event) else return
-  if @is_panning {
-    viewport.follow(motion)
-  } else if hand.is_sketching_on(:floor) {
-    hand.extend(viewport.spot_under(event))
-  }
-}
-
-fn lift(event: PointerEvent) {
-  was_dropped = not @is_panning and not hand.is_sketching_on(:floor)
-  if @pointers.lift(event) and event.button == 0 and not was_dropped {
-    hand.abandon()
-    hand.touch(:floor, viewport.spot_under(event), viewport.eye.scale())
-  } else if hand.is_sketching_on(:floor) {
-    hand.finish()
-  }
-}
-
-// The pointers that are down do nothing more, even as they're lifted.
-pub fn drop_press() {
-  @is_panning = false
-  if hand.is_sketching_on(:floor) { hand.abandon() }
-}
+fn aim_of(event: PointerEvent) -> Aim { aim_at(viewport.spot_under(event)) }
 
 fn steer(event: KeyEvent) {
   motion = gestures.key(event, viewport.frame.width, viewport.frame.height) else return
@@ -69,17 +35,14 @@ pub view Stage() {
     aria-label="The floor"
     tabindex="0"
     on.mount={measure(element)}
-    on.pointerdown={press(event)}
-    on.pointermove={move(event)}
-    on.pointerup={lift(event)}
-    on.pointercancel={
-      @pointers.cancel(event)
-      hand.abandon()
-    }
+    on.pointerdown={press.begin(event, aim_of(event))}
+    on.pointermove={press.move(event, aim_of(event))}
+    on.pointerup={press.lift(event, aim_of(event))}
+    on.pointercancel={press.cancel(event, :floor)}
     on.contextmenu.prevent={}
     on.wheel.prevent={viewport.follow(gestures.wheel(event, always_zooms: true))}
     on.keydown={steer(event)}
-    on.keydown.enter={hand.touch(:floor, viewport.eye.center, viewport.eye.scale())}
+    on.keydown.enter={hand.touch(aim_at(viewport.eye.center))}
   >
     <Sheet>
       <Ground/>
@@ -97,7 +60,7 @@ pub view Stage() {
       <g class="meetings-on-floor"><MeetingsOnFloor/></g>
       if choosing.chosen is some(choice) and choice.tile is some(tile) {
         <g transform={paths.placement(tile, viewport.origin)}>
-          <Highlight mark={hand.marks_shown[choice.index]}/>
+          <Highlight mark={press.marks_shown[choice.index]}/>
         </g>
       }
     </Sheet>

@@ -24,7 +24,7 @@ pub view Toolbar() {
     <div class="tray">
       <div class="tools" role="group" aria-label="Tools">
         for tool in Tool.all {
-          <button class="ghost" aria-pressed={hand.tool == tool} on.click={hand.pick(tool)}>
+          <button class="ghost" aria-pressed={hand.tool == tool} on.click={hand.pick_tool(tool)}>
             <ToolIcon tool={tool}/>
             <span>{tool.label}</span>
           </button>
@@ -58,7 +58,7 @@ view Inks() {
         label={ink.label}
         color={ink.color}
         is_chosen={(choosing.chosen?.mark.ink else hand.ink) == ink}
-        on.click={hand.dip(ink)}
+        on.click={hand.pick_ink(ink)}
       />
     }
   </div>
@@ -66,12 +66,12 @@ view Inks() {
 
 view Paints() {
   <div class="swatches" role="group" aria-label="Paints">
-    for pot in Paint.all {
+    for paint in Paint.all {
       <Swatch
-        label={pot.label}
-        color={pot.color}
-        is_chosen={hand.pot == pot}
-        on.click={hand.load(pot)}
+        label={paint.label}
+        color={paint.color}
+        is_chosen={hand.paint == paint}
+        on.click={hand.pick_paint(paint)}
       />
     }
   </div>

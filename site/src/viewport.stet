@@ -1,12 +1,12 @@
 // Where the person is looking, and the tiles that are there.
 import storage
 import extra/gestures { Motion }
+import ./press
 import ./remarks
 import ./rules/camera { Camera, Frame }
 import ./rules/floor
 import ./rules/grid
 import ./rules/plane { Vec, vec }
-import ./stage
 
 live last_view = storage.slot("view", Camera {}, shows_notice: false)
 
@@ -41,7 +41,7 @@ fn look(wanted: Camera) {
 
 // A pointer that's down would go on from a spot that may now be thousands of tiles away.
 pub fn jump_to(wanted: Camera) {
-  if wanted.within_limits(@frame) != @eye { stage.drop_press() }
+  if wanted.within_limits(@frame) != @eye { press.drop_pan_and_floor_gesture() }
   look(wanted)
 }
 
