@@ -4,11 +4,11 @@ import ./choosing
 import ./drawing
 import ./hand
 import ./picture/picking
-import ./rules/anatomy
 import ./rules/creatures { Piece }
 import ./rules/marks { Mark }
 import ./rules/plane { Vec }
 import ./rules/reshaping { Drag, Grip }
+import ./rules/silhouette { Silhouette }
 import ./rules/stroke { Pen }
 import ./rules/tile { Tile }
 
@@ -54,15 +54,13 @@ pub fn Gesture.extended(take self, spot: Vec) -> Gesture {
 }
 
 // These are kept from one move of a rub to the next.
-live bodies = drawing.drawn.map(anatomy.body_of)
+live silhouettes = drawing.drawn.map(Silhouette.without_legs)
 
 fn marks_passed(surface: Surface, from: Vec, to: Vec) -> List<Mark> {
-  found = match surface {
-    :floor => picking.marks_on_floor(drawing.drawn, @bodies, from, to)
-    :lone_tile(kind) => picking.marks_under(drawing.drawn, @bodies, [Tile { kind }], from, to)
+  match surface {
+    :floor => picking.marks_on_floor(@silhouettes, from, to)
+    :lone_tile(kind) => picking.marks_under(@silhouettes, [Tile { kind }], from, to)
   }
-
-  found.map(i => drawing.drawn[i])
 }
 
 // The marks that a stroke makes.

@@ -1,11 +1,11 @@
 // The picture of a mark, in its tile's own coordinates.
-import ../rules/anatomy { line_width }
-import ../rules/marks { Mark }
-import ../rules/silhouette { Silhouette }
+import ../rules/marks { Brush, Mark }
 import ../rules/spine
 import ./layer { Layer, rim, skin }
 import ./lizard
 import ./paths
+
+const line_width = (2.0 * Brush.line.half_width).to_int_clamped()
 
 // A line's rim stops this many points short of each end, or it would cut into whatever's joined
 // there.
@@ -16,12 +16,6 @@ pub fn layers(mark: Mark) -> List<Layer> {
     :lizard => lizard.layers(mark)
     :line => line_layers(mark)
   }
-}
-
-pub fn silhouette_of(mark: Mark) -> Silhouette {
-  var whole = anatomy.body_of(mark)
-  if mark.brush == :lizard { whole.limbs += lizard.limbs_of(mark) }
-  whole
 }
 
 fn line_layers(mark: Mark) -> List<Layer> {

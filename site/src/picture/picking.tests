@@ -1,5 +1,4 @@
 import random { Rng }
-import ../rules/anatomy
 import ../rules/design { Design }
 import ../rules/doodles { somewhere }
 import ../rules/grid { Point }
@@ -28,33 +27,17 @@ test "the nearest mark of the tile's own kind is picked, or the top one of two" 
 }
 
 test "a stroke passes over the marks that it crosses" {
-  expect marks_under(
-    drawn,
-    drawn.map(anatomy.body_of),
-    [Tile { kind: :thick }],
-    vec(600.0, 250.0),
-    vec(600.0, 800.0),
-  ) == [1, 3]
+  silhouettes = drawn.map(Silhouette.without_legs)
+  expect marks_under(silhouettes, [Tile { kind: :thick }], vec(600.0, 250.0), vec(600.0, 800.0))
+    == [drawn[1], drawn[3]]
 }
 
 test "one long step passes over even the thinnest tip of a tail" {
-  lizard = [Mark { ..dash(400, from: 300), brush: :lizard }]
-  bodies = lizard.map(anatomy.body_of)
-  expect marks_under(
-    lizard,
-    bodies,
-    [Tile { kind: :thick }],
-    vec(303.0, -9000.0),
-    vec(303.0, 9000.0),
-  ) == [0]
-  expect marks_under(
-    lizard,
-    bodies,
-    [Tile { kind: :thick }],
-    vec(297.0, -9000.0),
-    vec(297.0, 9000.0),
-  ) == []
-  expect marks_on_floor(lizard, bodies, vec(-9000.0, 4.0), vec(9000.0, 4.0)) == [0]
+  lizard = Mark { ..dash(400, from: 300), brush: :lizard }
+  (silhouettes, tiles) = ([Silhouette.without_legs(lizard)], [Tile { kind: :thick }])
+  expect marks_under(silhouettes, tiles, vec(303.0, -9000.0), vec(303.0, 9000.0)) == [lizard]
+  expect marks_under(silhouettes, tiles, vec(297.0, -9000.0), vec(297.0, 9000.0)) == []
+  expect marks_on_floor(silhouettes, vec(-9000.0, 4.0), vec(9000.0, 4.0)) == [lizard]
 }
 
 // Lizards that join up, with a few strokes of either brush over them.
@@ -128,7 +111,7 @@ test "a rub takes just the marks whose bodies it passes over, on their own tiles
   set_time_limit(120s)
   var dice = random.new(seed), hits = 0
   strays = List.filled_by(4, _ => stray_mark(edit dice))
-  (picture, bodies) = (doodles.picture_of(strays), strays.map(anatomy.body_of))
+  (picture, silhouettes) = (doodles.picture_of(strays), strays.map(Silhouette.without_legs))
   for _ in 0..40 {
     aimed = strays[dice.below(strays.size)]
     is_on_floor = dice.chance(0.5)
@@ -147,9 +130,9 @@ test "a rub takes just the marks whose bodies it passes over, on their own tiles
     from = plane.to_floor(home, curve[dice.below(curve.size)] + plane.of(somewhere(100, edit dice)))
     to = from + plane.of(somewhere(100, edit dice))
     found = if is_on_floor {
-      marks_on_floor(strays, bodies, from, to)
+      marks_on_floor(silhouettes, from, to)
     } else {
-      marks_under(strays, bodies, tiles, from, to)
+      marks_under(silhouettes, tiles, from, to)
     }
 
     for i, mark in strays {
@@ -158,8 +141,8 @@ test "a rub takes just the marks whose bodies it passes over, on their own tiles
         .flat_map(
           tile => List.filled_by(51, step => plane.to_tile(tile, from.mix(to, F64(step) / 50.0)))
         )
-      expect found.has(i) == (passes_over(picture, i, spots) else continue)
-      if found.has(i) { hits += 1 }
+      expect found.has(mark) == (passes_over(picture, i, spots) else continue)
+      if found.has(mark) { hits += 1 }
     }
   }
 

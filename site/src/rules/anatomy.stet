@@ -1,9 +1,8 @@
-// The shape that a mark is drawn in, in its tile's own coordinates. The picture and the rules both
-// go by this, so what looks joined is joined.
+// The parts of a piece of lizard, in its tile's own coordinates. Its picture and its silhouette
+// both go by this, so what looks joined is joined.
 import math
 import ./marks { Brush, Mark }
 import ./plane { Vec }
-import ./silhouette { Limb, Silhouette }
 import ./spine
 
 const girth = Brush.lizard.half_width
@@ -11,33 +10,20 @@ const longest_head = 270.0
 const longest_tail = 620.0
 const between_legs = 520.0
 pub const eye_width = 52
-pub const line_width = (2.0 * Brush.line.half_width).to_int_clamped()
+pub const leg_width = 34
+pub const toe_width = 16
 
 // The head's half-width in girths, at even steps from the shoulders to the snout.
 const head_shape = [1.0, 0.88, 0.84, 0.96, 1.24, 1.42, 1.45, 1.37, 1.22, 1.04, 0.84, 0.6, 0.2]
 
 // `distances` says how far along the curve each of its points is. A piece that has no head or no
 // tail has 0 for that length.
-pub data Body { curve: List<Vec>, distances: List<F64>, length: F64, tail: F64, head: F64 }
+pub data Lizard { curve: List<Vec>, distances: List<F64>, length: F64, tail: F64, head: F64 }
 
 // A point of the spine, and the way that the lizard faces there.
 pub data Pose { spot: Vec, forward: Vec }
 
-// What's drawn of a mark, without its legs or its dark rim. A lizard's eyes bulge out of its head.
-pub fn body_of(mark: Mark) -> Silhouette {
-  if mark.brush == :line {
-    return Silhouette { limbs: [Limb { spots: spine.of(mark), width: line_width }] }
-  }
-
-  body = Body.of(mark)
-  outline = body.outline(body.flank(-1.0), body.flank(1.0))
-  Silhouette {
-    outline: outline + [outline[0]],
-    limbs: body.eyes().map(eye => Limb { spots: [eye, eye], width: eye_width }),
-  }
-}
-
-pub fn Body.of(mark: Mark) -> Body {
+pub fn Lizard.of(mark: Mark) -> Lizard {
   curve = spine.of(mark)
   var distances: List<F64> = [0.0]
   for i in 1..curve.size {
@@ -58,16 +44,16 @@ pub fn Body.of(mark: Mark) -> Body {
     0.0
   }
 
-  Body { curve, distances, length, tail, head }
+  Lizard { curve, distances, length, tail, head }
 }
 
 // A scribble has thousands of points and as many poses, so this doesn't walk them from the start.
-fn Body.spot_at(self, distance: F64) -> Vec {
+fn Lizard.spot_at(self, distance: F64) -> Vec {
   last = max(@distances.partition_point(gone => gone <= distance) - 1, 0)
   spine.spot_along(@curve[last..], distance - @distances[last])
 }
 
-pub fn Body.pose(self, distance: F64) -> Pose {
+pub fn Lizard.pose(self, distance: F64) -> Pose {
   (behind, ahead) = (@spot_at(distance - 8.0), @spot_at(distance + 8.0))
   Pose { spot: @spot_at(distance), forward: (ahead - behind).normalize_or_zero() }
 }
@@ -76,7 +62,7 @@ pub fn Pose.offset(self, ahead: F64, aside: F64) -> Vec {
   @spot + @forward * ahead + @forward.perpendicular() * aside
 }
 
-pub fn Body.half_width(self, distance: F64) -> F64 {
+pub fn Lizard.half_width(self, distance: F64) -> F64 {
   if distance < @tail {
     return girth * (distance / @tail * math.pi / 2.0).sin().pow(1.3)
   }
@@ -90,7 +76,7 @@ pub fn Body.half_width(self, distance: F64) -> F64 {
 }
 
 // One side of the outline, where `side` is -1 or 1. The head gets more points, since it's curvier.
-pub fn Body.flank(self, side: F64) -> List<Vec> {
+pub fn Lizard.flank(self, side: F64) -> List<Vec> {
   trunk = @length - @head
   count = max(2, (trunk / 36.0).to_int_clamped())
   var distances = List.filled_by(count + 1, i => trunk * F64(i) / F64(count))
@@ -101,12 +87,12 @@ pub fn Body.flank(self, side: F64) -> List<Vec> {
   distances.map(distance => @pose(distance).offset(0.0, side * @half_width(distance)))
 }
 
-pub fn Body.outline(self, left: [Vec], right: [Vec]) -> List<Vec> {
+pub fn Lizard.outline(self, left: [Vec], right: [Vec]) -> List<Vec> {
   @overlap(left) + @overlap(right).reversed()
 }
 
 // The body reaches a little past each edge, so that no seam shows where two pieces join.
-fn Body.overlap(self, flank: [Vec]) -> List<Vec> {
+fn Lizard.overlap(self, flank: [Vec]) -> List<Vec> {
   var longer = List<Vec>()
   if @tail == 0.0 { longer.push(flank[0] - @pose(0.0).forward * 16.0) }
   longer.extend(flank)
@@ -118,7 +104,7 @@ fn Body.overlap(self, flank: [Vec]) -> List<Vec> {
 }
 
 // How far along the body each pair of legs is.
-fn Body.hips(self) -> List<F64> {
+fn Lizard.hips(self) -> List<F64> {
   first = if @tail > 0.0 { @tail * 0.85 } else { 0.0 }
   last = @length - @head - (if @head > 0.0 { 75.0 } else { 0.0 })
   room = last - first
@@ -134,7 +120,7 @@ fn Body.hips(self) -> List<F64> {
 
 // Each leg is a hip, a knee and a foot. In each pair one reaches ahead and one pushes off, as they
 // do in a walk.
-pub fn Body.legs(self) -> List<[Vec; 3]> {
+pub fn Lizard.legs(self) -> List<[Vec; 3]> {
   var found = List<[Vec; 3]>()
   for i, hip in @hips() {
     pose = @pose(hip)
@@ -146,8 +132,15 @@ pub fn Body.legs(self) -> List<[Vec; 3]> {
   found
 }
 
+// Each toe runs from the foot to its own tip.
+pub fn toes_of(leg: [Vec]) -> List<[Vec; 2]> {
+  (knee, foot) = (leg[1], leg[2])
+  toe = (foot - knee).normalize_or_zero() * 54.0
+  [-72.0, -24.0, 24.0, 72.0].map(angle => [foot, foot + plane.rotated(toe, angle)])
+}
+
 // The middle of each eye.
-pub fn Body.eyes(self) -> List<Vec> {
+pub fn Lizard.eyes(self) -> List<Vec> {
   if @head == 0.0 { return [] }
   pose = @pose(@length - @head * 0.42)
   [-1.0, 1.0].map(side => pose.offset(0.0, side * girth * 1.05))

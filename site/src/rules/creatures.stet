@@ -1,5 +1,4 @@
 // A creature is a connected shape: a piece, all the pieces that it's joined to, and so on.
-import ./anatomy
 import ./atlas { Atlas }
 import ./edges { Edge }
 import ./grid { Area }
@@ -24,7 +23,7 @@ pub fn Joints.of(drawn: [Mark]) -> Joints {
     }
   }
 
-  bodies = drawn.map(anatomy.body_of)
+  silhouettes = drawn.map(Silhouette.without_legs)
   var on_same_tile = List.filled(drawn.size, List<Size>())
   for i, mark in drawn {
     for j, other in drawn {
@@ -36,7 +35,7 @@ pub fn Joints.of(drawn: [Mark]) -> Joints {
       }
 
       if i != j
-          and (rests_on(mark, other, bodies[j], drawn) or rests_on(other, mark, bodies[i], drawn)) {
+          and (rests_on(mark, silhouettes[j], drawn) or rests_on(other, silhouettes[i], drawn)) {
         on_same_tile[i].push(j)
       }
     }
@@ -49,17 +48,16 @@ spec fn join_within_tile(drawn: [Mark], i: Int, j: Int) -> Bool {
   i != j
     and drawn.get(i) is some(mark)
     and drawn.get(j) is some(other)
-    and (rests_on(mark, other, anatomy.body_of(other), drawn)
-      or rests_on(other, mark, anatomy.body_of(mark), drawn))
+    and (rests_on(mark, Silhouette.without_legs(other), drawn)
+      or rests_on(other, Silhouette.without_legs(mark), drawn))
 }
 
-// Marks that only cross pass over and under each other, and so does a lizard's head or tail. `body`
-// is the other mark's.
-fn rests_on(mark: Mark, other: Mark, body: Silhouette, drawn: [Mark]) -> Bool {
-  mark.kind == other.kind
+// Marks that only cross pass over and under each other, and so does a lizard's head or tail.
+fn rests_on(mark: Mark, other: Silhouette, drawn: [Mark]) -> Bool {
+  mark.kind == other.mark.kind
     and [mark.start, mark.finish].any(
-      end => (end is :at_gate(gate) and other.ends_at(gate))
-        or (mark.brush == :line and is_stop(end, drawn) and touches(end, body))
+      end => (end is :at_gate(gate) and other.mark.ends_at(gate))
+        or (mark.brush == :line and is_stop(end, drawn) and touches(end, other))
     )
 }
 
@@ -70,8 +68,8 @@ fn is_stop(end: End, drawn: [Mark]) -> Bool {
     .any(edge => drawn.any(mark => mark.ends_at(Gate { edge, along: gate.along })))
 }
 
-fn touches(line_end: End, body: Silhouette) -> Bool {
-  body.distance_to(line_end.spot()) <= Brush.line.half_width
+fn touches(line_end: End, other: Silhouette) -> Bool {
+  other.distance_to(line_end.spot()) <= Brush.line.half_width
 }
 
 spec fn Joints.ends_at(self, mark: Size, gate: Gate) -> Bool {
