@@ -1,13 +1,10 @@
 // Works out the marks that would leave no loose end anywhere on the floor.
 import ./edges { Edge }
 import ./marks { Brush, End, Gate, Ink, Mark }
-import ./plane
-import ./shaping
-import ./tile { Tile }
+import ./tips
 
 // Two ends make the most graceful curve when they're about this far apart.
 const best_span = 620.0
-const stub_length = 400.0
 
 // A gate that a mark has to come in by or go out by.
 data Need { gate: Gate, is_entry: Bool, brush: Brush, ink: Ink }
@@ -24,13 +21,15 @@ pub fn missing_marks(drawn: [Mark]) -> List<Mark> {
     finish = if exit is some(other) {
       End.at_gate(other.gate)
     } else {
-      stub_from(entry.gate, brush: entry.brush)
+      tips.inward_from(entry.gate, brush: entry.brush)
     }
 
     made.push(entry.mark(:at_gate(entry.gate), finish))
   }
 
-  made + exits.map(exit => exit.mark(stub_from(exit.gate, brush: exit.brush), :at_gate(exit.gate)))
+  made + exits.map(
+    exit => exit.mark(tips.inward_from(exit.gate, brush: exit.brush), :at_gate(exit.gate))
+  )
 }
 
 // A new end opens gates of its own, until all four edges with its arrow have an end at that point.
@@ -63,13 +62,6 @@ fn can_link(entry: Need, exit: Need) -> Bool {
 fn awkwardness(entry: Need, exit: Need) -> F64 {
   doubling_back = if entry.gate.edge == exit.gate.edge { best_span } else { 0.0 }
   ((entry.gate.spot() - exit.gate.spot()).length() - best_span).abs() + doubling_back
-}
-
-// Where a head or a tail ends up if it sets off from a gate toward the middle of the tile.
-pub fn stub_from(gate: Gate, brush: Brush = :lizard) -> End {
-  to_middle = (plane.middle_of(Tile { kind: gate.edge.kind }) - gate.spot()).normalize_or_zero()
-  way = to_middle + marks.inward(gate.edge)
-  shaping.tip_within(gate.edge.kind, gate.spot(), way, stub_length, brush.half_width)
 }
 
 fn Need.mark(self, start: End, finish: End) -> Mark {

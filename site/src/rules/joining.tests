@@ -3,6 +3,7 @@ import ./runs
 import ./snap
 import ./spine
 import ./stroke { Pen }
+import ./tile { Tile }
 
 test "after any stroke, the missing marks leave no gate open" (
   stops: List<(i16, i16)>,
@@ -14,7 +15,7 @@ test "after any stroke, the missing marks leave no gate open" (
 }
 
 test "from a single head, every piece follows on from the one before" (gate: Gate) {
-  head = Mark { kind: gate.edge.kind, start: :at_gate(gate), finish: stub_from(gate) }
+  head = Mark { kind: gate.edge.kind, start: :at_gate(gate), finish: tips.inward_from(gate) }
   all = [head] + missing_marks([head])
   expect all.size == 3
   for mark in all {

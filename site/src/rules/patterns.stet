@@ -10,6 +10,7 @@ import ./marks { Along, Brush, Gate, Ink, Mark }
 import ./paint { Paint, Touch }
 import ./spine
 import ./tile { Tile }
+import ./tips
 
 pub table Pattern | label: Str  | about: Str {
   lizards         | "Lizards"   | "Hatchlings, rings and long bodies"
@@ -132,8 +133,8 @@ fn random_lizards(edit dice: random.Rng) -> List<Mark> {
   others = Edge.all.filter(edge => edge.arrow != neck.edge.arrow)
   tip = gate(others[dice.below(others.size)], somewhere(edit dice))
   begun = [
-    Mark { kind: neck.edge.kind, ink, start: :at_gate(neck), finish: joining.stub_from(neck) },
-    Mark { kind: tip.edge.kind, ink, start: joining.stub_from(tip), finish: :at_gate(tip) },
+    Mark { kind: neck.edge.kind, ink, start: :at_gate(neck), finish: tips.inward_from(neck) },
+    Mark { kind: tip.edge.kind, ink, start: tips.inward_from(tip), finish: :at_gate(tip) },
   ]
 
   joining.missing_marks(begun) + begun

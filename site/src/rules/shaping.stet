@@ -3,7 +3,7 @@ import ./marks { Brush, End, Gate, Ink, Mark }
 import ./plane { Vec }
 import ./runs { Run }
 import ./spine
-import ./tile { Kind, Tile }
+import ./tips
 
 // When an end is pulled aside, this much of the line behind it follows.
 const give = 450.0
@@ -11,12 +11,6 @@ const give = 450.0
 // A lizard's body can't follow small wobbles, or bend right beside an end.
 const lizard_tolerance = 42.0
 const lizard_clearance = 190.0
-
-// A head or a tail is stretched to this length, so that there's room to draw it.
-const shortest_head = 290.0
-
-// Rounding its ends to whole numbers can take up to this much off a mark.
-const rounding = 1.5
 
 // The mark for a run whose ends have been moved to these gates. An end with none stays inside. A
 // line keeps to within `tolerance` of the pen.
@@ -29,7 +23,6 @@ pub fn mark(run: Run, entry: Gate?, exit: Gate?, brush: Brush, ink: Ink, toleran
   path.extend(run.spots)
   if run.exit is some(gate) { path.push(gate.spot()) }
   path = ending_at(ending_at(path, exit).reversed(), entry).reversed()
-  if brush == :lizard { path = with_room_for_head(path, entry, exit) }
 
   bends = if brush == :lizard { lizard_bends(path) } else { line_bends(path, tolerance) }
   made = Mark {
@@ -41,20 +34,7 @@ pub fn mark(run: Run, entry: Gate?, exit: Gate?, brush: Brush, ink: Ink, toleran
     finish: end_at(exit, path[path.size - 1]),
   }
 
-  has_tip = brush == :lizard and (entry is none or exit is none)
-  is_short = has_tip and spine.length(spine.of(made)) < shortest_head - rounding
-  if is_short { uncurled(made, run.spots) } else { made }
-}
-
-// A curl that's too tight to keep its bends leaves its ends close together, however far the pen
-// went. So the lizard is laid straight across it, from its end on an edge or else from its tail.
-fn uncurled(lizard: Mark, curl: [Vec]) -> Mark {
-  moves_tail = lizard.finish is :at_gate(_)
-  root = if moves_tail { lizard.finish.spot() } else { lizard.start.spot() }
-  farthest = curl.max_by(spot => (spot - root).length().ordered_bits())
-    else panic("a run with no spots has been stretched already")
-  tip = tip_within(lizard.kind, root, farthest - root, shortest_head, 0.0)
-  if moves_tail { Mark { ..lizard, start: tip } } else { Mark { ..lizard, finish: tip } }
+  if brush == :lizard { tips.long_enough(made, path, run.spots) } else { made }
 }
 
 fn end_at(gate: Gate?, spot: Vec) -> End {
@@ -72,32 +52,6 @@ fn ending_at(path: [Vec], gate: Gate?) -> List<Vec> {
   }
 
   moved.reversed()
-}
-
-fn with_room_for_head(path: [Vec], entry: Gate?, exit: Gate?) -> List<Vec> {
-  if spine.length(path) >= shortest_head { return path }
-  (first, last) = (path[0], path[path.size - 1])
-  match (entry, exit) {
-    (some(gate), none) => [first, stretched(gate, last)]
-    (none, some(gate)) => [stretched(gate, first), last]
-    (none, none) => [first, first + (last - first).normalize_or_zero() * shortest_head]
-    (some(_), some(_)) => path
-  }
-}
-
-fn stretched(gate: Gate, tip: Vec) -> Vec {
-  way = (tip - gate.spot()).normalize_or_zero() + marks.inward(gate.edge)
-  gate.spot() + way.normalize_or_zero() * shortest_head
-}
-
-// An end that's `length` from a spot, in the direction `way` if that leaves it `margin` inside the
-// tile, and otherwise toward the tile's middle.
-pub fn tip_within(kind: Kind, from: Vec, way: Vec, length: F64, margin: F64) -> End {
-  aimed = from + way.normalize_or_zero() * length
-  if runs.nearest_border(kind, aimed).1 >= margin { return :inside(plane.rounded(aimed)) }
-  :inside(
-    plane.rounded(from + (plane.middle_of(Tile { kind }) - from).normalize_or_zero() * length)
-  )
 }
 
 fn lizard_bends(path: [Vec]) -> List<Vec> {
