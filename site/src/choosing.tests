@@ -83,6 +83,20 @@ test "the mark stays chosen when an Undo moves it in the list, until it leaves t
   expect handles(tab) == []
 }
 
+test "the mark stays chosen through Undo and Redo of a reshaping that comes after another step" {
+  tab = open_with(Design.of([dash(150), dash(700)]))
+  tab.click("Erase")
+  tap_tile(tab, :thick, vec(650.0, 150.0))
+  tab.click("Reshape")
+  tap_tile(tab, :thick, vec(650.0, 700.0))
+  tab.click("Clay")
+  for (step, ink) in [("Undo", "Jade"), ("Undo", "Jade"), ("Redo", "Jade"), ("Redo", "Clay")] {
+    tab.click(step)
+    expect handles(tab) == ["M400 700h0", "M900 700h0"]
+    expect tab.attribute(ink, "aria-pressed") == "true"
+  }
+}
+
 test "another pattern lets the mark go, though it has one in the same place in its list" {
   tab = open_with_ring_chosen()
   pick_pattern(tab, "Wanderers")

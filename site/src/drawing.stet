@@ -11,35 +11,35 @@ import ./rules/joining
 import ./rules/marks { Mark }
 import ./rules/patterns
 import ./rules/reshaping { Change }
-import ./rules/snap
 
 // Undo would wipe out what another tab has drawn, so a change from there ends the history.
 live saved = storage.slot("design", patterns.opening, on.outside_change: forget_steps())
 
-// Two designs that are a step apart have the same `lineup` only if that step was a reshaping.
-pub data Version { design: Design, lineup: Int }
+// `came_by_reshaping` is about the step that first led to the design.
+pub data Version { design: Design, came_by_reshaping: Bool }
 
 pub var history = History<Version>.new(max_steps: 200)
-var lineup = 0
+var came_by_reshaping = false
 
 pub live current = @saved.value
 pub live drawn = @current.marks
 pub live joints = Joints.of(@drawn)
-pub live open_gates = snap.open_gates(@drawn)
 
 // Every change goes through here, as one step that can be undone.
 pub fn change_to(next: Design, is_reshaping: Bool = false) {
   if next == @current { return }
   @history.record(present())
-  show(Version { design: next, lineup: if is_reshaping { @lineup } else { @lineup + 1 } })
+  show(Version { design: next, came_by_reshaping: is_reshaping }, is_reshaping)
   remarks.dismiss()
 }
 
-fn present() -> Version { Version { design: @current, lineup: @lineup } }
+fn present() -> Version {
+  Version { design: @current, came_by_reshaping: @came_by_reshaping }
+}
 
-fn show(version: Version) {
-  was_reshaped = version.lineup == @lineup
-  @lineup = version.lineup
+// `was_reshaped` is about the step between the present version and this one, in either direction.
+fn show(version: Version, was_reshaped: Bool) {
+  @came_by_reshaping = version.came_by_reshaping
   press.drop_gesture_if_drag()
   @saved.set(version.design)
   choosing.find_again(was_reshaped)
@@ -74,13 +74,13 @@ pub fn reshape(index: Int, change: Change) {
 
 pub fn step_back() {
   var earlier = present()
-  if @history.undo(edit earlier) { show(earlier) }
+  if @history.undo(edit earlier) { show(earlier, @came_by_reshaping) }
   remarks.dismiss()
 }
 
 pub fn step_forward() {
   var later = present()
-  if @history.redo(edit later) { show(later) }
+  if @history.redo(edit later) { show(later, later.came_by_reshaping) }
   remarks.dismiss()
 }
 

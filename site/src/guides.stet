@@ -40,8 +40,8 @@ live pulled = press.draft_shown.flat_map(mark => {
   mark.gates().filter(gate => snap.pull(ends, gate, 0) is not none)
 })
 
-// These follow a drag, so there's no white ring left where an end used to be.
-live open_gates = snap.open_gates(press.marks_shown)
+// These follow a drag, so none is left where an end used to be.
+live white_rings = snap.open_gates(press.marks_shown)
 
 pub view Arrows(kind: Kind) {
   for edge in edges.edges_of(kind) {
@@ -50,7 +50,7 @@ pub view Arrows(kind: Kind) {
 }
 
 pub view MatchingPoints(kind: Kind) {
-  for gate in @open_gates key gate {
+  for gate in @white_rings key gate {
     if gate.edge.kind != kind { continue }
     <circle class="open-gate" cx={gate.spot().x} cy={gate.spot().y} r="46"/>
   }

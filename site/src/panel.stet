@@ -2,6 +2,7 @@
 import ./bench { LargeTile }
 import ./drawing
 import ./meetings { Meetings }
+import ./rules/snap
 
 pub view Panel() {
   <aside class="panel" aria-label="The two tiles">
@@ -24,7 +25,7 @@ pub view Panel() {
 }
 
 view LooseEnds() {
-  live count = drawing.open_gates.size
+  live count = snap.open_gates(drawing.drawn).size
 
   <div class="loose-ends">
     <p>

@@ -35,8 +35,13 @@ pub fn colors_in(joints: Joints, touches: [Touch], area: Area, edit trails: Trai
   paint.by_touch(joints, traced, area, edit trails)
 }
 
-// This is for claims and tests, which leave the trails as they are.
-pub fn colors_with(joints: Joints, touches: [Touch], area: Area, trails: Trails) -> Colors {
+// The same colors as `colors_in` gives, with the trails left as they are, for claims and tests.
+pub fn colors_leaving_trails(
+  joints: Joints,
+  touches: [Touch],
+  area: Area,
+  trails: Trails,
+) -> Colors {
   var scratch = copy trails
   colors_in(joints, touches, area, edit scratch)
 }
@@ -64,8 +69,9 @@ pub fn touch_in(
 
   // If the piece showed the chosen color, no touch is left on its creature. Otherwise it shows
   // that.
-  spec showed_it =
-    colors_with(joints, old made.touches, area, old trails).get(touch.piece) == touch.paint
+  spec showed_it = colors_leaving_trails(joints, old made.touches, area, old trails)
+      .get(touch.piece)
+    == touch.paint
   claim every left in made.touches {
     if paint.around(joints, touch.piece).pieces.has(left.piece) {
       not showed_it and left.paint == touch.paint
@@ -74,7 +80,7 @@ pub fn touch_in(
 
   claim if result and not showed_it and is_in_view(touch.piece, area) {
     every later: Trails {
-      if colors_with(joints, made.touches, area, later) returns colors {
+      if colors_leaving_trails(joints, made.touches, area, later) returns colors {
         colors.get(touch.piece) == touch.paint
       }
     }

@@ -61,7 +61,7 @@ test "every piece in view has the color that a plain floor gives it" (doodle: Do
 }
 
 fn colors_of(made: Design, area: Area) -> Colors {
-  colors_with(Joints.of(made.marks), made.touches, area, Trails())
+  colors_leaving_trails(Joints.of(made.marks), made.touches, area, Trails())
 }
 
 fn make_touch(edit made: Design, touch: Touch, area: Area) -> Bool {

@@ -45,7 +45,7 @@ test "after any steps, a touch and the colors are just what they'd be after a re
 
     joints = Joints.of(made.marks)
     expect touching.colors_in(joints, made.touches, view, edit kept)
-      == touching.colors_with(joints, made.touches, view, Trails())
+      == touching.colors_leaving_trails(joints, made.touches, view, Trails())
   }
 }
 
@@ -66,7 +66,7 @@ test "trails that don't fit aren't kept, and give the same colors" {
   var kept = Trails(room: 10_000)
   for _ in 0..2 {
     expect touching.colors_in(joints, made.touches, view, edit kept)
-      == touching.colors_with(joints, made.touches, view, Trails())
+      == touching.colors_leaving_trails(joints, made.touches, view, Trails())
     expect kept.found.size == 2
   }
 }
