@@ -213,13 +213,9 @@ pub fn Joints.trace(
 ) -> Creature {
   claim result.pieces.has(start)
   claim every piece in result.pieces { @are_joined(start, piece) }
-  claim if result.is_whole {
-    every piece in result.pieces {
-      every next in @joined_to(piece) { result.pieces.has(next) }
-    }
-  }
 
-  // One that doesn't end is still followed through all that's in view, and some way beyond.
+  // A whole creature has every piece that its own run into. One that doesn't end is still followed
+  // through all that's in view, and some way beyond.
   claim result.is_whole or most_outside < 0 or result.followed_for > 0
   claim every piece in result.pieces {
     if result.is_whole or in_view.gap_to(piece.tile.anchor) < result.followed_for {

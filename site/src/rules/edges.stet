@@ -99,10 +99,6 @@ pub fn laid_against(tile: Tile, edge: Edge, other: Edge) -> Tile {
   Tile { kind: other.kind, anchor: Point { x: wanted.x - offset.x, y: wanted.y - offset.y }, turn }
 }
 
-pub spec fn edge_beside(tile: Tile, edge: Edge) -> Edge? {
-  partners(edge).first_where(other => floor.whole_floor(0).has(laid_against(tile, edge, other)))
-}
-
 // To a proof this is none where a coordinate would overflow, so a claim can use it on any tile.
 fn fitted(tile: Tile, edge: Edge, other: Edge) -> Tile? { laid_against(tile, edge, other) }
 
@@ -117,7 +113,6 @@ pub spec fn tile_beside(tile: Tile, edge: Edge) -> (Tile, Edge)? {
 
 // The tile across an edge, and its own edge there. It's none only at the floor's outer rim.
 pub fn neighbor(tile: Tile, edge: Edge) -> (Tile, Edge)? {
-  claim result?.1 == edge_beside(tile, edge)
   claim result == tile_beside(tile, edge)
   claim if result is some((beside, other)) {
     can_meet(edge, other)
