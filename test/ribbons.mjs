@@ -1,7 +1,7 @@
 #!/usr/bin/env node
 // However many ribbons are colored, a touch and its Undo and Redo take at most a second longer than
 // with none, and each move of a drag with Reshape at most a tenth of one. It prints the times that
-// README.md gives.
+// README.md sums up.
 import assert from "node:assert";
 import { execFileSync } from "node:child_process";
 import { withTab } from "./support/chromium.mjs";

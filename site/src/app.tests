@@ -1,12 +1,28 @@
 import random
 import test_tabs { BrowserTab, css, open_blank_tab, open_tab, role }
-import ./helpers { mark_counts, on_bench, saved_design, the_floor, visit_with }
+import ./helpers {
+  count_colored, download, mark_counts, on_bench, saved_design, stroke_through, tap_floor,
+  the_floor, visit_with,
+}
 import ./rules/design { Design }
 import ./rules/doodles
 import ./rules/plane { vec }
 import ./rules/samples { at, lizard }
 
 with test_tabs
+
+test "README.md's first drawing goes from bare tiles to a colored ring and a saved picture" {
+  set_time_limit(120s)
+  tab = open_tab("/")
+  tab.click("Clear")
+  stroke_through(tab, [(122, 170), (122, 300)])
+  expect mark_counts(tab) == (1, 0) and tab.is_visible("Loose ends wait at 2 points.")
+  tab.click("Join them up")
+  expect mark_counts(tab) == (1, 1) and tab.is_visible("There are no loose ends.")
+  tap_floor(tab, 500.0, 0.0)
+  expect count_colored(tab, :coral) == 5 and tab.is_visible("A ring of 5 pieces.")
+  expect download(tab, "PNG picture").name == "lizards.png"
+}
 
 fn blank_phone() -> BrowserTab {
   tab = open_blank_tab()
